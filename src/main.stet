@@ -1,0 +1,42 @@
+// broker --listen HOST:PORT [--data DIR]
+//
+// An MQTT-SN broker over UDP.
+import cli
+import error
+import net
+import serving
+import system
+import tasks
+import server/saved_state
+import ./server
+import ./state { database }
+
+data Options is cli.Cli {
+  listen: net.Address,  // where devices send their datagrams
+  data: cli.File?,      // the folder that holds the sessions (data by default)
+}
+
+fn serve_until_stopped(address: net.Address) {
+  socket = net.listen_udp(address.host, address.port)
+  Console.line("listening on {address}")
+  was_told_to_stop = tasks.cancel_when(
+    () => {
+      server.serve(socket)
+      tasks.is_canceled()
+    },
+    () => { _ = Signal.wait_for_term() },
+  )
+  if not was_told_to_stop { fail error.other("the socket failed") }
+}
+
+// The exit code is 2 for a bad setting, 3 if the data is in use, 4 if it's damaged, and 1 for any
+// other failure.
+fn main() {
+  system.private_file_modes()  // so that this machine's other users can't read what it saves
+  options = cli.read<Options>("broker")
+  data: Path = options.data?.path() else "data"
+  _serving = serving.begin()
+  with saved_state.Store = database.open_in(data, saved_state.Options {}) {
+    database.upkeep().run(() => serve_until_stopped(options.listen))
+  }
+}

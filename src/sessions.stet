@@ -1,0 +1,92 @@
+// Which devices the broker knows, and where each one is.
+import net
+import server/store
+import ./packets { Seconds }
+
+pub const max_sessions = 20_000
+
+// A clean connection starts a new session, which gets a new id.
+pub type SessionId = distinct Int
+
+// The protocol asks for up to 23 characters, but many clients use longer ids.
+pub type ClientId = Text where 1 <= it.size <= 255
+
+pub data Session {
+  client_id: ClientId,
+  address: Text? = none,  // None while it's offline, or once another device has taken its address.
+  keep_alive: Seconds = 0,
+  is_persistent: Bool = false,
+}
+
+data SessionIndexes { client_id: store.Index<Text>, address: store.Index<Text> }
+
+SessionIndexes is store.Indexes<SessionId, Session> {
+  fn add_keys(edit self, _id: SessionId, session: Session) {
+    @client_id.add_unique(session.client_id)
+    if session.address is some(address) { @address.add_unique(address) }
+  }
+}
+
+pub type Sessions {
+  rows: store.Table<SessionId, Session, store.InMemory, SessionIndexes> = store.Table(),
+
+  // A Peer can't be saved, so after a restart a device has to speak before it can be spoken to.
+  peers: store.Table<SessionId, net.Peer, store.Unsaved> = store.Table(),
+  started: Int = 0,
+}
+
+pub Sessions is store.Tables
+
+pub fn Sessions.new() -> Sessions { Sessions {} }
+
+pub fn Sessions.get(self, id: SessionId) -> Session {
+  @rows.get(id) else panic("a session's id isn't used after it ends")
+}
+
+pub fn Sessions.named(self, client_id: Str) -> SessionId? {
+  (id, _) = try @rows.find(it => it.client_id, client_id)
+  id
+}
+
+pub fn Sessions.at(self, peer: net.Peer) -> SessionId? {
+  (id, _) = try @rows.find(it => it.address, address_of(peer))
+  id
+}
+
+// Returns none if there's no room for another session.
+pub fn Sessions.start(edit self, client_id: ClientId) -> SessionId? {
+  if @rows.size() >= max_sessions { return none }
+  @started += 1
+  @rows.insert(SessionId(@started), Session { client_id })
+  SessionId(@started)
+}
+
+// Only writes the row if it changes, so that a ping doesn't have to wait for the disk.
+pub fn Sessions.update(edit self, id: SessionId, make_edit: fn(edit Session)) {
+  before = @get(id)
+  var after = copy before
+  make_edit(edit after)
+  if after != before { @rows.put(id, after) }
+}
+
+pub fn Sessions.remove(edit self, id: SessionId) {
+  @rows.remove(id)
+  @peers.remove(id)
+}
+
+// Records that the device is at this address, and so that no other is.
+pub fn Sessions.locate(edit self, id: SessionId, peer: net.Peer) {
+  if @at(peer) is some(other) and other != id { @forget_address(other) }
+  @update(id, session => { session.address = address_of(peer) })
+  @peers.put(id, peer)
+}
+
+pub fn Sessions.forget_address(edit self, id: SessionId) {
+  @update(id, session => { session.address = none })
+  @peers.remove(id)
+}
+
+fn address_of(peer: net.Peer) -> Text {
+  endpoint = peer.endpoint() else panic("a UDP sender has an address")
+  if peer.zone == 0 { "{endpoint}" } else { "{endpoint}%{peer.zone}" }
+}

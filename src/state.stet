@@ -1,0 +1,16 @@
+// All that the broker saves.
+import server/saved_state
+import server/store
+import ./sessions { SessionId, Sessions }
+
+pub type State { pub sessions: Sessions = Sessions() }
+
+pub State is store.Tables
+
+pub State is saved_state.Stored {
+  fn rules(_before: State, _after: State, edit _tx: saved_state.Tx) {}
+}
+
+pub const database = saved_state.Database<State>.new()
+
+pub fn State.end_session(edit self, id: SessionId) { @sessions.remove(id) }
