@@ -15,6 +15,6 @@ fn receive(edit state: State, edit effects: Effects, datagram: Datagram) {
   Datagram { peer, packet } = datagram
   match packet {
     :connect(request) => effects.send(peer, connections.connect(edit state, peer, request))
-    :connect_ack(_) => {}
+    else => {}
   }
 }
