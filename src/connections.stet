@@ -27,3 +27,8 @@ fn session_for(edit state: State, client_id: ClientId, request: Connect) -> Sess
   state.end_session(previous)
   state.sessions.start(client_id)
 }
+
+pub fn go_offline(edit state: State, id: SessionId) {
+  if not state.sessions.get(id).is_persistent { return state.end_session(id) }
+  state.sessions.forget_address(id)
+}

@@ -1,0 +1,47 @@
+// A broker and its devices, for tests of the rules that need no network, disk or clock.
+import net
+import ./broker { Event }
+import ./effects { Datagram, Effects }
+import ./packets { Connect, Packet }
+import ./state { State }
+
+// Each name stands for an address, and by default it's the client id too.
+pub type Farm { pub state: State = State {}, inboxes: Map<Text, List<Packet>> = Map() }
+
+pub fn Farm.new() -> Farm { Farm {} }
+
+fn Farm.peer(edit self, device: Str) -> net.Peer {
+  _ = @inboxes.get_or_insert(device, [])
+  position = @inboxes.keys().find(device) else panic("it was just added")
+  net.fake_sender([10, 0, 0, 1], u16(position))
+}
+
+pub fn Farm.handle(edit self, event: Event) {
+  var effects = Effects()
+  broker.handle(edit @state, edit effects, event)
+  devices = @inboxes.keys()
+  for datagram in effects.outgoing {
+    endpoint = datagram.peer.endpoint() else panic("a fake sender has an address")
+    @inboxes.get_or_insert(devices[endpoint.port], []).push(datagram.packet)
+  }
+}
+
+// Returns what has arrived for the device since it last looked.
+pub fn Farm.inbox(edit self, device: Str) -> List<Packet> {
+  replace(edit @inboxes.get_or_insert(device, []), [])
+}
+
+// Sends a packet, and returns the device's inbox.
+pub fn Farm.send(edit self, device: Str, packet: Packet) -> List<Packet> {
+  peer = @peer(device)
+  @handle(:received(Datagram { peer, packet }))
+  @inbox(device)
+}
+
+pub fn connect_packet(client_id: Str, is_clean: Bool = true, has_will: Bool = false) -> Packet {
+  :connect(Connect { client_id: client_id.bytes, keep_alive: 60, is_clean, has_will })
+}
+
+pub fn Farm.connect(edit self, device: Str, is_clean: Bool = true) {
+  expect @send(device, connect_packet(device, is_clean)) == [:connect_ack(:accepted)]
+}
