@@ -2,6 +2,7 @@
 import ./connections
 import ./effects { Datagram, Effects }
 import ./packets { Packet }
+import ./requests
 import ./sessions { SessionId }
 import ./state { State }
 
@@ -23,13 +24,13 @@ fn receive(edit state: State, edit effects: Effects, datagram: Datagram) {
     else => {}
   }
 
-  id = sender_of(state, datagram) else {
+  session = sender_of(state, datagram) else {
     if is_request(packet) { effects.send(peer, :disconnect(none)) }  // It has to connect first.
     return
   }
 
-  state.sessions.locate(id, peer)
-  if answer(edit state, id, packet) is some(reply) { effects.send(peer, reply) }
+  state.sessions.locate(session, peer)
+  if answer(edit state, session, packet) is some(reply) { effects.send(peer, reply) }
 }
 
 // Returns the connected device that sent this.
@@ -49,11 +50,12 @@ fn is_request(packet: Packet) -> Bool {
 }
 
 // Acts on a packet from a connected device, and returns the reply.
-fn answer(edit state: State, id: SessionId, packet: Packet) -> Packet? {
+fn answer(edit state: State, session: SessionId, packet: Packet) -> Packet? {
   match packet {
+    :register(_, id, name) => requests.register(edit state, session, id, name)
     :ping(_) => :ping_response
     :disconnect(_) => {
-      connections.go_offline(edit state, id)
+      connections.go_offline(edit state, session)
       :disconnect(none)
     }
     else => none

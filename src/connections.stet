@@ -10,6 +10,7 @@ pub fn connect(edit state: State, peer: net.Peer, request: Connect) -> Packet {
   client_id = ClientId.of(name) else return :connect_ack(:not_supported)
   id = session_for(edit state, client_id, request) else return :connect_ack(:congestion)
 
+  state.numbering.begin_connection(id)
   state.sessions.locate(id, peer)
   state.sessions.update(id, session => {
     session.keep_alive = request.keep_alive
@@ -24,8 +25,10 @@ fn session_for(edit state: State, client_id: ClientId, request: Connect) -> Sess
   previous = state.sessions.named(client_id) else return state.sessions.start(client_id)
   if not request.is_clean { return previous }
 
+  id = state.sessions.replace(previous)
+  state.numbering.continue_from(id, previous)
   state.end_session(previous)
-  state.sessions.start(client_id)
+  id
 }
 
 pub fn go_offline(edit state: State, id: SessionId) {

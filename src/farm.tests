@@ -2,7 +2,7 @@
 import net
 import ./broker { Event }
 import ./effects { Datagram, Effects }
-import ./packets { Connect, Packet }
+import ./packets { Connect, Packet, TopicNumber }
 import ./state { State }
 
 // Each name stands for an address, and by default it's the client id too.
@@ -44,4 +44,10 @@ pub fn connect_packet(client_id: Str, is_clean: Bool = true, has_will: Bool = fa
 
 pub fn Farm.connect(edit self, device: Str, is_clean: Bool = true) {
   expect @send(device, connect_packet(device, is_clean)) == [:connect_ack(:accepted)]
+}
+
+pub fn Farm.register(edit self, device: Str, topic: Str) -> TopicNumber {
+  replies = @send(device, :register(0, 1, topic.bytes))
+  [:register_ack(number, 1, :accepted)] = replies[..] else panic("{topic} got {replies}")
+  number
 }

@@ -1,5 +1,7 @@
 // These tests run the real main on a simulated network, disk and clock.
-import server/scenarios { checkpoint, send_sigterm, udp_connect_to, write_bytes }
+import server/scenarios { checkpoint, power_loss, send_sigterm, start, udp_connect_to, write_bytes }
+import ./farm { connect_packet }
+import ./packets { Packet }
 
 with scenarios
 
@@ -21,6 +23,26 @@ test "a device connects, and a datagram that isn't a packet gets no reply" {
     expect exchange("probe", "GET / HTTP/1.1\r\n").is_empty()
     expect exchange("probe", [8, 0x04, 0x04, 1, 0, 60, 'p', '1']) == [3, 0x05, 0]
     expect exchange("probe", [6, 0x04, 0x04, 1, 0, 60]) == [3, 0x05, 3]
+  })
+}
+
+fn send(device: Str, packet: Packet) -> Packet? {
+  packets.decode(exchange(device, packets.encode(packet)))
+}
+
+fn connect(device: Str) {
+  expect send(device, connect_packet(device)) == :connect_ack(:accepted)
+}
+
+test "a device keeps its session and its numbers through a power failure" {
+  with_broker(["probe"], () => {
+    connect("probe")
+    expect send("probe", :register(0, 1, "soil/1")) == :register_ack(1, 1, :accepted)
+
+    power_loss()
+    start([])
+    expect send("probe", :register(0, 2, "soil/2")) == :register_ack(2, 2, :accepted)
+    expect send("probe", :register(0, 3, "soil/1")) == :register_ack(1, 3, :accepted)
   })
 }
 

@@ -55,7 +55,17 @@ pub fn Sessions.at(self, peer: net.Peer) -> SessionId? {
 
 // Returns none if there's no room for another session.
 pub fn Sessions.start(edit self, client_id: ClientId) -> SessionId? {
-  if @rows.size() >= max_sessions { return none }
+  if @rows.size() >= max_sessions { none } else { @add(client_id) }
+}
+
+// Ends a session, and starts another for the same device.
+pub fn Sessions.replace(edit self, previous: SessionId) -> SessionId {
+  client_id = @get(previous).client_id
+  @remove(previous)
+  @add(client_id)
+}
+
+fn Sessions.add(edit self, client_id: ClientId) -> SessionId {
   @started += 1
   @rows.insert(SessionId(@started), Session { client_id })
   SessionId(@started)

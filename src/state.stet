@@ -1,9 +1,10 @@
 // All that the broker saves.
 import server/saved_state
 import server/store
+import ./numbering { Numbering }
 import ./sessions { SessionId, Sessions }
 
-pub type State { pub sessions: Sessions = Sessions() }
+pub type State { pub sessions: Sessions = Sessions(), pub numbering: Numbering = Numbering() }
 
 pub State is store.Tables
 
@@ -13,4 +14,7 @@ pub State is saved_state.Stored {
 
 pub const database = saved_state.Database<State>.new()
 
-pub fn State.end_session(edit self, id: SessionId) { @sessions.remove(id) }
+pub fn State.end_session(edit self, id: SessionId) {
+  @sessions.remove(id)
+  @numbering.remove_session(id)
+}
