@@ -53,6 +53,8 @@ fn is_request(packet: Packet) -> Bool {
 fn answer(edit state: State, session: SessionId, packet: Packet) -> Packet? {
   match packet {
     :register(_, id, name) => requests.register(edit state, session, id, name)
+    :subscribe(id, target, qos) => requests.subscribe(edit state, session, id, target, qos)
+    :unsubscribe(id, target) => requests.unsubscribe(edit state, session, id, target)
     :ping(_) => :ping_response
     :disconnect(_) => {
       connections.go_offline(edit state, session)

@@ -2,7 +2,7 @@
 import net
 import ./broker { Event }
 import ./effects { Datagram, Effects }
-import ./packets { Connect, Packet, TopicNumber }
+import ./packets { Connect, Packet, Qos, TopicNumber }
 import ./state { State }
 
 // Each name stands for an address, and by default it's the client id too.
@@ -49,5 +49,18 @@ pub fn Farm.connect(edit self, device: Str, is_clean: Bool = true) {
 pub fn Farm.register(edit self, device: Str, topic: Str) -> TopicNumber {
   replies = @send(device, :register(0, 1, topic.bytes))
   [:register_ack(number, 1, :accepted)] = replies[..] else panic("{topic} got {replies}")
+  number
+}
+
+// Returns the number in the reply.
+pub fn Farm.subscribe(
+  edit self,
+  device: Str,
+  filter: Str,
+  qos: Qos = :at_most_once,
+) -> TopicNumber {
+  replies = @send(device, :subscribe(1, :filter(filter.bytes), qos))
+  [:subscribe_ack(number, 1, granted, :accepted)] = replies[..] else panic("{filter} got {replies}")
+  expect granted == qos
   number
 }

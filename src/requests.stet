@@ -1,11 +1,52 @@
 // What a connected device can ask for. Each function returns the reply.
-import ./packets { MessageId, Packet }
+import ./packets { MessageId, Packet, Qos, ReturnCode, Target, TopicNumber }
 import ./sessions { SessionId }
 import ./state { State }
-import ./topics
+import ./topics { Filter, Topic }
 
 pub fn register(edit state: State, session: SessionId, id: MessageId, name: [u8]) -> Packet {
   topic = topics.parse_topic(name) else return :register_ack(0, id, :not_supported)
   number = state.numbering.give(session, topic) else return :register_ack(0, id, :congestion)
   :register_ack(number, id, :accepted)
+}
+
+pub fn subscribe(
+  edit state: State,
+  session: SessionId,
+  id: MessageId,
+  target: Target,
+  qos: Qos,
+) -> Packet {
+  number = add_subscription(edit state, session, target, qos) catch code {
+    return :subscribe_ack(0, id, :at_most_once, code)
+  }
+
+  :subscribe_ack(number, id, qos, :accepted)
+}
+
+// Returns the number for the reply, which is 0 unless the target is one topic that needs a number.
+fn add_subscription(edit state: State, session: SessionId, target: Target, qos: Qos) -> TopicNumber
+    fails ReturnCode {
+  filter = filter_for(target)
+  if not state.subscriptions.has_room_for(session, filter) { fail :congestion }
+
+  var number: TopicNumber = 0
+  if Topic.of(filter) is some(topic) {
+    number = state.numbering.give(session, topic) else fail :congestion
+  }
+
+  state.subscriptions.add(session, filter, qos)
+  number
+}
+
+// The reply can't carry a refusal, and nobody is subscribed to a target that's invalid.
+pub fn unsubscribe(edit state: State, session: SessionId, id: MessageId, target: Target) -> Packet {
+  filter = filter_for(target) catch _ { return :unsubscribe_ack(id) }
+  state.subscriptions.remove(session, filter)
+  :unsubscribe_ack(id)
+}
+
+fn filter_for(target: Target) -> Filter fails ReturnCode {
+  :filter(name) = target else fail :not_supported
+  topics.parse_filter(name) else fail :not_supported
 }

@@ -40,3 +40,19 @@ test "a name that isn't a topic is refused" {
   name = each<List<u8>>("", "a/+", "a/#", "a\0", [0xff], List.filled(256, u8('x')))
   expect farm.send("probe", :register(0, 1, name)) == [:register_ack(0, 1, :not_supported)]
 }
+
+test "a subscription to one topic is given its number, and a wildcard isn't given any" {
+  var farm = Farm()
+  farm.connect("desk")
+  expect farm.subscribe("desk", "soil/+") == 0
+  expect farm.subscribe("desk", "soil/1", :exactly_once) == 1
+  expect farm.register("desk", "soil/1") == 1
+}
+
+test "an invalid filter is refused" {
+  var farm = Farm()
+  farm.connect("desk")
+  expect farm.send("desk", :subscribe(4, :filter("a/#/b"), :at_least_once))
+    == [:subscribe_ack(0, 4, :at_most_once, :not_supported)]
+  expect farm.send("desk", :unsubscribe(5, :filter("a/#/b"))) == [:unsubscribe_ack(5)]
+}

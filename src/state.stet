@@ -3,8 +3,13 @@ import server/saved_state
 import server/store
 import ./numbering { Numbering }
 import ./sessions { SessionId, Sessions }
+import ./subscriptions { Subscriptions }
 
-pub type State { pub sessions: Sessions = Sessions(), pub numbering: Numbering = Numbering() }
+pub type State {
+  pub sessions: Sessions = Sessions(),
+  pub numbering: Numbering = Numbering(),
+  pub subscriptions: Subscriptions = Subscriptions(),
+}
 
 pub State is store.Tables
 
@@ -17,4 +22,5 @@ pub const database = saved_state.Database<State>.new()
 pub fn State.end_session(edit self, id: SessionId) {
   @sessions.remove(id)
   @numbering.remove_session(id)
+  @subscriptions.remove_session(id)
 }

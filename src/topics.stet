@@ -1,13 +1,37 @@
-// Topic names, such as "bin/7/moisture".
+// Topic names, such as "bin/7/moisture", and the filters that select them.
 
-const max_topic_size = 255
+const max_size = 255
 
-pub type Topic = Text where is_topic(it)
+pub type Topic = Text where is_name(it) and not has_wildcard(it)
 
-fn is_topic(text: Str) -> Bool {
-  1 <= text.size <= max_topic_size and not text.has('\0') and not has_wildcard(text)
-}
+// A level that's `+` matches any one level, and a last level that's `#` matches any that are left.
+pub type Filter = Text where is_name(it) and has_whole_wildcards(it)
+
+fn is_name(text: Str) -> Bool { 1 <= text.size <= max_size and not text.has('\0') }
 
 fn has_wildcard(text: Str) -> Bool { text.has('+') or text.has('#') }
 
+fn has_whole_wildcards(text: Str) -> Bool {
+  levels = text.split('/').list()
+  for i, level in levels {
+    is_wildcard = level == "+" or (level == "#" and i == levels.size - 1)
+    if has_wildcard(level) and not is_wildcard { return false }
+  }
+
+  true
+}
+
 pub fn parse_topic(bytes: [u8]) -> Topic? { Topic.of(try bytes.utf8()) }
+
+pub fn parse_filter(bytes: [u8]) -> Filter? { Filter.of(try bytes.utf8()) }
+
+pub fn matches(filter: Str, topic: Str) -> Bool {
+  var levels = topic.split('/')
+  for wanted in filter.split('/') {
+    if wanted == "#" { return true }
+    level = levels.next() else return false
+    if wanted != "+" and wanted != level { return false }
+  }
+
+  levels.next() is none
+}
