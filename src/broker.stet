@@ -1,5 +1,6 @@
 // Decides what each event does to the State. Nothing here waits or reads the clock.
 import ./connections
+import ./delivery
 import ./effects { Datagram, Effects }
 import ./packets { Packet }
 import ./requests
@@ -20,7 +21,7 @@ fn receive(edit state: State, edit effects: Effects, datagram: Datagram) {
   Datagram { peer, packet } = datagram
   match packet {
     :search_gateway(_) => return effects.send(peer, :gateway_info(gateway_id))
-    :connect(request) => return effects.send(peer, connections.connect(edit state, peer, request))
+    :connect(request) => return connections.connect(edit state, edit effects, peer, request)
     else => {}
   }
 
@@ -29,8 +30,8 @@ fn receive(edit state: State, edit effects: Effects, datagram: Datagram) {
     return
   }
 
-  state.sessions.locate(session, peer)
-  if answer(edit state, session, packet) is some(reply) { effects.send(peer, reply) }
+  if state.sessions.locate(session, peer) { delivery.resume(edit state, edit effects, session) }
+  serve(edit state, edit effects, session, datagram)
 }
 
 // Returns the connected device that sent this.
@@ -49,17 +50,24 @@ fn is_request(packet: Packet) -> Bool {
     | :will_message_update(_)
 }
 
-// Acts on a packet from a connected device, and returns the reply.
-fn answer(edit state: State, session: SessionId, packet: Packet) -> Packet? {
+// Acts on a packet from a connected device.
+fn serve(edit state: State, edit effects: Effects, session: SessionId, datagram: Datagram) {
+  Datagram { peer, packet } = datagram
   match packet {
-    :register(_, id, name) => requests.register(edit state, session, id, name)
-    :subscribe(id, target, qos) => requests.subscribe(edit state, session, id, target, qos)
-    :unsubscribe(id, target) => requests.unsubscribe(edit state, session, id, target)
-    :ping(_) => :ping_response
+    :register(_, id, name) => effects.send(peer, requests.register(edit state, session, id, name))
+    :publish(publish) => requests.publish(edit state, edit effects, session, peer, publish)
+    :subscribe(id, target, qos) =>
+      effects.send(peer, requests.subscribe(edit state, session, id, target, qos))
+    :unsubscribe(id, target) =>
+      effects.send(peer, requests.unsubscribe(edit state, session, id, target))
+    :register_ack(number, id, code) =>
+      delivery.on_register_ack(edit state, edit effects, session, number, id, code)
+    :publish_ack(number, _, code) => delivery.on_publish_ack(edit state, session, number, code)
+    :ping(_) => effects.send(peer, :ping_response)
     :disconnect(_) => {
       connections.go_offline(edit state, session)
-      :disconnect(none)
+      effects.send(peer, :disconnect(none))
     }
-    else => none
+    else => {}
   }
 }

@@ -16,7 +16,7 @@ test "a ping is answered only while the device is connected" {
 
 test "the broker's own packets get no reply from a stranger's address" {
   var farm = Farm()
-  packet = each<Packet>(:disconnect(none), :gateway_info(1), :connect_ack(:accepted))
+  packet = each<packets.Packet>(:disconnect(none), :gateway_info(1), :connect_ack(:accepted))
   expect farm.send("other broker", packet).is_empty()
 }
 

@@ -4,10 +4,15 @@ import ./packets { Packet }
 
 pub data Datagram { peer: net.Peer, packet: Packet }
 
-pub type Effects { pub readonly outgoing: List<Datagram> = [] }
+pub type Effects {
+  pub readonly outgoing: List<Datagram> = [],
+  pub readonly dropped: Int = 0,  // messages that there was no room for
+}
 
 pub fn Effects.new() -> Effects { Effects {} }
 
 pub fn Effects.send(edit self, peer: net.Peer, take packet: Packet) {
   @outgoing.push(Datagram { peer, packet })
 }
+
+pub fn Effects.count_dropped(edit self, count: Size) { @dropped += count }

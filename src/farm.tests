@@ -2,7 +2,7 @@
 import net
 import ./broker { Event }
 import ./effects { Datagram, Effects }
-import ./packets { Connect, Packet, Qos, TopicNumber }
+import ./packets { Connect, Packet, Publish, Qos, TopicNumber }
 import ./state { State }
 
 // Each name stands for an address, and by default it's the client id too.
@@ -63,4 +63,21 @@ pub fn Farm.subscribe(
   [:subscribe_ack(number, 1, granted, :accepted)] = replies[..] else panic("{filter} got {replies}")
   expect granted == qos
   number
+}
+
+pub fn farm_with(devices: [Str], is_clean: Bool = true) -> Farm {
+  var farm = Farm()
+  for device in devices { farm.connect(device, is_clean) }
+
+  farm
+}
+
+pub fn reading(number: TopicNumber, payload: Str) -> Packet {
+  :publish(Publish { label: :number(number), payload: payload.bytes })
+}
+
+// Registers the topic, and publishes to it.
+pub fn Farm.publish(edit self, device: Str, topic: Str, payload: Str) {
+  number = @register(device, topic)
+  expect @send(device, reading(number, payload)).is_empty()
 }

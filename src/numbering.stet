@@ -9,7 +9,7 @@ pub const highest_number = 0xfffe
 const max_entries = 2_000_000
 
 // A device may forget its numbers when it restarts, so what it was told counts for one connection.
-pub type Standing = untold | given(connection: Int)
+pub type Standing = untold | given(connection: Int) | declined(connection: Int)
 
 pub data Entry { topic: Topic, standing: Standing }
 
@@ -37,6 +37,30 @@ fn Numbering.counters_of(self, session: SessionId) -> Counters {
   @counters.get(session) else Counters {}
 }
 
+fn Numbering.assigned(self, session: SessionId, topic: Topic) -> (TopicNumber, Entry)? {
+  (key, entry) = try @entries.find(it => it.assigned, (session, topic))
+  (key.1, entry)
+}
+
+// ## Using numbers
+
+// Returns the topic that the device means by a label.
+pub fn Numbering.topic_of(self, session: SessionId, label: Label) -> Topic? {
+  :number(number) = label else return none
+  @entries.get((session, number))?.topic
+}
+
+// Returns a label that the device knows the topic by, or none if it has to be introduced.
+pub fn Numbering.label_for(self, session: SessionId, topic: Topic) -> Label? {
+  (number, entry) = try @assigned(session, topic)
+  if entry.standing == :given(@counters_of(session).connection) { :number(number) } else { none }
+}
+
+pub fn Numbering.was_declined(self, session: SessionId, topic: Topic) -> Bool {
+  (_, entry) = @assigned(session, topic) else return false
+  entry.standing == :declined(@counters_of(session).connection)
+}
+
 // ## Sessions
 
 // Makes a clean session's numbers carry on from those of the session that it replaces. A late copy
@@ -61,7 +85,7 @@ pub fn Numbering.remove_session(edit self, session: SessionId) {
 
 // Returns the topic's number, which is new if it had none, or none if there are no more to give.
 pub fn Numbering.assign(edit self, session: SessionId, topic: Topic) -> TopicNumber? {
-  if @entries.find(it => it.assigned, (session, topic)) is some((key, _)) { return key.1 }
+  if @assigned(session, topic) is some((existing, _)) { return existing }
 
   number = try @free_number(session)
   @entries.insert((session, number), Entry { topic, standing: :untold })
@@ -92,6 +116,17 @@ pub fn Numbering.give(edit self, session: SessionId, topic: Topic) -> TopicNumbe
 
 pub fn Numbering.mark_given(edit self, session: SessionId, number: TopicNumber) {
   @set_standing(session, number, :given(@counters_of(session).connection))
+}
+
+pub fn Numbering.mark_declined(edit self, session: SessionId, number: TopicNumber) {
+  @set_standing(session, number, :declined(@counters_of(session).connection))
+}
+
+// The device says that it doesn't know this number, which may be one that it was never given.
+pub fn Numbering.mark_forgotten(edit self, session: SessionId, number: TopicNumber) {
+  if @entries.get((session, number))?.standing is some(:given(_)) {
+    @set_standing(session, number, :untold)
+  }
 }
 
 fn Numbering.set_standing(edit self, session: SessionId, number: TopicNumber, standing: Standing) {

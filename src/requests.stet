@@ -1,5 +1,9 @@
-// What a connected device can ask for. Each function returns the reply.
-import ./packets { MessageId, Packet, Qos, ReturnCode, Target, TopicNumber }
+// What a connected device can ask for. A function that returns a Packet returns the reply.
+import net
+import ./delivery
+import ./effects { Effects }
+import ./messages { Message, Payload }
+import ./packets { MessageId, Packet, Publish, Qos, ReturnCode, Target, TopicNumber }
 import ./sessions { SessionId }
 import ./state { State }
 import ./topics { Filter, Topic }
@@ -9,6 +13,31 @@ pub fn register(edit state: State, session: SessionId, id: MessageId, name: [u8]
   number = state.numbering.give(session, topic) else return :register_ack(0, id, :congestion)
   :register_ack(number, id, :accepted)
 }
+
+// ## Publishing
+
+pub fn publish(
+  edit state: State,
+  edit effects: Effects,
+  session: SessionId,
+  peer: net.Peer,
+  request: Publish,
+) {
+  message = message_in(state, session, request) catch code {
+    return effects.send(peer, :publish_ack(request.label.field(), request.id, code))
+  }
+
+  delivery.publish(edit state, edit effects, message)
+}
+
+fn message_in(state: State, session: SessionId, request: Publish) -> Message fails ReturnCode {
+  topic = state.numbering.topic_of(session, request.label) else fail :invalid_topic
+  payload = Payload.of(request.payload) else fail :not_supported
+  if request.qos is not :at_most_once { fail :not_supported }
+  Message { topic, payload, qos: request.qos, retain: request.retain }
+}
+
+// ## Subscribing
 
 pub fn subscribe(
   edit state: State,

@@ -11,8 +11,11 @@ pub type SessionId = distinct Int
 // The protocol asks for up to 23 characters, but many clients use longer ids.
 pub type ClientId = Text where 1 <= it.size <= 255
 
+pub type Phase = offline | active
+
 pub data Session {
   client_id: ClientId,
+  phase: Phase = :offline,
   address: Text? = none,  // None while it's offline, or once another device has taken its address.
   keep_alive: Seconds = 0,
   is_persistent: Bool = false,
@@ -53,6 +56,11 @@ pub fn Sessions.at(self, peer: net.Peer) -> SessionId? {
   id
 }
 
+// Returns where to send the device's messages, or none if they have to wait.
+pub fn Sessions.listening_at(self, id: SessionId) -> net.Peer? {
+  if @get(id).phase is :active { @peers.get(id) } else { none }
+}
+
 // Returns none if there's no room for another session.
 pub fn Sessions.start(edit self, client_id: ClientId) -> SessionId? {
   if @rows.size() >= max_sessions { none } else { @add(client_id) }
@@ -84,11 +92,13 @@ pub fn Sessions.remove(edit self, id: SessionId) {
   @peers.remove(id)
 }
 
-// Records that the device is at this address, and so that no other is.
-pub fn Sessions.locate(edit self, id: SessionId, peer: net.Peer) {
+// Records that the device is at this address, and so that no other is. Returns whether that's news.
+pub fn Sessions.locate(edit self, id: SessionId, peer: net.Peer) -> Bool {
+  if @peers.get(id) == peer { return false }
   if @at(peer) is some(other) and other != id { @forget_address(other) }
   @update(id, session => { session.address = address_of(peer) })
   @peers.put(id, peer)
+  true
 }
 
 pub fn Sessions.forget_address(edit self, id: SessionId) {

@@ -2,6 +2,7 @@
 import server/saved_state
 import server/store
 import ./numbering { Numbering }
+import ./outboxes { Outboxes }
 import ./sessions { SessionId, Sessions }
 import ./subscriptions { Subscriptions }
 
@@ -9,6 +10,7 @@ pub type State {
   pub sessions: Sessions = Sessions(),
   pub numbering: Numbering = Numbering(),
   pub subscriptions: Subscriptions = Subscriptions(),
+  pub outboxes: Outboxes = Outboxes(),
 }
 
 pub State is store.Tables
@@ -22,5 +24,6 @@ pub const database = saved_state.Database<State>.new()
 pub fn State.end_session(edit self, id: SessionId) {
   @sessions.remove(id)
   @numbering.remove_session(id)
+  @outboxes.remove_session(id)
   @subscriptions.remove_session(id)
 }

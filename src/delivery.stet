@@ -1,0 +1,111 @@
+// Fans messages out to their subscribers, and introduces each topic to a device before its number
+// is used.
+import net
+import ./effects { Effects }
+import ./messages { Message }
+import ./outboxes { Flight }
+import ./packets { Label, MessageId, Publish, ReturnCode, TopicNumber }
+import ./sessions { SessionId }
+import ./state { State }
+
+pub fn publish(edit state: State, edit effects: Effects, message: Message) {
+  for session, _ in state.subscriptions.subscribers(message.topic) {
+    enqueue(edit state, edit effects, session, Message { ..message, retain: false })
+    flush(edit state, edit effects, session)
+  }
+}
+
+fn enqueue(edit state: State, edit effects: Effects, session: SessionId, take message: Message) {
+  if state.sessions.get(session).phase is :offline and message.qos is :at_most_once { return }
+  effects.count_dropped(state.outboxes.push(session, message, outboxes.max_backlog))
+}
+
+// ## Sending
+
+// Sends what's waiting, unless the device still has to answer an earlier packet.
+pub fn flush(edit state: State, edit effects: Effects, session: SessionId) {
+  if not state.outboxes.is_busy(session) { resume(edit state, edit effects, session) }
+}
+
+// Sends the next packet of the message that's under way, even if that repeats the last one, and
+// goes on through the outbox until a packet needs an answer.
+pub fn resume(edit state: State, edit effects: Effects, session: SessionId) {
+  peer = state.sessions.listening_at(session) else return
+  while state.outboxes.take_next(session) is some(flight) {
+    if send_step(edit state, edit effects, session, peer, flight) is some(unfinished) {
+      return state.outboxes.set_flight(session, unfinished)
+    }
+  }
+}
+
+// This and the next two return the flight if it now awaits an answer, and none if it's over.
+fn send_step(
+  edit state: State,
+  edit effects: Effects,
+  session: SessionId,
+  peer: net.Peer,
+  flight: Flight,
+) -> Flight? {
+  if state.numbering.label_for(session, flight.message.topic) is some(label) {
+    return send_message(edit effects, peer, flight, label)
+  }
+
+  if state.numbering.was_declined(session, flight.message.topic) { return none }
+  introduce(edit state, edit effects, session, peer, flight)
+}
+
+fn send_message(edit effects: Effects, peer: net.Peer, flight: Flight, label: Label) -> Flight? {
+  Message { payload, retain, .. } = flight.message
+  effects.send(peer, :publish(Publish { label, payload, retain }))
+  none
+}
+
+fn introduce(
+  edit state: State,
+  edit effects: Effects,
+  session: SessionId,
+  peer: net.Peer,
+  flight: Flight,
+) -> Flight? {
+  topic = flight.message.topic
+  number = state.numbering.assign(session, topic) else {
+    effects.count_dropped(1)
+    return none
+  }
+
+  id = if flight.awaited is :register_ack(_, sent) { sent } else { state.outboxes.new_id(session) }
+  effects.send(peer, :register(number, id, topic.bytes))
+  Flight { ..flight, awaited: :register_ack(number, id) }
+}
+
+// ## The device's answers
+// One that isn't awaited is a late or repeated datagram, and is ignored.
+
+pub fn on_register_ack(
+  edit state: State,
+  edit effects: Effects,
+  session: SessionId,
+  number: TopicNumber,
+  id: MessageId,
+  code: ReturnCode,
+) {
+  flight = state.outboxes.flight(session) else return
+  if flight.awaited != :register_ack(number, id) { return }
+
+  if code is :accepted {
+    state.numbering.mark_given(session, number)
+  } else {
+    state.numbering.mark_declined(session, number)
+  }
+
+  resume(edit state, edit effects, session)
+}
+
+pub fn on_publish_ack(
+  edit state: State,
+  session: SessionId,
+  number: TopicNumber,
+  code: ReturnCode,
+) {
+  if code is :invalid_topic { state.numbering.mark_forgotten(session, number) }
+}

@@ -1,0 +1,82 @@
+import ./farm { connect_packet, farm_with, reading }
+
+test "each subscriber gets a reading under its own number for the topic" {
+  var farm = farm_with(["probe", "desk", "pump"])
+  expect farm.subscribe("desk", "grain/1") == 1 and farm.subscribe("desk", "soil/1") == 2
+  expect farm.subscribe("pump", "soil/1") == 1
+
+  farm.publish("probe", "soil/1", "dry")
+  expect farm.inbox("desk") == [reading(2, "dry")]
+  expect farm.inbox("pump") == [reading(1, "dry")]
+
+  _ = farm.send("pump", :unsubscribe(2, :filter("soil/1")))
+  farm.publish("probe", "soil/1", "wet")
+  expect farm.inbox("pump").is_empty()
+}
+
+test "a wildcard subscriber has to accept a topic's number before it's used" {
+  var farm = farm_with(["probe", "desk"])
+  _ = farm.subscribe("desk", "soil/+")
+  for (topic, payload) in [("soil/1", "a"), ("soil/1", "b"), ("soil/2", "c")] {
+    farm.publish("probe", topic, payload)
+  }
+
+  expect farm.inbox("desk") == [:register(1, 1, "soil/1")]
+  expect farm.send("desk", :register_ack(1, 9, :accepted)).is_empty()
+  expect farm.send("desk", :register_ack(9, 1, :accepted)).is_empty()
+  expect farm.send("desk", :register_ack(1, 1, :accepted))
+    == [reading(1, "a"), reading(1, "b"), :register(2, 2, "soil/2")]
+  expect farm.send("desk", :register_ack(1, 1, :accepted)).is_empty()
+  expect farm.send("desk", :register_ack(2, 2, :accepted)) == [reading(2, "c")]
+}
+
+test "a topic that a device registers during an introduction gets another number" {
+  var farm = farm_with(["probe", "desk"])
+  _ = farm.subscribe("desk", "#")
+  farm.publish("probe", "soil/1", "a")
+  expect farm.inbox("desk") == [:register(1, 1, "soil/1")]
+  expect farm.register("desk", "pump/1") == 2
+}
+
+test "a topic that's declined is skipped until the device asks for it" {
+  var farm = farm_with(["probe", "desk"])
+  _ = farm.subscribe("desk", "#")
+  for topic in ["soil/1", "soil/1", "soil/2"] { farm.publish("probe", topic, "a") }
+  _ = farm.inbox("desk")
+  expect farm.send("desk", :register_ack(1, 1, :congestion)) == [:register(2, 2, "soil/2")]
+  expect farm.send("desk", :register_ack(2, 2, :accepted)) == [reading(2, "a")]
+
+  expect farm.subscribe("desk", "soil/1") == 1
+  farm.publish("probe", "soil/1", "b")
+  expect farm.inbox("desk") == [reading(1, "b")]
+}
+
+test "a device that may have forgotten a number is told the same one again" {
+  var farm = farm_with(["probe", "desk"], is_clean: false)
+  expect farm.subscribe("desk", "soil/1") == 1
+  _ = farm.send("desk", each(connect_packet("desk", false), :publish_ack(1, 0, :invalid_topic)))
+
+  farm.publish("probe", "soil/1", "a")
+  expect farm.inbox("desk") == [:register(1, 1, "soil/1")]
+}
+
+test "an acceptance from before a device's restart doesn't count" {
+  var farm = farm_with(["probe", "desk"], is_clean: false)
+  _ = farm.subscribe("desk", "#")
+  farm.publish("probe", "soil/1", "a")
+  expect farm.inbox("desk") == [:register(1, 1, "soil/1")]
+
+  expect farm.send("desk", connect_packet("desk", is_clean: false))
+    == [:connect_ack(:accepted), :register(1, 2, "soil/1")]
+  expect farm.send("desk", :register_ack(1, 1, :accepted)).is_empty()
+}
+
+test "a reading with an unknown number or too large a payload is refused" {
+  var farm = farm_with(["probe"])
+  expect farm.send("probe", reading(1, "a")) == [:publish_ack(1, 0, :invalid_topic)]
+  farm.publish("probe", "soil/1", "a".repeat(1_024))
+  expect farm.send("probe", reading(1, "a".repeat(1_025))) == [:publish_ack(1, 0, :not_supported)]
+
+  farm.connect("probe")
+  expect farm.send("probe", reading(1, "a")) == [:publish_ack(1, 0, :invalid_topic)]
+}

@@ -1,0 +1,10 @@
+// A message as the broker keeps it, under its topic's name. A number only means something within
+// one session, so it's looked up as the message is sent.
+import ./packets { Qos }
+import ./topics { Topic }
+
+pub const max_payload_size = 1_024
+
+pub type Payload = List<u8> where it.size <= max_payload_size
+
+pub data Message { topic: Topic, payload: Payload, qos: Qos, retain: Bool }
