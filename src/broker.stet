@@ -56,13 +56,17 @@ fn serve(edit state: State, edit effects: Effects, session: SessionId, datagram:
   match packet {
     :register(_, id, name) => effects.send(peer, requests.register(edit state, session, id, name))
     :publish(publish) => requests.publish(edit state, edit effects, session, peer, publish)
+    :publish_release(id) => effects.send(peer, requests.release(edit state, session, id))
     :subscribe(id, target, qos) =>
       effects.send(peer, requests.subscribe(edit state, session, id, target, qos))
     :unsubscribe(id, target) =>
       effects.send(peer, requests.unsubscribe(edit state, session, id, target))
     :register_ack(number, id, code) =>
       delivery.on_register_ack(edit state, edit effects, session, number, id, code)
-    :publish_ack(number, _, code) => delivery.on_publish_ack(edit state, session, number, code)
+    :publish_ack(number, id, code) =>
+      delivery.on_publish_ack(edit state, edit effects, session, number, id, code)
+    :publish_received(id) => delivery.on_publish_received(edit state, edit effects, session, id)
+    :publish_complete(id) => delivery.on_publish_complete(edit state, edit effects, session, id)
     :ping(_) => effects.send(peer, :ping_response)
     :disconnect(_) => {
       connections.go_offline(edit state, session)

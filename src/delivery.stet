@@ -9,8 +9,9 @@ import ./sessions { SessionId }
 import ./state { State }
 
 pub fn publish(edit state: State, edit effects: Effects, message: Message) {
-  for session, _ in state.subscriptions.subscribers(message.topic) {
-    enqueue(edit state, edit effects, session, Message { ..message, retain: false })
+  live = Message { ..message, retain: false }
+  for session, qos in state.subscriptions.subscribers(message.topic) {
+    enqueue(edit state, edit effects, session, live.limited_to(qos))
     flush(edit state, edit effects, session)
   }
 }
@@ -46,18 +47,32 @@ fn send_step(
   peer: net.Peer,
   flight: Flight,
 ) -> Flight? {
+  if flight.awaited is :completion(id) {
+    effects.send(peer, :publish_release(id))
+    return flight
+  }
+
   if state.numbering.label_for(session, flight.message.topic) is some(label) {
-    return send_message(edit effects, peer, flight, label)
+    return send_message(edit state, edit effects, session, peer, flight, label)
   }
 
   if state.numbering.was_declined(session, flight.message.topic) { return none }
   introduce(edit state, edit effects, session, peer, flight)
 }
 
-fn send_message(edit effects: Effects, peer: net.Peer, flight: Flight, label: Label) -> Flight? {
-  Message { payload, retain, .. } = flight.message
-  effects.send(peer, :publish(Publish { label, payload, retain }))
-  none
+fn send_message(
+  edit state: State,
+  edit effects: Effects,
+  session: SessionId,
+  peer: net.Peer,
+  flight: Flight,
+  label: Label,
+) -> Flight? {
+  Message { payload, qos, retain, .. } = flight.message
+  id = if qos is :at_most_once { 0 } else { flight.id else state.outboxes.new_id(session) }
+  is_duplicate = flight.id is not none
+  effects.send(peer, :publish(Publish { label, payload, qos, id, retain, is_duplicate }))
+  if qos is :at_most_once { none } else { Flight { ..flight, awaited: :receipt(id), id } }
 }
 
 fn introduce(
@@ -103,9 +118,50 @@ pub fn on_register_ack(
 
 pub fn on_publish_ack(
   edit state: State,
+  edit effects: Effects,
   session: SessionId,
   number: TopicNumber,
+  id: MessageId,
   code: ReturnCode,
 ) {
   if code is :invalid_topic { state.numbering.mark_forgotten(session, number) }
+  flight = state.outboxes.flight(session) else return
+  if flight.awaited != :receipt(id) { return }
+
+  match code {
+    :accepted | :not_supported => state.outboxes.end_flight(session)
+
+    // Only one retry is immediate, or a device that kept refusing would be answered without pause.
+    :invalid_topic if not flight.has_bounced =>
+      state.outboxes.set_flight(session, Flight { ..flight, has_bounced: true })
+    :invalid_topic | :congestion => return  // It will be sent again later.
+  }
+
+  resume(edit state, edit effects, session)
+}
+
+pub fn on_publish_received(
+  edit state: State,
+  edit effects: Effects,
+  session: SessionId,
+  id: MessageId,
+) {
+  flight = state.outboxes.flight(session) else return
+  if flight.id != id or flight.awaited is :completion(_) { return }
+
+  state.outboxes.set_flight(session, Flight { ..flight, awaited: :completion(id) })
+  resume(edit state, edit effects, session)
+}
+
+pub fn on_publish_complete(
+  edit state: State,
+  edit effects: Effects,
+  session: SessionId,
+  id: MessageId,
+) {
+  flight = state.outboxes.flight(session) else return
+  if flight.awaited != :completion(id) { return }
+
+  state.outboxes.end_flight(session)
+  resume(edit state, edit effects, session)
 }

@@ -80,3 +80,93 @@ test "a reading with an unknown number or too large a payload is refused" {
   farm.connect("probe")
   expect farm.send("probe", reading(1, "a")) == [:publish_ack(1, 0, :invalid_topic)]
 }
+
+// ## QoS 1 and 2
+
+test "a subscriber gets one copy, at the lower of its best QoS and the publisher's" {
+  var farm = farm_with(["probe", "desk", "pump"])
+  _ = farm.subscribe("desk", "soil/1", :at_most_once)
+  _ = farm.subscribe("desk", "soil/#", :exactly_once)
+  _ = farm.subscribe("pump", "soil/1", :at_most_once)
+
+  farm.publish("probe", "soil/1", "a", :at_least_once)
+  expect farm.inbox("desk") == [reading(1, "a", :at_least_once, id: 1)]
+  expect farm.inbox("pump") == [reading(1, "a")]
+}
+
+test "a message waits until the one before it is acknowledged" {
+  var farm = farm_with(["probe", "desk"])
+  _ = farm.subscribe("desk", "soil/1", :at_least_once)
+  farm.publish("probe", "soil/1", "a", :at_least_once)
+  farm.publish("probe", "soil/1", "b")
+
+  expect farm.inbox("desk") == [reading(1, "a", :at_least_once, id: 1)]
+  expect farm.send("desk", :publish_ack(1, 2, :accepted)).is_empty()
+  expect farm.send("desk", :publish_ack(1, 1, :congestion)).is_empty()
+  expect farm.send("desk", :publish_ack(1, 1, :accepted)) == [reading(1, "b")]
+}
+
+test "a QoS 2 message is passed on once, however often it's repeated" {
+  var farm = farm_with(["probe", "desk"])
+  _ = farm.subscribe("desk", "soil/1")
+  packet = reading(farm.register("probe", "soil/1"), "a", :exactly_once, id: 5)
+  for _ in 0..2 { expect farm.send("probe", packet) == [:publish_received(5)] }
+  for _ in 0..2 {
+    expect farm.send("probe", :publish_release(5)) == [:publish_complete(5)]
+  }
+
+  expect farm.inbox("desk") == [reading(1, "a")]
+
+  farm.publish("probe", "soil/1", "b", :exactly_once)  // It has the same id.
+  expect farm.inbox("desk") == [reading(1, "b")]
+}
+
+test "a QoS 2 message that has been received is only released, even on a new connection" {
+  var farm = farm_with(["probe", "desk"], is_clean: false)
+  _ = farm.subscribe("desk", "soil/1", :exactly_once)
+  for payload in ["a", "b"] { farm.publish("probe", "soil/1", payload, :exactly_once) }
+
+  expect farm.inbox("desk") == [reading(1, "a", :exactly_once, id: 1)]
+  expect farm.send("desk", :publish_complete(1)).is_empty()
+  expect farm.send("desk", :publish_received(1)) == [:publish_release(1)]
+  expect farm.send("desk", connect_packet("desk", is_clean: false))
+    == [:connect_ack(:accepted), :publish_release(1)]
+  expect farm.send("desk", :publish_complete(1)) == [:register(1, 2, "soil/1")]
+}
+
+test "an unacknowledged message follows its introduction again on a new connection" {
+  var farm = farm_with(["probe", "desk"], is_clean: false)
+  _ = farm.subscribe("desk", "soil/1", :at_least_once)
+  farm.publish("probe", "soil/1", "a", :at_least_once)
+  _ = farm.inbox("desk")
+
+  expect farm.send("desk", connect_packet("desk", is_clean: false))
+    == [:connect_ack(:accepted), :register(1, 2, "soil/1")]
+  expect farm.send("desk", :register_ack(1, 2, :accepted))
+    == [reading(1, "a", :at_least_once, id: 1, is_duplicate: true)]
+}
+
+test "a message that's refused for its number is introduced again at once, but only once" {
+  var farm = farm_with(["probe", "desk"])
+  _ = farm.subscribe("desk", "soil/1", :at_least_once)
+  farm.publish("probe", "soil/1", "a", :at_least_once)
+  _ = farm.inbox("desk")
+
+  expect farm.send("desk", :publish_ack(1, 1, :invalid_topic)) == [:register(1, 2, "soil/1")]
+  expect farm.send("desk", :register_ack(1, 2, :accepted))
+    == [reading(1, "a", :at_least_once, id: 1, is_duplicate: true)]
+  expect farm.send("desk", :publish_ack(1, 1, :invalid_topic)).is_empty()
+}
+
+test "a persistent session collects QoS 1 and 2 messages while it's offline" {
+  var farm = farm_with(["probe", "desk"], is_clean: false)
+  _ = farm.subscribe("desk", "soil/1", :at_least_once)
+  _ = farm.send("desk", :disconnect(none))
+  farm.publish("probe", "soil/1", "a")
+  farm.publish("probe", "soil/1", "b", :at_least_once)
+
+  expect farm.send("desk", connect_packet("desk", is_clean: false))
+    == [:connect_ack(:accepted), :register(1, 1, "soil/1")]
+  expect farm.send("desk", :register_ack(1, 1, :accepted))
+    == [reading(1, "b", :at_least_once, id: 2)]
+}

@@ -2,7 +2,7 @@
 import net
 import ./broker { Event }
 import ./effects { Datagram, Effects }
-import ./packets { Connect, Packet, Publish, Qos, TopicNumber }
+import ./packets { Connect, MessageId, Packet, Publish, Qos, TopicNumber }
 import ./state { State }
 
 // Each name stands for an address, and by default it's the client id too.
@@ -72,12 +72,26 @@ pub fn farm_with(devices: [Str], is_clean: Bool = true) -> Farm {
   farm
 }
 
-pub fn reading(number: TopicNumber, payload: Str) -> Packet {
-  :publish(Publish { label: :number(number), payload: payload.bytes })
+pub fn reading(
+  number: TopicNumber,
+  payload: Str,
+  qos: Qos = :at_most_once,
+  id: MessageId = 0,
+  is_duplicate: Bool = false,
+) -> Packet {
+  :publish(Publish { label: :number(number), payload: payload.bytes, qos, id, is_duplicate })
 }
 
-// Registers the topic, and publishes to it.
-pub fn Farm.publish(edit self, device: Str, topic: Str, payload: Str) {
+// Registers the topic, publishes to it, and completes the exchange.
+pub fn Farm.publish(edit self, device: Str, topic: Str, payload: Str, qos: Qos = :at_most_once) {
   number = @register(device, topic)
-  expect @send(device, reading(number, payload)).is_empty()
+  replies = @send(device, reading(number, payload, qos, id: 5))
+  match qos {
+    :at_most_once => expect replies.is_empty()
+    :at_least_once => expect replies == [:publish_ack(number, 5, :accepted)]
+    :exactly_once => {
+      expect replies == [:publish_received(5)]
+      expect @send(device, :publish_release(5)) == [:publish_complete(5)]
+    }
+  }
 }

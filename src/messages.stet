@@ -8,3 +8,8 @@ pub const max_payload_size = 1_024
 pub type Payload = List<u8> where it.size <= max_payload_size
 
 pub data Message { topic: Topic, payload: Payload, qos: Qos, retain: Bool }
+
+// Returns the message as it goes to a subscriber who asked for this QoS.
+pub fn Message.limited_to(self, qos: Qos) -> Message {
+  Message { ..self, qos: if qos.level < @qos.level { qos } else { @qos } }
+}

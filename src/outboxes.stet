@@ -10,10 +10,19 @@ pub const max_backlog = 50_000
 const max_total_backlog = 500_000
 pub const few_messages = 16
 
-pub type Awaited = nothing | register_ack(number: TopicNumber, id: MessageId)
+pub type Awaited =
+  | nothing
+  | register_ack(number: TopicNumber, id: MessageId)
+  | receipt(MessageId)  // a PUBACK, or at QoS 2 a PUBREC
+  | completion(MessageId)
 
 // The message that's being sent, and how far it has got.
-pub data Flight { message: Message, awaited: Awaited = :nothing }
+pub data Flight {
+  message: Message,
+  awaited: Awaited = :nothing,
+  id: MessageId? = none,      // Once it has been sent, each repeat has to use the same id.
+  has_bounced: Bool = false,  // The device has refused it for an unknown number.
+}
 
 data LastId { id: MessageId }
 

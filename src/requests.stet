@@ -27,13 +27,27 @@ pub fn publish(
     return effects.send(peer, :publish_ack(request.label.field(), request.id, code))
   }
 
-  delivery.publish(edit state, edit effects, message)
+  var is_new = true
+  match request.qos {
+    :at_most_once => {}
+    :at_least_once => effects.send(peer, :publish_ack(request.label.field(), request.id, :accepted))
+    :exactly_once => {
+      is_new = state.sessions.update(session, sender => sender.receive_once(request.id))
+      effects.send(peer, :publish_received(request.id))
+    }
+  }
+
+  if is_new { delivery.publish(edit state, edit effects, message) }
+}
+
+pub fn release(edit state: State, session: SessionId, id: MessageId) -> Packet {
+  state.sessions.update(session, sender => sender.unreleased.retain(each => each != id))
+  :publish_complete(id)
 }
 
 fn message_in(state: State, session: SessionId, request: Publish) -> Message fails ReturnCode {
   topic = state.numbering.topic_of(session, request.label) else fail :invalid_topic
   payload = Payload.of(request.payload) else fail :not_supported
-  if request.qos is not :at_most_once { fail :not_supported }
   Message { topic, payload, qos: request.qos, retain: request.retain }
 }
 

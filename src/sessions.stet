@@ -1,9 +1,12 @@
 // Which devices the broker knows, and where each one is.
 import net
 import server/store
-import ./packets { Seconds }
+import ./packets { MessageId, Seconds }
 
 pub const max_sessions = 20_000
+
+// The protocol lets a device have one at a time, so the oldest of this many has been abandoned.
+const max_unreleased = 64
 
 // A clean connection starts a new session, which gets a new id.
 pub type SessionId = distinct Int
@@ -19,6 +22,15 @@ pub data Session {
   address: Text? = none,  // None while it's offline, or once another device has taken its address.
   keep_alive: Seconds = 0,
   is_persistent: Bool = false,
+  unreleased: List<MessageId> = [],  // QoS 2 messages that it has published, and may yet repeat
+}
+
+// Remembers a QoS 2 message until it's released, and returns false if it's a repeat.
+pub fn Session.receive_once(edit self, id: MessageId) -> Bool {
+  if @unreleased.has(id) { return false }
+  if @unreleased.size >= max_unreleased { _ = @unreleased.remove(0) }
+  @unreleased.push(id)
+  true
 }
 
 data SessionIndexes { client_id: store.Index<Text>, address: store.Index<Text> }
@@ -80,11 +92,12 @@ fn Sessions.add(edit self, client_id: ClientId) -> SessionId {
 }
 
 // Only writes the row if it changes, so that a ping doesn't have to wait for the disk.
-pub fn Sessions.update(edit self, id: SessionId, make_edit: fn(edit Session)) {
+pub fn Sessions.update<R: Owned>(edit self, id: SessionId, make_edit: fn(edit Session) -> R) -> R {
   before = @get(id)
   var after = copy before
-  make_edit(edit after)
+  outcome = make_edit(edit after)
   if after != before { @rows.put(id, after) }
+  outcome
 }
 
 pub fn Sessions.remove(edit self, id: SessionId) {
