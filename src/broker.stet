@@ -9,11 +9,12 @@ import ./state { State }
 
 const gateway_id = 1
 
-pub type Event = received(Datagram)
+pub type Event = received(Datagram) | unanswered(SessionId)
 
 pub fn handle(edit state: State, edit effects: Effects, event: Event) {
   match event {
     :received(datagram) => receive(edit state, edit effects, datagram)
+    :unanswered(session) => delivery.resume(edit state, edit effects, session)
   }
 }
 
@@ -30,6 +31,7 @@ fn receive(edit state: State, edit effects: Effects, datagram: Datagram) {
     return
   }
 
+  _ = effects.heard.add(session)
   if state.sessions.locate(session, peer) { delivery.resume(edit state, edit effects, session) }
   serve(edit state, edit effects, session, datagram)
 }

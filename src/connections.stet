@@ -9,6 +9,7 @@ import ./state { State }
 pub fn connect(edit state: State, edit effects: Effects, peer: net.Peer, request: Connect) {
   id = session_for(edit state, request) catch code { return effects.send(peer, :connect_ack(code)) }
 
+  _ = effects.heard.add(id)
   state.numbering.begin_connection(id)
   state.outboxes.begin_connection(id)
   _ = state.sessions.locate(id, peer)

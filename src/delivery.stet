@@ -34,6 +34,7 @@ pub fn resume(edit state: State, edit effects: Effects, session: SessionId) {
   peer = state.sessions.listening_at(session) else return
   while state.outboxes.take_next(session) is some(flight) {
     if send_step(edit state, edit effects, session, peer, flight) is some(unfinished) {
+      _ = effects.asked.add(session)
       return state.outboxes.set_flight(session, unfinished)
     }
   }

@@ -1,12 +1,15 @@
 // What the server has to do once a change has been saved.
 import net
 import ./packets { Packet }
+import ./sessions { SessionId }
 
 pub data Datagram { peer: net.Peer, packet: Packet }
 
 pub type Effects {
   pub readonly outgoing: List<Datagram> = [],
-  pub readonly dropped: Int = 0,  // messages that there was no room for
+  pub heard: Set<SessionId> = Set(),  // whose devices sent a packet
+  pub asked: Set<SessionId> = Set(),  // whose devices were sent one that needs an answer
+  pub readonly dropped: Int = 0,      // messages that there was no room for
 }
 
 pub fn Effects.new() -> Effects { Effects {} }

@@ -17,10 +17,10 @@ data Options is cli.Cli {
 }
 
 fn serve_until_stopped(address: net.Address) {
-  socket = net.listen_udp(address.host, address.port)
-  Console.line("listening on {address}")
   was_told_to_stop = tasks.cancel_when(
     () => {
+      socket = net.listen_udp(address.host, address.port)
+      Console.line("listening on {address}")
       server.serve(socket)
       tasks.is_canceled()
     },

@@ -1,7 +1,9 @@
 // These tests run the real main on a simulated network, disk and clock.
-import server/scenarios { checkpoint, power_loss, send_sigterm, start, udp_connect_to, write_bytes }
-import ./farm { connect_packet }
-import ./packets { Packet }
+import server/scenarios {
+  checkpoint, kill, power_loss, send_sigterm, start, udp_connect_to, write_bytes,
+}
+import ./farm { connect_packet, reading }
+import ./packets { Packet, Qos }
 
 with scenarios
 
@@ -32,6 +34,54 @@ fn send(device: Str, packet: Packet) -> Packet? {
 
 fn connect(device: Str) {
   expect send(device, connect_packet(device)) == :connect_ack(:accepted)
+}
+
+fn receive(device: Str, limit: Duration = 200ms) -> Packet? {
+  packets.decode(exchange(device, [], limit))
+}
+
+fn subscribe(device: Str, filter: Str, qos: Qos = :at_most_once) {
+  expect send(device, :subscribe(1, :filter(filter.bytes), qos))
+    is some(:subscribe_ack(_, 1, _, :accepted))
+}
+
+// The topic has to be the device's first.
+fn publish(device: Str, topic: Str, payload: Str) {
+  expect send(device, :register(0, 1, topic.bytes)) == :register_ack(1, 1, :accepted)
+  expect send(device, reading(1, payload, :at_least_once, id: 2)) == :publish_ack(1, 2, :accepted)
+}
+
+test "a packet that isn't answered is repeated five times, and again once the device speaks" {
+  with_broker(["probe", "desk"], () => {
+    for device in ["probe", "desk"] { connect(device) }
+    subscribe("desk", "#", :at_least_once)
+    publish("probe", "soil/1", "dry")
+
+    expect receive("desk") == :register(1, 1, "soil/1")
+    expect receive("desk", 9s) is none
+    for _ in 0..5 { expect receive("desk", 11s) == :register(1, 1, "soil/1") }
+    expect receive("desk", 20s) is none
+
+    expect send("desk", :ping([])) == :ping_response
+    expect receive("desk", 1s) == :register(1, 1, "soil/1")
+    expect send("desk", :register_ack(1, 1, :accepted)) == reading(1, "dry", :at_least_once, id: 2)
+    expect receive("desk", 11s) == reading(1, "dry", :at_least_once, id: 2, is_duplicate: true)
+    expect send("desk", :publish_ack(1, 2, :accepted)) is none
+    expect receive("desk", 30s) is none
+  })
+}
+
+test "after a restart, messages wait until their subscriber speaks" {
+  with_broker(["probe", "desk"], () => {
+    for device in ["probe", "desk"] { connect(device) }
+    subscribe("desk", "soil/1")
+    kill()
+    start([])
+
+    publish("probe", "soil/1", "dry")
+    expect send("desk", :ping([])) == reading(1, "dry")
+    expect receive("desk") == :ping_response
+  })
 }
 
 test "a device keeps its session and its numbers through a power failure" {

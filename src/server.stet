@@ -6,50 +6,79 @@ import server/rules
 import ./broker { Event }
 import ./effects { Datagram, Effects }
 import ./packets
+import ./retries { Retries }
 import ./state { database }
 
 const max_datagram_size = 65_536
 const max_batch_size = 1_024
 
-// Returns when it's canceled, or when the socket fails.
-pub fn serve(socket: net.Socket) {
-  var buffer = List<u8>()
-  while receive_batch(socket, edit buffer) is some(events) {
-    effects = save(events) catch e {
-      Log.line("can't save a change: {e}")
-      continue
-    }
+// How often the timers are looked at.
+const tick = 250ms
 
-    for datagram in effects.outgoing {
-      // A datagram that can't be sent is as good as lost, which the protocol allows for.
-      _ = Udp.reply(socket, datagram.peer, packets.encode(datagram.packet))
-    }
+type Server {
+  socket: net.Socket,
+  buffer: List<u8> = [],
+  retries: Retries = Retries(),
+  next_tick: MonotonicTime,
+}
+
+// Returns when it's canceled, or when the socket fails.
+pub fn serve(take socket: net.Socket) {
+  var server = Server { socket, next_tick: Clock.monotonic() }
+  while server.receive_batch() is some(events) {
+    server.run(events)
+    if Clock.monotonic() >= server.next_tick { server.check_timers() }
   }
 }
 
-// Waits for a datagram, and returns it along with the others that are waiting, so that one write
-// to the disk covers them all. Returns none if there will be no more.
-fn receive_batch(socket: net.Socket, edit buffer: List<u8>) -> List<Event>? {
+// Returns the datagrams that arrive before the next tick, as soon as there are any. One write to
+// the disk then covers them all. Returns none if there will be no more.
+fn Server.receive_batch(edit self) -> List<Event>? {
   var events = List<Event>()
-  buffer.clear()
-  var sender = match Udp.receive(socket, edit buffer, max_datagram_size) {
-    :ok(_, peer) => peer
-    :refused | :timed_out => return events
-    :closed | :canceled | :malformed => return none
+  first = tasks.limit_waits(
+    @next_tick - Clock.monotonic(),
+    () => Udp.receive(@socket, edit @buffer, max_datagram_size),
+  )
+  match first {
+    :ok(_, peer) => @parse_into(edit events, peer)
+    :canceled if tasks.is_canceled() => return none
+    :canceled | :timed_out | :refused => {}  // A wait with no time left counts as canceled.
+    :closed | :malformed => return none
   }
 
-  for count in 1..=max_batch_size {
-    if packets.decode(buffer) is some(packet) {
-      events.push(:received(Datagram { peer: sender, packet }))
-    }
-
-    if count == max_batch_size { break }
-    buffer.clear()
-    :ok(_, peer) = Udp.receive_now(socket, edit buffer, max_datagram_size) else break
-    sender = peer
+  for _ in 1..max_batch_size {
+    :ok(_, peer) = Udp.receive_now(@socket, edit @buffer, max_datagram_size) else break
+    @parse_into(edit events, peer)
   }
 
   events
+}
+
+// Empties the buffer. A datagram that isn't a packet gets no reply.
+fn Server.parse_into(edit self, edit events: List<Event>, peer: net.Peer) {
+  if packets.decode(@buffer) is some(packet) { events.push(:received(Datagram { peer, packet })) }
+  @buffer.clear()
+}
+
+fn Server.check_timers(edit self) {
+  now = Clock.monotonic()
+  @next_tick = now + tick
+  unanswered = @retries.take_due(now, session => database.state().outboxes.is_busy(session))
+  @run(unanswered.map(session => Event.unanswered(session)))
+}
+
+fn Server.run(edit self, events: [Event]) {
+  if events.is_empty() { return }
+  effects = save(events) catch e { return Log.line("can't save a change: {e}") }
+
+  for datagram in effects.outgoing {
+    // A datagram that can't be sent is as good as lost, which the protocol allows for.
+    _ = Udp.reply(@socket, datagram.peer, packets.encode(datagram.packet))
+  }
+
+  now = Clock.monotonic()
+  for session in effects.heard { @retries.heard(session) }
+  for session in effects.asked { @retries.asked(session, now) }
 }
 
 fn save(events: [Event]) -> Effects {
