@@ -6,15 +6,17 @@ import ./packets { Packet }
 import ./requests
 import ./sessions { SessionId }
 import ./state { State }
+import ./wills
 
 const gateway_id = 1
 
-pub type Event = received(Datagram) | unanswered(SessionId)
+pub type Event = received(Datagram) | unanswered(SessionId) | overdue(SessionId)
 
 pub fn handle(edit state: State, edit effects: Effects, event: Event) {
   match event {
     :received(datagram) => receive(edit state, edit effects, datagram)
     :unanswered(session) => delivery.resume(edit state, edit effects, session)
+    :overdue(session) => connections.announce_lost(edit state, edit effects, session)
   }
 }
 
@@ -33,6 +35,10 @@ fn receive(edit state: State, edit effects: Effects, datagram: Datagram) {
 
   _ = effects.heard.add(session)
   if state.sessions.locate(session, peer) { delivery.resume(edit state, edit effects, session) }
+  if state.sessions.get(session).phase.is_joining() and is_request(packet) {
+    return effects.send(peer, :disconnect(none))  // It has to finish connecting first.
+  }
+
   serve(edit state, edit effects, session, datagram)
 }
 
@@ -69,6 +75,12 @@ fn serve(edit state: State, edit effects: Effects, session: SessionId, datagram:
       delivery.on_publish_ack(edit state, edit effects, session, number, id, code)
     :publish_received(id) => delivery.on_publish_received(edit state, edit effects, session, id)
     :publish_complete(id) => delivery.on_publish_complete(edit state, edit effects, session, id)
+    :will_topic(topic) => wills.on_topic(edit state, edit effects, session, peer, topic)
+    :will_message(bytes) => wills.on_message(edit state, edit effects, session, peer, bytes)
+    :will_topic_update(topic) =>
+      effects.send(peer, :will_topic_response(wills.update_topic(edit state, session, topic)))
+    :will_message_update(bytes) =>
+      effects.send(peer, :will_message_response(wills.update_message(edit state, session, bytes)))
     :ping(_) => effects.send(peer, :ping_response)
     :disconnect(_) => {
       connections.go_offline(edit state, session)

@@ -14,11 +14,17 @@ pub fn connect(edit state: State, edit effects: Effects, peer: net.Peer, request
   state.outboxes.begin_connection(id)
   _ = state.sessions.locate(id, peer)
   state.sessions.update(id, session => {
-    session.phase = :active
     session.keep_alive = request.keep_alive
     session.is_persistent = not request.is_clean
   })
 
+  if not request.has_will { return accept(edit state, edit effects, id, peer) }
+  state.sessions.set_phase(id, :awaiting_will_topic)
+  effects.send(peer, :will_topic_request)
+}
+
+pub fn accept(edit state: State, edit effects: Effects, id: SessionId, peer: net.Peer) {
+  state.sessions.set_phase(id, :active)
   effects.send(peer, :connect_ack(:accepted))
   delivery.resume(edit state, edit effects, id)
 }
@@ -35,12 +41,23 @@ fn session_for(edit state: State, request: Connect) -> SessionId fails ReturnCod
 
   id = state.sessions.replace(previous)
   state.numbering.continue_from(id, previous)
+  if request.has_will and state.wills.get(previous) is some(will) { state.wills.put(id, will) }
   state.end_session(previous)
   id
+}
+
+// Does nothing if the session has ended, or its device has said goodbye.
+pub fn announce_lost(edit state: State, edit effects: Effects, id: SessionId) {
+  session = state.sessions.find(id) else return
+  if session.phase is :offline { return }
+
+  will = state.wills.get(id)
+  go_offline(edit state, id)
+  if will is some(message) { delivery.publish(edit state, edit effects, message) }
 }
 
 pub fn go_offline(edit state: State, id: SessionId) {
   if not state.sessions.get(id).is_persistent { return state.end_session(id) }
   state.sessions.forget_address(id)
-  state.sessions.update(id, session => { session.phase = :offline })
+  state.sessions.set_phase(id, :offline)
 }

@@ -2,7 +2,7 @@
 import net
 import ./broker { Event }
 import ./effects { Datagram, Effects }
-import ./packets { Connect, MessageId, Packet, Publish, Qos, TopicNumber }
+import ./packets { Connect, MessageId, Packet, Publish, Qos, TopicNumber, WillTopic }
 import ./state { State }
 
 // Each name stands for an address, and by default it's the client id too.
@@ -94,4 +94,13 @@ pub fn Farm.publish(edit self, device: Str, topic: Str, payload: Str, qos: Qos =
       expect @send(device, :publish_release(5)) == [:publish_complete(5)]
     }
   }
+}
+
+pub fn will_topic(name: Str) -> WillTopic {
+  WillTopic { name: name.bytes, qos: :at_most_once, retain: false }
+}
+
+// Acts as if the device's timer had run out.
+pub fn Farm.time_out(edit self, device: Str) {
+  @handle(:overdue(@state.sessions.named(device) else panic("{device} has no session")))
 }

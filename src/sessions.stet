@@ -1,6 +1,7 @@
 // Which devices the broker knows, and where each one is.
 import net
 import server/store
+import ./messages { Message }
 import ./packets { MessageId, Seconds }
 
 pub const max_sessions = 20_000
@@ -14,7 +15,9 @@ pub type SessionId = distinct Int
 // The protocol asks for up to 23 characters, but many clients use longer ids.
 pub type ClientId = Text where 1 <= it.size <= 255
 
-pub type Phase = offline | active
+pub type Phase = offline | awaiting_will_topic | awaiting_will_message(draft: Message) | active
+
+pub fn Phase.is_joining(self) -> Bool { self is :awaiting_will_topic | :awaiting_will_message(_) }
 
 pub data Session {
   client_id: ClientId,
@@ -53,6 +56,8 @@ pub type Sessions {
 pub Sessions is store.Tables
 
 pub fn Sessions.new() -> Sessions { Sessions {} }
+
+pub fn Sessions.find(self, id: SessionId) -> Session? { @rows.get(id) }
 
 pub fn Sessions.get(self, id: SessionId) -> Session {
   @rows.get(id) else panic("a session's id isn't used after it ends")
@@ -98,6 +103,10 @@ pub fn Sessions.update<R: Owned>(edit self, id: SessionId, make_edit: fn(edit Se
   outcome = make_edit(edit after)
   if after != before { @rows.put(id, after) }
   outcome
+}
+
+pub fn Sessions.set_phase(edit self, id: SessionId, phase: Phase) {
+  @update(id, session => { session.phase = phase })
 }
 
 pub fn Sessions.remove(edit self, id: SessionId) {

@@ -1,6 +1,7 @@
 // All that the broker saves.
 import server/saved_state
 import server/store
+import ./messages { Message }
 import ./numbering { Numbering }
 import ./outboxes { Outboxes }
 import ./sessions { SessionId, Sessions }
@@ -11,6 +12,7 @@ pub type State {
   pub numbering: Numbering = Numbering(),
   pub subscriptions: Subscriptions = Subscriptions(),
   pub outboxes: Outboxes = Outboxes(),
+  pub wills: store.Table<SessionId, Message> = store.Table(),
 }
 
 pub State is store.Tables
@@ -26,4 +28,5 @@ pub fn State.end_session(edit self, id: SessionId) {
   @numbering.remove_session(id)
   @outboxes.remove_session(id)
   @subscriptions.remove_session(id)
+  @wills.remove(id)
 }
