@@ -33,7 +33,7 @@ fn receive(edit state: State, edit effects: Effects, datagram: Datagram) {
     return
   }
 
-  _ = effects.heard.add(session)
+  _ = effects.touched.add(session)
   if state.sessions.locate(session, peer) { delivery.resume(edit state, edit effects, session) }
   if state.sessions.get(session).phase.is_joining() and is_request(packet) {
     return effects.send(peer, :disconnect(none))  // It has to finish connecting first.

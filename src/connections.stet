@@ -7,9 +7,11 @@ import ./sessions { ClientId, SessionId }
 import ./state { State }
 
 pub fn connect(edit state: State, edit effects: Effects, peer: net.Peer, request: Connect) {
-  id = session_for(edit state, request) catch code { return effects.send(peer, :connect_ack(code)) }
+  id = session_for(edit state, edit effects, request) catch code {
+    return effects.send(peer, :connect_ack(code))
+  }
 
-  _ = effects.heard.add(id)
+  _ = effects.touched.add(id)
   state.numbering.begin_connection(id)
   state.outboxes.begin_connection(id)
   _ = state.sessions.locate(id, peer)
@@ -30,7 +32,8 @@ pub fn accept(edit state: State, edit effects: Effects, id: SessionId, peer: net
 }
 
 // Resumes the device's session, or starts one.
-fn session_for(edit state: State, request: Connect) -> SessionId fails ReturnCode {
+fn session_for(edit state: State, edit effects: Effects, request: Connect) -> SessionId
+    fails ReturnCode {
   name = request.client_id.utf8() else fail :not_supported
   client_id = ClientId.of(name) else fail :not_supported
   previous = state.sessions.named(client_id) else {
@@ -43,11 +46,13 @@ fn session_for(edit state: State, request: Connect) -> SessionId fails ReturnCod
   state.numbering.continue_from(id, previous)
   if request.has_will and state.wills.get(previous) is some(will) { state.wills.put(id, will) }
   state.end_session(previous)
+  _ = effects.touched.add(previous)
   id
 }
 
 // Does nothing if the session has ended, or its device has said goodbye.
 pub fn announce_lost(edit state: State, edit effects: Effects, id: SessionId) {
+  _ = effects.touched.add(id)
   session = state.sessions.find(id) else return
   if session.phase is :offline { return }
 

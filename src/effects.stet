@@ -7,9 +7,9 @@ pub data Datagram { peer: net.Peer, packet: Packet }
 
 pub type Effects {
   pub readonly outgoing: List<Datagram> = [],
-  pub heard: Set<SessionId> = Set(),  // whose devices sent a packet
-  pub asked: Set<SessionId> = Set(),  // whose devices were sent one that needs an answer
-  pub readonly dropped: Int = 0,      // messages that there was no room for
+  pub touched: Set<SessionId> = Set(),  // whose devices were heard from, or which have ended
+  pub asked: Set<SessionId> = Set(),    // whose devices were sent one that needs an answer
+  pub readonly dropped: Int = 0,        // messages that there was no room for
 }
 
 pub fn Effects.new() -> Effects { Effects {} }

@@ -1,9 +1,9 @@
 // These tests run the real main on a simulated network, disk and clock.
 import server/scenarios {
-  checkpoint, kill, power_loss, send_sigterm, start, udp_connect_to, write_bytes,
+  checkpoint, kill, power_loss, send_sigterm, start, udp_connect_to, wait, write_bytes,
 }
-import ./farm { connect_packet, reading }
-import ./packets { Packet, Qos }
+import ./farm { connect_packet, reading, will_topic }
+import ./packets { Connect, Packet, Qos }
 
 with scenarios
 
@@ -93,6 +93,47 @@ test "a device keeps its session and its numbers through a power failure" {
     start([])
     expect send("probe", :register(0, 2, "soil/2")) == :register_ack(2, 2, :accepted)
     expect send("probe", :register(0, 3, "soil/1")) == :register_ack(1, 3, :accepted)
+  })
+}
+
+// ## Lost devices
+
+// The probe has a keep-alive of a minute and a will, and the desk waits for that will forever.
+fn with_watched_probe(scene: fn()) {
+  with_broker(["probe", "desk"], () => {
+    desk = Connect { client_id: "desk", keep_alive: 0, is_clean: true, has_will: false }
+    expect send("desk", :connect(desk)) == :connect_ack(:accepted)
+    subscribe("desk", "lost/probe")
+
+    expect send("probe", connect_packet("probe", has_will: true)) == :will_topic_request
+    expect send("probe", :will_topic(will_topic("lost/probe"))) == :will_message_request
+    expect send("probe", :will_message("bye")) == :connect_ack(:accepted)
+    scene()
+  })
+}
+
+// Expects the will once, within about a second of this long from now.
+fn expect_will_after(silence: Duration) {
+  expect receive("desk", silence - 1s) is none
+  expect receive("desk", 2s) == reading(1, "bye")
+  expect receive("desk", 100s) is none
+}
+
+test "a device is announced as lost once it's silent for half as long again as its keep-alive" {
+  with_watched_probe(() => {
+    expect receive("desk", 89s) is none
+    expect send("probe", :ping([])) == :ping_response
+    expect_will_after(90s)
+  })
+}
+
+test "a device that never comes back after the broker's restart is announced too" {
+  with_watched_probe(() => {
+    kill()
+    wait(1h)
+    start([])
+    expect send("desk", :ping([])) == :ping_response
+    expect_will_after(90s)
   })
 }
 

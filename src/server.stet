@@ -7,6 +7,8 @@ import ./broker { Event }
 import ./effects { Datagram, Effects }
 import ./packets
 import ./retries { Retries }
+import ./sessions { SessionId }
+import ./silences { Silences }
 import ./state { database }
 
 const max_datagram_size = 65_536
@@ -19,12 +21,16 @@ type Server {
   socket: net.Socket,
   buffer: List<u8> = [],
   retries: Retries = Retries(),
+  silences: Silences = Silences(),
   next_tick: MonotonicTime,
+  heard_until: MonotonicTime,  // Every datagram that arrived before this has been read.
 }
 
 // Returns when it's canceled, or when the socket fails.
 pub fn serve(take socket: net.Socket) {
-  var server = Server { socket, next_tick: Clock.monotonic() }
+  now = Clock.monotonic()
+  var server = Server { socket, next_tick: now, heard_until: now }
+  server.restart_silences(database.state().sessions.ids())
   while server.receive_batch() is some(events) {
     server.run(events)
     if Clock.monotonic() >= server.next_tick { server.check_timers() }
@@ -35,8 +41,9 @@ pub fn serve(take socket: net.Socket) {
 // the disk then covers them all. Returns none if there will be no more.
 fn Server.receive_batch(edit self) -> List<Event>? {
   var events = List<Event>()
+  began = Clock.monotonic()
   first = tasks.limit_waits(
-    @next_tick - Clock.monotonic(),
+    @next_tick - began,
     () => Udp.receive(@socket, edit @buffer, max_datagram_size),
   )
   match first {
@@ -47,7 +54,11 @@ fn Server.receive_batch(edit self) -> List<Event>? {
   }
 
   for _ in 1..max_batch_size {
-    :ok(_, peer) = Udp.receive_now(@socket, edit @buffer, max_datagram_size) else break
+    :ok(_, peer) = Udp.receive_now(@socket, edit @buffer, max_datagram_size) else {
+      @heard_until = began
+      break
+    }
+
     @parse_into(edit events, peer)
   }
 
@@ -65,6 +76,15 @@ fn Server.check_timers(edit self) {
   @next_tick = now + tick
   unanswered = @retries.take_due(now, session => database.state().outboxes.is_busy(session))
   @run(unanswered.map(session => Event.unanswered(session)))
+  @run(@silences.overdue(@heard_until).map(session => Event.overdue(session)))
+}
+
+fn Server.restart_silences(edit self, sessions: [SessionId]) {
+  now = Clock.monotonic()
+  state = database.state()
+  for id in sessions {
+    @silences.restart(id, state.sessions.find(id)?.declared_silence(), now)
+  }
 }
 
 fn Server.run(edit self, events: [Event]) {
@@ -76,8 +96,10 @@ fn Server.run(edit self, events: [Event]) {
     _ = Udp.reply(@socket, datagram.peer, packets.encode(datagram.packet))
   }
 
+  // A device times its silence from the reply, so the broker mustn't start any sooner.
+  @restart_silences(effects.touched.keys())
   now = Clock.monotonic()
-  for session in effects.heard { @retries.heard(session) }
+  for session in effects.touched { @retries.heard(session) }
   for session in effects.asked { @retries.asked(session, now) }
 }
 

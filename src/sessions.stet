@@ -9,6 +9,9 @@ pub const max_sessions = 20_000
 // The protocol lets a device have one at a time, so the oldest of this many has been abandoned.
 const max_unreleased = 64
 
+// Long enough for an exchange to get through even if its packets have to be repeated.
+const exchange_time = 1m
+
 // A clean connection starts a new session, which gets a new id.
 pub type SessionId = distinct Int
 
@@ -26,6 +29,16 @@ pub data Session {
   keep_alive: Seconds = 0,
   is_persistent: Bool = false,
   unreleased: List<MessageId> = [],  // QoS 2 messages that it has published, and may yet repeat
+}
+
+// Returns how long the device may stay silent, or none if there's no limit.
+pub fn Session.declared_silence(self) -> Duration? {
+  keep_alive = Duration.from_seconds(@keep_alive)
+  match @phase {
+    :offline => none
+    :awaiting_will_topic | :awaiting_will_message(_) => max(keep_alive, exchange_time)
+    :active => if @keep_alive == 0 { none } else { keep_alive }
+  }
 }
 
 // Remembers a QoS 2 message until it's released, and returns false if it's a repeat.
@@ -56,6 +69,8 @@ pub type Sessions {
 pub Sessions is store.Tables
 
 pub fn Sessions.new() -> Sessions { Sessions {} }
+
+pub fn Sessions.ids(self) -> List<SessionId> { @rows.all().keys() }
 
 pub fn Sessions.find(self, id: SessionId) -> Session? { @rows.get(id) }
 

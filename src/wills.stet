@@ -39,7 +39,7 @@ pub fn on_message(
   edit effects: Effects,
   session: SessionId,
   peer: net.Peer,
-  bytes: [u8],
+  take bytes: List<u8>,
 ) {
   match state.sessions.get(session).phase {
     :awaiting_will_message(draft) => {
@@ -71,7 +71,7 @@ pub fn update_topic(edit state: State, session: SessionId, topic: WillTopic?) ->
   :accepted
 }
 
-pub fn update_message(edit state: State, session: SessionId, bytes: [u8]) -> ReturnCode {
+pub fn update_message(edit state: State, session: SessionId, take bytes: List<u8>) -> ReturnCode {
   payload = Payload.of(bytes) else return :not_supported
   has_will = state.wills.update(session, will => { will.payload = payload })
   if has_will { :accepted } else { :not_supported }

@@ -1,0 +1,36 @@
+// How long each device has been silent, and which have overstayed. None of this is saved, since the
+// broker can't hear a device while it's down.
+import ./sessions { SessionId }
+
+// The protocol recommends 50% up to a minute, and 10% beyond that. The 30 s in between keeps a
+// longer silence from ending sooner than a shorter one.
+fn tolerance(declared: Duration) -> Duration { max(min(declared / 2, 30s), declared / 10) }
+
+data Silence { since: MonotonicTime, declared: Duration }
+
+fn Silence.is_overstayed(self, now: MonotonicTime) -> Bool {
+  now > @since + @declared + tolerance(@declared)
+}
+
+pub type Silences { watched: Map<SessionId, Silence> = Map() }
+
+pub fn Silences.new() -> Silences { Silences {} }
+
+// Starts the device's silence afresh. With no declared length, it may last forever.
+pub fn Silences.restart(edit self, session: SessionId, declared: Duration?, now: MonotonicTime) {
+  match declared {
+    some(length) => @watched[session] = Silence { since: now, declared: length }
+    none => _ = @watched.swap_remove(session)
+  }
+}
+
+// Every datagram that arrived before `heard_until` has to have been handled, or a device that
+// woke in time could be taken for lost.
+pub fn Silences.overdue(self, heard_until: MonotonicTime) -> List<SessionId> {
+  var found = List<SessionId>()
+  for session, silence in @watched {
+    if silence.is_overstayed(heard_until) { found.push(session) }
+  }
+
+  found
+}
