@@ -29,21 +29,32 @@ fn receive(edit state: State, edit effects: Effects, datagram: Datagram) {
   }
 
   session = sender_of(state, datagram) else {
+    state.sessions.vacate(peer)
     if is_request(packet) { effects.send(peer, :disconnect(none)) }  // It has to connect first.
     return
   }
 
   _ = effects.touched.add(session)
-  if state.sessions.locate(session, peer) { delivery.resume(edit state, edit effects, session) }
-  if state.sessions.get(session).phase.is_joining() and is_request(packet) {
+  is_newly_reachable = state.sessions.locate(session, peer)
+  phase = state.sessions.get(session).phase
+  if phase.is_joining() and is_request(packet) {
     return effects.send(peer, :disconnect(none))  // It has to finish connecting first.
   }
 
+  if is_newly_reachable and phase is :active { delivery.resume(edit state, edit effects, session) }
   serve(edit state, edit effects, session, datagram)
 }
 
-// Returns the connected device that sent this.
-fn sender_of(state: State, datagram: Datagram) -> SessionId? { state.sessions.at(datagram.peer) }
+// Returns the connected device that sent this. One that wakes says who it is, since its address may
+// have changed while it slept.
+fn sender_of(state: State, datagram: Datagram) -> SessionId? {
+  if datagram.packet is :ping(client_id) and not client_id.is_empty() {
+    session = try state.sessions.named(try client_id.utf8())
+    return if state.sessions.get(session).phase is :offline { none } else { session }
+  }
+
+  state.sessions.at(datagram.peer)
+}
 
 // A stranger's other packets get no reply, so that two brokers can't be set to answer each other
 // forever.
@@ -81,9 +92,9 @@ fn serve(edit state: State, edit effects: Effects, session: SessionId, datagram:
       effects.send(peer, :will_topic_response(wills.update_topic(edit state, session, topic)))
     :will_message_update(bytes) =>
       effects.send(peer, :will_message_response(wills.update_message(edit state, session, bytes)))
-    :ping(_) => effects.send(peer, :ping_response)
-    :disconnect(_) => {
-      connections.go_offline(edit state, session)
+    :ping(_) => connections.ping(edit state, edit effects, session, peer)
+    :disconnect(sleep) => {
+      connections.disconnect(edit state, session, sleep)
       effects.send(peer, :disconnect(none))
     }
     else => {}

@@ -2,7 +2,7 @@
 import net
 import ./delivery
 import ./effects { Effects }
-import ./packets { Connect, ReturnCode }
+import ./packets { Connect, ReturnCode, Seconds }
 import ./sessions { ClientId, SessionId }
 import ./state { State }
 
@@ -48,6 +48,24 @@ fn session_for(edit state: State, edit effects: Effects, request: Connect) -> Se
   state.end_session(previous)
   _ = effects.touched.add(previous)
   id
+}
+
+// A ping from a sleeping device asks for its messages.
+pub fn ping(edit state: State, edit effects: Effects, id: SessionId, peer: net.Peer) {
+  if state.sessions.get(id).phase.sleep() is some(sleep) and not state.outboxes.is_empty(id) {
+    state.sessions.set_phase(id, :awake(sleep, state.outboxes.pushed))
+    return delivery.resume(edit state, edit effects, id)
+  }
+
+  effects.send(peer, :ping_response)
+}
+
+pub fn disconnect(edit state: State, id: SessionId, sleep: Seconds?) {
+  if sleep is some(seconds) and seconds > 0 {
+    state.sessions.set_phase(id, :asleep(seconds))
+  } else {
+    go_offline(edit state, id)
+  }
 }
 
 // Does nothing if the session has ended, or its device has said goodbye.

@@ -1,4 +1,4 @@
-import ./farm { Farm, connect_packet }
+import ./farm { Farm, connect_packet, farm_with, reading }
 
 test "a device that looks for a gateway is answered" {
   var farm = Farm()
@@ -43,4 +43,87 @@ test "a full broker refuses new devices, but not the ones that it knows" {
 
   expect farm.send("late", connect_packet("late")) == [:connect_ack(:congestion)]
   farm.connect("probe")
+}
+
+// ## Sleep
+
+// The valve is asleep, and knows "valve/1" as 1.
+fn farm_with_sleeper() -> Farm {
+  var farm = farm_with(["desk", "valve"])
+  _ = farm.subscribe("valve", "valve/1", :at_least_once)
+  _ = farm.subscribe("valve", "all/#")
+  farm.sleep("valve")
+  farm
+}
+
+test "a sleeping device's messages are held until it wakes, and then it's sent back to sleep" {
+  var farm = farm_with_sleeper()
+  expect farm.wake("valve") == [:ping_response]
+  farm.publish("desk", "valve/1", "open", :at_least_once)
+  farm.publish("desk", "all/time", "noon")
+  expect farm.inbox("valve").is_empty()
+
+  expect farm.wake("valve") == [reading(1, "open", :at_least_once, id: 1)]
+  expect farm.send("valve", :publish_ack(1, 1, :accepted)) == [:register(2, 2, "all/time")]
+  expect farm.send("valve", :register_ack(2, 2, :accepted)) == [reading(2, "noon"), :ping_response]
+
+  farm.publish("desk", "all/time", "one")
+  expect farm.inbox("valve").is_empty()
+  expect farm.wake("valve") == [reading(2, "one"), :ping_response]
+}
+
+test "only the newest 16 messages are held" {
+  var farm = farm_with_sleeper()
+  for i in 0..20 { farm.publish("desk", "valve/1", "{i}") }
+  expect farm.wake("valve") == List.filled_by(16, i => reading(1, "{i + 4}")) + [:ping_response]
+}
+
+test "a message that arrives while a device is awake waits for its next waking" {
+  var farm = farm_with_sleeper()
+  farm.publish("desk", "valve/1", "open", :at_least_once)
+  _ = farm.wake("valve")
+  farm.publish("desk", "valve/1", "shut")
+
+  expect farm.send("valve", :publish_ack(1, 1, :accepted)) == [:ping_response]
+  expect farm.wake("valve") == [reading(1, "shut"), :ping_response]
+}
+
+test "a message that a device slept through is sent again when it next wakes" {
+  var farm = farm_with_sleeper()
+  farm.publish("desk", "valve/1", "open", :at_least_once)
+  _ = farm.wake("valve")
+  if each(true, false) { farm.sleep("valve") }
+  expect farm.wake("valve") == [reading(1, "open", :at_least_once, id: 1, is_duplicate: true)]
+}
+
+test "a device can wake at a new address, even if another has taken its old one" {
+  var farm = farm_with_sleeper()
+  _ = farm.send("valve", connect_packet("newcomer"))
+  farm.publish("desk", "valve/1", "open")
+
+  expect farm.send("valve", :ping([])) == [:ping_response]
+  expect farm.send("moved", :ping("valve")) == [reading(1, "open"), :ping_response]
+}
+
+test "a stranger that wakes at a device's address isn't sent that device's messages" {
+  var farm = farm_with(["desk", "valve"])
+  _ = farm.subscribe("valve", "valve/1")
+  expect farm.send("valve", :ping("stranger")) == [:disconnect(none)]
+  farm.publish("desk", "valve/1", "open")
+  expect farm.inbox("valve").is_empty()
+}
+
+test "a sleeping device that connects again gets its held messages" {
+  var farm = farm_with_sleeper()
+  farm.publish("desk", "valve/1", "open")
+  expect farm.send("valve", connect_packet("valve", is_clean: false))
+    == [:connect_ack(:accepted), :register(1, 1, "valve/1")]
+}
+
+test "a sleep of no length is a goodbye, and a device that was lost has to connect again" {
+  var farm = farm_with(["a", "b"], is_clean: each(true, false))
+  expect farm.send("a", :disconnect(0)) == [:disconnect(none)]
+  farm.sleep("b")
+  farm.time_out("b")
+  for device in ["a", "b"] { expect farm.wake(device) == [:disconnect(none)] }
 }

@@ -17,8 +17,10 @@ pub fn publish(edit state: State, edit effects: Effects, message: Message) {
 }
 
 fn enqueue(edit state: State, edit effects: Effects, session: SessionId, take message: Message) {
-  if state.sessions.get(session).phase is :offline and message.qos is :at_most_once { return }
-  effects.count_dropped(state.outboxes.push(session, message, outboxes.max_backlog))
+  phase = state.sessions.get(session).phase
+  if phase is :offline and message.qos is :at_most_once { return }
+  room = if phase.sleep() is none { outboxes.max_backlog } else { outboxes.few_messages }
+  effects.count_dropped(state.outboxes.push(session, message, room))
 }
 
 // ## Sending
@@ -32,11 +34,21 @@ pub fn flush(edit state: State, edit effects: Effects, session: SessionId) {
 // goes on through the outbox until a packet needs an answer.
 pub fn resume(edit state: State, edit effects: Effects, session: SessionId) {
   peer = state.sessions.listening_at(session) else return
-  while state.outboxes.take_next(session) is some(flight) {
+  phase = state.sessions.get(session).phase
+
+  // Newer messages wait for the next waking, or a busy topic could keep a device from ever
+  // sleeping.
+  last = if phase is :awake(_, last_held) { last_held } else { state.outboxes.pushed }
+  while state.outboxes.take_next(session, last) is some(flight) {
     if send_step(edit state, edit effects, session, peer, flight) is some(unfinished) {
       _ = effects.asked.add(session)
       return state.outboxes.set_flight(session, unfinished)
     }
+  }
+
+  if phase is :awake(sleep, _) {
+    state.sessions.set_phase(session, :asleep(sleep))
+    effects.send(peer, :ping_response)  // This sends it back to sleep.
   }
 }
 

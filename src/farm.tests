@@ -104,3 +104,9 @@ pub fn will_topic(name: Str) -> WillTopic {
 pub fn Farm.time_out(edit self, device: Str) {
   @handle(:overdue(@state.sessions.named(device) else panic("{device} has no session")))
 }
+
+pub fn Farm.sleep(edit self, device: Str) {
+  expect @send(device, :disconnect(600)) == [:disconnect(none)]
+}
+
+pub fn Farm.wake(edit self, device: Str) -> List<Packet> { @send(device, :ping(device.bytes)) }

@@ -1,6 +1,6 @@
 // These tests run the real main on a simulated network, disk and clock.
 import server/scenarios {
-  checkpoint, kill, power_loss, send_sigterm, start, udp_connect_to, wait, write_bytes,
+  checkpoint, kill, move_clock, power_loss, send_sigterm, start, udp_connect_to, wait, write_bytes,
 }
 import ./farm { connect_packet, reading, will_topic }
 import ./packets { Connect, Packet, Qos }
@@ -134,6 +134,60 @@ test "a device that never comes back after the broker's restart is announced too
     start([])
     expect send("desk", :ping([])) == :ping_response
     expect_will_after(90s)
+  })
+}
+
+fn sleep_for(seconds: u16) {
+  expect send("probe", :disconnect(seconds)) == :disconnect(none)
+}
+
+fn wake() { expect send("probe", :ping("probe")) == :ping_response }
+
+test "a device that wakes in time isn't announced, and one that oversleeps is" {
+  with_watched_probe(() => {
+    sleep_for(200)
+    for _ in 0..3 {
+      expect receive("desk", 200s) is none
+      wake()
+    }
+
+    expect_will_after(230s)
+  })
+}
+
+test "a device that wakes while the broker is down gets a whole sleep to be heard again" {
+  with_watched_probe(() => {
+    sleep_for(200)
+    wait(195s)
+    power_loss()
+    wait(10s)
+    start([])
+
+    expect send("desk", :ping([])) == :ping_response
+    expect receive("desk", 200s) is none
+    wake()
+  })
+}
+
+test "a device that's waiting for a lost packet after a short sleep isn't announced" {
+  with_watched_probe(() => {
+    subscribe("probe", "orders", :at_least_once)
+    sleep_for(2)
+    expect send("desk", :register(0, 1, "orders")) == :register_ack(2, 1, :accepted)
+    _ = send("desk", reading(2, "go", :at_least_once, id: 2))
+
+    expect send("probe", :ping("probe")) == reading(1, "go", :at_least_once, id: 1)
+    expect receive("probe", 11s) == reading(1, "go", :at_least_once, id: 1, is_duplicate: true)
+    expect send("probe", :publish_ack(1, 1, :accepted)) == :ping_response
+    expect_will_after(3s)
+  })
+}
+
+test "setting the date doesn't end a sleep" {
+  with_watched_probe(() => {
+    sleep_for(200)
+    move_clock(each(48h, -48h))
+    expect_will_after(230s)
   })
 }
 

@@ -30,7 +30,7 @@ pub type Outboxes {
   waiting: store.Table<(SessionId, Int), Message> = store.Table(),
   flights: store.Table<SessionId, Flight> = store.Table(),
   last_ids: store.Table<SessionId, LastId> = store.Table(),
-  pushed: Int = 0,
+  pub readonly pushed: Int = 0,  // the position of the latest message, in any outbox
 }
 
 pub Outboxes is store.Tables
@@ -52,14 +52,20 @@ pub fn Outboxes.flight(self, session: SessionId) -> Flight? { @flights.get(sessi
 
 pub fn Outboxes.is_busy(self, session: SessionId) -> Bool { @flights.has(session) }
 
-// Removes and returns the message that's being sent, or else the oldest that's waiting.
-pub fn Outboxes.take_next(edit self, session: SessionId) -> Flight? {
+pub fn Outboxes.is_empty(self, session: SessionId) -> Bool {
+  not @is_busy(session) and @waiting.count_under(session) == 0
+}
+
+// Removes and returns the message that's being sent, or else the oldest that's waiting, unless
+// that's after the position `last`.
+pub fn Outboxes.take_next(edit self, session: SessionId, last: Int) -> Flight? {
   if @flights.get(session) is some(flight) {
     @end_flight(session)
     return flight
   }
 
   [(key, message)] = @waiting.all().under(session).limit(1).to_list()[..] else return none
+  if key.1 > last { return none }
   @waiting.remove(key)
   Flight { message }
 }

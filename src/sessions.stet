@@ -18,7 +18,20 @@ pub type SessionId = distinct Int
 // The protocol asks for up to 23 characters, but many clients use longer ids.
 pub type ClientId = Text where 1 <= it.size <= 255
 
-pub type Phase = offline | awaiting_will_topic | awaiting_will_message(draft: Message) | active
+pub type Phase =
+  | offline
+  | awaiting_will_topic
+  | awaiting_will_message(draft: Message)
+  | active
+  | asleep(sleep: Seconds)
+  | awake(sleep: Seconds, last_held: Int)  // collecting its outbox, up to that position
+
+pub fn Phase.sleep(self) -> Seconds? {
+  match self {
+    :asleep(sleep) | :awake(sleep, _) => sleep
+    :offline | :awaiting_will_topic | :awaiting_will_message(_) | :active => none
+  }
+}
 
 pub fn Phase.is_joining(self) -> Bool { self is :awaiting_will_topic | :awaiting_will_message(_) }
 
@@ -38,6 +51,10 @@ pub fn Session.declared_silence(self) -> Duration? {
     :offline => none
     :awaiting_will_topic | :awaiting_will_message(_) => max(keep_alive, exchange_time)
     :active => if @keep_alive == 0 { none } else { keep_alive }
+    :asleep(sleep) => Duration.from_seconds(sleep)
+
+    // It may be waiting for a packet that was lost, or have gone back to sleep without the rest.
+    :awake(sleep, _) => Duration.from_seconds(sleep) + exchange_time
   }
 }
 
@@ -90,7 +107,7 @@ pub fn Sessions.at(self, peer: net.Peer) -> SessionId? {
 
 // Returns where to send the device's messages, or none if they have to wait.
 pub fn Sessions.listening_at(self, id: SessionId) -> net.Peer? {
-  if @get(id).phase is :active { @peers.get(id) } else { none }
+  if @get(id).phase is :active | :awake(_, _) { @peers.get(id) } else { none }
 }
 
 // Returns none if there's no room for another session.
@@ -132,10 +149,15 @@ pub fn Sessions.remove(edit self, id: SessionId) {
 // Records that the device is at this address, and so that no other is. Returns whether that's news.
 pub fn Sessions.locate(edit self, id: SessionId, peer: net.Peer) -> Bool {
   if @peers.get(id) == peer { return false }
-  if @at(peer) is some(other) and other != id { @forget_address(other) }
+  if @at(peer) != id { @vacate(peer) }
   @update(id, session => { session.address = address_of(peer) })
   @peers.put(id, peer)
   true
+}
+
+// Records that whichever device was at this address no longer is.
+pub fn Sessions.vacate(edit self, peer: net.Peer) {
+  if @at(peer) is some(id) { @forget_address(id) }
 }
 
 pub fn Sessions.forget_address(edit self, id: SessionId) {
