@@ -24,6 +24,8 @@ fn receive(edit state: State, edit effects: Effects, datagram: Datagram) {
   Datagram { peer, packet } = datagram
   match packet {
     :search_gateway(_) => return effects.send(peer, :gateway_info(gateway_id))
+    :publish_unconnected(label, payload, retain) =>
+      return requests.publish_unconnected(edit state, edit effects, label, payload, retain)
     :connect(request) => return connections.connect(edit state, edit effects, peer, request)
     else => {}
   }

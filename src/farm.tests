@@ -4,6 +4,7 @@ import ./broker { Event }
 import ./effects { Datagram, Effects }
 import ./packets { Connect, MessageId, Packet, Publish, Qos, TopicNumber, WillTopic }
 import ./state { State }
+import ./predefined
 
 // Each name stands for an address, and by default it's the client id too.
 pub type Farm { pub state: State = State {}, inboxes: Map<Text, List<Packet>> = Map() }
@@ -110,3 +111,7 @@ pub fn Farm.sleep(edit self, device: Str) {
 }
 
 pub fn Farm.wake(edit self, device: Str) -> List<Packet> { @send(device, :ping(device.bytes)) }
+
+pub fn Farm.predefine(edit self, file: Str) {
+  @state.numbering.set_predefined(predefined.parse(file))
+}

@@ -1,19 +1,30 @@
-// broker --listen HOST:PORT [--data DIR]
+// broker --listen HOST:PORT [--data DIR] [--predefined FILE]
 //
 // An MQTT-SN broker over UDP.
 import cli
 import error
+import io
 import net
 import serving
 import system
 import tasks
+import server/rules
 import server/saved_state
+import ./packets { TopicNumber }
+import ./predefined
 import ./server
 import ./state { database }
+import ./topics { Topic }
 
 data Options is cli.Cli {
-  listen: net.Address,  // where devices send their datagrams
-  data: cli.File?,      // the folder that holds the sessions (data by default)
+  listen: net.Address,    // where devices send their datagrams
+  data: cli.File?,        // the folder that holds the sessions (data by default)
+  predefined: cli.File?,  // the topic numbers that devices know beforehand
+}
+
+fn read_predefined(file: cli.File?) -> Map<TopicNumber, Topic> {
+  path = file?.path() else return Map()
+  predefined.parse(io.read(path)) catch e { fail cli.invalid("broker", "--predefined: {e}") }
 }
 
 fn serve_until_stopped(address: net.Address) {
@@ -35,8 +46,15 @@ fn main() {
   system.private_file_modes()  // so that this machine's other users can't read what it saves
   options = cli.read<Options>("broker")
   data: Path = options.data?.path() else "data"
+  topics_by_number = read_predefined(options.predefined)
   _serving = serving.begin()
   with saved_state.Store = database.open_in(data, saved_state.Options {}) {
-    database.upkeep().run(() => serve_until_stopped(options.listen))
+    database.upkeep().run(() => {
+      database.change(
+        rules.no_caller(),
+        (state, _) => state.numbering.set_predefined(topics_by_number),
+      )
+      serve_until_stopped(options.listen)
+    })
   }
 }

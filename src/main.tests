@@ -9,10 +9,15 @@ with scenarios
 
 // Each of the devices gets a UDP port of its own.
 fn with_broker(devices: [Str], scene: fn()) {
-  scenarios.run(main, settings: ["--listen", "127.0.0.1:8090"], () => {
-    for device in devices { udp_connect_to(device, 8090) }
-    scene()
-  })
+  scenarios.run(
+    main,
+    settings: ["--listen", "127.0.0.1:8090", "--predefined", "topics"],
+    files: [("topics", "900 bin/1")],
+    () => {
+      for device in devices { udp_connect_to(device, 8090) }
+      scene()
+    },
+  )
 }
 
 // Sends a datagram, unless it's empty, and returns the next one that arrives in time.
@@ -93,6 +98,15 @@ test "a device keeps its session and its numbers through a power failure" {
     start([])
     expect send("probe", :register(0, 2, "soil/2")) == :register_ack(2, 2, :accepted)
     expect send("probe", :register(0, 3, "soil/1")) == :register_ack(1, 3, :accepted)
+  })
+}
+
+test "the predefined topics come from their file" {
+  with_broker(["bin", "desk"], () => {
+    connect("desk")
+    subscribe("desk", "bin/1")
+    expect send("bin", :publish_unconnected(:predefined(900), "full", false)) is none
+    expect receive("desk") == reading(1, "full")
   })
 }
 

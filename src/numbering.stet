@@ -1,6 +1,6 @@
 // Each session's topic numbers, and which of them its device knows.
 import server/store
-import ./packets { Label, TopicNumber }
+import ./packets { Label, ReturnCode, TopicNumber }
 import ./sessions { SessionId }
 import ./topics { Topic }
 
@@ -11,22 +11,33 @@ const max_entries = 2_000_000
 // A device may forget its numbers when it restarts, so what it was told counts for one connection.
 pub type Standing = untold | given(connection: Int) | declined(connection: Int)
 
-pub data Entry { topic: Topic, standing: Standing }
+// A predefined number joins a session's entries when its device first uses it. That shows that the
+// device knows it, and keeps its meaning fixed even if the predefined topics are then changed.
+pub data Entry { topic: Topic, standing: Standing = :untold, is_predefined: Bool = false }
 
-data EntryIndexes { assigned: store.Index<(SessionId, Text)> }
+data EntryIndexes {
+  assigned: store.Index<(SessionId, Text)>,
+  predefined: store.Index<(SessionId, Text)>,
+}
 
 EntryIndexes is store.Indexes<(SessionId, TopicNumber), Entry> {
   fn add_keys(edit self, key: (SessionId, TopicNumber), entry: Entry) {
-    @assigned.add_unique((key.0, entry.topic))
+    if entry.is_predefined {
+      @predefined.add((key.0, entry.topic))
+    } else {
+      @assigned.add_unique((key.0, entry.topic))
+    }
   }
 }
 
+data Predefined { topic: Topic }
 data Counters { connection: Int = 0, last_number: TopicNumber = 0 }
 
 pub type Numbering {
   entries: store.Table<(SessionId, TopicNumber), Entry, store.InMemory, EntryIndexes> =
     store.Table(),
   counters: store.Table<SessionId, Counters> = store.Table(),
+  predefined: store.Table<TopicNumber, Predefined> = store.Table(),
 }
 
 pub Numbering is store.Tables
@@ -42,18 +53,70 @@ fn Numbering.assigned(self, session: SessionId, topic: Topic) -> (TopicNumber, E
   (key.1, entry)
 }
 
+// Only writes the rows that differ, so that the broker can start on a full disk.
+pub fn Numbering.set_predefined(edit self, topics_by_number: Map<TopicNumber, Topic>) {
+  for number in @predefined.all().keys() {
+    if not topics_by_number.has(number) { @predefined.remove(number) }
+  }
+
+  for number, topic in topics_by_number {
+    if @predefined.get(number)?.topic != topic { @predefined.put(number, Predefined { topic }) }
+  }
+}
+
 // ## Using numbers
 
-// Returns the topic that the device means by a label.
-pub fn Numbering.topic_of(self, session: SessionId, label: Label) -> Topic? {
-  :number(number) = label else return none
-  @entries.get((session, number))?.topic
+// Returns the topic that a device means by a label, if it has no session.
+pub fn Numbering.shared_topic(self, label: Label) -> Topic? {
+  match label {
+    :number(_) => none
+    :predefined(number) => @predefined.get(number)?.topic
+    :short_name(name) => topics.parse_topic(name)
+  }
+}
+
+// Returns the topic that the session's device means by a label.
+pub fn Numbering.resolve(edit self, session: SessionId, label: Label) -> Topic fails ReturnCode {
+  match label {
+    :number(number) => {
+      entry = @entries.get((session, number)) else fail :invalid_topic
+      if entry.is_predefined { fail :invalid_topic }
+      entry.topic
+    }
+    :predefined(number) => @agree_on(session, number)
+    :short_name(_) => @shared_topic(label) else fail :invalid_topic
+  }
+}
+
+fn Numbering.agree_on(edit self, session: SessionId, number: TopicNumber) -> Topic
+    fails ReturnCode {
+  if @entries.get((session, number)) is some(entry) {
+    // The number may have been given to another topic before it was predefined.
+    if not entry.is_predefined { fail :invalid_topic }
+    if entry.standing is not :given(_) { @mark_given(session, number) }
+    return entry.topic
+  }
+
+  Predefined { topic } = @predefined.get(number) else fail :invalid_topic
+  if @entries.size() >= max_entries { fail :congestion }
+  @entries.insert((session, number), Entry { topic, is_predefined: true })
+  @mark_given(session, number)
+  topic
 }
 
 // Returns a label that the device knows the topic by, or none if it has to be introduced.
 pub fn Numbering.label_for(self, session: SessionId, topic: Topic) -> Label? {
-  (number, entry) = try @assigned(session, topic)
-  if entry.standing == :given(@counters_of(session).connection) { :number(number) } else { none }
+  if @assigned(session, topic) is some((number, entry))
+      and entry.standing == :given(@counters_of(session).connection) {
+    return :number(number)
+  }
+
+  // A predefined number is built into the device, so it outlasts a connection.
+  for key in @entries.all_with_key(it => it.predefined, (session, topic)).keys() {
+    if @entries.get(key)?.standing is some(:given(_)) { return :predefined(key.1) }
+  }
+
+  if topic.size == 2 { :short_name([topic[0], topic[1]]) } else { none }
 }
 
 pub fn Numbering.was_declined(self, session: SessionId, topic: Topic) -> Bool {
@@ -88,20 +151,19 @@ pub fn Numbering.assign(edit self, session: SessionId, topic: Topic) -> TopicNum
   if @assigned(session, topic) is some((existing, _)) { return existing }
 
   number = try @free_number(session)
-  @entries.insert((session, number), Entry { topic, standing: :untold })
+  @entries.insert((session, number), Entry { topic })
   @counters.put(session, Counters { ..@counters_of(session), last_number: number })
   number
 }
 
 fn Numbering.free_number(self, session: SessionId) -> TopicNumber? {
-  if @entries.size() >= max_entries or @entries.count_under(session) >= highest_number {
-    return none
-  }
+  taken = @entries.count_under(session) + @predefined.size()
+  if taken >= highest_number or @entries.size() >= max_entries { return none }
 
   last = Int(@counters_of(session).last_number)
   for step in 0..highest_number {
     number = u16((last + step) % highest_number + 1)
-    if not @entries.has((session, number)) { return number }
+    if not @entries.has((session, number)) and not @predefined.has(number) { return number }
   }
 
   none

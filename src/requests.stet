@@ -3,7 +3,7 @@ import net
 import ./delivery
 import ./effects { Effects }
 import ./messages { Message, Payload }
-import ./packets { MessageId, Packet, Publish, Qos, ReturnCode, Target, TopicNumber }
+import ./packets { Label, MessageId, Packet, Publish, Qos, ReturnCode, Target, TopicNumber }
 import ./sessions { SessionId }
 import ./state { State }
 import ./topics { Filter, Topic }
@@ -23,7 +23,7 @@ pub fn publish(
   peer: net.Peer,
   request: Publish,
 ) {
-  message = message_in(state, session, request) catch code {
+  message = message_in(edit state, session, request) catch code {
     return effects.send(peer, :publish_ack(request.label.field(), request.id, code))
   }
 
@@ -45,10 +45,23 @@ pub fn release(edit state: State, session: SessionId, id: MessageId) -> Packet {
   :publish_complete(id)
 }
 
-fn message_in(state: State, session: SessionId, request: Publish) -> Message fails ReturnCode {
-  topic = state.numbering.topic_of(session, request.label) else fail :invalid_topic
+fn message_in(edit state: State, session: SessionId, request: Publish) -> Message fails ReturnCode {
+  topic = state.numbering.resolve(session, request.label)
   payload = Payload.of(request.payload) else fail :not_supported
   Message { topic, payload, qos: request.qos, retain: request.retain }
+}
+
+// The sender has no session and isn't listening, so an invalid message is just dropped.
+pub fn publish_unconnected(
+  edit state: State,
+  edit effects: Effects,
+  label: Label,
+  take bytes: List<u8>,
+  retain: Bool,
+) {
+  topic = state.numbering.shared_topic(label) else return
+  payload = Payload.of(bytes) else return
+  delivery.publish(edit state, edit effects, Message { topic, payload, qos: :at_most_once, retain })
 }
 
 // ## Subscribing
@@ -67,15 +80,16 @@ pub fn subscribe(
   :subscribe_ack(number, id, qos, :accepted)
 }
 
-// Returns the number for the reply, which is 0 unless the target is one topic that needs a number.
+// Returns the number for the reply, which is 0 for a wildcard or a short name.
 fn add_subscription(edit state: State, session: SessionId, target: Target, qos: Qos) -> TopicNumber
     fails ReturnCode {
-  filter = filter_for(target)
+  filter = filter_for(edit state, session, target)
   if not state.subscriptions.has_room_for(session, filter) { fail :congestion }
 
-  var number: TopicNumber = 0
-  if Topic.of(filter) is some(topic) {
-    number = state.numbering.give(session, topic) else fail :congestion
+  number: TopicNumber = match (target, Topic.of(filter)) {
+    (:filter(_), some(topic)) => state.numbering.give(session, topic) else fail :congestion
+    (:predefined(agreed), _) => agreed
+    else => 0
   }
 
   state.subscriptions.add(session, filter, qos)
@@ -84,12 +98,17 @@ fn add_subscription(edit state: State, session: SessionId, target: Target, qos: 
 
 // The reply can't carry a refusal, and nobody is subscribed to a target that's invalid.
 pub fn unsubscribe(edit state: State, session: SessionId, id: MessageId, target: Target) -> Packet {
-  filter = filter_for(target) catch _ { return :unsubscribe_ack(id) }
+  filter = filter_for(edit state, session, target) catch _ { return :unsubscribe_ack(id) }
   state.subscriptions.remove(session, filter)
   :unsubscribe_ack(id)
 }
 
-fn filter_for(target: Target) -> Filter fails ReturnCode {
-  :filter(name) = target else fail :not_supported
-  topics.parse_filter(name) else fail :not_supported
+fn filter_for(edit state: State, session: SessionId, target: Target) -> Filter fails ReturnCode {
+  text: Text = match target {
+    :filter(bytes) => return topics.parse_filter(bytes) else fail :not_supported
+    :predefined(number) => state.numbering.resolve(session, :predefined(number))
+    :short_name(name) => state.numbering.resolve(session, :short_name(name))
+  }
+
+  Filter.of(text) else panic("every topic is also a filter")
 }

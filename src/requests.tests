@@ -1,4 +1,4 @@
-import ./farm { Farm }
+import ./farm { Farm, farm_with, reading }
 
 test "each topic gets a number of its own, and the same one when it's registered again" {
   var farm = Farm()
@@ -55,4 +55,82 @@ test "an invalid filter is refused" {
   expect farm.send("desk", :subscribe(4, :filter("a/#/b"), :at_least_once))
     == [:subscribe_ack(0, 4, :at_most_once, :not_supported)]
   expect farm.send("desk", :unsubscribe(5, :filter("a/#/b"))) == [:unsubscribe_ack(5)]
+}
+
+// ## Predefined numbers and short names
+
+fn labeled(label: Label, payload: Str) -> Packet {
+  :publish(Publish { label, payload: payload.bytes })
+}
+
+test "a predefined number needs no introduction, even on a later connection" {
+  var farm = farm_with(["probe", "valve"], is_clean: false)
+  farm.predefine("7 valve/1")
+  expect farm.send("valve", :subscribe(1, :predefined(7), :at_most_once))
+    == [:subscribe_ack(7, 1, :at_most_once, :accepted)]
+  farm.connect("valve", is_clean: false)
+
+  farm.publish("probe", "valve/1", "open")
+  expect farm.inbox("valve") == [labeled(:predefined(7), "open")]
+
+  _ = farm.send("valve", :unsubscribe(2, :predefined(7)))
+  farm.publish("probe", "valve/1", "shut")
+  expect farm.inbox("valve").is_empty()
+}
+
+test "a predefined number is neither assigned, nor sent to a device that hasn't used it" {
+  var farm = farm_with(["probe", "desk"])
+  farm.predefine("1 soil/1")
+  _ = farm.subscribe("desk", "#")
+  expect farm.send("probe", labeled(:predefined(1), "dry")).is_empty()
+  expect farm.inbox("desk") == [:register(2, 1, "soil/1")]
+
+  expect farm.send("probe", labeled(:number(1), "dry")) == [:publish_ack(1, 0, :invalid_topic)]
+  expect farm.send("probe", labeled(:predefined(2), "dry")) == [:publish_ack(2, 0, :invalid_topic)]
+}
+
+test "changing the predefined topics doesn't change what a number means within a session" {
+  var farm = farm_with(["probe", "desk"])
+  farm.predefine("7 soil/old")
+  expect farm.subscribe("desk", "soil/old") == 1 and farm.subscribe("desk", "soil/new") == 2
+  expect farm.register("probe", "soil/own") == 1
+  _ = farm.send("probe", labeled(:predefined(7), "a"))
+
+  farm.predefine("1 soil/new\n7 soil/new")
+  _ = farm.send("probe", labeled(:predefined(7), "b"))
+  expect farm.send("probe", labeled(:predefined(1), "c")) == [:publish_ack(1, 0, :invalid_topic)]
+  farm.connect("probe")
+  _ = farm.send("probe", labeled(:predefined(7), "d"))
+  expect farm.inbox("desk") == [reading(1, "a"), reading(1, "b"), reading(2, "d")]
+}
+
+test "a device that disowns a predefined number is introduced to the topic" {
+  var farm = farm_with(["probe", "valve"])
+  farm.predefine("7 valve/1")
+  _ = farm.send("valve", :subscribe(1, :predefined(7), :at_most_once))
+  _ = farm.send("valve", :publish_ack(7, 0, :invalid_topic))
+  farm.publish("probe", "valve/1", "open")
+  expect farm.inbox("valve") == [:register(1, 1, "valve/1")]
+}
+
+test "a two-byte topic is its own label" {
+  var farm = farm_with(["probe", "desk"])
+  expect farm.send("desk", :subscribe(1, :short_name(['t', '1']), :at_most_once))
+    == [:subscribe_ack(0, 1, :at_most_once, :accepted)]
+  farm.publish("probe", "t1", "9")
+  expect farm.inbox("desk") == [labeled(:short_name(['t', '1']), "9")]
+
+  expect farm.send("probe", labeled(:short_name(['/', '#']), "9"))
+    == [:publish_ack(0x2f23, 0, :invalid_topic)]
+}
+
+test "a device with no session can publish under a predefined number or a short name" {
+  var farm = farm_with(["desk"])
+  farm.predefine("7 t1")
+  _ = farm.subscribe("desk", "t1")
+  for label in [Label.predefined(7), :short_name(['t', '1']), :predefined(8), :number(1)] {
+    expect farm.send("probe", :publish_unconnected(label, "9", false)).is_empty()
+  }
+
+  expect farm.inbox("desk") == [reading(1, "9"), reading(1, "9")]
 }
