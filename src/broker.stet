@@ -79,7 +79,7 @@ fn serve(edit state: State, edit effects: Effects, session: SessionId, datagram:
     :publish(publish) => requests.publish(edit state, edit effects, session, peer, publish)
     :publish_release(id) => effects.send(peer, requests.release(edit state, session, id))
     :subscribe(id, target, qos) =>
-      effects.send(peer, requests.subscribe(edit state, session, id, target, qos))
+      requests.subscribe(edit state, edit effects, session, peer, id, target, qos)
     :unsubscribe(id, target) =>
       effects.send(peer, requests.unsubscribe(edit state, session, id, target))
     :register_ack(number, id, code) =>

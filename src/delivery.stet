@@ -4,16 +4,33 @@ import net
 import ./effects { Effects }
 import ./messages { Message }
 import ./outboxes { Flight }
-import ./packets { Label, MessageId, Publish, ReturnCode, TopicNumber }
+import ./packets { Label, MessageId, Publish, Qos, ReturnCode, TopicNumber }
 import ./sessions { SessionId }
 import ./state { State }
+import ./topics { Filter }
 
 pub fn publish(edit state: State, edit effects: Effects, message: Message) {
+  if message.retain and not state.retained.keep(message) { effects.count_dropped(1) }
+
   live = Message { ..message, retain: false }
   for session, qos in state.subscriptions.subscribers(message.topic) {
     enqueue(edit state, edit effects, session, live.limited_to(qos))
     flush(edit state, edit effects, session)
   }
+}
+
+pub fn send_retained(
+  edit state: State,
+  edit effects: Effects,
+  session: SessionId,
+  filter: Filter,
+  qos: Qos,
+) {
+  for message in state.retained.matching(filter) {
+    enqueue(edit state, edit effects, session, message.limited_to(qos))
+  }
+
+  flush(edit state, edit effects, session)
 }
 
 fn enqueue(edit state: State, edit effects: Effects, session: SessionId, take message: Message) {
@@ -26,7 +43,7 @@ fn enqueue(edit state: State, edit effects: Effects, session: SessionId, take me
 // ## Sending
 
 // Sends what's waiting, unless the device still has to answer an earlier packet.
-pub fn flush(edit state: State, edit effects: Effects, session: SessionId) {
+fn flush(edit state: State, edit effects: Effects, session: SessionId) {
   if not state.outboxes.is_busy(session) { resume(edit state, edit effects, session) }
 }
 

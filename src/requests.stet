@@ -68,21 +68,28 @@ pub fn publish_unconnected(
 
 pub fn subscribe(
   edit state: State,
+  edit effects: Effects,
   session: SessionId,
+  peer: net.Peer,
   id: MessageId,
   target: Target,
   qos: Qos,
-) -> Packet {
-  number = add_subscription(edit state, session, target, qos) catch code {
-    return :subscribe_ack(0, id, :at_most_once, code)
+) {
+  (filter, number) = add_subscription(edit state, session, target, qos) catch code {
+    return effects.send(peer, :subscribe_ack(0, id, :at_most_once, code))
   }
 
-  :subscribe_ack(number, id, qos, :accepted)
+  effects.send(peer, :subscribe_ack(number, id, qos, :accepted))
+  delivery.send_retained(edit state, edit effects, session, filter, qos)
 }
 
-// Returns the number for the reply, which is 0 for a wildcard or a short name.
-fn add_subscription(edit state: State, session: SessionId, target: Target, qos: Qos) -> TopicNumber
-    fails ReturnCode {
+// Returns the filter, and the number for the reply, which is 0 for a wildcard or a short name.
+fn add_subscription(
+  edit state: State,
+  session: SessionId,
+  target: Target,
+  qos: Qos,
+) -> (Filter, TopicNumber) fails ReturnCode {
   filter = filter_for(edit state, session, target)
   if not state.subscriptions.has_room_for(session, filter) { fail :congestion }
 
@@ -93,7 +100,7 @@ fn add_subscription(edit state: State, session: SessionId, target: Target, qos: 
   }
 
   state.subscriptions.add(session, filter, qos)
-  number
+  (filter, number)
 }
 
 // The reply can't carry a refusal, and nobody is subscribed to a target that's invalid.

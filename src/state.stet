@@ -4,6 +4,7 @@ import server/store
 import ./messages { Message }
 import ./numbering { Numbering }
 import ./outboxes { Outboxes }
+import ./retained { Retained }
 import ./sessions { SessionId, Sessions }
 import ./subscriptions { Subscriptions }
 
@@ -12,6 +13,7 @@ pub type State {
   pub numbering: Numbering = Numbering(),
   pub subscriptions: Subscriptions = Subscriptions(),
   pub outboxes: Outboxes = Outboxes(),
+  pub retained: Retained = Retained(),
   pub wills: store.Table<SessionId, Message> = store.Table(),
 }
 
