@@ -10,7 +10,7 @@ import ./state { State }
 import ./topics { Filter }
 
 pub fn publish(edit state: State, edit effects: Effects, message: Message) {
-  if message.retain and not state.retained.keep(message) { effects.count_dropped(1) }
+  if message.retain and not state.retained.keep(message) { effects.dropped += 1 }
 
   live = Message { ..message, retain: false }
   for session, qos in state.subscriptions.subscribers(message.topic) {
@@ -37,7 +37,8 @@ fn enqueue(edit state: State, edit effects: Effects, session: SessionId, take me
   phase = state.sessions.get(session).phase
   if phase is :offline and message.qos is :at_most_once { return }
   room = if phase.sleep() is none { outboxes.max_backlog } else { outboxes.few_messages }
-  effects.count_dropped(state.outboxes.push(session, message, room))
+  effects.queued += 1
+  effects.dropped += state.outboxes.push(session, message, room)
 }
 
 // ## Sending
@@ -114,7 +115,7 @@ fn introduce(
 ) -> Flight? {
   topic = flight.message.topic
   number = state.numbering.assign(session, topic) else {
-    effects.count_dropped(1)
+    effects.dropped += 1
     return none
   }
 

@@ -9,7 +9,8 @@ pub type Effects {
   pub readonly outgoing: List<Datagram> = [],
   pub touched: Set<SessionId> = Set(),  // whose devices were heard from, or which have ended
   pub asked: Set<SessionId> = Set(),    // whose devices were sent one that needs an answer
-  pub readonly dropped: Int = 0,        // messages that there was no room for
+  pub queued: Int = 0,                  // messages that were put in outboxes
+  pub dropped: Int = 0,                 // messages that there was no room for
 }
 
 pub fn Effects.new() -> Effects { Effects {} }
@@ -17,5 +18,3 @@ pub fn Effects.new() -> Effects { Effects {} }
 pub fn Effects.send(edit self, peer: net.Peer, take packet: Packet) {
   @outgoing.push(Datagram { peer, packet })
 }
-
-pub fn Effects.count_dropped(edit self, count: Size) { @dropped += count }

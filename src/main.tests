@@ -1,6 +1,8 @@
 // These tests run the real main on a simulated network, disk and clock.
+import tasks
 import server/scenarios {
-  checkpoint, kill, move_clock, power_loss, send_sigterm, start, udp_connect_to, wait, write_bytes,
+  checkpoint, kill, move_clock, power_loss, send_sigterm, set_disk_fault, start, udp_connect_to,
+  wait, write_bytes,
 }
 import ./farm { connect_packet, reading, will_topic }
 import ./packets { Connect, Packet, Qos }
@@ -202,6 +204,101 @@ test "setting the date doesn't end a sleep" {
     sleep_for(200)
     move_clock(each(48h, -48h))
     expect_will_after(230s)
+  })
+}
+
+// ## Failures
+
+test "nothing is acknowledged while the disk is full, and it all works once there's room" {
+  with_broker(["probe"], () => {
+    connect("probe")
+    set_disk_fault(:full)
+    expect send("probe", :register(0, 1, "soil/1")) is none
+    expect send("probe", :ping([])) == :ping_response
+
+    set_disk_fault(:ok)
+    wait(2s)
+    publish("probe", "soil/2", "dry")
+  })
+}
+
+test "a device whose waking couldn't be saved isn't announced" {
+  with_watched_probe(() => {
+    sleep_for(100)
+    wait(99s)
+    set_disk_fault(:full)
+    expect send("probe", connect_packet("probe", is_clean: false)) is none
+
+    set_disk_fault(:ok)
+    expect receive("desk", 100s) is none
+    wake()
+  })
+}
+
+test "a device that wakes while the disk holds the broker up isn't announced" {
+  with_watched_probe(() => {
+    sleep_for(2)
+    wait(1s)
+    set_disk_fault(:slow(each(3s, 20s)))
+    expect send("desk", :register(0, 1, "slow")) is none
+    expect send("probe", :ping("probe")) is none
+
+    set_disk_fault(:ok)
+    expect receive("probe", 30s) == :ping_response
+    expect receive("desk") == :register_ack(2, 1, :accepted)
+    expect_will_after(2.8s)
+  })
+}
+
+test "devices that publish at once are all heard, each under its own topic" {
+  probes = ["a", "b", "c"]
+  with_broker(["a", "b", "c", "desk"], () => {
+    connect("desk")
+    for probe in probes { subscribe("desk", "soil/{probe}") }
+    simulate(only: [], () => {
+      _ = tasks.map(probes, probe => {
+        connect(probe)
+        publish(probe, "soil/{probe}", probe)
+      })
+    })
+
+    arrived = List.filled_by(3, _ => receive("desk"))
+    for i, probe in probes { expect arrived.has(reading(u16(i + 1), probe)) }
+  })
+}
+
+// Repeats the packet until it's answered, as a device does.
+fn insist(device: Str, packet: Packet) -> Packet {
+  for _ in 0..5 {
+    if packets.decode(exchange(device, packets.encode(packet), 10s)) is some(reply) { return reply }
+  }
+
+  panic("{packet} was never answered")
+}
+
+// This runs many times, with a crash, a power failure or a bad disk at each write in turn.
+test "whatever fails, a number keeps its topic and a QoS 2 reading arrives once" {
+  with_broker(["probe", "valve"], () => {
+    for device in ["probe", "valve"] { connect(device) }
+    subscribe("valve", "soil/#", :at_least_once)
+    expect send("valve", :disconnect(3_600)) == :disconnect(none)
+
+    dry = reading(1, "dry", :exactly_once, id: 2)
+    simulate(() => {
+      if send("probe", :register(0, 1, "soil/1")) is not none { _ = send("probe", dry) }
+    })
+
+    while receive("probe") is not none {}
+
+    expect insist("probe", :register(0, 1, "soil/1")) == :register_ack(1, 1, :accepted)
+    expect insist("probe", dry) == :publish_received(2)
+    power_loss()
+    start([])
+    expect insist("probe", :register(0, 3, "soil/2")) == :register_ack(2, 3, :accepted)
+
+    expect insist("valve", :ping("valve")) == :register(1, 1, "soil/1")
+    expect send("valve", :register_ack(1, 1, :accepted)) == reading(1, "dry", :at_least_once, id: 2)
+    expect send("valve", :publish_ack(1, 2, :accepted)) == :ping_response
   })
 }
 

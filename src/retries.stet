@@ -16,8 +16,8 @@ pub fn Retries.asked(edit self, session: SessionId, now: MonotonicTime) {
 }
 
 // The broker stops repeating itself to a silent device, and starts again when it hears from it.
-pub fn Retries.heard(edit self, session: SessionId) {
-  if edit @pending.get(session) is some(retry) { retry.repeats = 0 }
+pub fn Retries.heard(edit self, session: SessionId, now: MonotonicTime) {
+  @pending.get_or_insert(session, Retry { due: now + interval }).repeats = 0
 }
 
 pub fn Retries.take_due(

@@ -1,5 +1,6 @@
 // The loop around the broker's rules. Each turn reads the datagrams that have arrived, saves what
 // they change, and only then replies, so a device is never told something that a crash could undo.
+import error
 import net
 import tasks
 import server/rules
@@ -17,6 +18,14 @@ const max_batch_size = 1_024
 // How often the timers are looked at.
 const tick = 250ms
 
+// A socket that goes unread for this long may have overflowed.
+const max_stall = 5s
+
+// A change takes no more events once it has queued this many messages, to bound its size.
+const max_queued_per_change = 10_000
+
+const report_interval = 1m
+
 type Server {
   socket: net.Socket,
   buffer: List<u8> = [],
@@ -24,13 +33,17 @@ type Server {
   silences: Silences = Silences(),
   next_tick: MonotonicTime,
   heard_until: MonotonicTime,  // Every datagram that arrived before this has been read.
+
+  // The timers can't be trusted, since a device's packet may have gone unheard.
+  may_have_missed: Bool = true,
+  unreported_drops: Int = 0,
+  next_report: MonotonicTime,
 }
 
 // Returns when it's canceled, or when the socket fails.
 pub fn serve(take socket: net.Socket) {
   now = Clock.monotonic()
-  var server = Server { socket, next_tick: now, heard_until: now }
-  server.restart_silences(database.state().sessions.ids())
+  var server = Server { socket, next_tick: now, heard_until: now, next_report: now }
   while server.receive_batch() is some(events) {
     server.run(events)
     if Clock.monotonic() >= server.next_tick { server.check_timers() }
@@ -55,6 +68,7 @@ fn Server.receive_batch(edit self) -> List<Event>? {
 
   for _ in 1..max_batch_size {
     :ok(_, peer) = Udp.receive_now(@socket, edit @buffer, max_datagram_size) else {
+      if began - @heard_until > max_stall { @note_missed("the broker fell behind") }
       @heard_until = began
       break
     }
@@ -71,43 +85,102 @@ fn Server.parse_into(edit self, edit events: List<Event>, peer: net.Peer) {
   @buffer.clear()
 }
 
+// ## Timers
+
 fn Server.check_timers(edit self) {
   now = Clock.monotonic()
   @next_tick = now + tick
   unanswered = @retries.take_due(now, session => database.state().outboxes.is_busy(session))
   @run(unanswered.map(session => Event.unanswered(session)))
+
+  if @may_have_missed {
+    @restart_timers(database.state().sessions.ids())
+    @may_have_missed = false
+  }
+
   @run(@silences.overdue(@heard_until).map(session => Event.overdue(session)))
+
+  if @unreported_drops > 0 and now >= @next_report {
+    Log.line("dropped {@unreported_drops} messages that there was no room for")
+    @unreported_drops = 0
+    @next_report = now + report_interval
+  }
 }
 
-fn Server.restart_silences(edit self, sessions: [SessionId]) {
+// Treats these devices as just heard from.
+fn Server.restart_timers(edit self, sessions: [SessionId]) {
   now = Clock.monotonic()
   state = database.state()
   for id in sessions {
     @silences.restart(id, state.sessions.find(id)?.declared_silence(), now)
+    if state.outboxes.is_busy(id) { @retries.heard(id, now) }
   }
 }
 
-fn Server.run(edit self, events: [Event]) {
-  if events.is_empty() { return }
-  effects = save(events) catch e { return Log.line("can't save a change: {e}") }
+// This logs at most one line each tick.
+fn Server.note_missed(edit self, reason: LogLine) {
+  if not @may_have_missed { Log.line("{reason}, so every device's silence starts again") }
+  @may_have_missed = true
+}
 
+// ## Saving and replying
+
+data Saved { event_count: Size, effects: Effects }
+data NotSaved { reason: LogLine, had_no_effect: Bool }
+
+fn Server.run(edit self, events: [Event]) {
+  var done = 0
+  while done < events.size {
+    rest = events[done..]
+    saved = save(rest) catch e {
+      @note_missed("a change failed ({e.reason})")
+
+      // One event that can't be saved mustn't take the others with it.
+      if e.had_no_effect and rest.size > 1 {
+        for event in rest { @run([event]) }
+      }
+
+      return
+    }
+
+    @carry_out(saved.effects)
+    done += saved.event_count
+  }
+}
+
+// Handles the first of the events, and as many more as fit in one change.
+fn save(events: [Event]) -> Saved fails NotSaved {
+  tasks.isolated(() => {
+    database.change(rules.no_caller(), (state, _) => {
+      var effects = Effects(), event_count = 0
+      while event_count < events.size and effects.queued < max_queued_per_change {
+        broker.handle(edit state, edit effects, events[event_count])
+        event_count += 1
+      }
+
+      Saved { event_count, effects }
+    })
+  }) catch e {
+    fail match e {
+      error.Error(failure) => NotSaved {
+        reason: "{failure}",
+        had_no_effect: failure.had_no_effect(),
+      }
+      tasks.StopReport(stop) => NotSaved { reason: "{stop}", had_no_effect: stop.in_change }
+    }
+  }
+}
+
+fn Server.carry_out(edit self, effects: Effects) {
   for datagram in effects.outgoing {
     // A datagram that can't be sent is as good as lost, which the protocol allows for.
     _ = Udp.reply(@socket, datagram.peer, packets.encode(datagram.packet))
   }
 
   // A device times its silence from the reply, so the broker mustn't start any sooner.
-  @restart_silences(effects.touched.keys())
+  @restart_timers(effects.touched.keys())
   now = Clock.monotonic()
-  for session in effects.touched { @retries.heard(session) }
   for session in effects.asked { @retries.asked(session, now) }
-}
 
-fn save(events: [Event]) -> Effects {
-  database.change(rules.no_caller(), (state, _) => {
-    var effects = Effects()
-    for event in events { broker.handle(edit state, edit effects, event) }
-
-    effects
-  })
+  @unreported_drops += effects.dropped
 }
