@@ -16,6 +16,9 @@ import ./server
 import ./state { database }
 import ./topics { Topic }
 
+// One subscription can queue every retained message, which may be more than the default allows.
+const store_options = saved_state.Options { max_change_bytes: 128 << 20 }
+
 data Options is cli.Cli {
   listen: net.Address,    // where devices send their datagrams
   data: cli.File?,        // the folder that holds the sessions (data by default)
@@ -48,7 +51,7 @@ fn main() {
   data: Path = options.data?.path() else "data"
   topics_by_number = read_predefined(options.predefined)
   _serving = serving.begin()
-  with saved_state.Store = database.open_in(data, saved_state.Options {}) {
+  with saved_state.Store = database.open_in(data, store_options) {
     database.upkeep().run(() => {
       database.change(
         rules.no_caller(),
