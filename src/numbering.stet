@@ -55,6 +55,8 @@ fn Numbering.assigned(self, session: SessionId, topic: Topic) -> (TopicNumber, E
 
 // Only writes the rows that differ, so that the broker can start on a full disk.
 pub fn Numbering.set_predefined(edit self, topics_by_number: Map<TopicNumber, Topic>) {
+  claim @keeps_topics(old self)
+
   for number in @predefined.all().keys() {
     if not topics_by_number.has(number) { @predefined.remove(number) }
   }
@@ -62,6 +64,46 @@ pub fn Numbering.set_predefined(edit self, topics_by_number: Map<TopicNumber, To
   for number, topic in topics_by_number {
     if @predefined.get(number)?.topic != topic { @predefined.put(number, Predefined { topic }) }
   }
+}
+
+// ## What the rules mean
+
+pub spec fn Numbering.topic_at(self, session: SessionId, number: TopicNumber) -> Topic? {
+  @entries.row((session, number))?.topic
+}
+
+// Whether the session's device can tell that this label stands for this topic.
+pub spec fn Numbering.is_known(self, session: SessionId, label: Label, topic: Topic) -> Bool {
+  connection = @counters.row(session)?.connection else 0
+  match label {
+    :number(number) => @entries.row((session, number)) is some(entry)
+      and entry.topic == topic
+      and not entry.is_predefined
+      and entry.standing == :given(connection)
+    :predefined(number) => @entries.row((session, number)) is some(entry)
+      and entry.topic == topic
+      and entry.is_predefined
+      and entry.standing is :given(_)
+    :short_name(name) => topic.size == 2 and name[0] == topic[0] and name[1] == topic[1]
+  }
+}
+
+// No number has lost its topic, or been given another.
+spec fn Numbering.keeps_topics(self, before: Numbering) -> Bool {
+  every session: SessionId, number: TopicNumber {
+    if before.topic_at(session, number) is some(topic) { @topic_at(session, number) == topic }
+  }
+}
+
+// The same, as a test that can run on a change. It lets a number go only when its session ends.
+pub fn Numbering.has_kept_topics(
+  self,
+  before: Numbering,
+  has_ended: fn(SessionId) -> Bool,
+) -> Bool {
+  @entries.all_changes(before.entries, (key, was, now) => {
+    was is none or was?.topic == now?.topic or (now is none and has_ended(key.0))
+  })
 }
 
 // ## Using numbers
@@ -77,6 +119,16 @@ pub fn Numbering.shared_topic(self, label: Label) -> Topic? {
 
 // Returns the topic that the session's device means by a label.
 pub fn Numbering.resolve(edit self, session: SessionId, label: Label) -> Topic fails ReturnCode {
+  claim @keeps_topics(old self)
+  claim if succeeds and label is :number(number) | :predefined(number) {
+    @topic_at(session, number) == result
+  }
+
+  claim if label is :number(_)
+      and (any topic: Topic { (old self).is_known(session, label, topic) }) {
+    succeeds
+  }
+
   match label {
     :number(number) => {
       entry = @entries.get((session, number)) else fail :invalid_topic
@@ -106,6 +158,8 @@ fn Numbering.agree_on(edit self, session: SessionId, number: TopicNumber) -> Top
 
 // Returns a label that the device knows the topic by, or none if it has to be introduced.
 pub fn Numbering.label_for(self, session: SessionId, topic: Topic) -> Label? {
+  claim if result is some(label) { @is_known(session, label, topic) }
+
   if @assigned(session, topic) is some((number, entry))
       and entry.standing == :given(@counters_of(session).connection) {
     return :number(number)
@@ -130,16 +184,25 @@ pub fn Numbering.was_declined(self, session: SessionId, topic: Topic) -> Bool {
 // of a CONNECT can replace a session without its device knowing, and the numbers that the device
 // still uses must then be refused, and not taken for other topics.
 pub fn Numbering.continue_from(edit self, session: SessionId, previous: SessionId) {
+  claim @keeps_topics(old self)
+
   @counters.put(session, Counters { last_number: @counters_of(previous).last_number })
 }
 
 // The numbers keep their topics, but the device has to be told each one again.
 pub fn Numbering.begin_connection(edit self, session: SessionId) {
+  claim @keeps_topics(old self)
+
   counters = @counters_of(session)
   @counters.put(session, Counters { ..counters, connection: counters.connection + 1 })
 }
 
 pub fn Numbering.remove_session(edit self, session: SessionId) {
+  claim every other: SessionId, number: TopicNumber {
+    @topic_at(other, number)
+      == if other == session { none } else { (old self).topic_at(other, number) }
+  }
+
   _ = @entries.remove_range(:under(session))
   @counters.remove(session)
 }
@@ -148,6 +211,14 @@ pub fn Numbering.remove_session(edit self, session: SessionId) {
 
 // Returns the topic's number, which is new if it had none, or none if there are no more to give.
 pub fn Numbering.assign(edit self, session: SessionId, topic: Topic) -> TopicNumber? {
+  claim @keeps_topics(old self)
+  claim if result is some(number) { @topic_at(session, number) == topic }
+
+  // Assigning a number doesn't make it known.
+  claim every other: SessionId, label: Label, name: Topic {
+    @is_known(other, label, name) == (old self).is_known(other, label, name)
+  }
+
   if @assigned(session, topic) is some((existing, _)) { return existing }
 
   number = try @free_number(session)
@@ -157,6 +228,8 @@ pub fn Numbering.assign(edit self, session: SessionId, topic: Topic) -> TopicNum
 }
 
 fn Numbering.free_number(self, session: SessionId) -> TopicNumber? {
+  claim if result is some(number) { 1 <= number <= 0xfffe and @topic_at(session, number) is none }
+
   taken = @entries.count_under(session) + @predefined.size()
   if taken >= highest_number or @entries.size() >= max_entries { return none }
 
@@ -171,21 +244,30 @@ fn Numbering.free_number(self, session: SessionId) -> TopicNumber? {
 
 // Assigns a number for a reply that tells it to the device.
 pub fn Numbering.give(edit self, session: SessionId, topic: Topic) -> TopicNumber? {
+  claim @keeps_topics(old self)
+  claim if result is some(number) { @is_known(session, :number(number), topic) }
+
   number = try @assign(session, topic)
   @mark_given(session, number)
   number
 }
 
 pub fn Numbering.mark_given(edit self, session: SessionId, number: TopicNumber) {
+  claim @keeps_topics(old self)
+
   @set_standing(session, number, :given(@counters_of(session).connection))
 }
 
 pub fn Numbering.mark_declined(edit self, session: SessionId, number: TopicNumber) {
+  claim @keeps_topics(old self)
+
   @set_standing(session, number, :declined(@counters_of(session).connection))
 }
 
 // The device says that it doesn't know this number, which may be one that it was never given.
 pub fn Numbering.mark_forgotten(edit self, session: SessionId, number: TopicNumber) {
+  claim @keeps_topics(old self)
+
   if @entries.get((session, number))?.standing is some(:given(_)) {
     @set_standing(session, number, :untold)
   }

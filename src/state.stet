@@ -20,7 +20,12 @@ pub type State {
 pub State is store.Tables
 
 pub State is saved_state.Stored {
-  fn rules(_before: State, _after: State, edit _tx: saved_state.Tx) {}
+  // This runs after every change, and nothing is saved or sent if the rule is broken.
+  fn rules(before: State, after: State, edit tx: saved_state.Tx) {
+    is_kept =
+      after.numbering.has_kept_topics(before.numbering, id => after.sessions.find(id) is none)
+    tx.guard_rule("a number keeps its topic until its session ends", is_kept)
+  }
 }
 
 pub const database = saved_state.Database<State>.new()
