@@ -222,6 +222,21 @@ test "nothing is acknowledged while the disk is full, and it all works once ther
   })
 }
 
+test "a request that can't be saved doesn't fail the others that arrive with it" {
+  with_broker(["probe", "bin", "desk"], () => {
+    for device in ["probe", "bin", "desk"] { connect(device) }
+
+    // The next two arrive while the broker waits for the disk, so it reads them together.
+    set_disk_fault(:slow(1s))
+    expect send("desk", :register(0, 1, "slow")) is none
+    expect send("probe", :register(0, 1, "soil/1")) is none and send("bin", :ping([])) is none
+    set_disk_fault(:full)
+
+    expect receive("bin", 2s) == :ping_response
+    expect receive("probe") is none
+  })
+}
+
 test "a device whose waking couldn't be saved isn't announced" {
   with_watched_probe(() => {
     sleep_for(100)

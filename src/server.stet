@@ -129,18 +129,15 @@ data Saved { event_count: Size, effects: Effects }
 data NotSaved { reason: LogLine, had_no_effect: Bool }
 
 fn Server.run(edit self, events: [Event]) {
-  var done = 0
+  var done = 0, batch_size = events.size
   while done < events.size {
-    rest = events[done..]
-    saved = save(rest) catch e {
+    batch = events[done..].first_items(batch_size)
+    saved = save(batch) catch e {
       @note_missed("a change failed ({e.reason})")
 
-      // One event that can't be saved mustn't take the others with it.
-      if e.had_no_effect and rest.size > 1 {
-        for event in rest { @run([event]) }
-      }
-
-      return
+      // One event that can't be saved mustn't take the others with it, so try each by itself.
+      if e.had_no_effect and batch.size > 1 { batch_size = 1 } else { done += batch.size }
+      continue
     }
 
     @carry_out(saved.effects)
