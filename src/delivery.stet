@@ -99,10 +99,12 @@ fn send_message(
   flight: Flight,
   label: Label,
 ) -> Flight? {
-  Message { payload, qos, retain, .. } = flight.message
+  proved require state.numbering.is_known(session, label, flight.message.topic)
+
+  qos = flight.message.qos
   id = if qos is :at_most_once { 0 } else { flight.id else state.outboxes.new_id(session) }
   is_duplicate = flight.id is not none
-  effects.send(peer, :publish(Publish { label, payload, qos, id, retain, is_duplicate }))
+  effects.send_message(state.numbering, session, peer, flight.message, label, id, is_duplicate)
   if qos is :at_most_once { none } else { Flight { ..flight, awaited: :receipt(id), id } }
 }
 

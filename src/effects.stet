@@ -1,6 +1,8 @@
 // What the server has to do once a change has been saved.
 import net
-import ./packets { Packet }
+import ./messages { Message }
+import ./numbering { Numbering }
+import ./packets { Label, MessageId, Packet, Publish }
 import ./sessions { SessionId }
 
 pub data Datagram { peer: net.Peer, packet: Packet }
@@ -16,5 +18,27 @@ pub type Effects {
 pub fn Effects.new() -> Effects { Effects {} }
 
 pub fn Effects.send(edit self, peer: net.Peer, take packet: Packet) {
+  proved require packet is not :publish(_) | :publish_unconnected(_, _, _)
+
+  @outgoing.push(Datagram { peer, packet })
+}
+
+// This is the only way to send a message. The session and its numbering are here for the proof.
+pub fn Effects.send_message(
+  edit self,
+  numbering: Numbering,
+  session: SessionId,
+  peer: net.Peer,
+  message: Message,
+  label: Label,
+  id: MessageId,
+  is_duplicate: Bool,
+) {
+  // **No unknown numbers.** A message only goes out under a label that the device has for its
+  // topic.
+  proved require numbering.is_known(session, label, message.topic)
+
+  Message { payload, qos, retain, .. } = message
+  packet = Packet.publish(Publish { label, payload, qos, id, retain, is_duplicate })
   @outgoing.push(Datagram { peer, packet })
 }

@@ -91,6 +91,8 @@ type Malformed {}
 
 // Returns none unless the datagram is exactly one well-formed packet.
 pub fn decode(datagram: [u8]) -> Packet? {
+  claim never panics
+
   var reader = cursor.new(datagram)
   packet = read_packet(edit reader) catch _ { return none }
   if reader.is_at_end() { packet } else { none }

@@ -46,6 +46,10 @@ pub data Session {
 
 // Returns how long the device may stay silent, or none if there's no limit.
 pub fn Session.declared_silence(self) -> Duration? {
+  claim if @phase is :asleep(sleep) | :awake(sleep, _) {
+    result is some(length) and length >= Duration.from_seconds(sleep)
+  }
+
   keep_alive = Duration.from_seconds(@keep_alive)
   match @phase {
     :offline => none

@@ -6,7 +6,7 @@ import ./sessions { SessionId }
 // longer silence from ending sooner than a shorter one.
 fn tolerance(declared: Duration) -> Duration { max(min(declared / 2, 30s), declared / 10) }
 
-data Silence { since: MonotonicTime, declared: Duration }
+data Silence { since: MonotonicTime, declared: Duration } where declared >= 0s
 
 fn Silence.is_overstayed(self, now: MonotonicTime) -> Bool {
   now > @since + @declared + tolerance(@declared)
@@ -18,6 +18,12 @@ pub fn Silences.new() -> Silences { Silences {} }
 
 // Starts the device's silence afresh. With no declared length, it may last forever.
 pub fn Silences.restart(edit self, session: SessionId, declared: Duration?, now: MonotonicTime) {
+  claim @watched.get(session)?.declared == declared
+  claim if @watched.get(session) is some(silence) { silence.since == now }
+  claim every other: SessionId {
+    other == session or @watched.get(other) == (old @watched).get(other)
+  }
+
   match declared {
     some(length) => @watched[session] = Silence { since: now, declared: length }
     none => _ = @watched.swap_remove(session)
@@ -27,6 +33,16 @@ pub fn Silences.restart(edit self, session: SessionId, declared: Duration?, now:
 // Every datagram that arrived before `heard_until` has to have been handled, or a device that
 // woke in time could be taken for lost.
 pub fn Silences.overdue(self, heard_until: MonotonicTime) -> List<SessionId> {
+  // **Never early.** A device that's still within the silence that it declared isn't overdue.
+  claim every session in result {
+    @watched.get(session) is some(silence) and heard_until > silence.since + silence.declared
+  }
+
+  // **Never forgotten.** One that has overstayed by more than half is.
+  claim every session, silence in @watched {
+    if heard_until > silence.since + silence.declared + silence.declared / 2 { result.has(session) }
+  }
+
   var found = List<SessionId>()
   for session, silence in @watched {
     if silence.is_overstayed(heard_until) { found.push(session) }

@@ -30,7 +30,7 @@ pub fn Subscriptions.has_room_for(self, session: SessionId, filter: Filter) -> B
 }
 
 pub fn Subscriptions.add(edit self, session: SessionId, filter: Filter, qos: Qos) {
-  require @has_room_for(session, filter)
+  proved require @has_room_for(session, filter)
 
   @rows.put((session, filter), Subscription { qos })
 }
