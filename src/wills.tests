@@ -90,3 +90,14 @@ test "a will can be removed" {
   farm.time_out("probe")
   expect farm.inbox("desk").is_empty()
 }
+
+test "a will has the QoS and the retain flag that its device chose" {
+  var farm = farm_with_will()
+  chosen = WillTopic { name: "lost/c", qos: :at_least_once, retain: true }
+  _ = farm.send("probe", :will_topic_update(chosen))
+  farm.time_out("probe")
+
+  replies = farm.send("desk", :subscribe(1, :filter("lost/c"), :exactly_once))
+  [:subscribe_ack(3, _, _, _), :publish(will)] = replies[..] else panic("the desk got {replies}")
+  expect will.payload == "bye" and will.qos is :at_least_once and will.retain
+}

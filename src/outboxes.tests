@@ -1,0 +1,35 @@
+fn message(serial: Int) -> Message {
+  Message { topic: "soil/1", payload: u16(serial).be_bytes(), qos: :at_least_once, retain: false }
+}
+
+test "an outbox that overflows loses its oldest messages, but not the one being sent" {
+  session = SessionId(1)
+  var outboxes = Outboxes()
+  outboxes.set_flight(session, Flight { message: message(0) })
+  expect [1, 2, 3, 4].map(serial => outboxes.push(session, message(serial), room: 2))
+    == [0, 0, 1, 1]
+
+  for serial in [0, 3, 4] {
+    expect outboxes.take_next(session, 4)?.message == message(serial)
+  }
+
+  expect outboxes.is_empty(session)
+}
+
+test "message ids go round without using 0" {
+  var outboxes = Outboxes()
+  outboxes.last_ids.put(SessionId(1), LastId { id: 0xfffe })
+  expect outboxes.new_id(SessionId(1)) == 0xffff and outboxes.new_id(SessionId(1)) == 1
+}
+
+test "once the outboxes are full between them, a long one is cut back to make room" {
+  set_time_limit(120s)
+  var outboxes = Outboxes()
+  for i in 0..max_total_backlog {
+    _ = outboxes.push(SessionId(i % 10), message(0), max_backlog)
+  }
+
+  expect outboxes.push(SessionId(10), message(0), max_backlog) == 0
+  expect outboxes.push(SessionId(0), message(0), max_backlog) == max_backlog + 1 - few_messages
+  expect outboxes.push(SessionId(0), message(0), max_backlog) == 0
+}
