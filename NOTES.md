@@ -3,15 +3,69 @@
 ## Open questions about the spec
 - **Whose restarts?** Both are covered. Sessions are saved, so they outlast the broker's restart. A
   device that connects again is told its old numbers afresh, since it may have forgotten them.
-- **How many is "a few messages"?** The newest 16 for each sleeping device.
+- **How many is "a few messages"?** The newest 16 for each sleeping device, at any QoS.
+- **When has a number been "given"?** When the device accepts the broker's REGISTER, or when the
+  broker answers the device's own REGISTER or SUBSCRIBE. The protocol has no receipt for those two
+  answers, so if one is lost, a message can reach the device before it has asked again. It can then
+  refuse the number, and is introduced to it.
 - **Who may connect?** MQTT-SN 1.2 has no sign-in and the spec asks for none, so anyone who can
   reach the port may use any client id and any topic.
+- **Should a session ever expire?** The protocol says no. So a retired device with a persistent
+  session, or with a keep-alive of 0, keeps its place until a clean session with its id ends.
 
 ## Rules that must always hold
-1. A device is never sent a topic number that it hasn't been given or agreed on beforehand.
+1. A device is never sent a topic number that it hasn't been given or agreed on beforehand. (A reply
+   may repeat the number in the device's own packet.)
 2. Two topics never share a number within one session, through naps and restarts.
 3. A device that wakes within its declared sleep is never announced as lost.
 4. A device that overstays its silence has its parting message published, once.
-5. A reading that the broker has acknowledged reaches its subscribers, in order and under its own
-   topic, unless their queue overflows.
+5. A reading that the broker has acknowledged reaches its QoS 1 and 2 subscribers, in order and
+   under its own topic, unless they refuse it or a quota is reached.
 6. No datagram, however malformed, stops the broker.
+
+## Other rules
+### Numbers
+- A clean session's numbers carry on from those of the session that it replaces, so they needn't
+  start at 1. A number from the old session is then refused, and not taken for another topic.
+- A predefined number is never assigned, and is only sent to a device that has used it in this
+  session. It then keeps its meaning until that session ends, even if the file changes.
+- A number that a session was given before it became predefined is refused as a predefined one there.
+- A two-byte topic goes out as a short name, unless the device knows a number for it.
+- A device that refuses a REGISTER gets nothing on that topic until it connects again, or registers
+  or subscribes to the topic by name.
+
+### Silence and sleep
+- A keep-alive or a sleep may run over by half, up to 30 s, or by a tenth if that's more. Any packet
+  in the session starts it again. A keep-alive of 0 has no limit, and a sleep of 0 is a goodbye.
+- A sleep counts once the broker has acknowledged it.
+- A device that's collecting its messages gets an extra minute, and one that's sending its will gets
+  at least a minute.
+- Every device's silence starts again after the broker restarts, fails to save, or falls 5 s behind.
+- A waking device gets the messages that were held when it woke. Later ones wait for its next waking.
+- A sleeping device may publish or subscribe, and still counts as asleep.
+- A PINGREQ with a client id moves that session to the sender's address. A device that was lost, or
+  isn't known, is sent DISCONNECT.
+- A will lasts until it's replaced or removed, its session ends, or the device connects clean without
+  one. WILLMSGUPD is refused if there's no will.
+
+### Delivery
+- Each device gets one message at a time. An unanswered packet is repeated every 10 s, five times,
+  and again once the device is heard from.
+- Overlapping subscriptions give one copy, at their highest QoS. A topic that starts with `$` isn't
+  special.
+- A persistent session collects QoS 1 and 2 messages while it's offline.
+- After the broker restarts, a device's messages wait until it sends something, such as a ping.
+- A request that can't be saved gets no reply, and nor does a malformed datagram.
+
+### Sizes and quotas
+| What | Limit | Beyond it |
+|-|-|-|
+| A client id, a topic or a filter | 255 bytes of UTF-8 | "not supported" |
+| A payload | 1,024 bytes | "not supported" |
+| Sessions | 20,000 | "congestion" |
+| Subscriptions | 10,000 each, 500,000 in all | "congestion" |
+| Topic numbers | 65,534 each, less the predefined ones, and 2,000,000 in all | "congestion", or a message that needs one is dropped |
+| Waiting messages | 50,000 each, or 16 while asleep or once there are 500,000 in all | the next message drops the oldest, down to the limit |
+| Retained topics | 50,000 | the message is delivered but not retained |
+
+Dropped messages are counted in the log, at most once a minute.
