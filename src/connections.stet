@@ -8,6 +8,7 @@ import ./state { State }
 
 pub fn connect(edit state: State, edit effects: Effects, peer: net.Peer, request: Connect) {
   id = session_for(edit state, edit effects, request) catch code {
+    state.sessions.vacate(peer)
     return effects.send(peer, :connect_ack(code))
   }
 

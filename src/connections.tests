@@ -113,6 +113,14 @@ test "a stranger that wakes at a device's address isn't sent that device's messa
   expect farm.inbox("valve").is_empty()
 }
 
+test "a device that's refused at another's address isn't sent the other's messages" {
+  var farm = farm_with(["desk", "valve"])
+  _ = farm.subscribe("valve", "valve/1")
+  expect farm.send("valve", connect_packet("")) == [:connect_ack(:not_supported)]
+  farm.publish("desk", "valve/1", "open")
+  expect farm.inbox("valve").is_empty()
+}
+
 test "a sleeping device that connects again gets its held messages" {
   var farm = farm_with_sleeper()
   farm.publish("desk", "valve/1", "open")
