@@ -1,11 +1,13 @@
 // These tests run the real main on a simulated network, disk and clock.
+import sim
 import tasks
 import server/scenarios {
   checkpoint, kill, move_clock, power_loss, send_sigterm, set_disk_fault, start, udp_connect_to,
   wait, write_bytes,
 }
 import ./farm { connect_packet, reading, will_topic }
-import ./packets { Connect, Packet, Qos }
+import ./packets { Connect, Label, Packet, Publish, Qos }
+import ./sessions { SessionId }
 
 with scenarios
 
@@ -45,6 +47,12 @@ fn connect(device: Str) {
 
 fn receive(device: Str, limit: Duration = 200ms) -> Packet? {
   packets.decode(exchange(device, [], limit))
+}
+
+fn receive_all(device: Str) -> List<Packet> {
+  var arrived = List<Packet>()
+  while receive(device) is some(packet) { arrived.push(packet) }
+  arrived
 }
 
 fn subscribe(device: Str, filter: Str, qos: Qos = :at_most_once) {
@@ -314,6 +322,81 @@ test "whatever fails, a number keeps its topic and a QoS 2 reading arrives once"
     expect insist("valve", :ping("valve")) == :register(1, 1, "soil/1")
     expect send("valve", :register_ack(1, 1, :accepted)) == reading(1, "dry", :at_least_once, id: 2)
     expect send("valve", :publish_ack(1, 2, :accepted)) == :ping_response
+  })
+}
+
+// ## Panics
+
+// No packet is known to cause a panic. So this saves a subscription that has no session, as a bug
+// might, and any message on its topic then panics partway through its change.
+fn main_with_planted_bug() -> u8 {
+  plant_bug() catch _ { return 9 }
+  main()
+}
+
+fn plant_bug() {
+  _serving = serving.begin()
+  with saved_state.Store = database.open_in("data", store_options) {
+    database.upkeep().run(() => {
+      database.change(
+        rules.no_caller(),
+        (state, _) => state.subscriptions.add(SessionId(99), "zz", :at_most_once),
+      )
+    })
+  }
+}
+
+fn with_planted_bug(devices: [Str], scene: fn()) {
+  scenarios.run(main_with_planted_bug, settings: ["--listen", "127.0.0.1:8090"], () => {
+    for device in devices { udp_connect_to(device, 8090) }
+    scene()
+  })
+}
+
+fn fatal_reading() -> Packet {
+  label = Label.short_name(['z', 'z'])
+  :publish(Publish { label, payload: "x", qos: :at_least_once, id: 2, retain: true })
+}
+
+test "a packet that panics gets no reply and changes nothing, and the broker carries on" {
+  sim.allow_panics(1)
+  with_planted_bug(["probe", "desk"], () => {
+    for device in ["probe", "desk"] { connect(device) }
+    since = checkpoint()
+    expect send("probe", fatal_reading()) is none
+    expect since.was_logged("a change failed") and since.exit_codes().is_empty()
+
+    subscribe("desk", "#")
+    expect receive("desk") is none  // The reading was retained before the panic, but that's undone.
+    publish("probe", "soil/1", "dry")
+    expect receive("desk") == :register(1, 1, "soil/1")
+  })
+}
+
+test "the packets that arrive with one that panics each take effect once" {
+  sim.allow_panics(2)  // in the batch, and then by itself
+  with_planted_bug(["before", "fatal", "after", "desk"], () => {
+    for device in ["before", "fatal", "after", "desk"] { connect(device) }
+    subscribe("desk", "soil/1")
+    for device in ["before", "after"] {
+      expect send(device, :register(0, 1, "soil/1")) == :register_ack(1, 1, :accepted)
+    }
+
+    // The next three arrive while the broker waits for the disk, so it reads them together.
+    set_disk_fault(:slow(1s))
+    expect send("fatal", :register(0, 1, "slow")) is none
+    expect send("before", reading(1, "a", :at_least_once, id: 2)) is none
+    expect send("fatal", fatal_reading()) is none
+    expect send("after", reading(1, "b", :at_least_once, id: 2)) is none
+    set_disk_fault(:ok)
+    wait(2s)
+
+    expect receive_all("fatal") == [:register_ack(1, 1, :accepted)]
+    for device in ["before", "after"] {
+      expect receive_all(device) == [:publish_ack(1, 2, :accepted)]
+    }
+
+    expect receive_all("desk") == [reading(1, "a"), reading(1, "b")]
   })
 }
 
