@@ -1,0 +1,86 @@
+"""What the scripts share: devices on real sockets, and the built broker.
+
+The packets are put together here from the protocol, and share no code with the broker's.
+The test runner sets PROGRAM and PORT.
+"""
+import os
+import socket
+import struct
+import subprocess
+import time
+
+PORT = int(os.environ["PORT"])
+
+CONNECT, CONNACK, WILLTOPICREQ, WILLTOPIC, WILLMSGREQ, WILLMSG = 4, 5, 6, 7, 8, 9
+REGISTER, REGACK, PUBLISH, PUBACK = 0x0A, 0x0B, 0x0C, 0x0D
+SUBSCRIBE, SUBACK, PINGREQ, PINGRESP, DISCONNECT = 0x12, 0x13, 0x16, 0x17, 0x18
+QOS_1, RETAIN, WILL, CLEAN = 0x20, 0x10, 0x08, 0x04
+
+
+class Device:
+    """Each index has a loopback address of its own, so a device can be closed and opened again."""
+
+    def __init__(self, index):
+        self.index = index
+        self.name = b"device-%d" % index
+        self.topics = {}
+        self.socket = socket.socket(socket.AF_INET, socket.SOCK_DGRAM)
+        self.socket.bind((f"127.1.{index // 250}.{index % 250 + 1}", PORT))
+        self.socket.connect(("127.0.0.1", PORT))
+        self.socket.settimeout(60)
+
+    def send(self, kind, body=b""):
+        size = len(body) + 2
+        length = bytes([size]) if size < 256 else struct.pack(">BH", 1, size + 2)
+        self.socket.send(length + bytes([kind]) + body)
+
+    def receive(self):
+        datagram = self.socket.recv(65_536)
+        start = 3 if datagram[0] == 1 else 1
+        return datagram[start], datagram[start + 1 :]
+
+    def expect(self, kind, body=b""):
+        packet = self.receive()
+        assert packet == (kind, body), f"{self.name} got {packet}, and not {(kind, body)}"
+
+    def connect(self, flags=CLEAN):
+        self.send(CONNECT, struct.pack(">BBH", flags, 1, 0) + self.name)
+
+    def subscribe(self, topic_filter, flags=QOS_1):
+        self.send(SUBSCRIBE, struct.pack(">BH", flags, 1) + topic_filter)
+
+    def read_message(self):
+        """Accepts any introduction, and returns the next message's topic and payload."""
+        kind, body = self.receive()
+        while kind == REGISTER:
+            assert self.topics.setdefault(body[:2], body[4:]) == body[4:], "a number was reused"
+            self.send(REGACK, body[:4] + b"\0")
+            kind, body = self.receive()
+        assert kind == PUBLISH, f"{self.name} got {kind} {body}"
+        if body[0] & QOS_1:
+            self.send(PUBACK, body[1:5] + b"\0")
+        return self.topics[body[1:3]], body[5:]
+
+
+def exchange(wave, send, kind, body=b""):
+    for device in wave:
+        send(device)
+    for device in wave:
+        device.expect(kind, body)
+
+
+class Broker:
+    def start(self):
+        command = [os.environ["PROGRAM"], "--listen", f"127.0.0.1:{PORT}", "--data", "data"]
+        self.process = subprocess.Popen(command, stdout=subprocess.PIPE)
+        assert self.process.stdout.readline().startswith(b"listening on"), "the broker didn't start"
+
+    def kill(self):
+        self.process.kill()
+        self.process.wait()
+
+
+def step(action):
+    began = time.monotonic()
+    action()
+    print(f"{time.monotonic() - began:5.1f} s  {action.__name__}", flush=True)
