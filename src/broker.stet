@@ -2,7 +2,8 @@
 import ./connections
 import ./delivery
 import ./effects { Datagram, Effects }
-import ./packets { Packet }
+import ./numbering { Numbering }
+import ./packets { Packet, TopicNumber }
 import ./requests
 import ./sessions { SessionId }
 import ./state { State }
@@ -12,7 +13,41 @@ const gateway_id = 1
 
 pub type Event = received(Datagram) | unanswered(SessionId) | overdue(SessionId)
 
+// Whether this datagram, or the reply to it, shows that its sender knows the number.
+spec fn teaches(
+  datagram: Datagram,
+  session: SessionId,
+  number: TopicNumber,
+  numbering: Numbering,
+  effects: Effects,
+) -> Bool {
+  match datagram.packet {
+    :register_ack(accepted, _, code) => accepted == number and code is :accepted
+    :register(_, id, name) => numbering.stands_for(session, number, name)
+      and effects.sends(datagram.peer, :register_ack(number, id, :accepted))
+    :subscribe(id, :filter(name), qos) => numbering.stands_for(session, number, name)
+      and effects.sends(datagram.peer, :subscribe_ack(number, id, qos, :accepted))
+    :subscribe(_, :predefined(used), _) | :unsubscribe(_, :predefined(used)) => used == number
+    :publish(publish) => publish.label == :predefined(number)
+    else => false
+  }
+}
+
 pub fn handle(edit state: State, edit effects: Effects, event: Event) {
+  // **No unknown numbers.** A number only becomes known by a packet from its session's own device.
+  claim if (old state).numbering.is_valid() {
+    state.numbering.is_valid() and every session: SessionId, number: TopicNumber {
+      if state.numbering.knows(session, number)
+          and not (old state).numbering.knows(session, number) {
+        event is :received(datagram)
+          and sender_of(old state, datagram) == session
+          and teaches(datagram, session, number, state.numbering, effects)
+      }
+    }
+  }
+
+  claim effects.extends(old effects)
+
   match event {
     :received(datagram) => receive(edit state, edit effects, datagram)
     :unanswered(session) => delivery.resume(edit state, edit effects, session)
@@ -73,6 +108,16 @@ fn is_request(packet: Packet) -> Bool {
 
 // Acts on a packet from a connected device.
 fn serve(edit state: State, edit effects: Effects, session: SessionId, datagram: Datagram) {
+  claim if (old state).numbering.is_valid() {
+    state.numbering.is_valid() and every other: SessionId, number: TopicNumber {
+      if state.numbering.knows(other, number) and not (old state).numbering.knows(other, number) {
+        other == session and teaches(datagram, session, number, state.numbering, effects)
+      }
+    }
+  }
+
+  claim effects.extends(old effects)
+
   Datagram { peer, packet } = datagram
   match packet {
     :register(_, id, name) => effects.send(peer, requests.register(edit state, session, id, name))

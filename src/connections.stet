@@ -7,6 +7,9 @@ import ./sessions { ClientId, SessionId }
 import ./state { State }
 
 pub fn connect(edit state: State, edit effects: Effects, peer: net.Peer, request: Connect) {
+  claim state.numbering.learns_nothing(old state.numbering)
+  claim effects.extends(old effects)
+
   id = session_for(edit state, edit effects, request) catch code {
     state.sessions.vacate(peer)
     return effects.send(peer, :connect_ack(code))
@@ -27,6 +30,9 @@ pub fn connect(edit state: State, edit effects: Effects, peer: net.Peer, request
 }
 
 pub fn accept(edit state: State, edit effects: Effects, id: SessionId, peer: net.Peer) {
+  claim state.numbering.learns_nothing(old state.numbering)
+  claim effects.extends(old effects)
+
   state.sessions.set_phase(id, :active)
   effects.send(peer, :connect_ack(:accepted))
   delivery.resume(edit state, edit effects, id)
@@ -35,6 +41,8 @@ pub fn accept(edit state: State, edit effects: Effects, id: SessionId, peer: net
 // Resumes the device's session, or starts one.
 fn session_for(edit state: State, edit effects: Effects, request: Connect) -> SessionId
     fails ReturnCode {
+  claim state.numbering.learns_nothing(old state.numbering)
+
   name = request.client_id.utf8() else fail :not_supported
   client_id = ClientId.of(name) else fail :not_supported
   previous = state.sessions.named(client_id) else {
@@ -53,6 +61,9 @@ fn session_for(edit state: State, edit effects: Effects, request: Connect) -> Se
 
 // A ping from a sleeping device asks for its messages.
 pub fn ping(edit state: State, edit effects: Effects, id: SessionId, peer: net.Peer) {
+  claim state.numbering.learns_nothing(old state.numbering)
+  claim effects.extends(old effects)
+
   if state.sessions.get(id).phase.sleep() is some(sleep) and not state.outboxes.is_empty(id) {
     state.sessions.set_phase(id, :awake(sleep, state.outboxes.pushed))
     return delivery.resume(edit state, edit effects, id)
@@ -71,6 +82,9 @@ pub fn disconnect(edit state: State, id: SessionId, sleep: Seconds?) {
 
 // Does nothing if the session has ended, or its device has said goodbye.
 pub fn announce_lost(edit state: State, edit effects: Effects, id: SessionId) {
+  claim state.numbering.learns_nothing(old state.numbering)
+  claim effects.extends(old effects)
+
   _ = effects.touched.add(id)
   session = state.sessions.find(id) else return
   if session.phase is :offline { return }

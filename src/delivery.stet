@@ -10,6 +10,9 @@ import ./state { State }
 import ./topics { Filter }
 
 pub fn publish(edit state: State, edit effects: Effects, message: Message) {
+  claim state.numbering.learns_nothing(old state.numbering)
+  claim effects.extends(old effects)
+
   if message.retain and not state.retained.keep(message) { effects.dropped += 1 }
 
   live = Message { ..message, retain: false }
@@ -26,6 +29,10 @@ pub fn send_retained(
   filter: Filter,
   qos: Qos,
 ) {
+  claim state.numbering.keeps_topics(old state.numbering)
+  claim state.numbering.learns_nothing(old state.numbering)
+  claim effects.extends(old effects)
+
   for message in state.retained.matching(filter) {
     enqueue(edit state, edit effects, session, message.limited_to(qos))
   }
@@ -51,6 +58,10 @@ fn flush(edit state: State, edit effects: Effects, session: SessionId) {
 // Sends the next packet of the message that's under way, even if that repeats the last one, and
 // goes on through the outbox until a packet needs an answer.
 pub fn resume(edit state: State, edit effects: Effects, session: SessionId) {
+  claim state.numbering.keeps_topics(old state.numbering)
+  claim state.numbering.learns_nothing(old state.numbering)
+  claim effects.extends(old effects)
+
   peer = state.sessions.listening_at(session) else return
   phase = state.sessions.get(session).phase
 
@@ -137,6 +148,16 @@ pub fn on_register_ack(
   id: MessageId,
   code: ReturnCode,
 ) {
+  // Only accepting the introduction that's under way makes a number known.
+  claim if code is :accepted
+      and (old state).outboxes.flight(session)?.awaited == :register_ack(number, id) {
+    state.numbering.learns_only(old state.numbering, session, number)
+  } else {
+    state.numbering.learns_nothing(old state.numbering)
+  }
+
+  claim effects.extends(old effects)
+
   flight = state.outboxes.flight(session) else return
   if flight.awaited != :register_ack(number, id) { return }
 
@@ -157,6 +178,13 @@ pub fn on_publish_ack(
   id: MessageId,
   code: ReturnCode,
 ) {
+  claim if code is :invalid_topic and (old state).numbering.is_valid() {
+    not state.numbering.knows(session, number)
+  }
+
+  claim state.numbering.learns_nothing(old state.numbering)
+  claim effects.extends(old effects)
+
   if code is :invalid_topic { state.numbering.mark_forgotten(session, number) }
   flight = state.outboxes.flight(session) else return
   if flight.awaited != :receipt(id) { return }
@@ -179,6 +207,9 @@ pub fn on_publish_received(
   session: SessionId,
   id: MessageId,
 ) {
+  claim state.numbering.learns_nothing(old state.numbering)
+  claim effects.extends(old effects)
+
   flight = state.outboxes.flight(session) else return
   if flight.id != id or flight.awaited is :completion(_) { return }
 
@@ -192,6 +223,9 @@ pub fn on_publish_complete(
   session: SessionId,
   id: MessageId,
 ) {
+  claim state.numbering.learns_nothing(old state.numbering)
+  claim effects.extends(old effects)
+
   flight = state.outboxes.flight(session) else return
   if flight.awaited != :completion(id) { return }
 

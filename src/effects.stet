@@ -17,8 +17,20 @@ pub type Effects {
 
 pub fn Effects.new() -> Effects { Effects {} }
 
+// Nothing has been taken back.
+pub spec fn Effects.extends(self, before: Effects) -> Bool {
+  (every datagram: Datagram {
+    if before.outgoing.has(datagram) { @outgoing.has(datagram) }
+  }) and @touched.has_all(before.touched)
+}
+
+pub spec fn Effects.sends(self, peer: net.Peer, packet: Packet) -> Bool {
+  @outgoing.has(Datagram { peer, packet })
+}
+
 pub fn Effects.send(edit self, peer: net.Peer, take packet: Packet) {
   proved require packet is not :publish(_) | :publish_unconnected(_, _, _)
+  claim @extends(old self) and @sends(peer, packet)
 
   @outgoing.push(Datagram { peer, packet })
 }
@@ -37,6 +49,7 @@ pub fn Effects.send_message(
   // **No unknown numbers.** A message only goes out under a label that the device has for its
   // topic.
   proved require numbering.is_known(session, label, message.topic)
+  claim @extends(old self)
 
   Message { payload, qos, retain, .. } = message
   packet = Packet.publish(Publish { label, payload, qos, id, retain, is_duplicate })

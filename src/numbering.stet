@@ -56,6 +56,7 @@ fn Numbering.assigned(self, session: SessionId, topic: Topic) -> (TopicNumber, E
 // Only writes the rows that differ, so that the broker can start on a full disk.
 pub fn Numbering.set_predefined(edit self, topics_by_number: Map<TopicNumber, Topic>) {
   claim @keeps_topics(old self)
+  claim @learns_nothing(old self)
 
   for number in @predefined.all().keys() {
     if not topics_by_number.has(number) { @predefined.remove(number) }
@@ -72,24 +73,81 @@ pub spec fn Numbering.topic_at(self, session: SessionId, number: TopicNumber) ->
   @entries.row((session, number))?.topic
 }
 
+pub spec fn Numbering.stands_for(
+  self,
+  session: SessionId,
+  number: TopicNumber,
+  name: [u8],
+) -> Bool {
+  @topic_at(session, number) is some(topic) and topic.bytes == name
+}
+
+spec fn Numbering.connection(self, session: SessionId) -> Int {
+  @counters.row(session)?.connection else 0
+}
+
+pub spec fn Numbering.is_predefined(self, session: SessionId, number: TopicNumber) -> Bool {
+  @entries.row((session, number)) is some(entry) and entry.is_predefined
+}
+
+// Whether the session's device counts as knowing this number.
+pub spec fn Numbering.knows(self, session: SessionId, number: TopicNumber) -> Bool {
+  @entries.row((session, number)) is some(entry)
+    and entry.standing is :given(connection)
+    and (entry.is_predefined or connection == @connection(session))
+}
+
 // Whether the session's device can tell that this label stands for this topic.
 pub spec fn Numbering.is_known(self, session: SessionId, label: Label, topic: Topic) -> Bool {
-  connection = @counters.row(session)?.connection else 0
   match label {
-    :number(number) => @entries.row((session, number)) is some(entry)
-      and entry.topic == topic
-      and not entry.is_predefined
-      and entry.standing == :given(connection)
-    :predefined(number) => @entries.row((session, number)) is some(entry)
-      and entry.topic == topic
-      and entry.is_predefined
-      and entry.standing is :given(_)
+    :number(number) | :predefined(number) => @knows(session, number)
+      and @topic_at(session, number) == topic
+      and @is_predefined(session, number) == (label is :predefined(_))
     :short_name(name) => topic.size == 2 and name[0] == topic[0] and name[1] == topic[1]
   }
 }
 
+// No number was given on a connection that's still to come.
+pub spec fn Numbering.is_valid(self) -> Bool {
+  every session: SessionId, number: TopicNumber {
+    if @entries.row((session, number)) is some(entry) and entry.standing is :given(connection) {
+      connection <= @connection(session)
+    }
+  }
+}
+
+// No number has become known, unless it's this one. Like the next, it also keeps a numbering valid.
+pub spec fn Numbering.learns_only(
+  self,
+  before: Numbering,
+  learner: SessionId,
+  learned: TopicNumber,
+) -> Bool {
+  if before.is_valid() {
+    @is_valid() and every session: SessionId, number: TopicNumber {
+      if @knows(session, number) {
+        before.knows(session, number) or (session == learner and number == learned)
+      }
+    }
+  }
+}
+
+pub spec fn Numbering.learns_nothing(self, before: Numbering) -> Bool {
+  if before.is_valid() {
+    @is_valid() and every session: SessionId, number: TopicNumber {
+      if @knows(session, number) { before.knows(session, number) }
+    }
+  }
+}
+
+pub spec fn Numbering.knows_only_predefined(self, session: SessionId) -> Bool {
+  every number: TopicNumber {
+    if @knows(session, number) { @is_predefined(session, number) }
+  }
+}
+
 // No number has lost its topic, or been given another.
-spec fn Numbering.keeps_topics(self, before: Numbering) -> Bool {
+pub spec fn Numbering.keeps_topics(self, before: Numbering) -> Bool {
   every session: SessionId, number: TopicNumber {
     if before.topic_at(session, number) is some(topic) { @topic_at(session, number) == topic }
   }
@@ -120,6 +178,12 @@ pub fn Numbering.shared_topic(self, label: Label) -> Topic? {
 // Returns the topic that the session's device means by a label.
 pub fn Numbering.resolve(edit self, session: SessionId, label: Label) -> Topic fails ReturnCode {
   claim @keeps_topics(old self)
+  claim if label is :predefined(number) {
+    @learns_only(old self, session, number)
+  } else {
+    @learns_nothing(old self)
+  }
+
   claim if succeeds and label is :number(number) | :predefined(number) {
     @topic_at(session, number) == result
   }
@@ -185,13 +249,17 @@ pub fn Numbering.was_declined(self, session: SessionId, topic: Topic) -> Bool {
 // still uses must then be refused, and not taken for other topics.
 pub fn Numbering.continue_from(edit self, session: SessionId, previous: SessionId) {
   claim @keeps_topics(old self)
+  claim @learns_nothing(old self)
 
-  @counters.put(session, Counters { last_number: @counters_of(previous).last_number })
+  last_number = @counters_of(previous).last_number
+  @counters.put(session, Counters { ..@counters_of(session), last_number })
 }
 
 // The numbers keep their topics, but the device has to be told each one again.
 pub fn Numbering.begin_connection(edit self, session: SessionId) {
   claim @keeps_topics(old self)
+  claim @learns_nothing(old self)
+  claim if (old self).is_valid() { @knows_only_predefined(session) }
 
   counters = @counters_of(session)
   @counters.put(session, Counters { ..counters, connection: counters.connection + 1 })
@@ -202,6 +270,8 @@ pub fn Numbering.remove_session(edit self, session: SessionId) {
     @topic_at(other, number)
       == if other == session { none } else { (old self).topic_at(other, number) }
   }
+
+  claim @learns_nothing(old self)
 
   _ = @entries.remove_range(:under(session))
   @counters.remove(session)
@@ -215,6 +285,7 @@ pub fn Numbering.assign(edit self, session: SessionId, topic: Topic) -> TopicNum
   claim if result is some(number) { @topic_at(session, number) == topic }
 
   // Assigning a number doesn't make it known.
+  claim @learns_nothing(old self)
   claim every other: SessionId, label: Label, name: Topic {
     @is_known(other, label, name) == (old self).is_known(other, label, name)
   }
@@ -245,7 +316,11 @@ fn Numbering.free_number(self, session: SessionId) -> TopicNumber? {
 // Assigns a number for a reply that tells it to the device.
 pub fn Numbering.give(edit self, session: SessionId, topic: Topic) -> TopicNumber? {
   claim @keeps_topics(old self)
-  claim if result is some(number) { @is_known(session, :number(number), topic) }
+  claim if result is some(number) {
+    @is_known(session, :number(number), topic) and @learns_only(old self, session, number)
+  } else {
+    @learns_nothing(old self)
+  }
 
   number = try @assign(session, topic)
   @mark_given(session, number)
@@ -254,12 +329,14 @@ pub fn Numbering.give(edit self, session: SessionId, topic: Topic) -> TopicNumbe
 
 pub fn Numbering.mark_given(edit self, session: SessionId, number: TopicNumber) {
   claim @keeps_topics(old self)
+  claim @knows(session, number) and @learns_only(old self, session, number)
 
   @set_standing(session, number, :given(@counters_of(session).connection))
 }
 
 pub fn Numbering.mark_declined(edit self, session: SessionId, number: TopicNumber) {
   claim @keeps_topics(old self)
+  claim not @knows(session, number) and @learns_nothing(old self)
 
   @set_standing(session, number, :declined(@counters_of(session).connection))
 }
@@ -267,6 +344,7 @@ pub fn Numbering.mark_declined(edit self, session: SessionId, number: TopicNumbe
 // The device says that it doesn't know this number, which may be one that it was never given.
 pub fn Numbering.mark_forgotten(edit self, session: SessionId, number: TopicNumber) {
   claim @keeps_topics(old self)
+  claim not @knows(session, number) and @learns_nothing(old self)
 
   if @entries.get((session, number))?.standing is some(:given(_)) {
     @set_standing(session, number, :untold)

@@ -9,6 +9,14 @@ import ./state { State }
 import ./topics { Filter, Topic }
 
 pub fn register(edit state: State, session: SessionId, id: MessageId, name: [u8]) -> Packet {
+  claim if result is :register_ack(number, answered, :accepted) {
+    answered == id
+      and state.numbering.learns_only(old state.numbering, session, number)
+      and state.numbering.stands_for(session, number, name)
+  } else {
+    state.numbering.learns_nothing(old state.numbering)
+  }
+
   topic = topics.parse_topic(name) else return :register_ack(0, id, :not_supported)
   number = state.numbering.give(session, topic) else return :register_ack(0, id, :congestion)
   :register_ack(number, id, :accepted)
@@ -23,6 +31,14 @@ pub fn publish(
   peer: net.Peer,
   request: Publish,
 ) {
+  claim if request.label is :predefined(number) {
+    state.numbering.learns_only(old state.numbering, session, number)
+  } else {
+    state.numbering.learns_nothing(old state.numbering)
+  }
+
+  claim effects.extends(old effects)
+
   message = message_in(edit state, session, request) catch code {
     return effects.send(peer, :publish_ack(request.label.field(), request.id, code))
   }
@@ -75,6 +91,21 @@ pub fn subscribe(
   target: Target,
   qos: Qos,
 ) {
+  claim if (old state).numbering.is_valid() {
+    state.numbering.is_valid() and every other: SessionId, number: TopicNumber {
+      if state.numbering.knows(other, number) and not (old state).numbering.knows(other, number) {
+        other == session and match target {
+          :filter(name) => effects.sends(peer, :subscribe_ack(number, id, qos, :accepted))
+            and state.numbering.stands_for(session, number, name)
+          :predefined(used) => used == number
+          :short_name(_) => false
+        }
+      }
+    }
+  }
+
+  claim effects.extends(old effects)
+
   (filter, number) = add_subscription(edit state, session, target, qos) catch code {
     return effects.send(peer, :subscribe_ack(0, id, :at_most_once, code))
   }

@@ -25,8 +25,11 @@ pub State is saved_state.Stored {
     is_kept =
       after.numbering.has_kept_topics(before.numbering, id => after.sessions.find(id) is none)
     tx.guard_rule("a number keeps its topic until its session ends", is_kept)
+    proved require if before.numbering.is_valid() { after.numbering.is_valid() }
   }
 }
+
+pub proof fn new_state_is_valid() { claim State {}.numbering.is_valid() }
 
 pub const database = saved_state.Database<State>.new()
 
