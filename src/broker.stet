@@ -33,6 +33,15 @@ spec fn teaches(
   }
 }
 
+// The name that a packet gives for its sender, if it gives one.
+spec fn client_id_in(packet: Packet) -> List<u8>? {
+  match packet {
+    :connect(request) => request.client_id
+    :ping(client_id) if not client_id.is_empty() => client_id
+    else => none
+  }
+}
+
 pub fn handle(edit state: State, edit effects: Effects, event: Event) {
   // **No unknown numbers.** A number only becomes known by a packet from its session's own device.
   claim if (old state).numbering.is_valid() {
@@ -43,6 +52,27 @@ pub fn handle(edit state: State, edit effects: Effects, event: Event) {
           and sender_of(old state, datagram) == session
           and teaches(datagram, session, number, state.numbering, effects)
       }
+    }
+  }
+
+  // **Its own address.** A session only moves to where a packet from its device came from.
+  claim if (old state).sessions.is_valid() {
+    state.sessions.is_valid() and every session: SessionId {
+      if state.sessions.peer_of(session) is some(peer)
+          and (old state).sessions.peer_of(session) != peer {
+        event is :received(datagram)
+          and datagram.peer == peer
+          and (datagram.packet is :connect(_) or sender_of(old state, datagram) == session)
+      }
+    }
+  }
+
+  // Once a device has given its name at an address, no other device's session is there.
+  claim if (old state).sessions.is_valid()
+      and event is :received(datagram)
+      and client_id_in(datagram.packet) is some(name) {
+    every session: SessionId {
+      if state.sessions.peer_of(session) == datagram.peer { state.sessions.is_named(session, name) }
     }
   }
 
@@ -85,6 +115,16 @@ fn receive(edit state: State, edit effects: Effects, datagram: Datagram) {
 // Returns the connected device that sent this. One that wakes says who it is, since its address may
 // have changed while it slept.
 fn sender_of(state: State, datagram: Datagram) -> SessionId? {
+  claim if result is some(session) and datagram.packet is :ping(name) and not name.is_empty() {
+    state.sessions.is_named(session, name)
+  }
+
+  claim if state.sessions.is_valid() and client_id_in(datagram.packet) is none {
+    every session: SessionId {
+      if state.sessions.peer_of(session) == datagram.peer { result == session }
+    }
+  }
+
   if datagram.packet is :ping(client_id) and not client_id.is_empty() {
     session = try state.sessions.named(try client_id.utf8())
     return if state.sessions.get(session).phase is :offline { none } else { session }
@@ -108,6 +148,7 @@ fn is_request(packet: Packet) -> Bool {
 
 // Acts on a packet from a connected device.
 fn serve(edit state: State, edit effects: Effects, session: SessionId, datagram: Datagram) {
+  claim state.sessions.moves_nobody(old state.sessions)
   claim if (old state).numbering.is_valid() {
     state.numbering.is_valid() and every other: SessionId, number: TopicNumber {
       if state.numbering.knows(other, number) and not (old state).numbering.knows(other, number) {

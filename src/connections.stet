@@ -7,6 +7,26 @@ import ./sessions { ClientId, SessionId }
 import ./state { State }
 
 pub fn connect(edit state: State, edit effects: Effects, peer: net.Peer, request: Connect) {
+  // Only the device that connects is at this address now. It may have forgotten its numbers, so it
+  // starts with none but the predefined ones.
+  claim if (old state).sessions.is_valid() {
+    state.sessions.is_valid() and every id: SessionId {
+      if state.sessions.peer_of(id) is some(now_at) {
+        if now_at == peer {
+          state.sessions.is_named(id, request.client_id)
+        } else {
+          (old state).sessions.peer_of(id) == now_at
+        }
+      }
+    }
+  }
+
+  claim if (old state).is_valid() {
+    every id: SessionId {
+      if state.sessions.peer_of(id) == peer { state.numbering.knows_only_predefined(id) }
+    }
+  }
+
   claim state.numbering.learns_nothing(old state.numbering)
   claim effects.extends(old effects)
 
@@ -30,6 +50,7 @@ pub fn connect(edit state: State, edit effects: Effects, peer: net.Peer, request
 }
 
 pub fn accept(edit state: State, edit effects: Effects, id: SessionId, peer: net.Peer) {
+  claim state.sessions.moves_nobody(old state.sessions)
   claim state.numbering.learns_nothing(old state.numbering)
   claim effects.extends(old effects)
 
@@ -41,6 +62,11 @@ pub fn accept(edit state: State, edit effects: Effects, id: SessionId, peer: net
 // Resumes the device's session, or starts one.
 fn session_for(edit state: State, edit effects: Effects, request: Connect) -> SessionId
     fails ReturnCode {
+  claim state.sessions.moves_nobody(old state.sessions)
+  claim if succeeds and (old state).sessions.is_valid() {
+    state.sessions.is_named(result, request.client_id)
+  }
+
   claim state.numbering.learns_nothing(old state.numbering)
 
   name = request.client_id.utf8() else fail :not_supported
@@ -61,6 +87,7 @@ fn session_for(edit state: State, edit effects: Effects, request: Connect) -> Se
 
 // A ping from a sleeping device asks for its messages.
 pub fn ping(edit state: State, edit effects: Effects, id: SessionId, peer: net.Peer) {
+  claim state.sessions.moves_nobody(old state.sessions)
   claim state.numbering.learns_nothing(old state.numbering)
   claim effects.extends(old effects)
 
@@ -82,6 +109,7 @@ pub fn disconnect(edit state: State, id: SessionId, sleep: Seconds?) {
 
 // Does nothing if the session has ended, or its device has said goodbye.
 pub fn announce_lost(edit state: State, edit effects: Effects, id: SessionId) {
+  claim state.sessions.moves_nobody(old state.sessions)
   claim state.numbering.learns_nothing(old state.numbering)
   claim effects.extends(old effects)
 

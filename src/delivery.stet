@@ -10,6 +10,7 @@ import ./state { State }
 import ./topics { Filter }
 
 pub fn publish(edit state: State, edit effects: Effects, message: Message) {
+  claim state.sessions.moves_nobody(old state.sessions)
   claim state.numbering.learns_nothing(old state.numbering)
   claim effects.extends(old effects)
 
@@ -29,6 +30,7 @@ pub fn send_retained(
   filter: Filter,
   qos: Qos,
 ) {
+  claim state.sessions.moves_nobody(old state.sessions)
   claim state.numbering.keeps_topics(old state.numbering)
   claim state.numbering.learns_nothing(old state.numbering)
   claim effects.extends(old effects)
@@ -58,6 +60,7 @@ fn flush(edit state: State, edit effects: Effects, session: SessionId) {
 // Sends the next packet of the message that's under way, even if that repeats the last one, and
 // goes on through the outbox until a packet needs an answer.
 pub fn resume(edit state: State, edit effects: Effects, session: SessionId) {
+  claim state.sessions.moves_nobody(old state.sessions)
   claim state.numbering.keeps_topics(old state.numbering)
   claim state.numbering.learns_nothing(old state.numbering)
   claim effects.extends(old effects)
@@ -89,6 +92,8 @@ fn send_step(
   peer: net.Peer,
   flight: Flight,
 ) -> Flight? {
+  proved require state.sessions.is_listening(session, peer)
+
   if flight.awaited is :completion(id) {
     effects.send(peer, :publish_release(id))
     return flight
@@ -111,11 +116,14 @@ fn send_message(
   label: Label,
 ) -> Flight? {
   proved require state.numbering.is_known(session, label, flight.message.topic)
+  proved require state.sessions.is_listening(session, peer)
 
   qos = flight.message.qos
   id = if qos is :at_most_once { 0 } else { flight.id else state.outboxes.new_id(session) }
   is_duplicate = flight.id is not none
-  effects.send_message(state.numbering, session, peer, flight.message, label, id, is_duplicate)
+  effects.send_message(
+    state.sessions, state.numbering, session, peer, flight.message, label, id, is_duplicate,
+  )
   if qos is :at_most_once { none } else { Flight { ..flight, awaited: :receipt(id), id } }
 }
 
@@ -126,6 +134,15 @@ fn introduce(
   peer: net.Peer,
   flight: Flight,
 ) -> Flight? {
+  proved require state.sessions.is_listening(session, peer)
+
+  // An acceptance is only awaited for a number that has just been sent with its topic's name.
+  claim if result is some(unfinished) {
+    unfinished.awaited is :register_ack(number, id)
+      and state.numbering.topic_at(session, number) == flight.message.topic
+      and effects.sends(peer, :register(number, id, flight.message.topic.bytes))
+  }
+
   topic = flight.message.topic
   number = state.numbering.assign(session, topic) else {
     effects.dropped += 1

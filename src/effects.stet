@@ -3,7 +3,7 @@ import net
 import ./messages { Message }
 import ./numbering { Numbering }
 import ./packets { Label, MessageId, Packet, Publish }
-import ./sessions { SessionId }
+import ./sessions { SessionId, Sessions }
 
 pub data Datagram { peer: net.Peer, packet: Packet }
 
@@ -35,9 +35,10 @@ pub fn Effects.send(edit self, peer: net.Peer, take packet: Packet) {
   @outgoing.push(Datagram { peer, packet })
 }
 
-// This is the only way to send a message. The session and its numbering are here for the proof.
+// This is the only way to send a message. The sessions and the numbering are here for the proof.
 pub fn Effects.send_message(
   edit self,
+  sessions: Sessions,
   numbering: Numbering,
   session: SessionId,
   peer: net.Peer,
@@ -49,6 +50,9 @@ pub fn Effects.send_message(
   // **No unknown numbers.** A message only goes out under a label that the device has for its
   // topic.
   proved require numbering.is_known(session, label, message.topic)
+
+  // It goes to that session's own address, and not while the device sleeps.
+  proved require sessions.is_listening(session, peer)
   claim @extends(old self)
 
   Message { payload, qos, retain, .. } = message

@@ -135,7 +135,10 @@ pub spec fn Numbering.learns_only(
 pub spec fn Numbering.learns_nothing(self, before: Numbering) -> Bool {
   if before.is_valid() {
     @is_valid() and every session: SessionId, number: TopicNumber {
-      if @knows(session, number) { before.knows(session, number) }
+      if @knows(session, number) {
+        before.knows(session, number)
+          and @is_predefined(session, number) == before.is_predefined(session, number)
+      }
     }
   }
 }

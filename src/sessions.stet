@@ -91,6 +91,61 @@ pub Sessions is store.Tables
 
 pub fn Sessions.new() -> Sessions { Sessions {} }
 
+// ## What the rules mean
+
+pub spec fn Sessions.peer_of(self, id: SessionId) -> net.Peer? { @peers.row(id) }
+
+pub spec fn Sessions.phase_of(self, id: SessionId) -> Phase? { @rows.row(id)?.phase }
+
+pub spec fn Sessions.client_id_of(self, id: SessionId) -> ClientId? { @rows.row(id)?.client_id }
+
+pub spec fn Sessions.is_named(self, id: SessionId, name: [u8]) -> Bool {
+  @client_id_of(id) is some(client_id) and client_id.bytes == name
+}
+
+// Whether this is the device's address, and it's neither asleep nor still connecting.
+pub spec fn Sessions.is_listening(self, id: SessionId, peer: net.Peer) -> Bool {
+  @peer_of(id) == peer and @phase_of(id) is some(:active | :awake(_, _))
+}
+
+// Each id is one that has been handed out. Each peer belongs to one session, whose saved address is
+// that peer's.
+pub spec fn Sessions.is_valid(self) -> Bool {
+  (every id: SessionId { @rows.row(id) is none or Int(id) <= @started })
+    and (every id: SessionId {
+      if @peer_of(id) is some(peer) {
+        @rows.row(id) is some(session) and session.address == address_of(peer)
+      }
+    })
+    and every id: SessionId, other: SessionId {
+      if @peer_of(id) is some(peer) and @peer_of(other) == peer { id == other }
+    }
+}
+
+// No device has a new address, though some may have lost theirs.
+pub spec fn Sessions.moves_nobody(self, before: Sessions) -> Bool {
+  if before.is_valid() {
+    @is_valid() and every id: SessionId {
+      if @peer_of(id) is some(peer) {
+        before.peer_of(id) == peer and @client_id_of(id) == before.client_id_of(id)
+      }
+    }
+  }
+}
+
+// The same, except that this session may now be at this peer, where no other is.
+pub spec fn Sessions.moves_only(self, before: Sessions, mover: SessionId, to: net.Peer) -> Bool {
+  if before.is_valid() {
+    @is_valid() and every id: SessionId {
+      if @peer_of(id) is some(peer) {
+        if id == mover { peer == to } else { peer != to and before.peer_of(id) == peer }
+      }
+    }
+  }
+}
+
+// ## Finding sessions
+
 pub fn Sessions.ids(self) -> List<SessionId> { @rows.all().keys() }
 
 pub fn Sessions.find(self, id: SessionId) -> Session? { @rows.get(id) }
@@ -100,11 +155,19 @@ pub fn Sessions.get(self, id: SessionId) -> Session {
 }
 
 pub fn Sessions.named(self, client_id: Str) -> SessionId? {
+  claim if result is some(id) { @is_named(id, client_id) }
+
   (id, _) = try @rows.find(it => it.client_id, client_id)
   id
 }
 
 pub fn Sessions.at(self, peer: net.Peer) -> SessionId? {
+  claim if @is_valid() {
+    every id: SessionId {
+      if @peer_of(id) == peer { result == id }
+    }
+  }
+
   (id, _) = try @rows.find(it => it.address, address_of(peer))
   id
 }
@@ -114,13 +177,22 @@ pub fn Sessions.listening_at(self, id: SessionId) -> net.Peer? {
   if @get(id).phase is :active | :awake(_, _) { @peers.get(id) } else { none }
 }
 
+// ## Changing them
+
 // Returns none if there's no room for another session.
 pub fn Sessions.start(edit self, client_id: ClientId) -> SessionId? {
+  claim @moves_nobody(old self)
+  claim if result is some(id) { @client_id_of(id) == client_id }
+
   if @rows.size() >= max_sessions { none } else { @add(client_id) }
 }
 
 // Ends a session, and starts another for the same device.
 pub fn Sessions.replace(edit self, previous: SessionId) -> SessionId {
+  claim @moves_nobody(old self)
+  claim @client_id_of(result) == (old self).client_id_of(previous)
+  claim if (old self).is_valid() { result != previous }
+
   client_id = @get(previous).client_id
   @remove(previous)
   @add(client_id)
@@ -142,6 +214,8 @@ pub fn Sessions.update<R: Owned>(edit self, id: SessionId, make_edit: fn(edit Se
 }
 
 pub fn Sessions.set_phase(edit self, id: SessionId, phase: Phase) {
+  claim @moves_nobody(old self)
+
   @update(id, session => { session.phase = phase })
 }
 
@@ -152,6 +226,12 @@ pub fn Sessions.remove(edit self, id: SessionId) {
 
 // Records that the device is at this address, and so that no other is. Returns whether that's news.
 pub fn Sessions.locate(edit self, id: SessionId, peer: net.Peer) -> Bool {
+  claim @peer_of(id) == peer and @moves_only(old self, id, peer)
+  claim every each: SessionId {
+    @phase_of(each) == (old self).phase_of(each)
+      and @client_id_of(each) == (old self).client_id_of(each)
+  }
+
   if @peers.get(id) == peer { return false }
   if @at(peer) != id { @vacate(peer) }
   @update(id, session => { session.address = address_of(peer) })
@@ -161,6 +241,11 @@ pub fn Sessions.locate(edit self, id: SessionId, peer: net.Peer) -> Bool {
 
 // Records that whichever device was at this address no longer is.
 pub fn Sessions.vacate(edit self, peer: net.Peer) {
+  claim @moves_nobody(old self)
+  claim if (old self).is_valid() {
+    every id: SessionId { @peer_of(id) != peer }
+  }
+
   if @at(peer) is some(id) { @forget_address(id) }
 }
 

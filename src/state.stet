@@ -29,7 +29,10 @@ pub State is saved_state.Stored {
   }
 }
 
-pub proof fn new_state_is_valid() { claim State {}.numbering.is_valid() }
+// What the claims take for granted. A new State has it, and `broker.handle` keeps it.
+pub spec fn State.is_valid(self) -> Bool { @numbering.is_valid() and @sessions.is_valid() }
+
+pub proof fn new_state_is_valid() { claim State {}.is_valid() }
 
 pub const database = saved_state.Database<State>.new()
 
