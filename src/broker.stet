@@ -42,6 +42,18 @@ spec fn client_id_in(packet: Packet) -> List<u8>? {
   }
 }
 
+spec fn is_in_session(packet: Packet) -> Bool {
+  packet is not :search_gateway(_) | :publish_unconnected(_, _, _) | :connect(_)
+}
+
+spec fn payload_in(packet: Packet) -> List<u8>? {
+  match packet {
+    :publish(publish) => publish.payload
+    :publish_unconnected(_, payload, _) => payload
+    else => none
+  }
+}
+
 pub fn handle(edit state: State, edit effects: Effects, event: Event) {
   // **No unknown numbers.** A number only becomes known by a packet from its session's own device.
   claim if (old state).numbering.is_valid() {
@@ -73,6 +85,48 @@ pub fn handle(edit state: State, edit effects: Effects, event: Event) {
       and client_id_in(datagram.packet) is some(name) {
     every session: SessionId {
       if state.sessions.peer_of(session) == datagram.peer { state.sessions.is_named(session, name) }
+    }
+  }
+
+  // **Never lost early.** Each packet in a session has its timer started again.
+  claim if event is :received(datagram)
+      and is_in_session(datagram.packet)
+      and sender_of(old state, datagram) is some(session) {
+    effects.touched.has(session)
+      and if datagram.packet is :disconnect(some(sleep)) and sleep > 0 {
+        state.sessions.sleep_of(session) == sleep
+      }
+  }
+
+  // So does a sleeping device's waking, from any address, and its sleep is as long as before.
+  claim if event is :received(datagram) and datagram.packet is :ping(name) {
+    every session: SessionId {
+      if (old state).sessions.is_named(session, name)
+          and (old state).sessions.sleep_of(session) is some(sleep) {
+        effects.touched.has(session) and state.sessions.sleep_of(session) == sleep
+      }
+    }
+  }
+
+  // No sleep begins, ends or changes without its timer being set again.
+  claim every session: SessionId {
+    effects.touched.has(session)
+      or state.sessions.sleep_of(session) == (old state).sessions.sleep_of(session)
+  }
+
+  // A will only goes out when its timer is overdue, and its device then has to connect again.
+  claim before delivery.publish(_, _, message) {
+    match event {
+      :received(datagram) => payload_in(datagram.packet) == message.payload
+      :unanswered(_) => false
+      :overdue(session) => (old state).wills.row(session) == message
+    }
+  }
+
+  claim if event is :overdue(session) { connections.announce_lost(id: session) called }
+  claim every session: SessionId {
+    if state.sessions.is_present(session) and not (old state).sessions.is_present(session) {
+      event is :received(datagram) and datagram.packet is :connect(_)
     }
   }
 
@@ -115,6 +169,15 @@ fn receive(edit state: State, edit effects: Effects, datagram: Datagram) {
 // Returns the connected device that sent this. One that wakes says who it is, since its address may
 // have changed while it slept.
 fn sender_of(state: State, datagram: Datagram) -> SessionId? {
+  claim if result is some(session) { state.sessions.is_present(session) }
+  claim if datagram.packet is :ping(name) {
+    every session: SessionId {
+      if state.sessions.is_named(session, name) and state.sessions.sleep_of(session) is not none {
+        result == session
+      }
+    }
+  }
+
   claim if result is some(session) and datagram.packet is :ping(name) and not name.is_empty() {
     state.sessions.is_named(session, name)
   }
@@ -148,6 +211,12 @@ fn is_request(packet: Packet) -> Bool {
 
 // Acts on a packet from a connected device.
 fn serve(edit state: State, edit effects: Effects, session: SessionId, datagram: Datagram) {
+  claim state.sessions.is_steady_except(old state.sessions, session)
+  claim if datagram.packet is :ping(_) { state.sessions.is_steady(old state.sessions) }
+  claim if datagram.packet is :disconnect(some(sleep)) and sleep > 0 {
+    state.sessions.sleep_of(session) == sleep
+  }
+
   claim state.sessions.moves_nobody(old state.sessions)
   claim if (old state).numbering.is_valid() {
     state.numbering.is_valid() and every other: SessionId, number: TopicNumber {

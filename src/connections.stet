@@ -7,6 +7,10 @@ import ./sessions { ClientId, SessionId }
 import ./state { State }
 
 pub fn connect(edit state: State, edit effects: Effects, peer: net.Peer, request: Connect) {
+  claim every id: SessionId {
+    effects.touched.has(id) or state.sessions.sleep_of(id) == (old state).sessions.sleep_of(id)
+  }
+
   // Only the device that connects is at this address now. It may have forgotten its numbers, so it
   // starts with none but the predefined ones.
   claim if (old state).sessions.is_valid() {
@@ -50,6 +54,7 @@ pub fn connect(edit state: State, edit effects: Effects, peer: net.Peer, request
 }
 
 pub fn accept(edit state: State, edit effects: Effects, id: SessionId, peer: net.Peer) {
+  claim state.sessions.is_steady_except(old state.sessions, id)
   claim state.sessions.moves_nobody(old state.sessions)
   claim state.numbering.learns_nothing(old state.numbering)
   claim effects.extends(old effects)
@@ -87,6 +92,7 @@ fn session_for(edit state: State, edit effects: Effects, request: Connect) -> Se
 
 // A ping from a sleeping device asks for its messages.
 pub fn ping(edit state: State, edit effects: Effects, id: SessionId, peer: net.Peer) {
+  claim state.sessions.is_steady(old state.sessions)
   claim state.sessions.moves_nobody(old state.sessions)
   claim state.numbering.learns_nothing(old state.numbering)
   claim effects.extends(old effects)
@@ -109,6 +115,19 @@ pub fn disconnect(edit state: State, id: SessionId, sleep: Seconds?) {
 
 // Does nothing if the session has ended, or its device has said goodbye.
 pub fn announce_lost(edit state: State, edit effects: Effects, id: SessionId) {
+  // **Once.** A connected device's will is published, and nothing else is. It's then absent.
+  claim before delivery.publish(_, _, message) {
+    (old state).sessions.is_present(id) and (old state).wills.row(id) == message
+  }
+
+  claim delivery.publish.calls.size <= 1
+  claim if (old state).sessions.phase_of(id) is some(phase) and phase is not :offline {
+    not state.sessions.is_present(id)
+      and if (old state).wills.row(id) is not none { delivery.publish called }
+  }
+
+  claim if state.sessions.is_present(id) { (old state).sessions.is_present(id) }
+  claim state.sessions.is_steady_except(old state.sessions, id) and effects.touched.has(id)
   claim state.sessions.moves_nobody(old state.sessions)
   claim state.numbering.learns_nothing(old state.numbering)
   claim effects.extends(old effects)

@@ -10,6 +10,7 @@ import ./state { State }
 import ./topics { Filter }
 
 pub fn publish(edit state: State, edit effects: Effects, message: Message) {
+  claim state.sessions.is_steady(old state.sessions)
   claim state.sessions.moves_nobody(old state.sessions)
   claim state.numbering.learns_nothing(old state.numbering)
   claim effects.extends(old effects)
@@ -30,6 +31,7 @@ pub fn send_retained(
   filter: Filter,
   qos: Qos,
 ) {
+  claim state.sessions.is_steady(old state.sessions)
   claim state.sessions.moves_nobody(old state.sessions)
   claim state.numbering.keeps_topics(old state.numbering)
   claim state.numbering.learns_nothing(old state.numbering)
@@ -60,6 +62,7 @@ fn flush(edit state: State, edit effects: Effects, session: SessionId) {
 // Sends the next packet of the message that's under way, even if that repeats the last one, and
 // goes on through the outbox until a packet needs an answer.
 pub fn resume(edit state: State, edit effects: Effects, session: SessionId) {
+  claim state.sessions.is_steady(old state.sessions)
   claim state.sessions.moves_nobody(old state.sessions)
   claim state.numbering.keeps_topics(old state.numbering)
   claim state.numbering.learns_nothing(old state.numbering)

@@ -8,7 +8,7 @@ import ./broker { Event }
 import ./effects { Datagram, Effects }
 import ./packets
 import ./retries { Retries }
-import ./sessions { SessionId }
+import ./sessions { SessionId, Sessions }
 import ./silences { Silences }
 import ./state { database }
 
@@ -53,6 +53,10 @@ pub fn serve(take socket: net.Socket) {
 // Returns the datagrams that arrive before the next tick, as soon as there are any. One write to
 // the disk then covers them all. Returns none if there will be no more.
 fn Server.receive_batch(edit self) -> List<Event>? {
+  claim if result is some(events) {
+    every event in events { event is :received(_) }
+  }
+
   var events = List<Event>()
   began = Clock.monotonic()
   first = tasks.limit_waits(
@@ -88,6 +92,24 @@ fn Server.parse_into(edit self, edit events: List<Event>, peer: net.Peer) {
 // ## Timers
 
 fn Server.check_timers(edit self) {
+  // A device is only taken for lost if its timer is overdue, and no packet may have been missed.
+  claim before Server.run(server, events) {
+    every event in events {
+      if event is :overdue(session) {
+        not server.may_have_missed
+          and last Silences.overdue(_, until) returned found
+          and found.has(session)
+          and until == server.heard_until
+      }
+    }
+  }
+
+  claim if old @may_have_missed {
+    any Sessions.ids(_) returned all {
+      any Server.restart_timers(_, ids) returned _ { ids == all }
+    }
+  }
+
   now = Clock.monotonic()
   @next_tick = now + tick
   unanswered = @retries.take_due(now, session => database.state().outboxes.is_busy(session))
@@ -109,10 +131,12 @@ fn Server.check_timers(edit self) {
 
 // Treats these devices as just heard from.
 fn Server.restart_timers(edit self, sessions: [SessionId]) {
+  claim any Silences.restart_all(_, ids, _, _) returned _ { ids == sessions }
+
   now = Clock.monotonic()
   state = database.state()
+  @silences.restart_all(sessions, state.sessions, now)
   for id in sessions {
-    @silences.restart(id, state.sessions.find(id)?.declared_silence(), now)
     if state.outboxes.is_busy(id) { @retries.heard(id, now) }
   }
 }
@@ -129,6 +153,9 @@ data Saved { event_count: Size, effects: Effects }
 data NotSaved { reason: LogLine, had_no_effect: Bool }
 
 fn Server.run(edit self, events: [Event]) {
+  claim after save(_) returned saved { Server.carry_out(effects: saved.effects) called }
+  claim if save failed _ or old @may_have_missed { @may_have_missed }
+
   var done = 0, batch_size = events.size
   while done < events.size {
     batch = events[done..].first_items(batch_size)
@@ -169,6 +196,13 @@ fn save(events: [Event]) -> Saved fails NotSaved {
 }
 
 fn Server.carry_out(edit self, effects: Effects) {
+  // Each device that was heard from has its timer started again, once its reply has been sent.
+  claim any Server.restart_timers(_, ids) returned _ {
+    every id in effects.touched { ids.has(id) }
+  }
+
+  claim before Udp.reply(_, _, _) { not Server.restart_timers called }
+
   for datagram in effects.outgoing {
     // A datagram that can't be sent is as good as lost, which the protocol allows for.
     _ = Udp.reply(@socket, datagram.peer, packets.encode(datagram.packet))

@@ -50,6 +50,10 @@ pub fn Session.declared_silence(self) -> Duration? {
     result is some(length) and length >= Duration.from_seconds(sleep)
   }
 
+  claim if @phase is :asleep(sleep) { result == Duration.from_seconds(sleep) }
+  claim if @phase is :active and @keep_alive > 0 { result == Duration.from_seconds(@keep_alive) }
+  claim (result is none) == (@phase is :offline or (@phase is :active and @keep_alive == 0))
+
   keep_alive = Duration.from_seconds(@keep_alive)
   match @phase {
     :offline => none
@@ -144,9 +148,35 @@ pub spec fn Sessions.moves_only(self, before: Sessions, mover: SessionId, to: ne
   }
 }
 
+pub spec fn Sessions.sleep_of(self, id: SessionId) -> Seconds? {
+  if @phase_of(id) is some(:asleep(sleep) | :awake(sleep, _)) { sleep } else { none }
+}
+
+// Whether its device is connected, or could act on it without connecting first.
+pub spec fn Sessions.is_present(self, id: SessionId) -> Bool {
+  @rows.row(id) is some(session) and (session.phase is not :offline or session.address is not none)
+}
+
+// No absent device has become present, and no sleep has begun, ended or changed.
+pub spec fn Sessions.is_steady(self, before: Sessions) -> Bool {
+  every id: SessionId { @is_steady_at(before, id) }
+}
+
+pub spec fn Sessions.is_steady_except(self, before: Sessions, changed: SessionId) -> Bool {
+  every id: SessionId { id == changed or @is_steady_at(before, id) }
+}
+
+spec fn Sessions.is_steady_at(self, before: Sessions, id: SessionId) -> Bool {
+  @sleep_of(id) == before.sleep_of(id) and if @is_present(id) { before.is_present(id) }
+}
+
 // ## Finding sessions
 
-pub fn Sessions.ids(self) -> List<SessionId> { @rows.all().keys() }
+pub fn Sessions.ids(self) -> List<SessionId> {
+  claim every id: SessionId { result.has(id) == (@phase_of(id) is not none) }
+
+  @rows.all().keys()
+}
 
 pub fn Sessions.find(self, id: SessionId) -> Session? { @rows.get(id) }
 
@@ -155,6 +185,10 @@ pub fn Sessions.get(self, id: SessionId) -> Session {
 }
 
 pub fn Sessions.named(self, client_id: Str) -> SessionId? {
+  claim every id: SessionId {
+    if @is_named(id, client_id) { result == id }
+  }
+
   claim if result is some(id) { @is_named(id, client_id) }
 
   (id, _) = try @rows.find(it => it.client_id, client_id)
@@ -162,6 +196,7 @@ pub fn Sessions.named(self, client_id: Str) -> SessionId? {
 }
 
 pub fn Sessions.at(self, peer: net.Peer) -> SessionId? {
+  claim if result is some(id) { @is_present(id) }
   claim if @is_valid() {
     every id: SessionId {
       if @peer_of(id) == peer { result == id }
@@ -214,6 +249,7 @@ pub fn Sessions.update<R: Owned>(edit self, id: SessionId, make_edit: fn(edit Se
 }
 
 pub fn Sessions.set_phase(edit self, id: SessionId, phase: Phase) {
+  claim @phase_of(id) == phase and @is_steady_except(old self, id)
   claim @moves_nobody(old self)
 
   @update(id, session => { session.phase = phase })
@@ -226,6 +262,7 @@ pub fn Sessions.remove(edit self, id: SessionId) {
 
 // Records that the device is at this address, and so that no other is. Returns whether that's news.
 pub fn Sessions.locate(edit self, id: SessionId, peer: net.Peer) -> Bool {
+  claim @is_steady_except(old self, id)
   claim @peer_of(id) == peer and @moves_only(old self, id, peer)
   claim every each: SessionId {
     @phase_of(each) == (old self).phase_of(each)
@@ -241,6 +278,7 @@ pub fn Sessions.locate(edit self, id: SessionId, peer: net.Peer) -> Bool {
 
 // Records that whichever device was at this address no longer is.
 pub fn Sessions.vacate(edit self, peer: net.Peer) {
+  claim @is_steady(old self)
   claim @moves_nobody(old self)
   claim if (old self).is_valid() {
     every id: SessionId { @peer_of(id) != peer }

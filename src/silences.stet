@@ -1,6 +1,6 @@
 // How long each device has been silent, and which have overstayed. None of this is saved, since the
 // broker can't hear a device while it's down.
-import ./sessions { SessionId }
+import ./sessions { SessionId, Sessions }
 
 // The protocol recommends 50% up to a minute, and 10% beyond that. The 30 s in between keeps a
 // longer silence from ending sooner than a shorter one.
@@ -28,6 +28,20 @@ pub fn Silences.restart(edit self, session: SessionId, declared: Duration?, now:
     some(length) => @watched[session] = Silence { since: now, declared: length }
     none => _ = @watched.swap_remove(session)
   }
+}
+
+// Treats these devices as just heard from.
+pub fn Silences.restart_all(edit self, ids: [SessionId], sessions: Sessions, now: MonotonicTime) {
+  claim every id in ids { @is_fresh(id, sessions, now) }
+  claim every id: SessionId { ids.has(id) or @watched.get(id) == (old @watched).get(id) }
+
+  for id in ids { @restart(id, sessions.find(id)?.declared_silence(), now) }
+}
+
+// Whether the timer began now, and allows what the device declared.
+spec fn Silences.is_fresh(self, id: SessionId, sessions: Sessions, now: MonotonicTime) -> Bool {
+  @watched.get(id)?.declared == sessions.find(id)?.declared_silence()
+    and if @watched.get(id) is some(silence) { silence.since == now }
 }
 
 // Every datagram that arrived before `heard_until` has to have been handled, or a device that
