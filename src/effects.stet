@@ -14,6 +14,8 @@ pub type Effects {
   pub queued: Int = 0,                  // messages that were put in outboxes
   pub dropped: Int = 0,                 // messages that there was no room for
 }
+  // The replies are written outside any change, where a panic would stop the broker.
+  claim every datagram in @outgoing { packets.fits(datagram.packet) }
 
 pub fn Effects.new() -> Effects { Effects {} }
 
@@ -30,6 +32,7 @@ pub spec fn Effects.sends(self, peer: net.Peer, packet: Packet) -> Bool {
 
 pub fn Effects.send(edit self, peer: net.Peer, take packet: Packet) {
   proved require packet is not :publish(_) | :publish_unconnected(_, _, _)
+  proved require packets.fits(packet)
   claim @extends(old self) and @sends(peer, packet)
 
   @outgoing.push(Datagram { peer, packet })

@@ -37,15 +37,90 @@ pub Outboxes is store.Tables
 
 pub fn Outboxes.new() -> Outboxes { Outboxes {} }
 
+// ## What the rules mean
+
+// The message that's waiting at this position. A later message has a higher one.
+pub spec fn Outboxes.held_at(self, session: SessionId, position: Int) -> Message? {
+  @waiting.row((session, position))
+}
+
+pub spec fn Outboxes.held_count(self, session: SessionId) -> Int {
+  @waiting.count_in(:under(session))
+}
+
+// What has gone is older than all that's left.
+spec fn Outboxes.keeps_newest(self, before: Outboxes, session: SessionId) -> Bool {
+  every gone: Int, kept: Int {
+    if before.held_at(session, gone) is not none
+        and @held_at(session, gone) is none
+        and @held_at(session, kept) is not none {
+      gone < kept
+    }
+  }
+}
+
+// ## Queueing
+
 // Adds a message, and drops the oldest that there's no room for. Returns how many it dropped.
 pub fn Outboxes.push(edit self, session: SessionId, take message: Message, room: Size) -> Size {
+  claim @pushed == old @pushed + 1 and identical(@flights, old @flights)
+
+  // Nothing else is added, and no other device loses a message.
+  claim every other: SessionId, position: Int {
+    if other == session and position == @pushed {
+      @held_at(other, position) is none or @held_at(other, position) == message
+    } else {
+      @held_at(other, position) == (old self).held_at(other, position)
+        or (other == session and result > 0 and @held_at(other, position) is none)
+    }
+  }
+
+  claim if result == 0 { @held_at(session, @pushed) == message }
+
+  claim @keeps_newest(old self, session)
+
+  claim @held_count(session) == (old self).held_count(session) + 1 - result
+  claim if result > 0 { @held_count(session) >= min(room, 16) }
+  claim @held_count(session) <= room
+
+  // Nothing is dropped while there's room.
+  claim if (old self).held_count(session) < room
+      and ((old self).held_count(session) < 16 or old @waiting.size() < 500_000) {
+    result == 0
+  }
+
   limit = if @waiting.size() >= max_total_backlog { min(room, few_messages) } else { room }
   @pushed += 1
   @waiting.insert((session, @pushed), message)
 
-  excess = @waiting.count_under(session) - limit
-  if excess <= 0 { return 0 }
-  @waiting.remove_range(:under(session), limit: excess).size
+  excess = max(@waiting.count_under(session) - limit, 0)
+  spec queued = self
+  for dropped in 0..excess {
+    invariant @held_count(session) == queued.held_count(session) - dropped
+    invariant if dropped == 0 { identical(@waiting, queued.waiting) }
+    invariant every other: SessionId, position: Int {
+      @held_at(other, position) == queued.held_at(other, position)
+        or (other == session and @held_at(other, position) is none)
+    }
+
+    invariant @keeps_newest(queued, session)
+
+    (position, _) = @oldest(session) else panic("it has more than its limit")
+    @waiting.remove((session, position))
+  }
+
+  excess
+}
+
+// Returns the first message that's waiting, and its position.
+fn Outboxes.oldest(self, session: SessionId) -> (Int, Message)? {
+  claim if result is some((position, message)) { @held_at(session, position) == message }
+  claim every position: Int {
+    if @held_at(session, position) is not none { result is some((first, _)) and first <= position }
+  }
+
+  [(key, message)] = @waiting.all().under(session).limit(1).to_list()[..] else return none
+  (key.1, message)
 }
 
 pub fn Outboxes.flight(self, session: SessionId) -> Flight? { @flights.get(session) }
@@ -59,14 +134,33 @@ pub fn Outboxes.is_empty(self, session: SessionId) -> Bool {
 // Removes and returns the message that's being sent, or else the oldest that's waiting, unless
 // that's after the position `last`.
 pub fn Outboxes.take_next(edit self, session: SessionId, last: Int) -> Flight? {
+  // The message that's under way comes first, and the others in the order that they were queued.
+  claim if (old self).flight(session) is some(flight) {
+    result == flight and identical(@waiting, old @waiting)
+  } else if result is some(next) {
+    any taken: Int {
+      taken <= last
+        and (old self).held_at(session, taken) == next.message
+        and @held_at(session, taken) is none
+        and @waiting.differs_only_at(old @waiting, (session, taken))
+        and every earlier: Int {
+          if earlier < taken { @held_at(session, earlier) is none }
+        }
+    }
+  } else {
+    identical(@waiting, old @waiting) and every position: Int {
+      if position <= last { @held_at(session, position) is none }
+    }
+  }
+
   if @flights.get(session) is some(flight) {
     @end_flight(session)
     return flight
   }
 
-  [(key, message)] = @waiting.all().under(session).limit(1).to_list()[..] else return none
-  if key.1 > last { return none }
-  @waiting.remove(key)
+  (position, message) = try @oldest(session)
+  if position > last { return none }
+  @waiting.remove((session, position))
   Flight { message }
 }
 

@@ -93,17 +93,26 @@ type Malformed {}
 pub fn decode(datagram: [u8]) -> Packet? {
   claim never panics
 
-  var reader = cursor.new(datagram)
+  decode_body(try body_of(datagram))
+}
+
+// Returns what follows the length, if the length is right.
+fn body_of(datagram: [u8]) -> [u8]? {
+  first = try datagram.first()
+  if first != 1 {
+    return if first == datagram.size { datagram[1..] } else { none }
+  }
+
+  if Int(try datagram.be16(1)) == datagram.size { datagram[3..] } else { none }
+}
+
+fn decode_body(body: [u8]) -> Packet? {
+  var reader = cursor.new(body)
   packet = read_packet(edit reader) catch _ { return none }
   if reader.is_at_end() { packet } else { none }
 }
 
 fn read_packet(edit reader: Cursor) -> Packet {
-  size = reader.remaining()
-  first = reader.u8()
-  length = if first == 1 { Int(reader.be16()) } else { Int(first) }
-  if length != size { fail Malformed {} }
-
   match reader.u8() {
     0x01 => :search_gateway(reader.u8())
     0x02 => :gateway_info(reader.u8())
@@ -189,6 +198,10 @@ fn read_target(edit reader: Cursor, flags: u8) -> Target {
 }
 
 fn qos_in(flags: u8) -> Qos {
+  claim every qos: Qos {
+    if (flags & qos_bits) == qos_flags(qos) { succeeds and result == qos }
+  }
+
   level = (flags & qos_bits) >> qos_shift
   Qos.all.first_where(qos => qos.level == level) else fail Malformed {}
 }
@@ -202,12 +215,74 @@ fn read_rest(edit reader: Cursor) -> List<u8> { reader.bytes(reader.remaining())
 
 // ## Writing
 
+// Whether its one field that has no fixed size leaves room for the rest in a datagram.
+pub spec fn fits(packet: Packet) -> Bool {
+  opaque
+  match packet {
+    :connect(Connect { client_id: bytes, .. })
+      | :will_topic(some(WillTopic { name: bytes, .. }))
+      | :will_topic_update(some(WillTopic { name: bytes, .. }))
+      | :will_message(bytes)
+      | :will_message_update(bytes)
+      | :register(_, _, bytes)
+      | :publish(Publish { payload: bytes, .. })
+      | :publish_unconnected(_, bytes, _)
+      | :subscribe(_, :filter(bytes), _)
+      | :unsubscribe(_, :filter(bytes))
+      | :ping(bytes) => bytes.size <= 65_000
+    else => true
+  }
+}
+
 pub fn encode(packet: Packet) -> List<u8> {
+  proved require fits(packet)
+  claim never panics
+  claim body_of(result) is some(found) and found == type_and_fields(packet)
+
   body = type_and_fields(packet)
 
   // The length counts its own bytes. It takes three if it doesn't fit in one.
   if body.size < 255 { return concat([[u8(body.size + 1)], body]) }
   concat([[1], u16(body.size + 3).be_bytes(), body])
+}
+
+pub proof fn reads_back(packet: Packet) {
+  require fits(packet)
+  claim decode(encode(packet)) == packet
+
+  body_reads_back(packet)
+}
+
+proof fn body_reads_back(packet: Packet) {
+  claim decode_body(type_and_fields(packet)) == packet by { cases packet }
+
+  match packet {
+    :will_topic(some(topic)) | :will_topic_update(some(topic)) =>
+      flags_read_back(false, topic.qos, topic.retain, 0)
+    :publish(publish) => {
+      flags_read_back(publish.is_duplicate, publish.qos, publish.retain, 0)
+      flags_read_back(publish.is_duplicate, publish.qos, publish.retain, 1)
+      flags_read_back(publish.is_duplicate, publish.qos, publish.retain, 2)
+    }
+    :subscribe(_, _, qos) => {
+      flags_read_back(false, qos, false, 0)
+      flags_read_back(false, qos, false, 1)
+      flags_read_back(false, qos, false, 2)
+    }
+    else => {}
+  }
+}
+
+proof fn flags_read_back(is_duplicate: Bool, qos: Qos, retain: Bool, kind: u8) {
+  require kind <= 2
+
+  spec flags =
+    flag(is_duplicate, duplicate_flag) | qos_flags(qos) | flag(retain, retain_flag) | kind
+  claim (flags & qos_bits) == qos_flags(qos)
+    and (flags & qos_bits) != qos_bits
+    and (flags & label_bits) == kind
+    and ((flags & retain_flag) != 0) == retain
+    and ((flags & duplicate_flag) != 0) == is_duplicate
 }
 
 fn type_and_fields(packet: Packet) -> List<u8> {

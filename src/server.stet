@@ -10,7 +10,7 @@ import ./packets
 import ./retries { Retries }
 import ./sessions { SessionId, Sessions }
 import ./silences { Silences }
-import ./state { database }
+import ./state { State, database }
 
 const max_datagram_size = 65_536
 const max_batch_size = 1_024
@@ -173,17 +173,23 @@ fn Server.run(edit self, events: [Event]) {
 }
 
 // Handles the first of the events, and as many more as fit in one change.
+fn handle_batch(edit state: State, events: [Event]) -> Saved {
+  claim if (old state).numbering.is_valid() { state.numbering.is_valid() }
+  claim if (old state).sessions.is_valid() { state.sessions.is_valid() }
+  claim broker.handle.calls.size == result.event_count and result.event_count >= min(events.size, 1)
+
+  var effects = Effects(), event_count = 0
+  while event_count < events.size and effects.queued < max_queued_per_change {
+    broker.handle(edit state, edit effects, events[event_count])
+    event_count += 1
+  }
+
+  Saved { event_count, effects }
+}
+
 fn save(events: [Event]) -> Saved fails NotSaved {
   tasks.isolated(() => {
-    database.change(rules.no_caller(), (state, _) => {
-      var effects = Effects(), event_count = 0
-      while event_count < events.size and effects.queued < max_queued_per_change {
-        broker.handle(edit state, edit effects, events[event_count])
-        event_count += 1
-      }
-
-      Saved { event_count, effects }
-    })
+    database.change(rules.no_caller(), (state, _) => handle_batch(edit state, events))
   }) catch e {
     fail match e {
       error.Error(failure) => NotSaved {

@@ -25,9 +25,22 @@ pub fn parse_topic(bytes: [u8]) -> Topic? { Topic.of(try bytes.utf8()) }
 
 pub fn parse_filter(bytes: [u8]) -> Filter? { Filter.of(try bytes.utf8()) }
 
+// The rule in section 4.7 of MQTT 3.1.1, a level at a time.
+pub spec fn levels_match(wanted: [List<u8>], levels: [List<u8>]) -> Bool {
+  first = wanted.first() else return levels.is_empty()
+  if first == "#".bytes { return true }
+  level = levels.first() else return false
+  (first == "+".bytes or first == level) and levels_match(wanted[1..], levels[1..])
+}
+
 pub fn matches(filter: Str, topic: Str) -> Bool {
+  claim result == levels_match(filter.bytes.parts('/'), topic.bytes.parts('/'))
+
   var levels = topic.split('/')
   for wanted in filter.split('/') {
+    invariant levels_match(_rest.remaining(), levels.remaining())
+      == levels_match(filter.bytes.parts('/'), topic.bytes.parts('/'))
+
     if wanted == "#" { return true }
     level = levels.next() else return false
     if wanted != "+" and wanted != level { return false }
