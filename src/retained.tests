@@ -42,3 +42,26 @@ test "once it's full, only the topics that it has can be retained" {
   for i in 0..max_topics { expect retained.keep(message_on("{i}")) }
   expect not retained.keep(message_on("new")) and retained.keep(message_on("7"))
 }
+
+table Level | text: Str {
+  a         | "a"
+  ab        | "ab"
+  empty     | ""
+  one       | "+"
+  rest      | "#"
+}
+
+fn name_of(levels: [Level]) -> Text { levels.first_items(3).map(level => level.text).join("/") }
+
+test "a filter finds the same messages as trying every topic" (levels: List<Level>) {
+  filter = Filter.of(name_of(levels)) else return
+  words = ["a", "ab", ""]
+  pairs = words.flat_map(first => words.map(second => "{first}/{second}"))
+  triples = pairs.flat_map(pair => words.map(third => "{pair}/{third}"))
+  names = (pairs + triples + ["a", "ab"]).sorted()
+
+  var retained = Retained()
+  for name in names { expect retained.keep(message_on(name)) }
+  expect retained.matching(filter)
+    == names.filter(name => topics.matches(filter, name)).map(name => message_on(name))
+}

@@ -1,8 +1,10 @@
 // Who is subscribed to what.
+part proofs/subscriptions
+
 import server/store
 import ./packets { Qos }
 import ./sessions { SessionId }
-import ./topics { Filter, Topic }
+import ./topics { Filter, Topic, levels_match, selects }
 
 const max_per_session = 10_000
 const max_subscriptions = 500_000
@@ -43,34 +45,103 @@ pub fn Subscriptions.remove_session(edit self, session: SessionId) {
   _ = @rows.remove_range(:under(session))
 }
 
+pub spec fn Subscriptions.qos_of(self, session: SessionId, filter: Str) -> Qos? {
+  @rows.row((session, filter))?.qos
+}
+
+pub spec fn grants(found: Map<SessionId, Qos>, session: SessionId, qos: Qos) -> Bool {
+  found.get(session) is some(granted) and granted.level >= qos.level
+}
+
 // Returns each subscriber once, with the highest QoS among its filters that match.
 pub fn Subscriptions.subscribers(self, topic: Topic) -> Map<SessionId, Qos> {
-  var found = Map<SessionId, Qos>()
-  for filter in @candidate_filters(topic) {
-    for row in @rows.all_with_key(it => it.filter, filter) {
-      qos = row.value().qos
-      edit highest = found.get_or_insert(row.key().0, qos)
-      if qos.level > highest.level { highest = qos }
+  claim every session, qos in result {
+    any filter: Text { @qos_of(session, filter) == qos and selects(filter, topic) }
+  }
+
+  claim every session: SessionId, filter: Text {
+    if @qos_of(session, filter) is some(qos) and selects(filter, topic) {
+      grants(result, session, qos)
     }
   }
 
+  var found = Map<SessionId, Qos>()
+  for filter in @candidate_filters(topic) { @add_subscribers(edit found, filter) }
   found
+}
+
+fn Subscriptions.add_subscribers(self, edit found: Map<SessionId, Qos>, filter: Text) {
+  claim every session, qos in found {
+    (old found).get(session) == qos or @qos_of(session, filter) == qos
+  }
+
+  claim every session, qos in old found { grants(found, session, qos) }
+  claim every session: SessionId {
+    if @qos_of(session, filter) is some(qos) { grants(found, session, qos) }
+  }
+
+  for row in @rows.all_with_key(it => it.filter, filter) {
+    invariant every session: SessionId {
+      if @qos_of(session, filter) is some(qos) {
+        grants(found, session, qos) or _rest.rows_left().get((session, filter)) is not none
+      }
+    }
+
+    qos = row.value().qos
+    edit highest = found.get_or_insert(row.key().0, qos)
+    if qos.level > highest.level { highest = qos }
+  }
 }
 
 // Returns filters that match the topic, including all that are in use. It walks the sorted index as
 // a tree of levels, so the filters on other branches cost nothing.
 fn Subscriptions.candidate_filters(self, topic: Topic) -> List<Text> {
-  var filters: List<Text> = ["#"], parents: List<Text> = [""]
-  var branches = List<Text>()
-  for level in topic.split('/') {
-    branches = parents.flat_map(parent => ["{parent}{level}", "{parent}+"])
-    parents = branches.map(branch => "{branch}/").filter(parent => @has_filter_under(parent))
-    for parent in parents { filters.push("{parent}#") }
+  claim every filter in result { selects(filter, topic) }
+  claim every session: SessionId, filter: Text {
+    if @qos_of(session, filter) is not none and selects(filter, topic) { result.has(filter) }
   }
 
+  var filters: List<Text> = ["#"], parents: List<Text> = [""]
+  var branches = List<Text>()
+  proof starts_at_root(topic)
+  for level in topic.split('/') {
+    invariant every later in _rest.remaining() { is_plain(later) }
+    invariant is_sound(Walk { filters, parents, branches }, topic, _rest.remaining())
+    invariant @is_complete(Walk { filters, parents, branches }, topic, _rest.remaining())
+
+    spec before = Walk { filters, parents, branches }
+    branches = branches_of(parents, level)
+    parents = @parents_in_use(branches)
+    add_rests(edit filters, parents)
+    proof @walks_down(before, Walk { filters, parents, branches }, topic, level, _rest.remaining())
+  }
+
+  proof @ends_at_leaves(Walk { filters, parents, branches }, topic)
   filters + branches
 }
 
+fn branches_of(parents: [Text], level: Str) -> List<Text> {
+  claim are_branches(result, parents, level)
+
+  parents.flat_map(parent => ["{parent}{level}", "{parent}+"])
+}
+
+fn Subscriptions.parents_in_use(self, branches: [Text]) -> List<Text> {
+  claim @are_parents(result, branches)
+
+  branches.map(branch => "{branch}/").filter(parent => @has_filter_under(parent))
+}
+
+fn add_rests(edit filters: List<Text>, parents: [Text]) {
+  claim adds_rests(filters, old filters, parents)
+
+  filters += parents.map(parent => "{parent}#")
+}
+
 fn Subscriptions.has_filter_under(self, parent: Str) -> Bool {
+  claim every session: SessionId, filter: Text {
+    if @qos_of(session, filter) is not none and filter.bytes.starts_with(parent) { result }
+  }
+
   @rows.all_by(it => it.filter).with_prefix(parent).first() is not none
 }

@@ -28,20 +28,23 @@ pub fn parse_filter(bytes: [u8]) -> Filter? { Filter.of(try bytes.utf8()) }
 // The rule in section 4.7 of MQTT 3.1.1, a level at a time.
 pub spec fn levels_match(wanted: [List<u8>], levels: [List<u8>]) -> Bool {
   first = wanted.first() else return levels.is_empty()
-  if first == "#".bytes { return true }
+  if first == "#".bytes { return wanted.size == 1 }
   level = levels.first() else return false
   (first == "+".bytes or first == level) and levels_match(wanted[1..], levels[1..])
 }
 
+pub spec fn selects(filter: [u8], topic: [u8]) -> Bool {
+  levels_match(filter.parts('/'), topic.parts('/'))
+}
+
 pub fn matches(filter: Str, topic: Str) -> Bool {
-  claim result == levels_match(filter.bytes.parts('/'), topic.bytes.parts('/'))
+  claim result == selects(filter, topic)
 
-  var levels = topic.split('/')
-  for wanted in filter.split('/') {
-    invariant levels_match(_rest.remaining(), levels.remaining())
-      == levels_match(filter.bytes.parts('/'), topic.bytes.parts('/'))
+  var wanted_levels = filter.split('/'), levels = topic.split('/')
+  while wanted_levels.next() is some(wanted) {
+    invariant levels_match(wanted_levels.remaining(), levels.remaining()) == selects(filter, topic)
 
-    if wanted == "#" { return true }
+    if wanted == "#" { return wanted_levels.next() is none }
     level = levels.next() else return false
     if wanted != "+" and wanted != level { return false }
   }
