@@ -3,13 +3,31 @@
 import net
 import ./effects { Effects }
 import ./messages { Message }
-import ./outboxes { Flight }
+import ./numbering { Numbering }
+import ./outboxes { Flight, Outboxes }
 import ./packets { Label, MessageId, Publish, Qos, ReturnCode, TopicNumber }
 import ./sessions { SessionId }
 import ./state { State }
 import ./topics { Filter }
 
 pub fn publish(edit state: State, edit effects: Effects, message: Message) {
+  // Each subscriber is queued this message, under its own topic, and nobody else is.
+  claim every session: SessionId, filter: Text {
+    if (old state).subscriptions.qos_of(session, filter) is some(qos)
+        and topics.selects(filter, message.topic) {
+      any enqueue(_, _, receiver, queued) returned _ {
+        receiver == session and queued.qos.level >= min(qos.level, message.qos.level)
+      }
+    }
+  }
+
+  claim before enqueue(_, _, session, queued) {
+    queued.topic == message.topic and queued.payload == message.payload and any filter: Text {
+      (old state).subscriptions.qos_of(session, filter) is not none
+        and topics.selects(filter, message.topic)
+    }
+  }
+
   claim state.sessions.is_steady(old state.sessions)
   claim state.sessions.moves_nobody(old state.sessions)
   claim state.numbering.learns_nothing(old state.numbering)
@@ -45,6 +63,14 @@ pub fn send_retained(
 }
 
 fn enqueue(edit state: State, edit effects: Effects, session: SessionId, take message: Message) {
+  // A sleeping device's messages are held at any QoS.
+  claim if (old state).sessions.sleep_of(session) is not none {
+    Outboxes.push(session: session, message: old message, room: 16) called
+  } else if (old message).qos is not :at_most_once
+      or (old state).sessions.phase_of(session) != :offline {
+    Outboxes.push(session: session, message: old message, room: 50_000) called
+  }
+
   phase = state.sessions.get(session).phase
   if phase is :offline and message.qos is :at_most_once { return }
   room = if phase.sleep() is none { outboxes.max_backlog } else { outboxes.few_messages }
@@ -96,6 +122,16 @@ fn send_step(
   flight: Flight,
 ) -> Flight? {
   proved require state.sessions.is_listening(session, peer)
+
+  // A message stays under way unless it needs no answer, its topic is refused, or it's counted as
+  // dropped.
+  claim if result is some(unfinished) {
+    unfinished.message == flight.message
+  } else {
+    (flight.message.qos is :at_most_once and Effects.send_message(message: flight.message) called)
+      or Numbering.was_declined returned true
+      or effects.dropped == old effects.dropped + 1
+  }
 
   if flight.awaited is :completion(id) {
     effects.send(peer, :publish_release(id))

@@ -57,6 +57,12 @@ pub fn Effects.send_message(
   // It goes to that session's own address, and not while the device sleeps.
   proved require sessions.is_listening(session, peer)
   claim @extends(old self)
+  claim @outgoing.last() is some(sent)
+    and sent.peer == peer
+    and sent.packet is :publish(publish)
+    and publish.label == label
+    and publish.payload == message.payload
+    and publish.qos == message.qos
 
   Message { payload, qos, retain, .. } = message
   packet = Packet.publish(Publish { label, payload, qos, id, retain, is_duplicate })

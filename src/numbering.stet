@@ -180,6 +180,7 @@ pub fn Numbering.shared_topic(self, label: Label) -> Topic? {
 
 // Returns the topic that the session's device means by a label.
 pub fn Numbering.resolve(edit self, session: SessionId, label: Label) -> Topic fails ReturnCode {
+  claim @entries.size() <= max(old @entries.size(), 2_000_000)
   claim @keeps_topics(old self)
   claim if label is :predefined(number) {
     @learns_only(old self, session, number)
@@ -284,6 +285,7 @@ pub fn Numbering.remove_session(edit self, session: SessionId) {
 
 // Returns the topic's number, which is new if it had none, or none if there are no more to give.
 pub fn Numbering.assign(edit self, session: SessionId, topic: Topic) -> TopicNumber? {
+  claim @entries.size() <= max(old @entries.size(), 2_000_000)
   claim @keeps_topics(old self)
   claim if result is some(number) { @topic_at(session, number) == topic }
 
@@ -303,6 +305,7 @@ pub fn Numbering.assign(edit self, session: SessionId, topic: Topic) -> TopicNum
 
 fn Numbering.free_number(self, session: SessionId) -> TopicNumber? {
   claim if result is some(number) { 1 <= number <= 0xfffe and @topic_at(session, number) is none }
+  claim if result is not none { @entries.size() < 2_000_000 }
 
   taken = @entries.count_under(session) + @predefined.size()
   if taken >= highest_number or @entries.size() >= max_entries { return none }

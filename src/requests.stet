@@ -4,7 +4,7 @@ import ./delivery
 import ./effects { Effects }
 import ./messages { Message, Payload }
 import ./packets { Label, MessageId, Packet, Publish, Qos, ReturnCode, Target, TopicNumber }
-import ./sessions { SessionId }
+import ./sessions { Session, SessionId }
 import ./state { State }
 import ./topics { Filter, Topic }
 
@@ -31,6 +31,12 @@ pub fn publish(
   peer: net.Peer,
   request: Publish,
 ) {
+  // A reading that's accepted is passed on, unless it's a repeat at QoS 2.
+  claim after message_in(_, _, _) returned accepted {
+    delivery.publish(message: accepted) called
+      or (request.qos is :exactly_once and Session.receive_once returned false)
+  }
+
   claim if request.label is :predefined(number) {
     state.numbering.learns_only(old state.numbering, session, number)
   } else {
@@ -62,6 +68,14 @@ pub fn release(edit state: State, session: SessionId, id: MessageId) -> Packet {
 }
 
 fn message_in(edit state: State, session: SessionId, request: Publish) -> Message fails ReturnCode {
+  claim if succeeds {
+    result.payload == request.payload
+      and result.qos == request.qos
+      and if request.label is :number(number) | :predefined(number) {
+        state.numbering.topic_at(session, number) == result.topic
+      }
+  }
+
   topic = state.numbering.resolve(session, request.label)
   payload = Payload.of(request.payload) else fail :not_supported
   Message { topic, payload, qos: request.qos, retain: request.retain }

@@ -33,6 +33,8 @@ pub fn Subscriptions.has_room_for(self, session: SessionId, filter: Filter) -> B
 
 pub fn Subscriptions.add(edit self, session: SessionId, filter: Filter, qos: Qos) {
   proved require @has_room_for(session, filter)
+  claim @qos_of(session, filter) == qos
+  claim @rows.size() <= max(old @rows.size(), 500_000)
 
   @rows.put((session, filter), Subscription { qos })
 }
