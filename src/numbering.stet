@@ -18,12 +18,14 @@ pub data Entry { topic: Topic, standing: Standing = :untold, is_predefined: Bool
 data EntryIndexes {
   assigned: store.Index<(SessionId, Text)>,
   predefined: store.Index<(SessionId, Text)>,
+  predefined_in: store.Index<SessionId>,
 }
 
 EntryIndexes is store.Indexes<(SessionId, TopicNumber), Entry> {
   fn add_keys(edit self, key: (SessionId, TopicNumber), entry: Entry) {
     if entry.is_predefined {
       @predefined.add((key.0, entry.topic))
+      @predefined_in.add(key.0)
     } else {
       @assigned.add_unique((key.0, entry.topic))
     }
@@ -307,7 +309,8 @@ fn Numbering.free_number(self, session: SessionId) -> TopicNumber? {
   claim if result is some(number) { 1 <= number <= 0xfffe and @topic_at(session, number) is none }
   claim if result is not none { @entries.size() < 2_000_000 }
 
-  taken = @entries.count_under(session) + @predefined.size()
+  assigned = @entries.count_under(session) - @entries.count_by(it => it.predefined_in, session)
+  taken = assigned + @predefined.size()
   if taken >= highest_number or @entries.size() >= max_entries { return none }
 
   last = Int(@counters_of(session).last_number)
