@@ -8,6 +8,10 @@
   broker answers the device's own REGISTER or SUBSCRIBE. The protocol has no receipt for those two
   answers, so if one is lost, a message can reach the device before it has asked again. It can then
   refuse the number, and is introduced to it.
+- **What about a datagram that arrives very late?** The protocol can't tell it from a new one. A late
+  copy of a CONNECT ends its device's sleep, so the keep-alive applies and it may be announced as
+  lost. A late REGACK from a session that has ended can pass for a new one with the same number and
+  id. The device then refuses the number, as above.
 - **Who may connect?** MQTT-SN 1.2 has no sign-in and the spec asks for none, so anyone who can
   reach the port may use any client id and any topic.
 - **Should a session ever expire?** The protocol says no. So a retired device with a persistent

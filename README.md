@@ -34,25 +34,64 @@ In another bash shell, connect, subscribe to `bin/#`, and publish `14%` under th
 NOTES.md has the timings, the quotas, and what was decided where the protocol is silent.
 
 ## What's proved
-The proofs about numbers assume that the store's tables work as documented.
-- **No unknown numbers.** A message is only sent under a number that its session's records show as
-  given for that topic on this connection, or as predefined and used by the device, or else under
-  its own two-letter name. That those records follow what the device was told, and that the message
-  goes to that device's address, are only tested.
-- **One topic for each number.** Each operation on the numbering leaves every number with the topic
-  that it had, apart from ending a session, which clears only that session's numbers. The number
-  that a topic is assigned is that topic's. The rule is also checked on every change before it's
-  saved, along with the fact that numbers only go when their session ends.
-- **Never lost early.** A sleeping device is allowed at least the sleep that it declared. Its timer
-  isn't overdue until that has passed, and is overdue once half as much again has. Restarting the
-  timer at each packet, restart and failure, and publishing the will once, are only tested.
-- Reading a datagram can't panic.
+The proofs assume that the store's tables work as documented. They're about what the broker saves and
+decides to send. That the network then carries it, and that a restart finds it, are only tested.
+
+**No unknown numbers**
+- A message is only sent under a number that its session knows for that topic, or under its own
+  two-letter name.
+- A number only becomes known when that session's device accepts the introduction that's under way,
+  when the broker replies to its REGISTER or SUBSCRIBE with that number for that name, or when it
+  uses a predefined number itself. Such a reply may still be lost (see NOTES.md).
+- Refusing a number makes it unknown, and a new connection knows none but predefined ones.
+- Messages and introductions go to their session's own address, and never while it's asleep. No two
+  sessions have the same address, and a session only moves to where its device's packet came from.
+  Once a device has given its client id at an address, no other device's session is there.
+
+**One topic for each number**
+- Each operation on the numbering leaves every number with the topic that it had, apart from ending a
+  session, which clears only that session's numbers. The number that a topic is assigned is that
+  topic's. The rule is also checked on every change before it's saved, along with the fact that
+  numbers only go when their session ends.
+
+**Never lost early, and announced once**
+- Each packet in a session marks its timer to be started again, and so does a sleeping device's
+  waking from any address, and any change to its sleep. Once a change is saved and its replies are
+  sent, the marked timers start again. After a failed save they all do, before any is looked at.
+- A timer that's started again allows at least the sleep that was declared. It isn't overdue until
+  that has passed, and is overdue once half as much again has.
+- A will is only published for an overdue timer. When a connected device's overdue timer is handled,
+  its will is published once, and no more can be until it has connected again.
+- The proofs stop at the clock and the socket. That the timers are looked at often enough, that every
+  datagram up to that moment has been read, and that they start again after a restart or a stall,
+  are only tested. So is which will a device has on record.
+
+**Delivery**
+- A message is queued for just the sessions that have a matching filter, by MQTT's rule for `+` and
+  `#`, with the topic and payload that it came with. A reading that's accepted is passed on like
+  that, unless it's taken for a QoS 2 repeat. An offline session skips those at QoS 0.
+- An outbox hands out the message that's under way, and then its oldest. It drops nothing while it
+  has room, which is 16 for a sleeping device. Then it drops its oldest, and never another device's.
+- Sending a QoS 1 or 2 message leaves it under way, unless its topic was refused or it's counted as
+  dropped. That only the right answer ends it, the retries, and telling QoS 2 repeats are only tested.
+- Adding a number or a subscription never goes over the totals.
+
+**Packets**
+- Reading a datagram can't panic, and nor can writing any packet that the broker sends.
+- A packet that's written reads back the same, if its name or payload is at most 65,000 bytes. That
+  the layout is the protocol's is only tested, against bytes worked out by hand.
 
 ## What's only tested
-Everything else, including the packets' layout, wildcard matching, order and QoS under loss, the
-holding of messages, and recovery from crashes and a full disk. Generated runs are judged by a
-simulated device that keeps its own table of numbers, and test/farm.py runs the built broker with
-20,000 devices. A panic while handling a packet drops only that packet, which is not tested.
+Everything else, including finding the retained messages for a filter, and recovery from crashes and
+a full disk.
+- src/broker.tests generates runs with two subscribers that keep their own tables of numbers. They
+  lose packets and replies, restart, sleep, move, and take each other's addresses.
+- src/main.tests generates runs of the real broker with wills, naps, crashes and a clock. It also
+  plants a bug, to show that a packet that panics is undone and spares those that arrive with it.
+- test/farm.py runs the built broker with 20,000 devices.
+- slow/totals.py, which the gate doesn't run, fills it to 2,000,000 numbers and 500,000 subscriptions.
+  With the longest names that takes 2.6 GB. Ending all of those sessions at once holds the broker
+  up for about a minute.
 
 ## The code
 - **server** is the loop: it reads a batch, saves its changes, and then replies. **silences** and
@@ -62,3 +101,5 @@ simulated device that keeps its own table of numbers, and test/farm.py runs the 
 - **state** is what's saved: **sessions**, **numbering**, **subscriptions**, **outboxes** and
   **retained**.
 - **packets**, **topics**, **messages** and **predefined** are the formats.
+- src/proofs/ has the proof that the subscriptions' index misses no filter. The other claims are
+  beside their code, and those about every event are on `broker.handle`.
