@@ -105,10 +105,13 @@ fn Subscriptions.candidate_filters(self, topic: Topic) -> List<Text> {
 
   var filters: List<Text> = ["#"], parents: List<Text> = [""]
   var branches = List<Text>()
-  proof starts_at_root(topic)
   for level in topic.split('/') {
     invariant every later in _rest.remaining() { is_plain(later) }
+
+    // All that's been found selects the topic.
     invariant is_sound(Walk { filters, parents, branches }, topic, _rest.remaining())
+
+    // Each filter that selects it has been found, or lies under one of the parents.
     invariant @is_complete(Walk { filters, parents, branches }, topic, _rest.remaining())
 
     spec before = Walk { filters, parents, branches }

@@ -90,11 +90,6 @@ spec fn adds_rests(filters: [Text], before: [Text], parents: [Text]) -> Bool {
 
 // ## The walk
 
-proof fn starts_at_root(topic: Topic) {
-  claim leads_to([], topic, topic.bytes.parts('/')) and selects(['#'], topic)
-  claim every level in topic.bytes.parts('/') { is_plain(level) }
-}
-
 proof fn Subscriptions.walks_down(
   self,
   before: Walk,
@@ -117,11 +112,8 @@ proof fn Subscriptions.walks_down(
       and is_good_branch(parent.bytes + ['+'], topic, left)
   } by {
     descends(parent, level, topic, level, left)
-    descends(parent, ['+'], topic, level, left)
   }
 
-  prove every branch in after.branches { is_good_branch(branch, topic, left) }
-  prove every parent in after.parents { leads_to(parent, topic, left) }
   prove every parent in after.parents { selects(parent.bytes + ['#'], topic) } by {
     rest_matches(parent, topic, left)
   }
@@ -158,9 +150,6 @@ proof fn still_covers(
 
   if before.parents.first_where(parent => filter.starts_with(parent.bytes)) is some(parent) {
     goes_on(filter, parent, topic, [level] + left)
-    prove has_text(after.filters, parent.bytes + ['#'])
-    prove has_text(after.branches, parent.bytes + level)
-      and has_text(after.branches, parent.bytes + ['+'])
   }
 }
 
@@ -197,7 +186,6 @@ proof fn descends(parent: [u8], word: [u8], topic: [u8], level: List<u8>, left: 
 
   extends_span(parent, word, topic.parts('/'), level, left)
   skips_span(parent, word, topic.parts('/'), [level] + left)
-  parts_one(word, '/')
 }
 
 proof fn extends_span(
@@ -211,20 +199,8 @@ proof fn extends_span(
   claim spans(parent + word + ['/'], levels, left)
   decreases levels.size
 
-  (first, rest) = parent.cut('/')
-  if rest is some(more) {
-    extends_span(more, word, levels[1..], level, left)
-    prove parent + word + ['/'] == first + ['/'] + (more + word + ['/'])
-    cuts_at_slash(first, more + word + ['/'])
-  } else {
-    cuts_at_slash(word, [])
-    prove spans([], left, left)
-  }
-}
-
-proof fn cuts_at_slash(word: [u8], more: [u8]) {
-  require not word.has('/')
-  claim (word + ['/'] + more).cut('/') is (first, some(rest)) and first == word and rest == more
+  (_, rest) = parent.cut('/')
+  if rest is some(more) { extends_span(more, word, levels[1..], level, left) }
 }
 
 // Whether a filter that starts with `parent` matches depends only on its tail.
@@ -233,19 +209,14 @@ proof fn skips_span(parent: [u8], tail: [u8], levels: [List<u8>], left: [List<u8
   claim levels_match((parent + tail).parts('/'), levels) == levels_match(tail.parts('/'), left)
   decreases levels.size
 
-  (word, rest) = parent.cut('/')
-  if rest is some(more) {
-    skips_span(more, tail, levels[1..], left)
-    prove parent + tail == word + ['/'] + (more + tail)
-    parts_join(word, '/', more + tail)
-  }
+  (_, rest) = parent.cut('/')
+  if rest is some(more) { skips_span(more, tail, levels[1..], left) }
 }
 
 proof fn rest_matches(parent: [u8], topic: [u8], left: [List<u8>]) {
   require leads_to(parent, topic, left)
   claim selects(parent + ['#'], topic)
 
-  parts_one(['#'], '/')
   skips_span(parent, ['#'], topic.parts('/'), left)
 }
 
@@ -258,17 +229,7 @@ proof fn goes_on(filter: [u8], parent: [u8], topic: [u8], left: [List<u8>]) {
       and (takes(filter, parent + level, left) or takes(filter, parent + ['+'], left)))
 
   tail = filter[parent.size..]
-  prove filter == parent + tail
   skips_span(parent, tail, topic.parts('/'), left)
-  prove levels_match(tail.parts('/'), left)
-  (word, rest) = tail.cut('/')
-  if rest is some(more) {
-    prove tail == word + ['/'] + more
-    parts_join(word, '/', more)
-    prove filter == parent + word + ['/'] + more
-  } else {
-    parts_one(tail, '/')
-  }
 }
 
 spec fn takes(filter: [u8], branch: [u8], left: [List<u8>]) -> Bool {
