@@ -43,7 +43,8 @@ decides to send. That the network then carries it, and that a restart finds it, 
 - A number only becomes known when that session's device accepts the introduction that's under way,
   when the broker replies to its REGISTER or SUBSCRIBE with that number for that name, or when it
   uses a predefined number itself. Such a reply may still be lost (see NOTES.md).
-- Refusing a number makes it unknown, and a new connection knows none but predefined ones.
+- Refusing a message for its number makes that number unknown, and a new connection knows none but
+  predefined ones.
 - Messages and introductions go to their session's own address, and never while it's asleep. No two
   sessions have the same address, and a session only moves to where its device's packet came from.
   Once a device has given its client id at an address, no other device's session is there.
@@ -57,19 +58,20 @@ decides to send. That the network then carries it, and that a restart finds it, 
 **Never lost early, and announced once**
 - Each packet in a session marks its timer to be started again, and so does a sleeping device's
   waking from any address, and any change to its sleep. Once a change is saved and its replies are
-  sent, the marked timers start again. After a failed save they all do, before any is looked at.
+  sent, the marked timers start again.
 - A timer that's started again allows at least the sleep that was declared. It isn't overdue until
   that has passed, and is overdue once half as much again has.
 - A will is only published for an overdue timer. When a connected device's overdue timer is handled,
   its will is published once, and no more can be until it has connected again.
 - The proofs stop at the clock and the socket. That the timers are looked at often enough, that every
-  datagram up to that moment has been read, and that they start again after a restart or a stall,
-  are only tested. So is which will a device has on record.
+  datagram up to that moment has been read, and that they start again after a restart, a stall or a
+  failed save, are only tested. So are gathering a whole batch's marks, and which will a device has
+  on record.
 
 **Delivery**
-- A message is queued for just the sessions that have a matching filter, by MQTT's rule for `+` and
-  `#`, with the topic and payload that it came with. A reading that's accepted is passed on like
-  that, unless it's taken for a QoS 2 repeat. An offline session skips those at QoS 0.
+- A published message is queued for just the sessions that have a matching filter, by MQTT's rule for
+  `+` and `#`, with the topic and payload that it came with. A reading that's accepted is published,
+  unless it's taken for a QoS 2 repeat. An offline session may skip those at QoS 0.
 - An outbox hands out the message that's under way, and then its oldest. It drops nothing while it
   has room, which is 16 for a sleeping device. Then it drops its oldest, and never another device's.
 - Sending a QoS 1 or 2 message leaves it under way, unless its topic was refused or it's counted as

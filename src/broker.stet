@@ -67,6 +67,22 @@ pub fn handle(edit state: State, edit effects: Effects, event: Event) {
     }
   }
 
+  // Refusing a message for its number makes that unknown, and so does connecting again.
+  claim if (old state).is_valid() and event is :received(datagram) {
+    match datagram.packet {
+      :publish_ack(number, _, :invalid_topic) => if sender_of(old state, datagram)
+          is some(session) {
+        not state.numbering.knows(session, number)
+      }
+      :connect(_) => every session: SessionId {
+        if state.sessions.peer_of(session) == datagram.peer {
+          state.numbering.knows_only_predefined(session)
+        }
+      }
+      else => true
+    }
+  }
+
   // **Its own address.** A session only moves to where a packet from its device came from.
   claim if (old state).sessions.is_valid() {
     state.sessions.is_valid() and every session: SessionId {
@@ -211,6 +227,11 @@ fn is_request(packet: Packet) -> Bool {
 
 // Acts on a packet from a connected device.
 fn serve(edit state: State, edit effects: Effects, session: SessionId, datagram: Datagram) {
+  claim if (old state).numbering.is_valid()
+      and datagram.packet is :publish_ack(number, _, :invalid_topic) {
+    not state.numbering.knows(session, number)
+  }
+
   claim state.sessions.is_steady_except(old state.sessions, session)
   claim if datagram.packet is :ping(_) { state.sessions.is_steady(old state.sessions) }
   claim if datagram.packet is :disconnect(some(sleep)) and sleep > 0 {
