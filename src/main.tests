@@ -179,6 +179,18 @@ test "a device that wakes in time isn't announced, and one that oversleeps is" {
   })
 }
 
+test "a device that only reports at QoS -1 isn't announced, awake or asleep" {
+  with_watched_probe(() => {
+    if each(true, false) { sleep_for(60) }
+    for _ in 0..3 {
+      expect receive("desk", 55s) is none
+      expect send("probe", :publish_unconnected(:predefined(900), "full", false)) is none
+    }
+
+    expect_will_after(90s)
+  })
+}
+
 test "a device that wakes while the broker is down gets a whole sleep to be heard again" {
   with_watched_probe(() => {
     sleep_for(200)
