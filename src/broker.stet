@@ -104,7 +104,14 @@ pub fn handle(edit state: State, edit effects: Effects, event: Event) {
     }
   }
 
-  // **Never lost early.** Each packet in a session has its timer started again.
+  // **Never lost early.** Whatever a packet says, the device at its address has been heard from.
+  claim if (old state).sessions.is_valid() and event is :received(datagram) {
+    every session: SessionId {
+      if state.sessions.peer_of(session) == datagram.peer { effects.touched.has(session) }
+    }
+  }
+
+  // Each packet in a session has its timer started again.
   claim if event is :received(datagram)
       and is_in_session(datagram.packet)
       and sender_of(old state, datagram) is some(session) {
