@@ -40,7 +40,8 @@
 
 ### Silence and sleep
 - A keep-alive or a sleep may run over by half, up to 30 s, or by a tenth if that's more. Any packet
-  in the session starts it again. A keep-alive of 0 has no limit, and a sleep of 0 is a goodbye.
+  from the device's address starts it again, even one that needs no session. A keep-alive of 0 has no
+  limit, and a sleep of 0 is a goodbye.
 - A sleep counts once the broker has acknowledged it.
 - A device that's collecting its messages gets an extra minute, and one that's sending its will gets
   at least a minute.

@@ -56,9 +56,9 @@ decides to send. That the network then carries it, and that a restart finds it, 
   numbers only go when their session ends.
 
 **Never lost early, and announced once**
-- Each packet in a session marks its timer to be started again, and so does a sleeping device's
-  waking from any address, and any change to its sleep. Once a change is saved and its replies are
-  sent, the marked timers start again.
+- Each packet from a device's address marks its timer to be started again, and so does a sleeping
+  device's waking from any address, and any change to its sleep. Once a change is saved and its
+  replies are sent, the marked timers start again.
 - A timer that's started again allows at least the sleep that was declared. It isn't overdue until
   that has passed, and is overdue once half as much again has.
 - A will is only published for an overdue timer. When a connected device's overdue timer is handled,

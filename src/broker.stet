@@ -42,10 +42,6 @@ spec fn client_id_in(packet: Packet) -> List<u8>? {
   }
 }
 
-spec fn is_in_session(packet: Packet) -> Bool {
-  packet is not :search_gateway(_) | :publish_unconnected(_, _, _) | :connect(_)
-}
-
 spec fn payload_in(packet: Packet) -> List<u8>? {
   match packet {
     :publish(publish) => publish.payload
@@ -113,7 +109,7 @@ pub fn handle(edit state: State, edit effects: Effects, event: Event) {
 
   // Each packet in a session has its timer started again.
   claim if event is :received(datagram)
-      and is_in_session(datagram.packet)
+      and datagram.packet is not :connect(_)
       and sender_of(old state, datagram) is some(session) {
     effects.touched.has(session)
       and if datagram.packet is :disconnect(some(sleep)) and sleep > 0 {
@@ -164,18 +160,14 @@ pub fn handle(edit state: State, edit effects: Effects, event: Event) {
 
 fn receive(edit state: State, edit effects: Effects, datagram: Datagram) {
   Datagram { peer, packet } = datagram
-  match packet {
-    :search_gateway(_) => return effects.send(peer, :gateway_info(gateway_id))
-    :publish_unconnected(label, payload, retain) =>
-      return requests.publish_unconnected(edit state, edit effects, label, payload, retain)
-    :connect(request) => return connections.connect(edit state, edit effects, peer, request)
-    else => {}
+  if packet is :connect(request) {
+    return connections.connect(edit state, edit effects, peer, request)
   }
 
   session = sender_of(state, datagram) else {
     state.sessions.vacate(peer)
     if is_request(packet) { effects.send(peer, :disconnect(none)) }  // It has to connect first.
-    return
+    return serve_anyone(edit state, edit effects, datagram)
   }
 
   _ = effects.touched.add(session)
@@ -282,6 +274,16 @@ fn serve(edit state: State, edit effects: Effects, session: SessionId, datagram:
       connections.disconnect(edit state, session, sleep)
       effects.send(peer, :disconnect(none))
     }
+    else => serve_anyone(edit state, edit effects, datagram)
+  }
+}
+
+// Acts on a packet that needs no session.
+fn serve_anyone(edit state: State, edit effects: Effects, datagram: Datagram) {
+  match datagram.packet {
+    :search_gateway(_) => effects.send(datagram.peer, :gateway_info(gateway_id))
+    :publish_unconnected(label, payload, retain) =>
+      requests.publish_unconnected(edit state, edit effects, label, payload, retain)
     else => {}
   }
 }

@@ -17,7 +17,7 @@ pub fn connect(edit state: State, edit effects: Effects, peer: net.Peer, request
     state.sessions.is_valid() and every id: SessionId {
       if state.sessions.peer_of(id) is some(now_at) {
         if now_at == peer {
-          state.sessions.is_named(id, request.client_id)
+          state.sessions.is_named(id, request.client_id) and effects.touched.has(id)
         } else {
           (old state).sessions.peer_of(id) == now_at
         }
