@@ -158,6 +158,22 @@ test "a message that's refused for its number is introduced again at once, but o
   expect farm.send("desk", :publish_ack(1, 1, :invalid_topic)).is_empty()
 }
 
+test "a message that's refused for its short name is introduced, and doesn't hold up the next" {
+  var farm = farm_with(["probe", "desk"])
+  _ = farm.subscribe("desk", "#", :at_least_once)
+  for topic in ["t1", "soil/1"] { farm.publish("probe", topic, "a", :at_least_once) }
+  _ = farm.inbox("desk")
+
+  expect farm.send("desk", :publish_ack(0x7431, 1, :invalid_topic)) == [:register(1, 2, "t1")]
+  if each(true, false) {
+    expect farm.send("desk", :register_ack(1, 2, :accepted))
+      == [reading(1, "a", :at_least_once, id: 1, is_duplicate: true)]
+    expect farm.send("desk", :publish_ack(1, 1, :accepted)) == [:register(2, 3, "soil/1")]
+  } else {
+    expect farm.send("desk", :register_ack(1, 2, :not_supported)) == [:register(2, 3, "soil/1")]
+  }
+}
+
 test "a persistent session collects QoS 1 and 2 messages while it's offline" {
   var farm = farm_with(["probe", "desk"], is_clean: false)
   _ = farm.subscribe("desk", "soil/1", :at_least_once)
