@@ -36,12 +36,23 @@ type Address = north | south | east
 // Whether the broker's reply reaches the device.
 type Fate = arrives | lost
 
+// What the subscribers' firmware can read in a message. Each can read a number that it's been told.
+data Labels { predefined: Bool, short_names: Bool }
+
+fn Labels.has(self, label: Label) -> Bool {
+  match label {
+    :number(_) => true
+    :predefined(_) => @predefined
+    :short_name(_) => @short_names
+  }
+}
+
 // What a subscriber does, or what happens to it.
 type Step =
   | publish(Name, Qos)
   | register(Name, Fate)
   | subscribe(Wanted, Qos, Fate)
-  | use_predefined
+  | use_predefined(Qos)
   | restart(is_clean: Bool)
   | move_and_restart(Address, is_clean: Bool)  // It takes the address from whoever is there.
   | move_and_wake(Address)
@@ -111,14 +122,14 @@ fn Device.receive(edit self, publish: Publish) -> Bool {
 }
 
 // Reads the next packet, and returns its answer.
-fn Device.read(edit self, code: ReturnCode) -> Packet? {
+fn Device.read(edit self, takes: Labels, code: ReturnCode) -> Packet? {
   match try @arriving.pop_front() {
     :register(number, id, name) => {
       if code is :accepted { @learn(number, name.utf8_lossy()) }
       :register_ack(number, id, code)
     }
     :publish(publish) => {
-      if not @receive(publish) {
+      if not takes.has(publish.label) or not @receive(publish) {
         return :publish_ack(publish.label.field(), publish.id, :invalid_topic)
       }
 
@@ -138,10 +149,11 @@ type Run {
   devices: List<Device> = [Device {}, Device {}],
   addresses: List<Address?> = [none, none],  // A device whose address was taken has none.
   published: Int = 0,
+  takes: Labels,
 }
 
-fn Run.new() -> Run {
-  var run = Run { farm: farm_with(["probe"]) }
+fn Run.new(takes: Labels) -> Run {
+  var run = Run { farm: farm_with(["probe"]), takes }
   run.farm.predefine("{predefined_number} {predefined_topic}")
   run.move_home()
   run
@@ -201,9 +213,9 @@ fn Run.take_step(edit self, who: Who, step: Step) {
     ) {
       @devices[Int(who)].wanted.extend(Name.all.filter(name => selects(wanted, name)))
     }
-    :use_predefined => if @ask(
+    :use_predefined(qos) => if @ask(
       who,
-      :subscribe(1, :predefined(predefined_number), :at_least_once),
+      :subscribe(1, :predefined(predefined_number), qos),
       none,
       :arrives,
     ) {
@@ -226,7 +238,7 @@ fn Run.take_step(edit self, who: Who, step: Step) {
     :wait_for_retry => if session is some(id) { @farm.handle(:unanswered(id)) }
     :answer(code) => @answer(who, code)
     :miss_packet => _ = @devices[Int(who)].arriving.pop_front()
-    :lose_answer => _ = @devices[Int(who)].read(:accepted)
+    :lose_answer => _ = @devices[Int(who)].read(@takes, :accepted)
     :repeat_answer(index) => {
       answers = copy @devices[Int(who)].answers
       if not answers.is_empty() { @send(who, answers[index % answers.size]) }
@@ -270,7 +282,7 @@ fn Run.restart(edit self, who: Who, is_clean: Bool) {
 }
 
 fn Run.answer(edit self, who: Who, code: ReturnCode) {
-  answer = @devices[Int(who)].read(code) else return
+  answer = @devices[Int(who)].read(@takes, code) else return
   @devices[Int(who)].answers.push(answer)
   @send(who, answer)
 }
@@ -298,7 +310,7 @@ fn long_run(seed: u64, take_one: fn(Who, Step, Bool)) {
       :publish(name, qos),
       :register(name, fate),
       :subscribe(Wanted.all[rng.below(Wanted.all.size)], qos, fate),
-      :use_predefined,
+      :use_predefined(qos),
       :restart(is_clean),
       :move_and_restart(address, is_clean),
       :move_and_wake(address),
@@ -329,8 +341,9 @@ fn Run.take_any_step(edit self, who: Who, step: Step, is_prompt: Bool) {
 test "a device only gets numbers that it knows, and each keeps its topic" (
   steps: List<(Who, Step, Bool)>,
   seed: u64,
+  takes: Labels,
 ) {
-  var run = Run()
+  var run = Run(takes)
   run.take_step(:desk, :subscribe(:everything, :at_least_once, :arrives))
   run.take_step(:pump, :subscribe(:some_level, :at_most_once, :arrives))
   for (who, step, is_prompt) in steps { run.take_any_step(who, step, is_prompt) }
@@ -345,8 +358,7 @@ fn keeps_everything(step: Step) -> Bool {
   match step {
     :restart(is_clean) | :move_and_restart(_, is_clean) => not is_clean
     :answer(code) => code is :accepted
-    :subscribe(_, qos, _) => qos is :exactly_once
-    :use_predefined => false
+    :subscribe(_, qos, _) | :use_predefined(qos) => qos is :exactly_once
     else => true
   }
 }
@@ -361,11 +373,12 @@ fn Run.take_lossless_step(edit self, who: Who, step: Step, publishes_too: Bool) 
   }
 }
 
-test "at QoS 2, each reading arrives once and in order, whatever is lost" (
+test "at QoS 2, each reading arrives once and in order, whatever is lost or can't be read" (
   steps: List<(Who, Step, Bool)>,
   seed: u64,
+  takes: Labels,
 ) {
-  var run = Run()
+  var run = Run(takes)
   run.take_step(:desk, :subscribe(:everything, :exactly_once, :arrives))
   run.take_step(:pump, :subscribe(:soil, :exactly_once, :lost))
   for (who, step, publishes_too) in steps { run.take_lossless_step(who, step, publishes_too) }
