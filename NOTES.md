@@ -34,9 +34,10 @@
 - A predefined number is never assigned, and is only sent to a device that has used it in this
   session. It then keeps its meaning until that session ends, even if the file changes.
 - A number that a session was given before it became predefined is refused as a predefined one there.
-- A two-byte topic goes out as a short name, unless the device knows a number for it.
+- A two-byte topic goes out as a short name, unless the device knows a number for it. If it refuses
+  the short name at QoS 1 or 2, it's introduced to a number.
 - A device that refuses a REGISTER gets nothing on that topic until it connects again, or registers
-  or subscribes to the topic by name.
+  or subscribes to the topic by name. A short name, or a predefined number that it uses, still goes.
 
 ### Silence and sleep
 - A keep-alive or a sleep may run over by half, up to 30 s, or by a tenth if that's more. Any packet

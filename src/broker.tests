@@ -287,12 +287,18 @@ fn Run.answer(edit self, who: Who, code: ReturnCode) {
   @send(who, answer)
 }
 
-// Lets all that's left get through.
+// Lets all that's left get through. A message that's refused a second time waits for its retry.
 fn Run.settle(edit self) {
   @move_home()
   for who in Who.all {
-    while not @devices[Int(who)].arriving.is_empty() { @answer(who, :accepted) }
+    @answer_all(who)
+    @take_step(who, :wait_for_retry)
+    @answer_all(who)
   }
+}
+
+fn Run.answer_all(edit self, who: Who) {
+  while not @devices[Int(who)].arriving.is_empty() { @answer(who, :accepted) }
 }
 
 // Takes 200 steps, which is far more than a generated list tends to have.

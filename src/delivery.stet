@@ -138,7 +138,9 @@ fn send_step(
     return flight
   }
 
-  if state.numbering.label_for(session, flight.message.topic) is some(label) {
+  // A refusal makes a number unknown. A short name has no such record, so the flight remembers.
+  if state.numbering.label_for(session, flight.message.topic) is some(label)
+      and not (label is :short_name(_) and flight.has_bounced) {
     return send_message(edit state, edit effects, session, peer, flight, label)
   }
 

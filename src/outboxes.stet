@@ -21,7 +21,7 @@ pub data Flight {
   message: Message,
   awaited: Awaited = :nothing,
   id: MessageId? = none,      // Once it has been sent, each repeat has to use the same id.
-  has_bounced: Bool = false,  // The device has refused it for an unknown number.
+  has_bounced: Bool = false,  // The device has refused it for its number or short name.
 }
 
 data LastId { id: MessageId }
