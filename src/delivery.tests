@@ -121,6 +121,16 @@ test "a QoS 2 message is passed on once, however often it's repeated" {
   expect farm.inbox("desk") == [reading(1, "b")]
 }
 
+test "a new QoS 2 reading isn't taken for one that its device left unreleased as it restarted" {
+  var farm = farm_with(["probe", "desk"], is_clean: false)
+  _ = farm.subscribe("desk", "soil/1")
+  _ = farm.send("probe", reading(farm.register("probe", "soil/1"), "dry", :exactly_once, id: 5))
+
+  farm.connect("probe", is_clean: false)
+  farm.publish("probe", "soil/1", "wet", :exactly_once)  // It has the same id.
+  expect farm.inbox("desk") == [reading(1, "dry"), reading(1, "wet")]
+}
+
 test "a QoS 2 message that has been received is only released, even on a new connection" {
   var farm = farm_with(["probe", "desk"], is_clean: false)
   _ = farm.subscribe("desk", "soil/1", :exactly_once)
