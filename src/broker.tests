@@ -435,3 +435,53 @@ test "nor does one that retains a message on their topic" {
   kept = Publish { label: :number(2), payload: [0], retain: true }
   expect_service_after([(true, :register(0, 0, "soil/1")), (true, :publish(kept))])
 }
+
+// ## A publisher that restarts
+
+type Turn =
+  | report  // It gives up on any reading that's under way, and sends a new one.
+  | repeat(is_marked: Bool)
+  | release
+  | reconnect  // It remembers the reading that's under way.
+  | restart    // It doesn't, and its message ids start over.
+
+// Two readings may have the same topic or the same payload, but not both.
+fn nth_reading(serial: Int) -> Publish {
+  Publish { label: :short_name(['t', u8('0' + serial % 2)]), payload: "{serial / 2}".bytes }
+}
+
+test "each QoS 2 reading that's acknowledged is passed on once, though its device restarts" (
+  turns: List<Turn>,
+) {
+  var farm = farm_with(["probe", "desk"], is_clean: false)
+  _ = farm.subscribe("desk", "#")
+
+  var reported = 0, id: MessageId = 0, under_way: Publish? = none
+  for turn in turns {
+    match turn {
+      :report => {
+        id += 1
+        publish = Publish { ..nth_reading(reported), qos: :exactly_once, id }
+        expect farm.send("probe", :publish(publish)) == [:publish_received(id)]
+        reported += 1
+        under_way = publish
+      }
+      :repeat(is_duplicate) => if under_way is some(publish) {
+        expect farm.send("probe", :publish(Publish { ..publish, is_duplicate }))
+          == [:publish_received(id)]
+      }
+      :release => {
+        expect farm.send("probe", :publish_release(id)) == [:publish_complete(id)]
+        under_way = none
+      }
+      :reconnect => farm.connect("probe", is_clean: false)
+      :restart => {
+        farm.connect("probe", is_clean: false)
+        id = 0
+        under_way = none
+      }
+    }
+  }
+
+  expect farm.inbox("desk") == List.filled_by(reported, i => Packet.publish(nth_reading(i)))
+}
