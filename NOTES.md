@@ -59,6 +59,7 @@
   and again once the device is heard from.
 - Overlapping subscriptions give one copy, at their highest QoS. A topic that starts with `$` isn't
   special.
+- A QoS 2 message is a repeat if it has the id, topic and payload of one that hasn't been released.
 - A persistent session collects QoS 1 and 2 messages while it's offline.
 - After the broker restarts, a device's messages wait until it sends something, such as a ping.
 - A request that can't be saved gets no reply, and nor does a malformed datagram.

@@ -54,7 +54,7 @@ pub fn publish(
     :at_most_once => {}
     :at_least_once => effects.send(peer, :publish_ack(request.label.field(), request.id, :accepted))
     :exactly_once => {
-      is_new = state.sessions.update(session, sender => sender.receive_once(request.id))
+      is_new = state.sessions.update(session, sender => sender.receive_once(request.id, message))
       effects.send(peer, :publish_received(request.id))
     }
   }
@@ -63,7 +63,7 @@ pub fn publish(
 }
 
 pub fn release(edit state: State, session: SessionId, id: MessageId) -> Packet {
-  state.sessions.update(session, sender => sender.unreleased.retain(each => each != id))
+  state.sessions.update(session, sender => sender.unreleased.retain(each => each.id != id))
   :publish_complete(id)
 }
 

@@ -35,14 +35,38 @@ pub fn Phase.sleep(self) -> Seconds? {
 
 pub fn Phase.is_joining(self) -> Bool { self is :awaiting_will_topic | :awaiting_will_message(_) }
 
+// A QoS 2 message that a device has published, and may yet repeat. Its id alone doesn't identify
+// it, since a device that restarts may use that again. One that version 1 saved has no checksum.
+pub data Unreleased { id: MessageId, checksum: u64? }
+
 pub data Session {
   client_id: ClientId,
   phase: Phase = :offline,
   address: Text? = none,  // None while it's offline, or once another device has taken its address.
   keep_alive: Seconds = 0,
   is_persistent: Bool = false,
-  unreleased: List<MessageId> = [],  // QoS 2 messages that it has published, and may yet repeat
+  unreleased: List<Unreleased> = [],
 }
+
+pub Session is store.Row {
+  version = 2
+  fn upgrade(take old: SessionV1) -> Session {
+    SessionV1 { client_id, phase, address, keep_alive, is_persistent, unreleased: ids } = take old
+    unreleased = ids.map(id => Unreleased { id, checksum: none })
+    Session { client_id, phase, address, keep_alive, is_persistent, unreleased }
+  }
+}
+
+data SessionV1 {
+  client_id: ClientId,
+  phase: Phase = :offline,
+  address: Text? = none,
+  keep_alive: Seconds = 0,
+  is_persistent: Bool = false,
+  unreleased: List<MessageId> = [],
+}
+
+pub SessionV1 is store.Row
 
 // Returns how long the device may stay silent, or none if there's no limit.
 pub fn Session.declared_silence(self) -> Duration? {
@@ -67,10 +91,14 @@ pub fn Session.declared_silence(self) -> Duration? {
 }
 
 // Remembers a QoS 2 message until it's released, and returns false if it's a repeat.
-pub fn Session.receive_once(edit self, id: MessageId) -> Bool {
-  if @unreleased.has(id) { return false }
+pub fn Session.receive_once(edit self, id: MessageId, message: Message) -> Bool {
+  checksum = message.checksum()
+  if @unreleased.any(each => each.id == id and (each.checksum else checksum) == checksum) {
+    return false
+  }
+
   if @unreleased.size >= max_unreleased { _ = @unreleased.remove(0) }
-  @unreleased.push(id)
+  @unreleased.push(Unreleased { id, checksum })
   true
 }
 
