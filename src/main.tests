@@ -86,7 +86,8 @@ test "a packet that isn't answered is repeated five times, and again once the de
   })
 }
 
-test "after a restart, messages wait until their subscriber speaks" {
+// The desk knows "soil/1" as 1, and hasn't spoken since the broker restarted, so "dry" is waiting.
+fn with_message_after_restart(scene: fn()) {
   with_broker(["probe", "desk"], () => {
     for device in ["probe", "desk"] { connect(device) }
     subscribe("desk", "soil/1")
@@ -94,8 +95,29 @@ test "after a restart, messages wait until their subscriber speaks" {
     start([])
 
     publish("probe", "soil/1", "dry")
+    scene()
+  })
+}
+
+test "after a restart, messages wait until their subscriber speaks" {
+  with_message_after_restart(() => {
     expect send("desk", :ping([])) == reading(1, "dry")
     expect receive("desk") == :ping_response
+  })
+}
+
+test "if it speaks to go to sleep, they're held until it wakes" {
+  with_message_after_restart(() => {
+    expect send("desk", :disconnect(600)) == :disconnect(none)
+    expect receive("desk") is none
+    expect send("desk", :ping("desk")) == reading(1, "dry")
+  })
+}
+
+test "if it speaks to refuse their number, it's introduced first" {
+  with_message_after_restart(() => {
+    expect send("desk", :publish_ack(1, 0, :invalid_topic)) == :register(1, 1, "soil/1")
+    expect send("desk", :register_ack(1, 1, :accepted)) == reading(1, "dry")
   })
 }
 
