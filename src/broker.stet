@@ -79,6 +79,19 @@ pub fn handle(edit state: State, edit effects: Effects, event: Event) {
     }
   }
 
+  // What a packet says takes effect before any message goes out. So none goes to a device that's
+  // leaving or going to sleep, or under the number that it's refusing.
+  claim before Effects.send_message(_, _, _, _, _, _, label, _, _) {
+    if (old state).is_valid() and event is :received(datagram) {
+      match datagram.packet {
+        :disconnect(_) => false
+        :publish_ack(number, _, :invalid_topic) =>
+          label != :number(number) and label != :predefined(number)
+        else => true
+      }
+    }
+  }
+
   // **Its own address.** A session only moves to where a packet from its device came from.
   claim if (old state).sessions.is_valid() {
     state.sessions.is_valid() and every session: SessionId {
