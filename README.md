@@ -45,6 +45,7 @@ decides to send. That the network then carries it, and that a restart finds it, 
   uses a predefined number itself. Such a reply may still be lost (see NOTES.md).
 - Refusing a message for its number makes that number unknown, and a new connection knows none but
   predefined ones.
+- A refusal is never answered with a message under that number, nor a DISCONNECT with any message.
 - Messages and introductions go to their session's own address, and never while it's asleep. No two
   sessions have the same address, and a session only moves to where its device's packet came from.
   Once a device has given its client id at an address, no other device's session is there.

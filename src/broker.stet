@@ -190,8 +190,16 @@ fn receive(edit state: State, edit effects: Effects, datagram: Datagram) {
     return effects.send(peer, :disconnect(none))  // It has to finish connecting first.
   }
 
-  if is_newly_reachable and phase is :active { delivery.resume(edit state, edit effects, session) }
+  under_way = state.outboxes.flight(session)
   serve(edit state, edit effects, session, datagram)
+
+  // Its messages have waited for an address, unless this packet has already moved them along.
+  if is_newly_reachable
+      and phase is :active
+      and state.sessions.find(session)?.phase == :active
+      and state.outboxes.flight(session) == under_way {
+    delivery.resume(edit state, edit effects, session)
+  }
 }
 
 // Returns the connected device that sent this. One that wakes says who it is, since its address may
@@ -250,6 +258,7 @@ fn serve(edit state: State, edit effects: Effects, session: SessionId, datagram:
     state.sessions.sleep_of(session) == sleep
   }
 
+  claim if datagram.packet is :disconnect(_) { state.sessions.phase_of(session) != :active }
   claim state.sessions.moves_nobody(old state.sessions)
   claim if (old state).numbering.is_valid() {
     state.numbering.is_valid() and every other: SessionId, number: TopicNumber {

@@ -88,6 +88,12 @@ fn flush(edit state: State, edit effects: Effects, session: SessionId) {
 // Sends the next packet of the message that's under way, even if that repeats the last one, and
 // goes on through the outbox until a packet needs an answer.
 pub fn resume(edit state: State, edit effects: Effects, session: SessionId) {
+  claim before Effects.send_message(_, _, _, _, _, _, label, _, _) {
+    if (old state).numbering.is_valid() and label is :number(number) | :predefined(number) {
+      (old state).numbering.knows(session, number)
+    }
+  }
+
   claim state.sessions.is_steady(old state.sessions)
   claim state.sessions.moves_nobody(old state.sessions)
   claim state.numbering.keeps_topics(old state.numbering)
@@ -101,6 +107,8 @@ pub fn resume(edit state: State, edit effects: Effects, session: SessionId) {
   // sleeping.
   last = if phase is :awake(_, last_held) { last_held } else { state.outboxes.pushed }
   while state.outboxes.take_next(session, last) is some(flight) {
+    invariant state.numbering.learns_nothing(old state.numbering)
+
     if send_step(edit state, edit effects, session, peer, flight) is some(unfinished) {
       _ = effects.asked.add(session)
       return state.outboxes.set_flight(session, unfinished)

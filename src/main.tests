@@ -101,8 +101,8 @@ fn with_message_after_restart(scene: fn()) {
 
 test "after a restart, messages wait until their subscriber speaks" {
   with_message_after_restart(() => {
-    expect send("desk", :ping([])) == reading(1, "dry")
-    expect receive("desk") == :ping_response
+    expect send("desk", :ping([])) == :ping_response
+    expect receive("desk") == reading(1, "dry")
   })
 }
 
@@ -118,6 +118,25 @@ test "if it speaks to refuse their number, it's introduced first" {
   with_message_after_restart(() => {
     expect send("desk", :publish_ack(1, 0, :invalid_topic)) == :register(1, 1, "soil/1")
     expect send("desk", :register_ack(1, 1, :accepted)) == reading(1, "dry")
+  })
+}
+
+test "a message that was under way at a restart is repeated at once, unless it's answered" {
+  with_broker(["probe", "desk"], () => {
+    for device in ["probe", "desk"] { connect(device) }
+    subscribe("desk", "soil/1", :at_least_once)
+    for payload in ["dry", "wet"] { publish("probe", "soil/1", payload) }
+    expect receive("desk") == reading(1, "dry", :at_least_once, id: 1)
+    kill()
+    start([])
+
+    if each(true, false) {
+      expect send("desk", :ping([])) == :ping_response
+      expect receive("desk") == reading(1, "dry", :at_least_once, id: 1, is_duplicate: true)
+    }
+
+    expect send("desk", :publish_ack(1, 1, :accepted)) == reading(1, "wet", :at_least_once, id: 2)
+    expect receive("desk") is none
   })
 }
 
