@@ -88,6 +88,11 @@ fn flush(edit state: State, edit effects: Effects, session: SessionId) {
 // Sends the next packet of the message that's under way, even if that repeats the last one, and
 // goes on through the outbox until a packet needs an answer.
 pub fn resume(edit state: State, edit effects: Effects, session: SessionId) {
+  // A message that awaits an answer is kept in its outbox.
+  claim after send_step(_, _, _, _, _) returned step {
+    if step is some(unfinished) { state.outboxes.flight(session) == unfinished }
+  }
+
   claim before Effects.send_message(_, _, _, _, _, _, label, _, _) {
     if (old state).numbering.is_valid() and label is :number(number) | :predefined(number) {
       (old state).numbering.knows(session, number)

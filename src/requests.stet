@@ -69,11 +69,11 @@ pub fn release(edit state: State, session: SessionId, id: MessageId) -> Packet {
 
 fn message_in(edit state: State, session: SessionId, request: Publish) -> Message fails ReturnCode {
   claim if succeeds {
-    result.payload == request.payload
-      and result.qos == request.qos
-      and if request.label is :number(number) | :predefined(number) {
+    result.payload == request.payload and result.qos == request.qos and match request.label {
+      :number(number) | :predefined(number) =>
         state.numbering.topic_at(session, number) == result.topic
-      }
+      :short_name(name) => result.topic.bytes == name[..]
+    }
   }
 
   topic = state.numbering.resolve(session, request.label)
