@@ -1,17 +1,34 @@
 # Notes
 
 ## Open questions about the spec
+- **May a device be announced because the broker had no room for its waking?** Today it may. The
+  socket holds about 2,500 small datagrams, or fewer if the system limits its buffer, and a pause of
+  under 5 s isn't noticed. A device that repeats its ping after 10 s is safe if it sleeps for over
+  20 s. The alternative is to start every silence again after each large burst, or to allow short
+  sleeps more time, and either makes real losses late.
+- **How late may a will be?** Each restart, failed save or long pause starts every silence again. If
+  those come more often than a dead device's sleep, it's never announced. A cap on that would risk
+  announcing a device that woke unheard.
+- **Should the broker speak first?** After it restarts, or has repeated a packet five times, a
+  device's messages wait until the device sends something. One that only listens, with a keep-alive
+  of 0, gets nothing more. The broker could keep repeating, but to speak first after a restart it
+  would need permission in package.stet to send to any host.
 - **Whose restarts?** Both are covered. Sessions are saved, so they outlast the broker's restart. A
   device that connects again is told its old numbers afresh, since it may have forgotten them.
 - **How many is "a few messages"?** The newest 16 for each sleeping device, at any QoS.
 - **When has a number been "given"?** When the device accepts the broker's REGISTER, or when the
   broker answers the device's own REGISTER or SUBSCRIBE. The protocol has no receipt for those two
   answers, so if one is lost, a message can reach the device before it has asked again. It can then
-  refuse the number, and is introduced to it.
+  refuse the number, and is introduced to it, but a QoS 0 message is lost. The alternative is a
+  REGISTER before every topic's first message, which devices that use no wildcards may not expect.
 - **What about a datagram that arrives very late?** The protocol can't tell it from a new one. A late
-  copy of a CONNECT ends its device's sleep, so the keep-alive applies and it may be announced as
-  lost. A late REGACK from a session that has ended can pass for a new one with the same number and
-  id. The device then refuses the number, as above.
+  copy of a CONNECT, or of a DISCONNECT with a shorter sleep, cuts its device's sleep short, so it may
+  be announced as lost. Never shortening a sleep would stop that, but a device that really came back
+  and then died would be announced late. A late REGACK from a session that has ended can pass for a
+  new one with the same number and id. The device then refuses the number, as above.
+- **When should the broker give up on a message?** Never, while the device says "congestion", or
+  accepts its number and then refuses it. The messages behind it wait. Giving up could lose a reading
+  to a late copy of a refusal.
 - **Who may connect?** MQTT-SN 1.2 has no sign-in and the spec asks for none, so anyone who can
   reach the port may use any client id and any topic.
 - **Should a session ever expire?** The protocol says no. So a retired device with a persistent
@@ -47,7 +64,8 @@
 - A device that's collecting its messages gets an extra minute, and one that's sending its will gets
   at least a minute.
 - Every device's silence starts again after the broker restarts, fails to save, or falls 5 s behind.
-- A waking device gets the messages that were held when it woke. Later ones wait for its next waking.
+- A waking device gets the messages that were held when it woke. Later ones wait for its next waking,
+  but count towards its 16, so they can push out those that it hasn't collected yet.
 - A sleeping device may publish or subscribe, and still counts as asleep.
 - A PINGREQ with a client id moves that session to the sender's address. A device that was lost, or
   isn't known, is sent DISCONNECT.
@@ -55,11 +73,13 @@
   one. WILLMSGUPD is refused if there's no will.
 
 ### Delivery
-- Each device gets one message at a time. An unanswered packet is repeated every 10 s, five times,
-  and again once the device is heard from.
+- Each device gets one packet at a time that needs an answer. QoS 0 messages that have waited go out
+  all at once. An unanswered packet is repeated every 10 s, five times, and again once the device is
+  heard from.
 - Overlapping subscriptions give one copy, at their highest QoS. A topic that starts with `$` isn't
   special.
 - A QoS 2 message is a repeat if it has the id, topic and payload of one that hasn't been released.
+  So if a device restarts before its PUBREL, an identical reading with the same id is taken for one.
 - A persistent session collects QoS 1 and 2 messages while it's offline.
 - After the broker restarts, a device's messages wait until it sends something, such as a ping.
 - A request that can't be saved gets no reply, and nor does a malformed datagram.

@@ -17,7 +17,8 @@ be used to flood someone else.
     tmp/main --listen 127.0.0.1:1883 --data data --predefined topics.txt
 
 `--data` and `--predefined` are optional. Each line of the predefined file is a number and its topic,
-or a comment that starts with `#`. SIGTERM stops the broker.
+or a comment that starts with `#`. SIGTERM stops the broker. On a large farm, set Linux's
+`net.core.rmem_max` to at least 1048576, since a waking that doesn't fit in the socket's buffer is lost.
 
 In another bash shell, connect, subscribe to `bin/#`, and publish `14%` under the number 900:
 
@@ -61,22 +62,27 @@ decides to send. That the network then carries it, and that a restart finds it, 
   device's waking from any address, and any change to its sleep. Once a change is saved and its
   replies are sent, the marked timers start again.
 - A timer that's started again allows at least the sleep that was declared. It isn't overdue until
-  that has passed, and is overdue once half as much again has.
+  that has passed, and is overdue once half as much again has. A device that's still collecting its
+  messages is allowed longer.
 - A will is only published for an overdue timer. When a connected device's overdue timer is handled,
   its will is published once, and no more can be until it has connected again.
 - The proofs stop at the clock and the socket. That the timers are looked at often enough, that every
   datagram up to that moment has been read, and that they start again after a restart, a stall or a
   failed save, are only tested. So are gathering a whole batch's marks, and which will a device has
   on record.
+- A device that woke in time can still be announced, if its packet was lost, or a late copy of an
+  older one cut its sleep short (see NOTES.md).
 
 **Delivery**
 - A published message is queued for just the sessions that have a matching filter, by MQTT's rule for
   `+` and `#`, with the topic and payload that it came with. A reading that's accepted is published,
-  unless it's taken for a QoS 2 repeat. An offline session may skip those at QoS 0.
+  unless it's taken for a QoS 2 repeat. An offline session may skip those at QoS 0. That a QoS -1
+  reading is published, and under which topic, is only tested.
 - An outbox hands out the message that's under way, and then its oldest. It drops nothing while it
   has room, which is 16 for a sleeping device. Then it drops its oldest, and never another device's.
 - Sending a QoS 1 or 2 message leaves it under way, unless its topic was refused or it's counted as
-  dropped. That only the right answer ends it, the retries, and telling QoS 2 repeats are only tested.
+  dropped. That a waiting message does get sent, that only the right answer ends it, the retries, and
+  telling QoS 2 repeats are only tested.
 - Adding a number or a subscription never goes over the totals.
 
 **Packets**
@@ -88,13 +94,14 @@ decides to send. That the network then carries it, and that a restart finds it, 
 Everything else, including finding the retained messages for a filter, and recovery from crashes and
 a full disk.
 - src/broker.tests generates runs with two subscribers that keep their own tables of numbers. They
-  lose packets and replies, restart, sleep, move, and take each other's addresses.
+  lose packets and replies, restart, sleep, move, take each other's addresses, and refuse short names
+  or predefined numbers. Other runs have a QoS 2 publisher that repeats itself and restarts.
 - src/main.tests generates runs of the real broker with wills, naps, crashes and a clock. It also
   plants a bug, to show that a packet that panics is undone and spares those that arrive with it.
 - test/farm.py runs the built broker with 20,000 devices.
 - slow/totals.py, which the gate doesn't run, fills it to 2,000,000 numbers and 500,000 subscriptions.
   With the longest names that takes 2.6 GB. Ending all of those sessions at once holds the broker
-  up for about a minute.
+  up for half a minute to a minute.
 
 ## The code
 - **server** is the loop: it reads a batch, saves its changes, and then replies. **silences** and
