@@ -217,6 +217,7 @@ proof fn rest_matches(parent: [u8], topic: [u8], left: [List<u8>]) {
   require leads_to(parent, topic, left)
   claim selects(parent + ['#'], topic)
 
+  // The parent's levels already match, so only the `#` is left to compare.
   skips_span(parent, ['#'], topic.parts('/'), left)
 }
 
@@ -228,6 +229,7 @@ proof fn goes_on(filter: [u8], parent: [u8], topic: [u8], left: [List<u8>]) {
     or (left.first() is some(level)
       and (takes(filter, parent + level, left) or takes(filter, parent + ['+'], left)))
 
+  // The parent's levels already match, so what follows them decides.
   tail = filter[parent.size..]
   skips_span(parent, tail, topic.parts('/'), left)
 }
