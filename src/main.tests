@@ -532,7 +532,8 @@ test "whatever fails, a number keeps its topic and a QoS 2 reading arrives once"
       if send("probe", :register(0, 1, "soil/1")) is not none { _ = send("probe", dry) }
     })
 
-    while receive("probe") is not none {}
+    // A slow disk may still be holding a reply up, which mustn't be taken for a later one.
+    while receive("probe", 10s) is not none {}
 
     expect insist("probe", :register(0, 1, "soil/1")) == :register_ack(1, 1, :accepted)
     expect insist("probe", dry) == :publish_received(2)
