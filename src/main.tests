@@ -268,6 +268,34 @@ test "setting the date doesn't end a sleep" {
   })
 }
 
+// ## A socket that overflows
+
+// Has a slow disk hold the broker up, and meanwhile sends it this many datagrams of junk.
+fn hold_up(length: Duration, junk_count: Int = 0, junk_size: Size = 1) {
+  :ok(socket) = Udp.connect("127.0.0.1", 8090) else panic("the scene has no socket")
+  set_disk_fault(:slow(length))
+  _ = Udp.write(socket, packets.encode(connect_packet("clerk")))
+  wait(10ms)
+  set_disk_fault(:ok)
+  for _ in 0..junk_count { _ = Udp.write(socket, List.filled(junk_size, u8(0))) }
+}
+
+// Leaves the socket full for this long. The simulated one holds 256 datagrams of any size.
+fn overflow(length: Duration = 1s) { hold_up(length, junk_count: 300, junk_size: 1_024) }
+
+test "a device whose waking the broker had no room for isn't announced" {
+  with_watched_probe(() => {
+    sleep_for(10)
+    wait(8s)
+    overflow()
+    expect send("probe", :ping("probe")) is none
+
+    expect receive("probe", each(8s, 10s)) is none
+    wake()
+    expect_will_after(15s)
+  })
+}
+
 // ## Generated runs with wills and a clock
 // These are judged by the spec's words, and by what the desk sees. A will's topic is its device's
 // two-letter name, and its payload says which connection it's from.

@@ -3,7 +3,9 @@
 The packets are put together here from the protocol, and share no code with the broker's.
 The test runner sets PROGRAM and PORT.
 """
+import contextlib
 import os
+import signal
 import socket
 import struct
 import subprocess
@@ -74,6 +76,13 @@ class Broker:
         command = [os.environ["PROGRAM"], "--listen", f"127.0.0.1:{PORT}", "--data", "data"]
         self.process = subprocess.Popen(command, stdout=subprocess.PIPE)
         assert self.process.stdout.readline().startswith(b"listening on"), "the broker didn't start"
+
+    @contextlib.contextmanager
+    def held_up(self):
+        self.process.send_signal(signal.SIGSTOP)
+        os.waitpid(self.process.pid, os.WUNTRACED)
+        yield
+        self.process.send_signal(signal.SIGCONT)
 
     def kill(self):
         self.process.kill()

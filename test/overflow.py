@@ -1,0 +1,121 @@
+#!/usr/bin/env python3
+"""Overflows the built broker's socket, and expects no device to be announced for it."""
+import contextlib
+import os
+import pathlib
+import resource
+import select
+import shutil
+import struct
+import sys
+import time
+
+from devices import *
+
+WAVE = 100  # devices that talk at once, when they aren't meant to overflow the socket
+
+
+def in_waves(devices, send, kind, body=b""):
+    for start in range(0, len(devices), WAVE):
+        exchange(devices[start : start + WAVE], send, kind, body)
+
+
+@contextlib.contextmanager
+def fresh_farm(size):
+    """Yields a broker, a desk that watches for wills, and this many devices that each have one."""
+    _, most_files = resource.getrlimit(resource.RLIMIT_NOFILE)
+    resource.setrlimit(resource.RLIMIT_NOFILE, (most_files, most_files))
+    shutil.rmtree("data", ignore_errors=True)
+    desk, *devices = [Device(index) for index in range(size + 1)]
+    broker = Broker()
+    broker.start()
+    try:
+        exchange([desk], Device.connect, CONNACK, b"\0")
+        exchange([desk], lambda it: it.subscribe(b"lost/#"), SUBACK, b"\x20\0\0\0\1\0")
+        in_waves(devices, lambda it: it.connect(CLEAN | WILL), WILLTOPICREQ)
+        in_waves(devices, lambda it: it.send(WILLTOPIC, b"\x20lost/" + it.name), WILLMSGREQ)
+        in_waves(devices, lambda it: it.send(WILLMSG, b"bye"), CONNACK, b"\0")
+        yield broker, desk, devices
+    finally:
+        broker.kill()
+        for device in [desk, *devices]:
+            device.socket.close()
+
+
+def sleep_for(seconds, devices):
+    in_waves(devices, lambda it: it.send(DISCONNECT, struct.pack(">H", seconds)), DISCONNECT)
+
+
+def ping(device):
+    device.send(PINGREQ, device.name)
+
+
+def wake(devices):
+    in_waves(devices, ping, PINGRESP)
+
+
+def hears_by(device, deadline):
+    poll = select.poll()
+    poll.register(device.socket, select.POLLIN)
+    return bool(poll.poll(max(deadline - time.monotonic(), 0) * 1000))
+
+
+def expect_no_will(desk, until):
+    assert not hears_by(desk, until), f"the desk got {desk.read_message()}"
+
+
+def unanswered(devices):
+    """Reads the replies to a ping from each device, and returns those that got none."""
+    deadline = time.monotonic() + 0.5
+    left = []
+    for device in devices:
+        if hears_by(device, deadline):
+            device.expect(PINGRESP)
+        else:
+            left.append(device)
+    return left
+
+
+def wake_together(broker, devices):
+    with broker.held_up():
+        for device in devices:
+            ping(device)
+        time.sleep(1)
+
+
+def devices_that_wake_together_are_not_announced():
+    with fresh_farm(4_000) as (broker, desk, devices):
+        began = time.monotonic()
+        sleep_for(10, devices)
+        expect_no_will(desk, began + 8)
+        wake_together(broker, devices)
+
+        expect_no_will(desk, began + 16)
+        assert unanswered(devices), "the socket didn't overflow"
+        wake(devices)
+        expect_no_will(desk, began + 18)
+
+
+def nor_is_one_that_wakes_behind_large_junk():
+    with fresh_farm(1) as (broker, desk, [probe]):
+        began = time.monotonic()
+        sleep_for(10, [probe])
+        expect_no_will(desk, began + 8)
+        with broker.held_up():
+            for size in [60_000] * 100 + [1] * 100:
+                desk.socket.send(bytes(size))
+            ping(probe)
+            time.sleep(1)
+
+        expect_no_will(desk, began + 16)
+        assert unanswered([probe]), "the socket didn't overflow"
+        wake([probe])
+
+
+if __name__ == "__main__":
+    if int(pathlib.Path("/proc/sys/net/core/rmem_max").read_text()) < 1_048_576:
+        pathlib.Path(os.environ["SKIP_FILE"]).write_text("net.core.rmem_max is below what README.md asks for")
+        sys.exit()
+
+    step(devices_that_wake_together_are_not_announced)
+    step(nor_is_one_that_wakes_behind_large_junk)
