@@ -296,6 +296,32 @@ test "a device whose waking the broker had no room for isn't announced" {
   })
 }
 
+// A long pause and a failed save each start every silence again, which may leave one too short.
+type Setback = brief_pause | long_pause | failed_save
+
+test "one waking that's missed never gets a device announced, if it tries again in time" {
+  (sleep, setback) = (each<u16>(1, 2, 6, 10, 40), each(Setback.all))
+  length = Duration.from_seconds(sleep)
+  with_watched_probe(() => {
+    sleep_for(sleep)
+    wait(each(0s, length - 100ms))
+    overflow(if setback is :long_pause { 6s } else { 200ms })
+    next_try = Clock.monotonic() + each(10s, length)
+    expect send("probe", :ping("probe")) is none
+    if setback is :failed_save {
+      wait(200ms)
+      set_disk_fault(:full)
+      expect send("desk", :register(0, 1, "unsaved")) is none
+      set_disk_fault(:ok)
+    }
+
+    // During a long pause, a short sleep's next waking would be a second one that's missed.
+    if setback is :long_pause { expect receive("desk", 6s) is none }
+    expect receive("desk", max(next_try - Clock.monotonic(), 1ms)) is none
+    wake()
+  })
+}
+
 // ## Generated runs with wills and a clock
 // These are judged by the spec's words, and by what the desk sees. A will's topic is its device's
 // two-letter name, and its payload says which connection it's from.
@@ -308,6 +334,7 @@ type Act =
   | nap(Length)
   | wake
   | wake_elsewhere
+  | wake_unheard  // The socket is full, so its ping is lost.
   | report
   | leave
   | get_order       // The desk sends it a message, so its next waking has something to collect.
@@ -318,7 +345,28 @@ type Act =
 type Acts = List<(Sensor, Act)> where it.size <= 24
 
 // What a connected sensor has promised.
-data Promise { will: Text, declared: Duration, heard: MonotonicTime }
+data Promise {
+  will: Text,
+  declared: Duration,
+  heard: MonotonicTime,
+  overflowed: MonotonicTime? = none,  // when the socket first did since then
+}
+
+fn Promise.renew(edit self, heard: MonotonicTime) {
+  @heard = heard
+  @overflowed = none
+}
+
+// These silences are all short enough for an extension to be 30 s.
+fn Promise.earliest_will(self) -> MonotonicTime {
+  due = @heard + @declared
+  if @overflowed is some(at) and at <= due { due + 30s } else { due }
+}
+
+// The extra second is for the broker's tick, and for the time that a scene's steps take.
+fn Promise.latest_will(self) -> MonotonicTime {
+  @heard + @declared * 3 / 2 + (if @overflowed is none { 0s } else { 30s }) + 1s
+}
 
 type Watch {
   promises: Map<Sensor, Promise> = Map(),
@@ -341,13 +389,10 @@ fn Watch.listen(edit self, length: Duration = 0s) {
       else panic("the desk got {packet}")
     promise = @promises.swap_remove(sensor) else panic("{sensor} was announced, but had left")
     expect will.payload == promise.will
-    expect Clock.monotonic() > promise.heard + promise.declared
+    expect promise.earliest_will() < Clock.monotonic() < promise.latest_will()
   }
 
-  // The extra second is for the broker's tick, and for the time that a scene's steps take.
-  for _, promise in @promises {
-    expect Clock.monotonic() < promise.heard + promise.declared * 3 / 2 + 1s
-  }
+  for _, promise in @promises { expect Clock.monotonic() < promise.latest_will() }
 }
 
 // Returns the reply, after accepting any orders that come first.
@@ -364,7 +409,7 @@ fn Watch.speak(edit self, sensor: Sensor, packet: Packet, expected: Packet) {
   @listen()
   if edit @promises.get(sensor) is some(promise) {
     expect reply == expected
-    promise.heard = heard
+    promise.renew(heard)
   } else if packet is :disconnect(_) {
     expect reply is none
   } else {
@@ -388,6 +433,15 @@ fn Watch.join(edit self, sensor: Sensor, keep_alive: u16, is_clean: Bool) {
   @promises[sensor] = Promise { will, declared: Duration.from_seconds(keep_alive), heard }
 }
 
+fn Watch.wake_unheard(edit self, sensor: Sensor) {
+  for _, edit promise in @promises {
+    promise.overflowed = promise.overflowed else Clock.monotonic()
+  }
+
+  overflow(100ms)
+  expect @ask(sensor, :ping([])) is none
+}
+
 fn order_topic(sensor: Sensor) -> [u8; 2] { ['o', sensor.name[1]] }
 
 fn Watch.act(edit self, sensor: Sensor, act: Act) {
@@ -404,6 +458,7 @@ fn Watch.act(edit self, sensor: Sensor, act: Act) {
       if not @has_moved.add(sensor) { _ = @has_moved.swap_remove(sensor) }
       @speak(sensor, :ping(sensor.name.bytes), :ping_response)
     }
+    :wake_unheard => @wake_unheard(sensor)
     :report => {
       report = Publish { label: :short_name(['r', 'r']), payload: "1", qos: :at_least_once, id: 7 }
       @speak(sensor, :publish(report), :publish_ack(0x7272, 7, :accepted))
@@ -424,7 +479,7 @@ fn Watch.act(edit self, sensor: Sensor, act: Act) {
       kill()
       @listen()
       wait(Duration.from_seconds(seconds))
-      for _, edit promise in @promises { promise.heard = Clock.monotonic() }
+      for _, edit promise in @promises { promise.renew(Clock.monotonic()) }
       start([])
       expect send("desk", :ping([])) == :ping_response
     }
@@ -446,6 +501,7 @@ fn watch_sensors(acts: [(Sensor, Act)]) {
     for sensor in Sensor.all { watch.act(sensor, :join(10, sensor is :s1)) }
     for (sensor, act) in acts { watch.act(sensor, act) }
     watch.listen(20s)
+    if watch.promises.any((_, promise) => promise.overflowed is not none) { watch.listen(30s) }
     expect watch.promises.is_empty()
   })
 }
