@@ -1,11 +1,11 @@
 # Notes
 
 ## Open questions about the spec
-- **May a device be announced because the broker had no room for its waking?** Today it may. The
-  socket holds about 2,500 small datagrams, or fewer if the system limits its buffer, and a pause of
-  under 5 s isn't noticed. A device that repeats its ping after 10 s is safe if it sleeps for over
-  20 s. The alternative is to start every silence again after each large burst, or to allow short
-  sleeps more time, and either makes real losses late.
+- **Should a silence that the broker starts again forget an overflow?** It starts afresh, with no
+  extension. But after a long pause or a failed save, a short one would then run out before a missed
+  waking is repeated, which rule 7 forbids. So it lasts until 11 s after the overflow, if that's
+  later. A restart does forget the overflow, so a device that sleeps for under 7 s can then be
+  announced before its repeat. The alternative is to allow every device 11 s after each restart.
 - **How late may a will be?** Each restart, failed save or long pause starts every silence again. If
   those come more often than a dead device's sleep, it's never announced. A cap on that would risk
   announcing a device that woke unheard.
@@ -39,10 +39,13 @@
    may repeat the number in the device's own packet.)
 2. Two topics never share a number within one session, through naps and restarts.
 3. A device that wakes within its declared sleep is never announced as lost.
-4. A device that overstays its silence has its parting message published, once.
+4. A device that overstays its silence has its parting message published, once. Overflows delay that
+   by one extension at most.
 5. A reading that the broker has acknowledged reaches its QoS 1 and 2 subscribers, in order and
    under its own topic, unless they refuse it or a quota is reached.
 6. No datagram, however malformed, stops the broker.
+7. One waking that the broker had no room for never gets a device announced, if it repeats it after
+   10 s or wakes in time again.
 
 ## Other rules
 ### Numbers
@@ -64,6 +67,12 @@
 - A device that's collecting its messages gets an extra minute, and one that's sending its will gets
   at least a minute.
 - Every device's silence starts again after the broker restarts, fails to save, or falls 5 s behind.
+- If the socket may have overflowed since a device's silence began, the silence gets one extension
+  when it runs out. That's as long again, tolerance included, and at least 30 s. More overflows don't
+  add another, and a silence that starts again starts afresh.
+- The socket may have overflowed if 1 MiB is read before it's next empty, with each datagram counted
+  as twice its size and 2,304 bytes. That's about 450 small ones, or 8 of the largest. The devices
+  that were heard among them get the extension too. It's logged at most once a minute.
 - A waking device gets the messages that were held when it woke. Later ones wait for its next waking,
   but count towards its 16, so they can push out those that it hasn't collected yet.
 - A sleeping device may publish or subscribe, and still counts as asleep.

@@ -322,6 +322,62 @@ test "one waking that's missed never gets a device announced, if it tries again 
   })
 }
 
+test "a dead device is announced after one extension, however often the socket overflows" {
+  with_watched_probe(() => {
+    sleep_for(10)
+    for _ in 0..5 {
+      expect receive("desk", 8s) is none
+      overflow()
+    }
+
+    expect_will_after(5s)
+  })
+}
+
+test "an overflow during a long sleep doubles it, tolerance included" {
+  with_watched_probe(() => {
+    sleep_for(100)
+    wait(50s)
+    overflow()
+    expect_will_after(210s)
+  })
+}
+
+test "an overflow before a sleep began doesn't extend it" {
+  with_watched_probe(() => {
+    overflow()
+    wait(each(2s, 61s))
+    sleep_for(100)
+    expect_will_after(130s)
+  })
+}
+
+test "100 datagrams at once extend nothing, however often they come" {
+  with_watched_probe(() => {
+    since = checkpoint()
+    sleep_for(100)
+    end = Clock.monotonic() + 130s
+    while Clock.monotonic() < end - 5s {
+      hold_up(100ms, junk_count: 100, junk_size: 30)
+      wait(1s)
+    }
+
+    expect_will_after(end - Clock.monotonic())
+    expect not since.was_logged("overflow")
+  })
+}
+
+test "a possible overflow is logged at most once a minute" {
+  with_broker([], () => {
+    since = checkpoint()
+    for (pause, lines) in [(2s, 1), (55s, 1), (5s, 1), (2s, 2), (2s, 2)] {
+      overflow()
+      wait(pause)
+      expect since.log_lines().count(line => line.contains("may have overflowed")) == lines
+    }
+  })
+}
+
 // ## Generated runs with wills and a clock
 // These are judged by the spec's words, and by what the desk sees. A will's topic is its device's
 // two-letter name, and its payload says which connection it's from.

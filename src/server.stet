@@ -4,12 +4,13 @@ import error
 import net
 import tasks
 import server/rules
+import ./backlog { Backlog }
 import ./broker { Event }
 import ./effects { Datagram, Effects }
 import ./packets
 import ./retries { Retries }
 import ./sessions { SessionId, Sessions }
-import ./silences { Silences }
+import ./silences { Cause, Silences }
 import ./state { State, database }
 
 const max_datagram_size = 65_536
@@ -18,7 +19,7 @@ const max_batch_size = 1_024
 // How often the timers are looked at.
 const tick = 250ms
 
-// A socket that goes unread for this long may have overflowed.
+// If the broker falls this far behind, every silence starts again.
 const max_stall = 5s
 
 // A change takes no more events once it has queued this many messages, to bound its size.
@@ -29,6 +30,7 @@ const report_interval = 1m
 type Server {
   socket: net.Socket,
   buffer: List<u8> = [],
+  backlog: Backlog = Backlog(),
   retries: Retries = Retries(),
   silences: Silences = Silences(),
   next_tick: MonotonicTime,
@@ -37,15 +39,26 @@ type Server {
   // The timers can't be trusted, since a device's packet may have gone unheard.
   may_have_missed: Bool = true,
   unreported_drops: Int = 0,
-  next_report: MonotonicTime,
+  next_drop_report: MonotonicTime,
+  next_overflow_report: MonotonicTime,
 }
 
 // Returns when it's canceled, or when the socket fails.
 pub fn serve(take socket: net.Socket) {
   now = Clock.monotonic()
-  var server = Server { socket, next_tick: now, heard_until: now, next_report: now }
+  var server = Server {
+    socket,
+    next_tick: now,
+    heard_until: now,
+    next_drop_report: now,
+    next_overflow_report: now,
+  }
+
   while server.receive_batch() is some(events) {
     server.run(events)
+
+    // This comes second, since a device that was just heard from may have lost a later packet.
+    if server.backlog.take_overflow() { server.note_overflow() }
     if Clock.monotonic() >= server.next_tick { server.check_timers() }
   }
 }
@@ -74,6 +87,7 @@ fn Server.receive_batch(edit self) -> List<Event>? {
     :ok(_, peer) = Udp.receive_now(@socket, edit @buffer, max_datagram_size) else {
       if began - @heard_until > max_stall { @note_missed("the broker fell behind") }
       @heard_until = began
+      @backlog.clear()
       break
     }
 
@@ -85,6 +99,7 @@ fn Server.receive_batch(edit self) -> List<Event>? {
 
 // Empties the buffer. A datagram that isn't a packet gets no reply.
 fn Server.parse_into(edit self, edit events: List<Event>, peer: net.Peer) {
+  @backlog.add(@buffer.size)
   if packets.decode(@buffer) is some(packet) { events.push(:received(Datagram { peer, packet })) }
   @buffer.clear()
 }
@@ -92,6 +107,8 @@ fn Server.parse_into(edit self, edit events: List<Event>, peer: net.Peer) {
 // ## Timers
 
 fn Server.check_timers(edit self) {
+  proved require not @backlog.may_have_overflowed
+
   // A device is only taken for lost if its timer is overdue, and no packet may have been missed.
   claim before Server.run(server, events) {
     every event in events {
@@ -106,7 +123,7 @@ fn Server.check_timers(edit self) {
 
   claim if old @may_have_missed {
     any Sessions.ids(_) returned all {
-      any Server.restart_timers(_, ids) returned _ { ids == all }
+      any Server.restart_timers(_, ids, _) returned _ { ids == all }
     }
   }
 
@@ -116,28 +133,37 @@ fn Server.check_timers(edit self) {
   @run(unanswered.map(session => Event.unanswered(session)))
 
   if @may_have_missed {
-    @restart_timers(database.state().sessions.ids())
+    @restart_timers(database.state().sessions.ids(), :broker)
     @may_have_missed = false
   }
 
   @run(@silences.overdue(@heard_until).map(session => Event.overdue(session)))
 
-  if @unreported_drops > 0 and now >= @next_report {
+  if @unreported_drops > 0 and now >= @next_drop_report {
     Log.line("dropped {@unreported_drops} messages that there was no room for")
     @unreported_drops = 0
-    @next_report = now + report_interval
+    @next_drop_report = now + report_interval
   }
 }
 
-// Treats these devices as just heard from.
-fn Server.restart_timers(edit self, sessions: [SessionId]) {
-  claim any Silences.restart_all(_, ids, _, _) returned _ { ids == sessions }
+// Starts these devices' silences again, and their counts of repeats.
+fn Server.restart_timers(edit self, sessions: [SessionId], cause: Cause) {
+  claim any Silences.restart_all(_, ids, _, _, _) returned _ { ids == sessions }
 
   now = Clock.monotonic()
   state = database.state()
-  @silences.restart_all(sessions, state.sessions, now)
+  @silences.restart_all(sessions, state.sessions, now, cause)
   for id in sessions {
     if state.outboxes.is_busy(id) { @retries.heard(id, now) }
+  }
+}
+
+fn Server.note_overflow(edit self) {
+  now = Clock.monotonic()
+  @silences.note_overflow(now)
+  if now >= @next_overflow_report {
+    Log.line("the socket may have overflowed, so every device's silence gets one extension")
+    @next_overflow_report = now + report_interval
   }
 }
 
@@ -203,7 +229,7 @@ fn save(events: [Event]) -> Saved fails NotSaved {
 
 fn Server.carry_out(edit self, effects: Effects) {
   // Each device that was heard from has its timer started again, once its reply has been sent.
-  claim any Server.restart_timers(_, ids) returned _ {
+  claim any Server.restart_timers(_, ids, _) returned _ {
     every id in effects.touched { ids.has(id) }
   }
 
@@ -215,7 +241,7 @@ fn Server.carry_out(edit self, effects: Effects) {
   }
 
   // A device times its silence from the reply, so the broker mustn't start any sooner.
-  @restart_timers(effects.touched.keys())
+  @restart_timers(effects.touched.keys(), :device)
   now = Clock.monotonic()
   for session in effects.asked { @retries.asked(session, now) }
 
