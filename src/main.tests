@@ -268,6 +268,51 @@ test "setting the date doesn't end a sleep" {
   })
 }
 
+// ## A late CONNECT
+
+fn late_connect(is_clean: Bool = false, has_will: Bool = false) -> Packet {
+  :connect(Connect { client_id: "probe", keep_alive: 2, is_clean, has_will })
+}
+
+// The probe has a keep-alive of 2 s, and a copy of its CONNECT arrives 1 s into a sleep of 60 s.
+fn with_late_connect(scene: fn()) {
+  with_watched_probe(() => {
+    expect send("probe", late_connect()) == :connect_ack(:accepted)
+    sleep_for(60)
+    wait(1s)
+    expect send("probe", late_connect()) == :connect_ack(:accepted)
+    scene()
+  })
+}
+
+test "a CONNECT doesn't cut a sleep short, even if the broker then restarts" {
+  with_late_connect(() => {
+    if each(false, true) {
+      expect receive("desk", 30s) is none
+      power_loss()
+      start([])
+      expect send("desk", :ping([])) == :ping_response
+    }
+
+    expect_will_after(90s)
+  })
+}
+
+test "a device that goes on to publish is held to its keep-alive" {
+  with_late_connect(() => {
+    publish("probe", "soil/1", "dry")
+    expect_will_after(3s)
+  })
+}
+
+test "a clean CONNECT doesn't cut a sleep short, though its will never follows" {
+  with_watched_probe(() => {
+    sleep_for(600)
+    expect send("probe", late_connect(is_clean: true, has_will: true)) == :will_topic_request
+    expect_will_after(660s)
+  })
+}
+
 // ## A socket that overflows
 
 // Has a slow disk hold the broker up, and meanwhile sends it this many datagrams of junk.
