@@ -140,6 +140,13 @@ pub fn handle(edit state: State, edit effects: Effects, event: Event) {
     }
   }
 
+  // After a CONNECT, each device that was asleep is still allowed the whole of its sleep.
+  claim if (old state).sessions.is_valid()
+      and event is :received(datagram)
+      and datagram.packet is :connect(_) {
+    state.sessions.honors_sleeps(old state.sessions)
+  }
+
   // No sleep begins, ends or changes without its timer being set again.
   claim every session: SessionId {
     effects.touched.has(session)

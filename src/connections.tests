@@ -135,3 +135,53 @@ test "a sleep of no length is a goodbye, and a device that was lost has to conne
   farm.time_out("b")
   for device in ["a", "b"] { expect farm.wake(device) == [:disconnect(none)] }
 }
+
+// ## A CONNECT from a sleeping device
+
+data Arrival { keep_alive: Seconds, is_clean: Bool, has_will: Bool, is_elsewhere: Bool }
+
+type Sleep = u16 where it > 0
+
+fn Arrival.address(self) -> Str {
+  if @is_elsewhere { "moved" } else { "valve" }
+}
+
+fn Arrival.packet(self) -> packets.Packet {
+  :connect(Connect {
+    client_id: "valve",
+    keep_alive: @keep_alive,
+    is_clean: @is_clean,
+    has_will: @has_will,
+  })
+}
+
+fn allowance(farm: Farm) -> Duration? {
+  farm.state.sessions.get(try farm.state.sessions.named("valve")).declared_silence()
+}
+
+test "CONNECTs leave a device the longer of its sleep and the usual time, until any other packet" (
+  sleep: Sleep,
+  is_collecting: Bool,
+  arrivals: List<Arrival>,
+  last: Arrival,
+  other: packets.Packet,
+) {
+  var sleeper = farm_with_sleeper(), usual = farm_with(["valve"])
+  _ = sleeper.send("valve", :disconnect(sleep))
+  if is_collecting {
+    sleeper.publish("desk", "valve/1", "open", :at_least_once)
+    _ = sleeper.wake("valve")
+  }
+
+  for arrival in arrivals + [last] {
+    reply = usual.send(arrival.address(), arrival.packet())[0]
+    expect sleeper.send(arrival.address(), arrival.packet())[0] == reply
+    expect allowance(sleeper)
+      == allowance(usual).map(time => max(time, Duration.from_seconds(sleep)))
+  }
+
+  next: packets.Packet = if other is :connect(_) | :ping(_) { :ping("valve") } else { other }
+  _ = usual.send(last.address(), next)
+  _ = sleeper.send(last.address(), next)
+  expect allowance(sleeper) == allowance(usual)
+}

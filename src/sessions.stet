@@ -180,6 +180,17 @@ pub spec fn Sessions.sleep_of(self, id: SessionId) -> Seconds? {
   if @phase_of(id) is some(:asleep(sleep) | :awake(sleep, _)) { sleep } else { none }
 }
 
+// Each device that was asleep may stay silent for at least that sleep, even in a new session.
+pub spec fn Sessions.honors_sleeps(self, before: Sessions) -> Bool {
+  every was: SessionId, id: SessionId {
+    if before.sleep_of(was) is some(sleep)
+        and @client_id_of(id) == before.client_id_of(was)
+        and @rows.row(id)?.declared_silence() is some(length) {
+      length >= Duration.from_seconds(sleep)
+    }
+  }
+}
+
 // Whether its device is connected, or could act on it without connecting first.
 pub spec fn Sessions.is_present(self, id: SessionId) -> Bool {
   @rows.row(id) is some(session) and (session.phase is not :offline or session.address is not none)
