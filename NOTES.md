@@ -21,11 +21,14 @@
   answers, so if one is lost, a message can reach the device before it has asked again. It can then
   refuse the number, and is introduced to it, but a QoS 0 message is lost. The alternative is a
   REGISTER before every topic's first message, which devices that use no wildcards may not expect.
+- **Should a waking after a late CONNECT resume the sleep?** Today it doesn't, since any other packet
+  ends the longer allowance. The device gets its PINGRESP, but counts as active. If it then sleeps on
+  for longer than its keep-alive, with no new DISCONNECT, it's announced. The alternative is to take
+  a PINGREQ with a client id as a sign that it's still asleep.
 - **What about a datagram that arrives very late?** The protocol can't tell it from a new one. A late
-  copy of a CONNECT, or of a DISCONNECT with a shorter sleep, cuts its device's sleep short, so it may
-  be announced as lost. Never shortening a sleep would stop that, but a device that really came back
-  and then died would be announced late. A late REGACK from a session that has ended can pass for a
-  new one with the same number and id. The device then refuses the number, as above.
+  copy of a DISCONNECT with a shorter sleep cuts its device's sleep short, so it may be announced as
+  lost. A late REGACK from a session that has ended can pass for a new one with the same number and
+  id. The device then refuses the number, as above.
 - **When should the broker give up on a message?** Never, while the device says "congestion", or
   accepts its number and then refuses it. The messages behind it wait. Giving up could lose a reading
   to a late copy of a refusal.
@@ -46,6 +49,7 @@
 6. No datagram, however malformed, stops the broker.
 7. One waking that the broker had no room for never gets a device announced, if it repeats it after
    10 s or wakes in time again.
+8. A CONNECT alone never brings forward the end of an acknowledged sleep.
 
 ## Other rules
 ### Numbers
@@ -64,6 +68,9 @@
   from the device's address starts it again, even one that needs no session. A keep-alive of 0 has no
   limit, and a sleep of 0 is a goodbye.
 - A sleep counts once the broker has acknowledged it.
+- A CONNECT from a sleeping device, clean or not, gets the usual replies and starts its silence
+  again. Until it sends some other kind of packet, it's allowed that sleep if that's longer, even
+  through a restart of the broker.
 - A device that's collecting its messages gets an extra minute, and one that's sending its will gets
   at least a minute.
 - Every device's silence starts again after the broker restarts, fails to save, or falls 5 s behind.

@@ -5,7 +5,7 @@ import ./effects { Datagram, Effects }
 import ./numbering { Numbering }
 import ./packets { Packet, TopicNumber }
 import ./requests
-import ./sessions { SessionId }
+import ./sessions { Session, SessionId }
 import ./state { State }
 import ./wills
 
@@ -140,7 +140,7 @@ pub fn handle(edit state: State, edit effects: Effects, event: Event) {
     }
   }
 
-  // After a CONNECT, each device that was asleep is still allowed the whole of its sleep.
+  // However many CONNECTs arrive, each device that was asleep is still allowed its whole sleep.
   claim if (old state).sessions.is_valid()
       and event is :received(datagram)
       and datagram.packet is :connect(_) {
@@ -192,7 +192,8 @@ fn receive(edit state: State, edit effects: Effects, datagram: Datagram) {
 
   _ = effects.touched.add(session)
   is_newly_reachable = state.sessions.locate(session, peer)
-  phase = state.sessions.get(session).phase
+  Session { phase, interrupted_sleep, .. } = state.sessions.get(session)
+  if interrupted_sleep is not none { state.sessions.forget_interrupted_sleep(session) }
   if phase.is_joining() and is_request(packet) {
     return effects.send(peer, :disconnect(none))  // It has to finish connecting first.
   }

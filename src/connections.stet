@@ -46,6 +46,7 @@ pub fn connect(edit state: State, edit effects: Effects, peer: net.Peer, request
   state.sessions.update(id, session => {
     session.keep_alive = request.keep_alive
     session.is_persistent = not request.is_clean
+    session.interrupted_sleep = session.possible_sleep()
   })
 
   if not request.has_will { return accept(edit state, edit effects, id, peer) }
@@ -144,5 +145,6 @@ pub fn announce_lost(edit state: State, edit effects: Effects, id: SessionId) {
 pub fn go_offline(edit state: State, id: SessionId) {
   if not state.sessions.get(id).is_persistent { return state.end_session(id) }
   state.sessions.forget_address(id)
+  state.sessions.forget_interrupted_sleep(id)
   state.sessions.set_phase(id, :offline)
 }

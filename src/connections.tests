@@ -185,3 +185,13 @@ test "CONNECTs leave a device the longer of its sleep and the usual time, until 
   _ = sleeper.send(last.address(), next)
   expect allowance(sleeper) == allowance(usual)
 }
+
+test "a device that was lost after such a CONNECT isn't allowed its old sleep when it comes back" {
+  var farm = farm_with_sleeper()
+  farm.connect("valve", is_clean: false)
+  expect allowance(farm) == 600s
+
+  farm.time_out("valve")
+  farm.connect("valve", is_clean: each(true, false))
+  expect allowance(farm) == 60s
+}

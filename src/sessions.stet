@@ -46,6 +46,10 @@ pub data Session {
   keep_alive: Seconds = 0,
   is_persistent: Bool = false,
   unreleased: List<Unreleased> = [],
+
+  // The sleep that a CONNECT interrupted, until the device sends some other packet. That CONNECT
+  // may have been a late copy, from a device that's still asleep.
+  interrupted_sleep: Seconds? = none,
 }
 
 pub Session is store.Row {
@@ -68,21 +72,27 @@ data SessionV1 {
 
 pub SessionV1 is store.Row
 
+// Returns the sleep that the device may be in.
+pub fn Session.possible_sleep(self) -> Seconds? { @phase.sleep() else @interrupted_sleep }
+
 // Returns how long the device may stay silent, or none if there's no limit.
 pub fn Session.declared_silence(self) -> Duration? {
-  claim if @phase is :asleep(sleep) | :awake(sleep, _) {
-    result is some(length) and length >= Duration.from_seconds(sleep)
+  claim if @possible_sleep() is some(sleep) and result is some(length) {
+    length >= Duration.from_seconds(sleep)
   }
 
   claim if @phase is :asleep(sleep) { result == Duration.from_seconds(sleep) }
-  claim if @phase is :active and @keep_alive > 0 { result == Duration.from_seconds(@keep_alive) }
+  claim if @phase is :active and @keep_alive > 0 {
+    result == Duration.from_seconds(max(@keep_alive, @interrupted_sleep else 0))
+  }
+
   claim (result is none) == (@phase is :offline or (@phase is :active and @keep_alive == 0))
 
-  keep_alive = Duration.from_seconds(@keep_alive)
+  longest = Duration.from_seconds(max(@keep_alive, @interrupted_sleep else 0))
   match @phase {
     :offline => none
-    :awaiting_will_topic | :awaiting_will_message(_) => max(keep_alive, exchange_time)
-    :active => if @keep_alive == 0 { none } else { keep_alive }
+    :awaiting_will_topic | :awaiting_will_message(_) => max(longest, exchange_time)
+    :active => if @keep_alive == 0 { none } else { longest }
     :asleep(sleep) => Duration.from_seconds(sleep)
 
     // It may be waiting for a packet that was lost, or have gone back to sleep without the rest.
@@ -180,13 +190,16 @@ pub spec fn Sessions.sleep_of(self, id: SessionId) -> Seconds? {
   if @phase_of(id) is some(:asleep(sleep) | :awake(sleep, _)) { sleep } else { none }
 }
 
-// Each device that was asleep may stay silent for at least that sleep, even in a new session.
+pub spec fn Sessions.possible_sleep_of(self, id: SessionId) -> Seconds? {
+  @rows.row(id)?.possible_sleep()
+}
+
+// Each device that may have been in a sleep may still be in it, even in a new session.
 pub spec fn Sessions.honors_sleeps(self, before: Sessions) -> Bool {
   every was: SessionId, id: SessionId {
-    if before.sleep_of(was) is some(sleep)
-        and @client_id_of(id) == before.client_id_of(was)
-        and @rows.row(id)?.declared_silence() is some(length) {
-      length >= Duration.from_seconds(sleep)
+    if before.possible_sleep_of(was) is some(sleep)
+        and @client_id_of(id) == before.client_id_of(was) {
+      @possible_sleep_of(id) == sleep
     }
   }
 }
@@ -267,14 +280,14 @@ pub fn Sessions.replace(edit self, previous: SessionId) -> SessionId {
   claim @client_id_of(result) == (old self).client_id_of(previous)
   claim if (old self).is_valid() { result != previous }
 
-  client_id = @get(previous).client_id
+  ended = @get(previous)
   @remove(previous)
-  @add(client_id)
+  @add(ended.client_id, ended.possible_sleep())
 }
 
-fn Sessions.add(edit self, client_id: ClientId) -> SessionId {
+fn Sessions.add(edit self, client_id: ClientId, interrupted_sleep: Seconds? = none) -> SessionId {
   @started += 1
-  @rows.insert(SessionId(@started), Session { client_id })
+  @rows.insert(SessionId(@started), Session { client_id, interrupted_sleep })
   SessionId(@started)
 }
 
@@ -292,6 +305,10 @@ pub fn Sessions.set_phase(edit self, id: SessionId, phase: Phase) {
   claim @moves_nobody(old self)
 
   @update(id, session => { session.phase = phase })
+}
+
+pub fn Sessions.forget_interrupted_sleep(edit self, id: SessionId) {
+  @update(id, session => { session.interrupted_sleep = none })
 }
 
 pub fn Sessions.remove(edit self, id: SessionId) {
