@@ -161,6 +161,70 @@ test "the predefined topics come from their file" {
   })
 }
 
+// ## A listener whose link goes down
+
+// The display has a keep-alive of 0, so it never speaks unless it's spoken to.
+fn with_display(filter: Str, qos: Qos, scene: fn()) {
+  with_broker(["bin", "display"], () => {
+    for device in ["bin", "display"] {
+      request = Connect { client_id: device.bytes, keep_alive: 0, is_clean: true, has_will: false }
+      expect send(device, :connect(request)) == :connect_ack(:accepted)
+    }
+
+    subscribe("display", filter, qos)
+    scene()
+  })
+}
+
+// Expects the display to be sent this after each of these pauses, and nothing in between.
+fn expect_repeats(packet: Packet, pauses: [Duration]) {
+  for pause in pauses {
+    expect receive("display", pause - 500ms) is none
+    expect receive("display", 1s) == packet
+  }
+}
+
+fn heat_again() -> Packet { reading(1, "61", :at_least_once, id: 1, is_duplicate: true) }
+
+// The display has missed a reading and its five repeats.
+fn with_missed_reading(scene: fn()) {
+  with_display("bin/1/heat", :at_least_once, () => {
+    publish("bin", "bin/1/heat", "61")
+    expect receive("display") == reading(1, "61", :at_least_once, id: 1)
+    expect_repeats(heat_again(), [10s; 5])
+    scene()
+  })
+}
+
+test "a listener that was out of reach for 65 s gets that reading and the next" {
+  with_missed_reading(() => {
+    expect receive("display", 16s) is none
+    publish("bin", "bin/1/heat", "75")
+    expect_repeats(heat_again(), [44s])
+    expect send("display", :publish_ack(1, 1, :accepted)) == reading(1, "75", :at_least_once, id: 2)
+  })
+}
+
+test "it's tried once a minute while its link stays down, and every 10 s once it's heard from" {
+  with_missed_reading(() => {
+    expect_repeats(heat_again(), [1m; 3])
+    expect send("display", :ping([])) == :ping_response
+    expect_repeats(heat_again(), [10s, 10s, 10s, 10s, 10s, 1m])
+  })
+}
+
+test "a device that's collecting its messages gets five repeats, and no more until it speaks" {
+  with_display("bin/1/heat", :at_least_once, () => {
+    expect send("display", :disconnect(3_600)) == :disconnect(none)
+    publish("bin", "bin/1/heat", "61")
+    expect send("display", :ping("display")) == reading(1, "61", :at_least_once, id: 1)
+    expect_repeats(heat_again(), [10s; 5])
+
+    expect receive("display", 5m) is none
+    expect send("display", :ping("display")) == heat_again()
+  })
+}
+
 // ## Lost devices
 
 // The probe has a keep-alive of a minute and a will, and the desk waits for that will forever.
