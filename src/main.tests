@@ -225,6 +225,55 @@ test "a device that's collecting its messages gets five repeats, and no more unt
   })
 }
 
+type Outage = u8 where it >= 1  // in seconds
+type Outages = List<Outage> where it.size <= 6
+
+// The display misses all that it's sent for this long, and returns what comes next.
+fn receive_after(outage: Duration) -> Packet {
+  end = Clock.monotonic() + outage
+  while Clock.monotonic() < end { _ = receive("display", end - Clock.monotonic()) }
+  receive("display", if outage < 50s { 11s } else { 61s }) else panic("the display was forgotten")
+}
+
+// The link goes down before each packet of each exchange, and just after the display has answered.
+fn listen_through(outages: [Outage], qos: Qos) {
+  with_display("bin/#", qos, () => {
+    expect send("bin", :register(0, 1, "bin/1/heat")) == :register_ack(1, 1, :accepted)
+    var published: u16 = 0, is_delivered = true
+    for outage in outages {
+      if is_delivered {
+        published += 1
+        expect send("bin", reading(1, "{published}", qos, id: published)) is not none
+      }
+
+      answer: Packet = match receive_after(Duration.from_seconds(outage)) {
+        :register(number, id, _) => :register_ack(number, id, :accepted)
+        :publish(publish) if publish.payload == "{published}".bytes => if qos is :exactly_once {
+          :publish_received(publish.id)
+        } else {
+          :publish_ack(1, publish.id, :accepted)
+        }
+        :publish_release(id) => :publish_complete(id)
+        other => panic("the display got {other}")
+      }
+
+      is_delivered = answer is :publish_ack(_, _, _) | :publish_complete(_)
+      _ = exchange("display", packets.encode(answer), 1ms)
+    }
+  })
+}
+
+test "after any outage, a listener is sent what it missed within a minute, or 10 s if it's short" (
+  outages: Outages,
+  is_exactly_once: Bool,
+) {
+  listen_through(outages, if is_exactly_once { :exactly_once } else { :at_least_once })
+}
+
+test "a reading that comes just after a late answer is repeated every 10 s too" {
+  listen_through([1, each(45, 65), 1], :at_least_once)
+}
+
 // ## Lost devices
 
 // The probe has a keep-alive of a minute and a will, and the desk waits for that will forever.
