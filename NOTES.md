@@ -9,10 +9,9 @@
 - **How late may a will be?** Each restart, failed save or long pause starts every silence again. If
   those come more often than a dead device's sleep, it's never announced. A cap on that would risk
   announcing a device that woke unheard.
-- **Should the broker speak first?** After it restarts, or has repeated a packet five times, a
-  device's messages wait until the device sends something. One that only listens, with a keep-alive
-  of 0, gets nothing more. The broker could keep repeating, but to speak first after a restart it
-  would need permission in package.stet to send to any host.
+- **Should the broker speak first?** After it restarts, a device's messages wait until the device
+  sends something. One that only listens, with a keep-alive of 0, gets nothing more. To speak first
+  it would need permission in package.stet to send to any host.
 - **Whose restarts?** Both are covered. Sessions are saved, so they outlast the broker's restart. A
   device that connects again is told its old numbers afresh, since it may have forgotten them.
 - **How many is "a few messages"?** The newest 16 for each sleeping device, at any QoS.
@@ -90,8 +89,9 @@
 
 ### Delivery
 - Each device gets one packet at a time that needs an answer. QoS 0 messages that have waited go out
-  all at once. An unanswered packet is repeated every 10 s, five times, and again once the device is
-  heard from.
+  all at once. An unanswered packet is repeated every 10 s, five times, and then once a minute while
+  the device is connected and active. One that's collecting its messages only gets the five. Hearing
+  from a device brings back the 10 s repeats.
 - Overlapping subscriptions give one copy, at their highest QoS. A topic that starts with `$` isn't
   special.
 - A QoS 2 message is a repeat if it has the id, topic and payload of one that hasn't been released.

@@ -66,7 +66,7 @@ fn publish(device: Str, topic: Str, payload: Str) {
   expect send(device, reading(1, payload, :at_least_once, id: 2)) == :publish_ack(1, 2, :accepted)
 }
 
-test "a packet that isn't answered is repeated five times, and again once the device speaks" {
+test "a packet that isn't answered gets five quick repeats, and more once the device speaks" {
   with_broker(["probe", "desk"], () => {
     for device in ["probe", "desk"] { connect(device) }
     subscribe("desk", "#", :at_least_once)

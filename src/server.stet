@@ -129,7 +129,11 @@ fn Server.check_timers(edit self) {
 
   now = Clock.monotonic()
   @next_tick = now + tick
-  unanswered = @retries.take_due(now, session => database.state().outboxes.is_busy(session))
+  unanswered = @retries.take_due(
+    now,
+    is_unanswered: session => database.state().outboxes.is_busy(session),
+    is_active: session => database.state().sessions.find(session)?.phase == :active,
+  )
   @run(unanswered.map(session => Event.unanswered(session)))
 
   if @may_have_missed {
@@ -154,7 +158,7 @@ fn Server.restart_timers(edit self, sessions: [SessionId], cause: Cause) {
   state = database.state()
   @silences.restart_all(sessions, state.sessions, now, cause)
   for id in sessions {
-    if state.outboxes.is_busy(id) { @retries.heard(id, now) }
+    @retries.heard(id, now, is_unanswered: state.outboxes.is_busy(id))
   }
 }
 
