@@ -11,6 +11,8 @@ pub fn connect(edit state: State, edit effects: Effects, peer: net.Peer, request
     effects.touched.has(id) or state.sessions.sleep_of(id) == (old state).sessions.sleep_of(id)
   }
 
+  claim if (old state).sessions.is_valid() { state.sessions.honors_sleeps(old state.sessions) }
+
   // Only the device that connects is at this address now. It may have forgotten its numbers, so it
   // starts with none but the predefined ones.
   claim if (old state).sessions.is_valid() {
@@ -43,11 +45,7 @@ pub fn connect(edit state: State, edit effects: Effects, peer: net.Peer, request
   state.numbering.begin_connection(id)
   state.outboxes.begin_connection(id)
   _ = state.sessions.locate(id, peer)
-  state.sessions.update(id, session => {
-    session.keep_alive = request.keep_alive
-    session.is_persistent = not request.is_clean
-    session.interrupted_sleep = session.possible_sleep()
-  })
+  state.sessions.begin_connection(id, request.keep_alive, is_persistent: not request.is_clean)
 
   if not request.has_will { return accept(edit state, edit effects, id, peer) }
   state.sessions.set_phase(id, :awaiting_will_topic)
@@ -56,6 +54,10 @@ pub fn connect(edit state: State, edit effects: Effects, peer: net.Peer, request
 
 pub fn accept(edit state: State, edit effects: Effects, id: SessionId, peer: net.Peer) {
   claim state.sessions.is_steady_except(old state.sessions, id)
+  claim if (old state).sessions.has_noted_sleep(id) {
+    state.sessions.keeps_sleeps(old state.sessions)
+  }
+
   claim state.sessions.moves_nobody(old state.sessions)
   claim state.numbering.learns_nothing(old state.numbering)
   claim effects.extends(old effects)
@@ -69,6 +71,7 @@ pub fn accept(edit state: State, edit effects: Effects, id: SessionId, peer: net
 fn session_for(edit state: State, edit effects: Effects, request: Connect) -> SessionId
     fails ReturnCode {
   claim state.sessions.moves_nobody(old state.sessions)
+  claim if (old state).sessions.is_valid() { state.sessions.honors_sleeps(old state.sessions) }
   claim if succeeds and (old state).sessions.is_valid() {
     state.sessions.is_named(result, request.client_id)
   }

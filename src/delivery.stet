@@ -100,6 +100,7 @@ pub fn resume(edit state: State, edit effects: Effects, session: SessionId) {
   }
 
   claim state.sessions.is_steady(old state.sessions)
+  claim state.sessions.keeps_sleeps(old state.sessions)
   claim state.sessions.moves_nobody(old state.sessions)
   claim state.numbering.keeps_topics(old state.numbering)
   claim state.numbering.learns_nothing(old state.numbering)

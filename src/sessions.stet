@@ -194,13 +194,27 @@ pub spec fn Sessions.possible_sleep_of(self, id: SessionId) -> Seconds? {
   @rows.row(id)?.possible_sleep()
 }
 
-// Each device that may have been in a sleep may still be in it, even in a new session.
+// Whether any sleep that the device may be in would outlast the session's phase.
+pub spec fn Sessions.has_noted_sleep(self, id: SessionId) -> Bool {
+  @rows.row(id)?.interrupted_sleep == @possible_sleep_of(id)
+}
+
+// Each device that may have been in a sleep still has a session that allows for it.
 pub spec fn Sessions.honors_sleeps(self, before: Sessions) -> Bool {
-  every was: SessionId, id: SessionId {
-    if before.possible_sleep_of(was) is some(sleep)
-        and @client_id_of(id) == before.client_id_of(was) {
-      @possible_sleep_of(id) == sleep
+  every was: SessionId {
+    if before.possible_sleep_of(was) is some(sleep) {
+      any id: SessionId {
+        @client_id_of(id) == before.client_id_of(was) and @possible_sleep_of(id) == sleep
+      }
     }
+  }
+}
+
+// No session has begun or ended, and each allows for the sleep that it did.
+pub spec fn Sessions.keeps_sleeps(self, before: Sessions) -> Bool {
+  every id: SessionId {
+    @client_id_of(id) == before.client_id_of(id)
+      and @possible_sleep_of(id) == before.possible_sleep_of(id)
   }
 }
 
@@ -278,7 +292,7 @@ pub fn Sessions.start(edit self, client_id: ClientId) -> SessionId? {
 pub fn Sessions.replace(edit self, previous: SessionId) -> SessionId {
   claim @moves_nobody(old self)
   claim @client_id_of(result) == (old self).client_id_of(previous)
-  claim if (old self).is_valid() { result != previous }
+  claim if (old self).is_valid() { result != previous and @honors_sleeps(old self) }
 
   ended = @get(previous)
   @remove(previous)
@@ -303,8 +317,25 @@ pub fn Sessions.update<R: Owned>(edit self, id: SessionId, make_edit: fn(edit Se
 pub fn Sessions.set_phase(edit self, id: SessionId, phase: Phase) {
   claim @phase_of(id) == phase and @is_steady_except(old self, id)
   claim @moves_nobody(old self)
+  claim if (old self).has_noted_sleep(id) and phase.sleep() is none { @keeps_sleeps(old self) }
 
   @update(id, session => { session.phase = phase })
+}
+
+pub fn Sessions.begin_connection(
+  edit self,
+  id: SessionId,
+  keep_alive: Seconds,
+  is_persistent: Bool,
+) {
+  claim @keeps_sleeps(old self) and @has_noted_sleep(id)
+  claim @is_steady(old self) and @moves_nobody(old self)
+
+  @update(id, session => {
+    session.keep_alive = keep_alive
+    session.is_persistent = is_persistent
+    session.interrupted_sleep = session.possible_sleep()
+  })
 }
 
 pub fn Sessions.forget_interrupted_sleep(edit self, id: SessionId) {
@@ -320,6 +351,7 @@ pub fn Sessions.remove(edit self, id: SessionId) {
 pub fn Sessions.locate(edit self, id: SessionId, peer: net.Peer) -> Bool {
   claim @is_steady_except(old self, id)
   claim @peer_of(id) == peer and @moves_only(old self, id, peer)
+  claim @keeps_sleeps(old self)
   claim every each: SessionId {
     @phase_of(each) == (old self).phase_of(each)
       and @client_id_of(each) == (old self).client_id_of(each)
@@ -334,7 +366,7 @@ pub fn Sessions.locate(edit self, id: SessionId, peer: net.Peer) -> Bool {
 
 // Records that whichever device was at this address no longer is.
 pub fn Sessions.vacate(edit self, peer: net.Peer) {
-  claim @is_steady(old self)
+  claim @is_steady(old self) and @keeps_sleeps(old self)
   claim @moves_nobody(old self)
   claim if (old self).is_valid() {
     every id: SessionId { @peer_of(id) != peer }

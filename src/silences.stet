@@ -47,7 +47,16 @@ pub fn Silences.restart(
 ) {
   claim @watched.get(session)?.declared == declared
   claim if @watched.get(session) is some(silence) {
-    silence.since == now and silence.overflow == (old self).overflow_after(session, cause)
+    silence.since == now
+      and silence.overflow is not :during(_)
+      and if cause is :device { silence.overflow is :none_yet }
+  }
+
+  // Only hearing from the device ends the wait for its repeat.
+  claim if cause is :broker
+      and declared is not none
+      and (old @watched).get(session)?.overflow is some(:during(at) | :before(at)) {
+    @watched.get(session)?.overflow == :before(at)
   }
 
   claim every other: SessionId {
