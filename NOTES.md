@@ -6,41 +6,16 @@
   waking is repeated, which rule 7 forbids. So it lasts until 11 s after the overflow, if that's
   later. A restart does forget the overflow, so a device that sleeps for under 7 s can then be
   announced before its repeat. The alternative is to allow every device 11 s after each restart.
-- **How late may a will be?** Each restart, failed save or long pause starts every silence again. If
-  those come more often than a dead device's sleep, it's never announced. A cap on that would risk
-  announcing a device that woke unheard.
-- **Should the broker speak first?** After it restarts, a device's messages wait until the device
-  sends something. One that only listens, with a keep-alive of 0, gets nothing more. To speak first
-  it would need permission in package.stet to send to any host.
-- **Whose restarts?** Both are covered. Sessions are saved, so they outlast the broker's restart. A
-  device that connects again is told its old numbers afresh, since it may have forgotten them.
-- **How many is "a few messages"?** The newest 16 for each sleeping device, at any QoS.
-- **When has a number been "given"?** When the device accepts the broker's REGISTER, or when the
-  broker answers the device's own REGISTER or SUBSCRIBE. The protocol has no receipt for those two
-  answers, so if one is lost, a message can reach the device before it has asked again. It can then
-  refuse the number, and is introduced to it, but a QoS 0 message is lost. The alternative is a
-  REGISTER before every topic's first message, which devices that use no wildcards may not expect.
 - **Should a waking after a late CONNECT resume the sleep?** Today it doesn't, since any other packet
   ends the longer allowance. The device gets its PINGRESP, but counts as active. If it then sleeps on
   for longer than its keep-alive, with no new DISCONNECT, it's announced. The alternative is to take
   a PINGREQ with a client id as a sign that it's still asleep.
-- **What about a datagram that arrives very late?** The protocol can't tell it from a new one. A late
-  copy of a DISCONNECT with a shorter sleep cuts its device's sleep short, so it may be announced as
-  lost. A late REGACK from a session that has ended can pass for a new one with the same number and
-  id. The device then refuses the number, as above.
-- **When should the broker give up on a message?** Never, while the device says "congestion", or
-  accepts its number and then refuses it. The messages behind it wait. Giving up could lose a reading
-  to a late copy of a refusal.
-- **Who may connect?** MQTT-SN 1.2 has no sign-in and the spec asks for none, so anyone who can
-  reach the port may use any client id and any topic.
-- **Should a session ever expire?** The protocol says no. So a retired device with a persistent
-  session, or with a keep-alive of 0, keeps its place until a clean session with its id ends.
 
 ## Rules that must always hold
 1. A device is never sent a topic number that it hasn't been given or agreed on beforehand. (A reply
    may repeat the number in the device's own packet.)
 2. Two topics never share a number within one session, through naps and restarts.
-3. A device that wakes within its declared sleep is never announced as lost.
+3. A device that wakes within its declared sleep is never announced as lost, within the limits below.
 4. A device that overstays its silence has its parting message published, once. Overflows delay that
    by one extension at most.
 5. A reading that the broker has acknowledged reaches its QoS 1 and 2 subscribers, in order and
@@ -51,7 +26,18 @@
 8. A CONNECT alone never brings forward the end of an acknowledged sleep.
 
 ## Other rules
+### Sessions
+- The network is trusted, so anyone who can reach the port may use any client id and any topic.
+- Sessions don't expire. A retired device with a persistent session, or with a keep-alive of 0, keeps
+  its place until a clean session with its id ends.
+- Both the broker's restarts and a device's count. Sessions outlast the broker's, and a device that
+  connects again is told its old numbers afresh, since it may have forgotten them.
+- A late datagram counts as new, including a shorter sleep or a REGACK. Only a CONNECT from a
+  sleeping device has a rule of its own, below.
+
 ### Numbers
+- A number is given once its REGACK or SUBACK is sent, or the device accepts the broker's REGISTER.
+  A device that never got that reply can refuse the number, and is then introduced to it.
 - A clean session's numbers carry on from those of the session that it replaces, so they needn't
   start at 1. A number from the old session is then refused, and not taken for another topic.
 - A predefined number is never assigned, and is only sent to a device that has used it in this
@@ -73,12 +59,16 @@
 - A device that's collecting its messages gets an extra minute, and one that's sending its will gets
   at least a minute.
 - Every device's silence starts again after the broker restarts, fails to save, or falls 5 s behind.
+  That may put off a will without limit.
 - If the socket may have overflowed since a device's silence began, the silence gets one extension
   when it runs out. That's as long again, tolerance included, and at least 30 s. More overflows don't
   add another, and a silence that starts again starts afresh.
 - The socket may have overflowed if 1 MiB is read before it's next empty, with each datagram counted
   as twice its size and 2,304 bytes. That's about 450 small ones, or 8 of the largest. The devices
   that were heard among them get the extension too. It's logged at most once a minute.
+- A device can still be announced if the network loses its waking, or if its extension also passes
+  with nothing heard.
+- "A few messages" is the newest 16 for each sleeping device, at any QoS.
 - A waking device gets the messages that were held when it woke. Later ones wait for its next waking,
   but count towards its 16, so they can push out those that it hasn't collected yet.
 - A sleeping device may publish or subscribe, and still counts as asleep.
@@ -97,7 +87,10 @@
 - A QoS 2 message is a repeat if it has the id, topic and payload of one that hasn't been released.
   So if a device restarts before its PUBREL, an identical reading with the same id is taken for one.
 - A persistent session collects QoS 1 and 2 messages while it's offline.
-- After the broker restarts, a device's messages wait until it sends something, such as a ping.
+- The broker never gives up on a message while its device says "congestion", or accepts its number
+  and then refuses it. The messages behind it wait.
+- After a restart the broker doesn't speak first, and it has no access that would let it. A device's
+  messages wait until it sends something, such as a ping.
 - A request that can't be saved gets no reply, and nor does a malformed datagram.
 
 ### Sizes and quotas

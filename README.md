@@ -17,8 +17,8 @@ be used to flood someone else.
     tmp/main --listen 127.0.0.1:1883 --data data --predefined topics.txt
 
 `--data` and `--predefined` are optional. Each line of the predefined file is a number and its topic,
-or a comment that starts with `#`. SIGTERM stops the broker. On a large farm, set Linux's
-`net.core.rmem_max` to at least 1048576, since a waking that doesn't fit in the socket's buffer is lost.
+or a comment that starts with `#`. SIGTERM stops the broker. Set Linux's
+`net.core.rmem_max` to at least 1048576, or the socket's buffer can overflow without the broker knowing.
 
 In another bash shell, connect, subscribe to `bin/#`, and publish `14%` under the number 900:
 
@@ -34,6 +34,34 @@ In another bash shell, connect, subscribe to `bin/#`, and publish `14%` under th
 
 NOTES.md has the timings, the quotas, and what was decided where the protocol is silent.
 
+## Limits
+**False alarms.** When the socket may have overflowed, the broker logs that and gives every device one
+extension, which is as long again as its silence and at least 30 s. A CONNECT doesn't cut a sleep
+short. A device that woke in time can still be announced if:
+- the network loses its waking, or its extension also passes with nothing heard.
+- a late copy of a shorter sleep arrives, since any late datagram but a CONNECT counts as new.
+- it sends anything after a late CONNECT, even a waking, and then sleeps on past its keep-alive without
+  declaring a new sleep.
+- it sleeps for under 7 s, and the broker restarts before it has repeated a waking that was missed.
+
+**Late wills.** Overflows delay a will by one extension at most. But each restart, failed save or pause
+of over 5 s starts every silence again, so those can put it off without limit.
+
+**Listeners need a keep-alive.** After it restarts, the broker doesn't speak first, so a device that
+only listens, with a keep-alive of 0, gets nothing more until it sends something. After an outage of
+its own link, an active device is sent the packet that it hasn't answered within a minute.
+
+**Numbers.** They're kept straight through both the broker's restarts and a device's. A number counts
+as given once its REGACK or SUBACK is sent. If that's lost, or a late REGACK passes for a new one, a
+device can be sent a number that it never received. It can refuse that and be introduced to it, but a
+QoS 0 message is lost.
+
+**Messages.** A sleeping device is held its newest 16. The broker never gives up on the message of a
+device that's congested or keeps refusing it, so that device's later messages wait.
+
+**Sessions don't expire,** so a retired device can keep one of the 20,000 places until a clean session
+with its id ends.
+
 ## What's proved
 The proofs assume that the store's tables work as documented. They're about what the broker saves and
 decides to send. That the network then carries it, and that a restart finds it, are only tested.
@@ -43,7 +71,7 @@ decides to send. That the network then carries it, and that a restart finds it, 
   two-letter name.
 - A number only becomes known when that session's device accepts the introduction that's under way,
   when the broker replies to its REGISTER or SUBSCRIBE with that number for that name, or when it
-  uses a predefined number itself. Such a reply may still be lost (see NOTES.md).
+  uses a predefined number itself. Such a reply may still be lost.
 - Refusing a message for its number makes that number unknown, and a new connection knows none but
   predefined ones.
 - A refusal is never answered with a message under that number, nor a DISCONNECT with any message.
@@ -61,17 +89,21 @@ decides to send. That the network then carries it, and that a restart finds it, 
 - Each packet from a device's address marks its timer to be started again, and so does a sleeping
   device's waking from any address, and any change to its sleep. Once a change is saved and its
   replies are sent, the marked timers start again.
-- A timer that's started again allows at least the sleep that was declared. It isn't overdue until
-  that has passed, and is overdue once half as much again has. A device that's still collecting its
-  messages is allowed longer.
+- A timer that's started again allows at least the sleep that was declared, and has no extension. It
+  isn't overdue until that has passed, and with no overflow it's overdue once half as much again has.
+- A possible overflow extends every timer. One that's extended isn't overdue until its silence has
+  passed and then as long again, or 30 s if that's more. However many overflows there are, they delay
+  it by one extension at most. If a stall or a failed save starts it again, it isn't overdue within
+  10 s of the last overflow.
+- After any number of CONNECTs, a device that was asleep has a session that allows at least its sleep.
+  That the device's next packet ends this, and no other's, is only tested.
 - A will is only published for an overdue timer. When a connected device's overdue timer is handled,
   its will is published once, and no more can be until it has connected again.
 - The proofs stop at the clock and the socket. That the timers are looked at often enough, that every
-  datagram up to that moment has been read, and that they start again after a restart, a stall or a
-  failed save, are only tested. So are gathering a whole batch's marks, and which will a device has
-  on record.
-- A device that woke in time can still be announced, if its packet was lost, or a late copy of an
-  older one cut its sleep short (see NOTES.md).
+  datagram up to that moment has been read, that an overflow is noticed and ordinary traffic isn't
+  taken for one, and that the timers start again after a restart, a stall or a failed save, are only
+  tested. So are gathering a whole batch's marks, the extra minute for a device that's collecting its
+  messages, and which will a device has on record.
 
 **Delivery**
 - A published message is queued for just the sessions that have a matching filter, by MQTT's rule for
@@ -96,16 +128,21 @@ a full disk.
 - src/broker.tests generates runs with two subscribers that keep their own tables of numbers. They
   lose packets and replies, restart, sleep, move, take each other's addresses, and refuse short names
   or predefined numbers. Other runs have a QoS 2 publisher that repeats itself and restarts.
-- src/main.tests generates runs of the real broker with wills, naps, crashes and a clock. It also
-  plants a bug, to show that a packet that panics is undone and spares those that arrive with it.
+- src/main.tests generates runs of the real broker with wills, naps, overflows, crashes and a clock,
+  and others with a listener whose link goes down. It also plants a bug, to show that a packet that
+  panics is undone and spares those that arrive with it.
 - test/farm.py runs the built broker with 20,000 devices.
+- test/overflow.py overflows its real socket, with 4,000 wakings and with junk of many sizes.
+  slow/wakings.py, which the gate doesn't run, has longer runs of up to 15,000 devices. Both use the
+  loopback address. The broker allows for a network card that takes up to 4.5 KB for a small datagram,
+  but that hasn't been tried.
 - slow/totals.py, which the gate doesn't run, fills it to 2,000,000 numbers and 500,000 subscriptions.
   With the longest names that takes 2.6 GB. Ending all of those sessions at once holds the broker
   up for half a minute to a minute.
 
 ## The code
 - **server** is the loop: it reads a batch, saves its changes, and then replies. **silences** and
-  **retries** are its timers.
+  **retries** are its timers, and **backlog** tells it when the socket may have overflowed.
 - **broker** passes each event to **connections**, **wills**, **requests** or **delivery**, which
   have the protocol's rules, and return what to send as **effects**.
 - **state** is what's saved: **sessions**, **numbering**, **subscriptions**, **outboxes** and
