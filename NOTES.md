@@ -1,15 +1,10 @@
 # Notes
 
 ## Open questions about the spec
-- **Should a silence that the broker starts again forget an overflow?** It starts afresh, with no
-  extension. But after a long pause or a failed save, a short one would then run out before a missed
-  waking is repeated, which rule 7 forbids. So it lasts until 11 s after the overflow, if that's
-  later. A restart does forget the overflow, so a device that sleeps for under 7 s can then be
-  announced before its repeat. The alternative is to allow every device 11 s after each restart.
-- **Should a waking after a late CONNECT resume the sleep?** Today it doesn't, since any other packet
-  ends the longer allowance. The device gets its PINGRESP, but counts as active. If it then sleeps on
-  for longer than its keep-alive, with no new DISCONNECT, it's announced. The alternative is to take
-  a PINGREQ with a client id as a sign that it's still asleep.
+- **Should the admin port hang up on a web browser?** Only a line that's too long closes a
+  connection, so an HTTP request just gets `error bad command` for each of its lines. A web page that's
+  open on a machine that reaches the port could therefore post `retire` commands to it. The
+  alternative is to close a connection that begins as HTTP does.
 
 ## Rules that must always hold
 1. A device is never sent a topic number that it hasn't been given or agreed on beforehand. (A reply
@@ -24,12 +19,21 @@
 7. One waking that the broker had no room for never gets a device announced, if it repeats it after
    10 s or wakes in time again.
 8. A CONNECT alone never brings forward the end of an acknowledged sleep.
+9. Looking changes nothing. No `list` or `show`, and no admin connection that stalls or floods,
+   changes what a device is sent or holds back its will.
+10. While a device is remembered, it shows as lost from the moment that it overstays until it connects
+    or is retired, and at no other time.
+11. Retiring a device never announces it, and costs no other device a message, a subscription or a
+    number.
 
 ## Other rules
 ### Sessions
 - The network is trusted, so anyone who can reach the port may use any client id and any topic.
-- Sessions don't expire. A retired device with a persistent session, or with a keep-alive of 0, keeps
-  its place until a clean session with its id ends.
+- Sessions don't expire. A scrapped device with a persistent session, or with a keep-alive of 0, keeps
+  its place until it's retired, or a clean session with its id ends.
+- A clean session ends when its device is lost. The broker remembers the latest 20,000 devices that
+  ended so or were retired, and they take no session's place. A CONNECT that's refused leaves such a
+  device as it was.
 - Both the broker's restarts and a device's count. Sessions outlast the broker's, and a device that
   connects again is told its old numbers afresh, since it may have forgotten them.
 - A late datagram counts as new, including a shorter sleep or a REGACK. Only a CONNECT from a
@@ -39,7 +43,8 @@
 - A number is given once its REGACK or SUBACK is sent, or the device accepts the broker's REGISTER.
   A device that never got that reply can refuse the number, and is then introduced to it.
 - A clean session's numbers carry on from those of the session that it replaces, so they needn't
-  start at 1. A number from the old session is then refused, and not taken for another topic.
+  start at 1. So do those of a lost or retired device that's remembered. A number from the old session
+  is then refused, and not taken for another topic.
 - A predefined number is never assigned, and is only sent to a device that has used it in this
   session. It then keeps its meaning until that session ends, even if the file changes.
 - A number that a session was given before it became predefined is refused as a predefined one there.
@@ -54,15 +59,16 @@
   limit, and a sleep of 0 is a goodbye.
 - A sleep counts once the broker has acknowledged it.
 - A CONNECT from a sleeping device, clean or not, gets the usual replies and starts its silence
-  again. Until it sends some other kind of packet, it's allowed that sleep if that's longer, even
-  through a restart of the broker.
+  again. It's allowed that sleep if that's longer, even through a restart of the broker, until it
+  sends something other than a CONNECT or a PINGREQ with its client id. It counts as active meanwhile.
 - A device that's collecting its messages gets an extra minute, and one that's sending its will gets
   at least a minute.
 - Every device's silence starts again after the broker restarts, fails to save, or falls 5 s behind.
   That may put off a will without limit.
 - If the socket may have overflowed since a device's silence began, the silence gets one extension
   when it runs out. That's as long again, tolerance included, and at least 30 s. More overflows don't
-  add another, and a silence that starts again starts afresh.
+  add another, and a silence that starts again starts afresh. After a stall or a failed save, it lasts
+  until 11 s after the overflow if that's later. A restart forgets the overflow.
 - The socket may have overflowed if 1 MiB is read before it's next empty, with each datagram counted
   as twice its size and 2,304 bytes. That's about 450 small ones, or 8 of the largest. The devices
   that were heard among them get the extension too. It's logged at most once a minute.
@@ -93,12 +99,30 @@
   messages wait until it sends something, such as a ping.
 - A request that can't be saved gets no reply, and nor does a malformed datagram.
 
+### The roll call and retiring
+- A command's words have one space between them. An id has one spelling, which is the one that `list`
+  gives, and any other is a bad command. The 1,024 bytes don't include the line's ending.
+- A connection may stay idle, or leave an answer unread, for as long as it likes.
+- Ids and filters are sorted by their own bytes, before they're escaped.
+- `silent` counts from the last packet that the broker handled, so not from one that it couldn't save.
+- `dropped` counts the messages that were pushed out of the session's outbox, and those that there
+  was no number for. It lasts as long as the session, so a clean CONNECT starts it again.
+- A device whose will is refused while it's joining counts as having said goodbye.
+- An offline session from before the roll call shows as `left since=-`, even if it was lost.
+- Retiring ends a session in any state, publishes no will and sends the device nothing. What it has
+  published stays. It has to connect again for anything but QoS -1, which needs no session.
+- Retiring a lost device that's only remembered makes it the latest of the 20,000. Retiring a device
+  again changes nothing.
+- After `error not saved`, the device may still turn out to be retired, if the disk failed partway.
+  It's safe to ask again.
+
 ### Sizes and quotas
 | What | Limit | Beyond it |
 |-|-|-|
 | A client id, a topic or a filter | 255 bytes of UTF-8 | "not supported" |
 | A payload | 1,024 bytes | "not supported" |
 | Sessions | 20,000 | "congestion" |
+| Lost or retired devices with no session | 20,000 | the earliest is forgotten |
 | Subscriptions | 10,000 each, 500,000 in all | "congestion" |
 | Topic numbers | 65,534 each, less the predefined ones, and 2,000,000 in all | "congestion", or a message that needs one is dropped |
 | Waiting messages | 50,000 each, or 16 while asleep or once there are 500,000 in all | the next message drops the oldest, down to the limit |
