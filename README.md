@@ -40,8 +40,8 @@ extension, which is as long again as its silence and at least 30 s. A CONNECT do
 short. A device that woke in time can still be announced if:
 - the network loses its waking, or its extension also passes with nothing heard.
 - a late copy of a shorter sleep arrives, since any late datagram but a CONNECT counts as new.
-- it sends anything after a late CONNECT, even a waking, and then sleeps on past its keep-alive without
-  declaring a new sleep.
+- it sends anything but a waking (a PINGREQ with its client id) after a late CONNECT, even the answer
+  to a message, and then sleeps on past its keep-alive without declaring a new sleep.
 - it sleeps for under 7 s, and the broker restarts before it has repeated a waking that was missed.
 
 **Late wills.** Overflows delay a will by one extension at most. But each restart, failed save or pause

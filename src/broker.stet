@@ -193,7 +193,10 @@ fn receive(edit state: State, edit effects: Effects, datagram: Datagram) {
   _ = effects.touched.add(session)
   is_newly_reachable = state.sessions.locate(session, peer)
   Session { phase, interrupted_sleep, .. } = state.sessions.get(session)
-  if interrupted_sleep is not none { state.sessions.forget_interrupted_sleep(session) }
+  if interrupted_sleep is not none and not is_waking(packet) {
+    state.sessions.forget_interrupted_sleep(session)
+  }
+
   if phase.is_joining() and is_request(packet) {
     return effects.send(peer, :disconnect(none))  // It has to finish connecting first.
   }
@@ -239,6 +242,9 @@ fn sender_of(state: State, datagram: Datagram) -> SessionId? {
 
   state.sessions.at(datagram.peer)
 }
+
+// A device that sends this may be asleep, whatever CONNECT has arrived since it said so.
+fn is_waking(packet: Packet) -> Bool { packet is :ping(client_id) and not client_id.is_empty() }
 
 // A stranger's other packets get no reply, so that two brokers can't be set to answer each other
 // forever.

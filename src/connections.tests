@@ -159,11 +159,12 @@ fn allowance(farm: Farm) -> Duration? {
   farm.state.sessions.get(try farm.state.sessions.named("valve")).declared_silence()
 }
 
-test "CONNECTs leave a device the longer of its sleep and the usual time, until any other packet" (
+test "CONNECTs leave a device the longer of its sleep and the usual time, and so do its wakings" (
   sleep: Sleep,
   is_collecting: Bool,
   arrivals: List<Arrival>,
   last: Arrival,
+  wakes: Bool,
   other: packets.Packet,
 ) {
   var sleeper = farm_with_sleeper(), usual = farm_with(["valve"])
@@ -180,7 +181,15 @@ test "CONNECTs leave a device the longer of its sleep and the usual time, until 
       == allowance(usual).map(time => max(time, Duration.from_seconds(sleep)))
   }
 
-  next: packets.Packet = if other is :connect(_) | :ping(_) { :ping("valve") } else { other }
+  if wakes {
+    before = allowance(sleeper)
+    reply = usual.send(last.address(), :ping("valve"))
+    expect sleeper.send(last.address(), :ping("valve")) == reply
+    expect allowance(sleeper) == before
+  }
+
+  // Any other packet ends that, even a ping with no client id.
+  next: packets.Packet = if other is :connect(_) | :ping(_) { :ping([]) } else { other }
   _ = usual.send(last.address(), next)
   _ = sleeper.send(last.address(), next)
   expect allowance(sleeper) == allowance(usual)

@@ -418,6 +418,20 @@ test "a device that goes on to publish is held to its keep-alive" {
   })
 }
 
+test "a device that goes on waking after a late CONNECT is allowed its sleep each time" {
+  with_watched_probe(() => {
+    expect send("probe", late_connect()) == :connect_ack(:accepted)
+    sleep_for(10)
+    expect send("probe", late_connect()) == :connect_ack(:accepted)
+    for _ in 0..3 {
+      expect receive("desk", 8s) is none
+      wake()
+    }
+
+    expect_will_after(15s)
+  })
+}
+
 test "a clean CONNECT doesn't cut a sleep short, though its will never follows" {
   with_watched_probe(() => {
     sleep_for(600)

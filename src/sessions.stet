@@ -47,8 +47,8 @@ pub data Session {
   is_persistent: Bool = false,
   unreleased: List<Unreleased> = [],
 
-  // The sleep that a CONNECT interrupted, until the device sends some other packet. That CONNECT
-  // may have been a late copy, from a device that's still asleep.
+  // The sleep that a CONNECT interrupted, until the device sends anything but that or a waking.
+  // The CONNECT may have been a late copy, from a device that's still asleep.
   interrupted_sleep: Seconds? = none,
 }
 
