@@ -50,7 +50,7 @@ spec fn payload_in(packet: Packet) -> List<u8>? {
   }
 }
 
-pub fn handle(edit state: State, edit effects: Effects, event: Event) {
+pub fn handle(edit state: State, edit effects: Effects, event: Event, now: Moment) {
   // **No unknown numbers.** A number only becomes known by a packet from its session's own device.
   claim if (old state).numbering.is_valid() {
     state.numbering.is_valid() and every session: SessionId, number: TopicNumber {
@@ -172,13 +172,13 @@ pub fn handle(edit state: State, edit effects: Effects, event: Event) {
   claim effects.extends(old effects)
 
   match event {
-    :received(datagram) => receive(edit state, edit effects, datagram)
+    :received(datagram) => receive(edit state, edit effects, datagram, now)
     :unanswered(session) => delivery.resume(edit state, edit effects, session)
-    :overdue(session) => connections.announce_lost(edit state, edit effects, session)
+    :overdue(session) => connections.announce_lost(edit state, edit effects, session, now)
   }
 }
 
-fn receive(edit state: State, edit effects: Effects, datagram: Datagram) {
+fn receive(edit state: State, edit effects: Effects, datagram: Datagram, now: Moment) {
   Datagram { peer, packet } = datagram
   if packet is :connect(request) {
     return connections.connect(edit state, edit effects, peer, request)
@@ -202,7 +202,7 @@ fn receive(edit state: State, edit effects: Effects, datagram: Datagram) {
   }
 
   under_way = state.outboxes.flight(session)
-  serve(edit state, edit effects, session, datagram)
+  serve(edit state, edit effects, session, datagram, now)
 
   // Its messages have waited for an address, unless this packet has already moved them along.
   if is_newly_reachable
@@ -260,7 +260,13 @@ fn is_request(packet: Packet) -> Bool {
 }
 
 // Acts on a packet from a connected device.
-fn serve(edit state: State, edit effects: Effects, session: SessionId, datagram: Datagram) {
+fn serve(
+  edit state: State,
+  edit effects: Effects,
+  session: SessionId,
+  datagram: Datagram,
+  now: Moment,
+) {
   claim if (old state).numbering.is_valid()
       and datagram.packet is :publish_ack(number, _, :invalid_topic) {
     not state.numbering.knows(session, number)
@@ -299,15 +305,15 @@ fn serve(edit state: State, edit effects: Effects, session: SessionId, datagram:
       delivery.on_publish_ack(edit state, edit effects, session, number, id, code)
     :publish_received(id) => delivery.on_publish_received(edit state, edit effects, session, id)
     :publish_complete(id) => delivery.on_publish_complete(edit state, edit effects, session, id)
-    :will_topic(topic) => wills.on_topic(edit state, edit effects, session, peer, topic)
-    :will_message(bytes) => wills.on_message(edit state, edit effects, session, peer, bytes)
+    :will_topic(topic) => wills.on_topic(edit state, edit effects, session, peer, topic, now)
+    :will_message(bytes) => wills.on_message(edit state, edit effects, session, peer, bytes, now)
     :will_topic_update(topic) =>
       effects.send(peer, :will_topic_response(wills.update_topic(edit state, session, topic)))
     :will_message_update(bytes) =>
       effects.send(peer, :will_message_response(wills.update_message(edit state, session, bytes)))
     :ping(_) => connections.ping(edit state, edit effects, session, peer)
     :disconnect(sleep) => {
-      connections.disconnect(edit state, session, sleep)
+      connections.disconnect(edit state, session, sleep, now)
       effects.send(peer, :disconnect(none))
     }
     else => serve_anyone(edit state, edit effects, datagram)

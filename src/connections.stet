@@ -3,7 +3,7 @@ import net
 import ./delivery
 import ./effects { Effects }
 import ./packets { Connect, ReturnCode, Seconds }
-import ./sessions { ClientId, SessionId }
+import ./sessions { ClientId, Departure, SessionId }
 import ./state { State }
 
 pub fn connect(edit state: State, edit effects: Effects, peer: net.Peer, request: Connect) {
@@ -81,16 +81,27 @@ fn session_for(edit state: State, edit effects: Effects, request: Connect) -> Se
   name = request.client_id.utf8() else fail :not_supported
   client_id = ClientId.of(name) else fail :not_supported
   previous = state.sessions.named(client_id) else {
-    return state.sessions.start(client_id) else fail :congestion
+    return start_session(edit state, client_id) else fail :congestion
   }
 
   if not request.is_clean { return previous }
 
   id = state.sessions.replace(previous)
-  state.numbering.continue_from(id, previous)
+  state.numbering.continue_from(id, state.numbering.last_number(previous))
   if request.has_will and state.wills.get(previous) is some(will) { state.wills.put(id, will) }
   state.end_session(previous)
   _ = effects.touched.add(previous)
+  id
+}
+
+// Returns none if there's no room for another session.
+fn start_session(edit state: State, client_id: ClientId) -> SessionId? {
+  id = try state.sessions.start(client_id)
+  if state.former.find(client_id) is some(device) {
+    state.numbering.continue_from(id, device.last_number)
+    state.former.forget(client_id)
+  }
+
   id
 }
 
@@ -109,16 +120,16 @@ pub fn ping(edit state: State, edit effects: Effects, id: SessionId, peer: net.P
   effects.send(peer, :ping_response)
 }
 
-pub fn disconnect(edit state: State, id: SessionId, sleep: Seconds?) {
+pub fn disconnect(edit state: State, id: SessionId, sleep: Seconds?, now: Moment) {
   if sleep is some(seconds) and seconds > 0 {
     state.sessions.set_phase(id, :asleep(seconds))
   } else {
-    go_offline(edit state, id)
+    leave(edit state, id, now)
   }
 }
 
 // Does nothing if the session has ended, or its device has said goodbye.
-pub fn announce_lost(edit state: State, edit effects: Effects, id: SessionId) {
+pub fn announce_lost(edit state: State, edit effects: Effects, id: SessionId, now: Moment) {
   // **Once.** A connected device's will is published, and nothing else is. It's then absent.
   claim before delivery.publish(_, _, message) {
     (old state).sessions.is_present(id) and (old state).wills.row(id) == message
@@ -141,13 +152,17 @@ pub fn announce_lost(edit state: State, edit effects: Effects, id: SessionId) {
   if session.phase is :offline { return }
 
   will = state.wills.get(id)
-  go_offline(edit state, id)
+  departure = Departure { reason: :lost, at: now }
+  if session.is_persistent {
+    state.sessions.end_connection(id, departure)
+  } else {
+    state.end_and_remember(id, departure)
+  }
+
   if will is some(message) { delivery.publish(edit state, edit effects, message) }
 }
 
-pub fn go_offline(edit state: State, id: SessionId) {
+pub fn leave(edit state: State, id: SessionId, now: Moment) {
   if not state.sessions.get(id).is_persistent { return state.end_session(id) }
-  state.sessions.forget_address(id)
-  state.sessions.forget_interrupted_sleep(id)
-  state.sessions.set_phase(id, :offline)
+  state.sessions.end_connection(id, Departure { reason: :left, at: now })
 }

@@ -45,6 +45,48 @@ test "a full broker refuses new devices, but not the ones that it knows" {
   farm.connect("probe")
 }
 
+// ## Devices that have gone
+
+test "a persistent session records why and when it went offline, until its device connects" {
+  var farm = farm_with(["probe"], is_clean: false)
+  id = SessionId(1)
+  farm.now += 5s
+  reason = each<sessions.Reason>(:left, :lost)
+  if reason is :lost { farm.time_out("probe") } else { _ = farm.send("probe", :disconnect(none)) }
+
+  farm.now += 5s
+  farm.time_out("probe")
+  expect farm.state.sessions.get(id).departure == Departure { reason, at: Moment.from_seconds(5) }
+  farm.connect("probe", is_clean: false)
+  expect farm.state.sessions.get(id).departure is none
+}
+
+test "a clean device's numbers carry on after it's lost, and start again after a goodbye" {
+  var farm = farm_with(["probe"])
+  expect farm.register("probe", "soil/1") == 1
+  for _ in 0..2 {
+    farm.time_out("probe")
+    farm.connect("probe")
+  }
+
+  expect farm.register("probe", "soil/2") == 2
+  expect farm.send("probe", reading(1, "dry", :at_least_once, id: 3))
+    == [:publish_ack(1, 3, :invalid_topic)]
+
+  _ = farm.send("probe", :disconnect(none))
+  farm.connect("probe")
+  expect farm.register("probe", "soil/3") == 1
+}
+
+test "a lost clean device takes no place, and is still remembered if there's none for it" {
+  var farm = farm_with(["probe"])
+  farm.time_out("probe")
+  for i in 0..sessions.max_sessions { expect farm.state.sessions.start("other-{i}") is not none }
+
+  expect farm.send("probe", connect_packet("probe")) == [:connect_ack(:congestion)]
+  expect farm.state.former.find("probe")?.departure.reason == :lost
+}
+
 // ## Sleep
 
 // The valve is asleep, and knows "valve/1" as 1.

@@ -7,7 +7,11 @@ import ./state { State }
 import ./predefined
 
 // Each name stands for an address, and by default it's the client id too.
-pub type Farm { pub state: State = State {}, inboxes: Map<Text, List<Packet>> = Map() }
+pub type Farm {
+  pub state: State = State {},
+  pub now: Moment = Moment.epoch(),
+  inboxes: Map<Text, List<Packet>> = Map(),
+}
 
 pub fn Farm.new() -> Farm { Farm {} }
 
@@ -19,7 +23,7 @@ fn Farm.peer(edit self, device: Str) -> net.Peer {
 
 pub fn Farm.handle(edit self, event: Event) {
   var effects = Effects()
-  broker.handle(edit @state, edit effects, event)
+  broker.handle(edit @state, edit effects, event, @now)
   devices = @inboxes.keys()
   for datagram in effects.outgoing {
     endpoint = datagram.peer.endpoint() else panic("a fake sender has an address")

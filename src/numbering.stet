@@ -250,14 +250,17 @@ pub fn Numbering.was_declined(self, session: SessionId, topic: Topic) -> Bool {
 
 // ## Sessions
 
-// Makes a clean session's numbers carry on from those of the session that it replaces. A late copy
-// of a CONNECT can replace a session without its device knowing, and the numbers that the device
-// still uses must then be refused, and not taken for other topics.
-pub fn Numbering.continue_from(edit self, session: SessionId, previous: SessionId) {
+pub fn Numbering.last_number(self, session: SessionId) -> TopicNumber {
+  @counters_of(session).last_number
+}
+
+// Makes a new session's numbers carry on from those of its device's last. A session can end without
+// its device knowing, as by a late copy of a CONNECT, and the numbers that the device still uses
+// must then be refused, and not taken for other topics.
+pub fn Numbering.continue_from(edit self, session: SessionId, last_number: TopicNumber) {
   claim @keeps_topics(old self)
   claim @learns_nothing(old self)
 
-  last_number = @counters_of(previous).last_number
   @counters.put(session, Counters { ..@counters_of(session), last_number })
 }
 

@@ -203,14 +203,14 @@ fn Server.run(edit self, events: [Event]) {
 }
 
 // Handles the first of the events, and as many more as fit in one change.
-fn handle_batch(edit state: State, events: [Event]) -> Saved {
+fn handle_batch(edit state: State, events: [Event], now: Moment) -> Saved {
   claim if (old state).numbering.is_valid() { state.numbering.is_valid() }
   claim if (old state).sessions.is_valid() { state.sessions.is_valid() }
   claim broker.handle.calls.size == result.event_count and result.event_count >= min(events.size, 1)
 
   var effects = Effects(), event_count = 0
   while event_count < events.size and effects.queued < max_queued_per_change {
-    broker.handle(edit state, edit effects, events[event_count])
+    broker.handle(edit state, edit effects, events[event_count], now)
     event_count += 1
   }
 
@@ -218,8 +218,9 @@ fn handle_batch(edit state: State, events: [Event]) -> Saved {
 }
 
 fn save(events: [Event]) -> Saved fails NotSaved {
+  now = Clock.now()
   tasks.isolated(() => {
-    database.change(rules.no_caller(), (state, _) => handle_batch(edit state, events))
+    database.change(rules.no_caller(), (state, _) => handle_batch(edit state, events, now))
   }) catch e {
     fail match e {
       error.Error(failure) => NotSaved {

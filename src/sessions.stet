@@ -35,6 +35,10 @@ pub fn Phase.sleep(self) -> Seconds? {
 
 pub fn Phase.is_joining(self) -> Bool { self is :awaiting_will_topic | :awaiting_will_message(_) }
 
+// Why a device is no longer connected, and since when.
+pub data Departure { reason: Reason, at: Moment }
+pub type Reason = left | lost | retired
+
 // A QoS 2 message that a device has published, and may yet repeat. Its id alone doesn't identify
 // it, since a device that restarts may use that again. One that version 1 saved has no checksum.
 pub data Unreleased { id: MessageId, checksum: u64? }
@@ -50,6 +54,9 @@ pub data Session {
   // The sleep that a CONNECT interrupted, until the device sends anything but that or a waking.
   // The CONNECT may have been a late copy, from a device that's still asleep.
   interrupted_sleep: Seconds? = none,
+
+  // None unless it's offline, and also if it went offline before these were recorded.
+  departure: Departure? = none,
 }
 
 pub Session is store.Row {
@@ -335,6 +342,16 @@ pub fn Sessions.begin_connection(
     session.keep_alive = keep_alive
     session.is_persistent = is_persistent
     session.interrupted_sleep = session.possible_sleep()
+    session.departure = none
+  })
+}
+
+pub fn Sessions.end_connection(edit self, id: SessionId, departure: Departure) {
+  @forget_address(id)
+  @update(id, session => {
+    session.phase = :offline
+    session.interrupted_sleep = none
+    session.departure = departure
   })
 }
 

@@ -1,11 +1,12 @@
 // All that the broker saves.
 import server/saved_state
 import server/store
+import ./former { FormerDevices }
 import ./messages { Message }
 import ./numbering { Numbering }
 import ./outboxes { Outboxes }
 import ./retained { Retained }
-import ./sessions { SessionId, Sessions }
+import ./sessions { Departure, SessionId, Sessions }
 import ./subscriptions { Subscriptions }
 
 pub type State {
@@ -15,6 +16,7 @@ pub type State {
   pub outboxes: Outboxes = Outboxes(),
   pub retained: Retained = Retained(),
   pub wills: store.Table<SessionId, Message> = store.Table(),
+  pub former: FormerDevices = FormerDevices(),
 }
 
 pub State is store.Tables
@@ -42,4 +44,10 @@ pub fn State.end_session(edit self, id: SessionId) {
   @outboxes.remove_session(id)
   @subscriptions.remove_session(id)
   @wills.remove(id)
+}
+
+// Ends the session, but keeps what the roll call and the device's next session need.
+pub fn State.end_and_remember(edit self, id: SessionId, departure: Departure) {
+  @former.remember(@sessions.get(id).client_id, departure, @numbering.last_number(id))
+  @end_session(id)
 }

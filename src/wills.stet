@@ -18,6 +18,7 @@ pub fn on_topic(
   session: SessionId,
   peer: net.Peer,
   topic: WillTopic?,
+  now: Moment,
 ) {
   if not state.sessions.get(session).phase.is_joining() {
     if topic is none { effects.send(peer, :connect_ack(:accepted)) }
@@ -29,7 +30,7 @@ pub fn on_topic(
     return connections.accept(edit state, edit effects, session, peer)
   }
 
-  draft = will_for(chosen, []) else return refuse(edit state, edit effects, session, peer)
+  draft = will_for(chosen, []) else return refuse(edit state, edit effects, session, peer, now)
   state.sessions.set_phase(session, :awaiting_will_message(draft))
   effects.send(peer, :will_message_request)
 }
@@ -40,10 +41,11 @@ pub fn on_message(
   session: SessionId,
   peer: net.Peer,
   take bytes: List<u8>,
+  now: Moment,
 ) {
   match state.sessions.get(session).phase {
     :awaiting_will_message(draft) => {
-      payload = Payload.of(bytes) else return refuse(edit state, edit effects, session, peer)
+      payload = Payload.of(bytes) else return refuse(edit state, edit effects, session, peer, now)
       state.wills.put(session, Message { ..draft, payload })
       connections.accept(edit state, edit effects, session, peer)
     }
@@ -52,8 +54,14 @@ pub fn on_message(
   }
 }
 
-fn refuse(edit state: State, edit effects: Effects, session: SessionId, peer: net.Peer) {
-  connections.go_offline(edit state, session)
+fn refuse(
+  edit state: State,
+  edit effects: Effects,
+  session: SessionId,
+  peer: net.Peer,
+  now: Moment,
+) {
+  connections.leave(edit state, session, now)
   effects.send(peer, :connect_ack(:not_supported))
 }
 
