@@ -201,6 +201,7 @@ fn introduce(
   topic = flight.message.topic
   number = state.numbering.assign(session, topic) else {
     effects.dropped += 1
+    state.outboxes.note_dropped(session, 1)
     return none
   }
 

@@ -1,4 +1,4 @@
-import ./farm { connect_packet, farm_with, reading }
+import ./farm { Farm, connect_packet, farm_with, reading }
 
 test "each subscriber gets a reading under its own number for the topic" {
   var farm = farm_with(["probe", "desk", "pump"])
@@ -195,4 +195,32 @@ test "a persistent session collects QoS 1 and 2 messages while it's offline" {
     == [:connect_ack(:accepted), :register(1, 1, "soil/1")]
   expect farm.send("desk", :register_ack(1, 1, :accepted))
     == [reading(1, "b", :at_least_once, id: 2)]
+}
+
+// ## Counting what's dropped
+
+fn dropped(farm: Farm, device: Str) -> Int? {
+  farm.state.outboxes.dropped(try farm.state.sessions.named(device))
+}
+
+test "a session's count of dropped messages is its own, and lasts as long as it does" {
+  var farm = farm_with(["probe", "valve", "desk"], is_clean: false)
+  for device in ["valve", "desk"] { _ = farm.subscribe(device, "soil/1") }
+  farm.sleep("valve")
+  _ = farm.send("desk", :disconnect(none))  // No quota makes it miss these, which are at QoS 0.
+  for i in 0..20 { farm.publish("probe", "soil/1", "{i}") }
+  expect ["probe", "valve", "desk"].map(device => dropped(farm, device)) == [0, 4, 0]
+
+  is_clean = each(false, true)
+  _ = farm.send("valve", connect_packet("valve", is_clean))
+  expect dropped(farm, "valve") == if is_clean { 0 } else { 4 }
+}
+
+test "a message that there's no number for counts as dropped" {
+  var farm = farm_with(["probe", "desk"])
+  _ = farm.subscribe("desk", "#")
+  farm.state.numbering.set_predefined(Map.of_pairs(List.filled_by(0xfffe, i => (u16(i + 1), "a"))))
+
+  expect farm.send("probe", :publish_unconnected(:predefined(1), "dry", false)).is_empty()
+  expect farm.inbox("desk").is_empty() and dropped(farm, "desk") == 1
 }

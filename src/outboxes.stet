@@ -25,11 +25,13 @@ pub data Flight {
 }
 
 data LastId { id: MessageId }
+data Drops { count: Int }  // the messages that quotas have cost a session
 
 pub type Outboxes {
   waiting: store.Table<(SessionId, Int), Message> = store.Table(),
   flights: store.Table<SessionId, Flight> = store.Table(),
   last_ids: store.Table<SessionId, LastId> = store.Table(),
+  drops: store.Table<SessionId, Drops> = store.Table(),
   pub readonly pushed: Int = 0,  // the position of the latest message, in any outbox
 }
 
@@ -109,7 +111,19 @@ pub fn Outboxes.push(edit self, session: SessionId, take message: Message, room:
     @waiting.remove((session, position))
   }
 
+  if excess > 0 { @note_dropped(session, excess) }
   excess
+}
+
+pub fn Outboxes.note_dropped(edit self, session: SessionId, count: Size) {
+  @drops.put(session, Drops { count: @dropped(session) + count })
+}
+
+pub fn Outboxes.dropped(self, session: SessionId) -> Int { @drops.get(session)?.count else 0 }
+
+// Includes the message that's under way.
+pub fn Outboxes.undelivered(self, session: SessionId) -> Int {
+  @waiting.count_under(session) + if @is_busy(session) { 1 } else { 0 }
 }
 
 // Returns the first message that's waiting, and its position.
@@ -188,4 +202,5 @@ pub fn Outboxes.remove_session(edit self, session: SessionId) {
   _ = @waiting.remove_range(:under(session))
   @flights.remove(session)
   @last_ids.remove(session)
+  @drops.remove(session)
 }

@@ -8,6 +8,7 @@ test "an outbox that overflows loses its oldest messages, but not the one being 
   outboxes.set_flight(session, Flight { message: message(0) })
   expect [1, 2, 3, 4].map(serial => outboxes.push(session, message(serial), room: 2))
     == [0, 0, 1, 1]
+  expect outboxes.undelivered(session) == 3 and outboxes.dropped(session) == 2
 
   for serial in [0, 3, 4] {
     expect outboxes.take_next(session, 4)?.message == message(serial)
@@ -32,4 +33,5 @@ test "once the outboxes are full between them, a long one is cut back to make ro
   expect outboxes.push(SessionId(10), message(0), max_backlog) == 0
   expect outboxes.push(SessionId(0), message(0), max_backlog) == max_backlog + 1 - few_messages
   expect outboxes.push(SessionId(0), message(0), max_backlog) == 0
+  expect [0, 1].map(id => outboxes.dropped(SessionId(id))) == [max_backlog + 1 - few_messages, 0]
 }
