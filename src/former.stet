@@ -28,6 +28,8 @@ pub fn FormerDevices.new() -> FormerDevices { FormerDevices {} }
 
 pub fn FormerDevices.find(self, client_id: Str) -> FormerDevice? { @rows.get(client_id) }
 
+pub fn FormerDevices.all(self) -> List<(Text, FormerDevice)> { @rows.all().to_list() }
+
 // Makes this the latest device, and forgets the earliest if there's no room for it.
 pub fn FormerDevices.remember(
   edit self,

@@ -250,6 +250,17 @@ pub fn Numbering.was_declined(self, session: SessionId, topic: Topic) -> Bool {
 
 // ## Sessions
 
+// Returns the session's numbers and their topics, lowest first, without the predefined ones.
+pub fn Numbering.assigned_in(self, session: SessionId) -> List<(TopicNumber, Topic)> {
+  var found = List<(TopicNumber, Topic)>()
+  for row in @entries.all().under(session) {
+    Entry { topic, is_predefined, .. } = row.value()
+    if not is_predefined { found.push((row.key().1, topic)) }
+  }
+
+  found
+}
+
 pub fn Numbering.last_number(self, session: SessionId) -> TopicNumber {
   @counters_of(session).last_number
 }

@@ -203,24 +203,25 @@ fn Server.run(edit self, events: [Event]) {
 }
 
 // Handles the first of the events, and as many more as fit in one change.
-fn handle_batch(edit state: State, events: [Event], now: Moment) -> Saved {
+fn handle_batch(edit state: State, events: [Event], date: Moment, now: MonotonicTime) -> Saved {
   claim if (old state).numbering.is_valid() { state.numbering.is_valid() }
   claim if (old state).sessions.is_valid() { state.sessions.is_valid() }
   claim broker.handle.calls.size == result.event_count and result.event_count >= min(events.size, 1)
 
   var effects = Effects(), event_count = 0
   while event_count < events.size and effects.queued < max_queued_per_change {
-    broker.handle(edit state, edit effects, events[event_count], now)
+    broker.handle(edit state, edit effects, events[event_count], date)
     event_count += 1
   }
 
+  for session in effects.touched { state.sessions.note_heard(session, now) }
   Saved { event_count, effects }
 }
 
 fn save(events: [Event]) -> Saved fails NotSaved {
-  now = Clock.now()
+  (date, now) = (Clock.now(), Clock.monotonic())
   tasks.isolated(() => {
-    database.change(rules.no_caller(), (state, _) => handle_batch(edit state, events, now))
+    database.change(rules.no_caller(), (state, _) => handle_batch(edit state, events, date, now))
   }) catch e {
     fail match e {
       error.Error(failure) => NotSaved {

@@ -133,6 +133,9 @@ pub type Sessions {
 
   // A Peer can't be saved, so after a restart a device has to speak before it can be spoken to.
   peers: store.Table<SessionId, net.Peer, store.Unsaved> = store.Table(),
+
+  // When each device's last packet was handled, if one has been since the broker started.
+  heard: store.Table<SessionId, MonotonicTime, store.Unsaved> = store.Table(),
   started: Int = 0,
 }
 
@@ -280,6 +283,8 @@ pub fn Sessions.at(self, peer: net.Peer) -> SessionId? {
   id
 }
 
+pub fn Sessions.last_heard(self, id: SessionId) -> MonotonicTime? { @heard.get(id) }
+
 // Returns where to send the device's messages, or none if they have to wait.
 pub fn Sessions.listening_at(self, id: SessionId) -> net.Peer? {
   if @get(id).phase is :active | :awake(_, _) { @peers.get(id) } else { none }
@@ -362,6 +367,12 @@ pub fn Sessions.forget_interrupted_sleep(edit self, id: SessionId) {
 pub fn Sessions.remove(edit self, id: SessionId) {
   @rows.remove(id)
   @peers.remove(id)
+  @heard.remove(id)
+}
+
+// Does nothing if the session has ended.
+pub fn Sessions.note_heard(edit self, id: SessionId, now: MonotonicTime) {
+  if @rows.has(id) { @heard.put(id, now) }
 }
 
 // Records that the device is at this address, and so that no other is. Returns whether that's news.

@@ -47,6 +47,11 @@ pub fn Subscriptions.remove_session(edit self, session: SessionId) {
   _ = @rows.remove_range(:under(session))
 }
 
+// Returns the session's filters in byte order, each with its QoS.
+pub fn Subscriptions.of_session(self, session: SessionId) -> List<(Text, Qos)> {
+  @rows.all().under(session).map(row => (row.key().1, row.value().qos))
+}
+
 pub spec fn Subscriptions.qos_of(self, session: SessionId, filter: Str) -> Qos? {
   @rows.row((session, filter))?.qos
 }

@@ -1,0 +1,76 @@
+import ./farm { Farm, connect_packet, farm_with, will_topic }
+
+fn Farm.list(self, wanted: Status? = none) -> Text { list(@state, wanted, Clock.monotonic()) }
+
+fn Farm.show(self, device: Str) -> Text? { show(@state, device, Clock.monotonic()) }
+
+fn Farm.status(self, device: Str) -> Status? { find(@state, device, Clock.monotonic())?.status }
+
+test "devices are listed in the byte order of their ids, with or without a session" {
+  ids = ["B", "a", "a\0", "a\0b", "a\x01", "a b", "a!", "ab", "é"]
+  var farm = farm_with(ids.reversed())
+  for device in ["B", "a b", "ab"] { farm.time_out(device) }
+  expect farm.list().lines().map(line => line.split(' ').get(1))
+    == ["B", "a", "a%00", "a%00b", "a%01", "a%20b", "a!", "ab", "é"]
+}
+
+test "a device is joining until its will has arrived, and asleep while it collects" {
+  var farm = farm_with(["desk"])
+  _ = farm.send("valve", connect_packet("valve", has_will: true))
+  expect farm.status("valve") == :joining
+  _ = farm.send("valve", :will_topic(will_topic("lost/valve")))
+  expect farm.status("valve") == :joining
+  _ = farm.send("valve", :will_message("bye"))
+  expect farm.status("valve") == :active
+
+  _ = farm.subscribe("valve", "orders", :at_least_once)
+  farm.sleep("valve")
+  for order in ["open", "shut"] { farm.publish("desk", "orders", order, :at_least_once) }
+  expect farm.wake("valve").size == 1
+  expect farm.list(:asleep) == "device valve asleep silent=- since=- waiting=2 dropped=0\n"
+}
+
+test "a lost device keeps its messages, will and numbers only if its session is persistent" {
+  is_clean = each(true, false)
+  var farm = farm_with(["desk", "valve"], is_clean)
+  _ = farm.send("valve", :will_topic_update(will_topic("lost valve")))
+  _ = farm.subscribe("valve", "100%", :exactly_once)
+  farm.publish("desk", "100%", "open", :at_least_once)
+  farm.now = time.parse("2027-01-09T14:03:00.999Z") else panic("that's a time")
+  farm.time_out("valve")
+
+  line = "device valve lost silent=- since=2027-01-09T14:03:00Z"
+  expect farm.show("valve")
+    == if is_clean {
+      "{line} waiting=0 dropped=0\n"
+    } else {
+      "{line} waiting=1 dropped=0\nwill lost%20valve\nsub 2 100%25\nnumber 1 100%25\n"
+    }
+}
+
+test "a device whose will is refused has left, and isn't lost" {
+  is_clean = each(true, false)
+  var farm = farm_with(["probe"], is_clean)
+  farm.time_out("probe")
+  _ = farm.send("probe", connect_packet("probe", is_clean, has_will: true))
+  expect farm.send("probe", :will_topic(will_topic("#"))) == [:connect_ack(:not_supported)]
+  expect farm.status("probe") == if is_clean { none } else { :left }
+}
+
+test "an offline session that was saved with no departure has left" {
+  var farm = Farm()
+  _ = farm.state.sessions.start("old")
+  expect farm.list() == "device old left silent=- since=- waiting=0 dropped=0\n"
+}
+
+test "a device's numbers are shown lowest first, without the predefined ones or another's" {
+  var farm = farm_with(["probe", "desk"])
+  farm.predefine("2 bin/1")
+  _ = farm.send("probe", :subscribe(1, :predefined(2), :at_most_once))
+  _ = farm.subscribe("desk", "other")
+  for i in 0..300 { _ = farm.register("probe", "t{300 - i}") }
+
+  shown = farm.show("probe") else panic("the probe is known")
+  later = List.filled_by(299, i => "number {i + 3} t{299 - i}\n").join("")
+  expect shown.cut('\n').1 == "sub 0 bin/1\nnumber 1 t300\n{later}"
+}
