@@ -1,4 +1,4 @@
-// broker --listen HOST:PORT [--data DIR] [--predefined FILE]
+// broker --listen HOST:PORT [--data DIR] [--predefined FILE] [--admin HOST:PORT]
 //
 // An MQTT-SN broker over UDP.
 import cli
@@ -10,6 +10,7 @@ import system
 import tasks
 import server/rules
 import server/saved_state
+import ./admin
 import ./packets { TopicNumber }
 import ./predefined
 import ./server
@@ -23,6 +24,7 @@ data Options is cli.Cli {
   listen: net.Address,    // where devices send their datagrams
   data: cli.File?,        // the folder that holds the sessions (data by default)
   predefined: cli.File?,  // the topic numbers that devices know beforehand
+  admin: net.Address?,    // where to take commands over TCP, from anyone who can reach it
 }
 
 fn read_predefined(file: cli.File?) -> Map<TopicNumber, Topic> {
@@ -30,7 +32,8 @@ fn read_predefined(file: cli.File?) -> Map<TopicNumber, Topic> {
   predefined.parse(io.read(path)) catch e { fail cli.invalid("broker", "--predefined: {e}") }
 }
 
-fn serve_until_stopped(address: net.Address) {
+fn serve_until_stopped(address: net.Address, admin_address: net.Address?) {
+  admin_socket = if admin_address is some(at) { net.listen(at.host, at.port) } else { none }
   was_told_to_stop = tasks.cancel_when(
     () => {
       socket = net.listen_udp(address.host, address.port)
@@ -38,7 +41,11 @@ fn serve_until_stopped(address: net.Address) {
       server.serve(socket)
       tasks.is_canceled()
     },
-    () => { _ = Signal.wait_for_term() },
+    () => if admin_socket is some(socket) {
+      admin.serve(socket)
+    } else {
+      _ = Signal.wait_for_term()
+    },
   )
   if not was_told_to_stop { fail error.other("the socket failed") }
 }
@@ -57,7 +64,7 @@ fn main() {
         rules.no_caller(),
         (state, _) => state.numbering.set_predefined(topics_by_number),
       )
-      serve_until_stopped(options.listen)
+      serve_until_stopped(options.listen, options.admin)
     })
   }
 }

@@ -1,9 +1,10 @@
 // These tests run the real main on a simulated network, disk and clock.
 import sim
 import tasks
+import time
 import server/scenarios {
-  checkpoint, kill, move_clock, power_loss, send_sigterm, set_disk_fault, start, udp_connect_to,
-  wait, write_bytes,
+  checkpoint, close, connect_to, kill, move_clock, power_loss, send_sigterm, set_disk_fault, start,
+  udp_connect_to, wait, write_bytes, write_bytes_until,
 }
 import ./farm { connect_packet, reading, will_topic }
 import ./packets { Connect, Label, Packet, Publish, Qos, Target }
@@ -12,10 +13,10 @@ import ./sessions { SessionId }
 with scenarios
 
 // Each of the devices gets a UDP port of its own.
-fn with_broker(devices: [Str], scene: fn()) {
+fn with_broker(devices: [Str], options: [Str] = [], scene: fn()) {
   scenarios.run(
     main,
-    settings: ["--listen", "127.0.0.1:8090", "--predefined", "topics"],
+    settings: ["--listen", "127.0.0.1:8090", "--predefined", "topics"] + options,
     files: [("topics", "900 bin/1")],
     () => {
       for device in devices { udp_connect_to(device, 8090) }
@@ -547,6 +548,188 @@ test "a possible overflow is logged at most once a minute" {
       wait(pause)
       expect since.log_lines().count(line => line.contains("may have overflowed")) == lines
     }
+  })
+}
+
+// ## The admin port
+
+// The desk has a keep-alive of 0, and waits for any will under "lost/".
+fn with_admin(devices: [Str], scene: fn()) {
+  with_broker(["desk"] + devices, ["--admin", "127.0.0.1:9000"], () => {
+    connect_to("admin", 9000)
+    join("desk", keep_alive: 0)
+    subscribe("desk", "lost/#", :at_least_once)
+    scene()
+  })
+}
+
+fn join(device: Str, keep_alive: u16, is_clean: Bool = true, has_will: Bool = false) {
+  var reply =
+    send(device, :connect(Connect { client_id: device.bytes, keep_alive, is_clean, has_will }))
+  if has_will {
+    expect reply == :will_topic_request
+    expect send(device, :will_topic(will_topic("lost/{device}"))) == :will_message_request
+    reply = send(device, :will_message("bye"))
+  }
+
+  expect reply == :connect_ack(:accepted)
+}
+
+fn crash_and_restart() {
+  power_loss()
+  close("admin")
+  start([])
+}
+
+// Sends a command, and returns its whole answer.
+fn ask(command: Str, connection: Str = "admin") -> Text {
+  write_bytes_until(connection, "{command}\n", 1s, reply => {
+    reply.bytes().ends_with("ok\n") or reply.bytes().starts_with("error")
+  })
+    .bytes()
+    .utf8_lossy()
+}
+
+// Returns what `list` gives for each device, up to its state.
+fn roll(command: Str = "list") -> List<Text> {
+  lines = ask(command).strip_suffix("ok\n") else panic("{command} failed")
+  lines.lines().map(line => line.cut_text(" silent=").0.trim_prefix("device "))
+}
+
+// Expects just this device's line, with a `since` that's the right second.
+fn expect_gone(answer: Str, device: Str, status: Str, at: Moment) {
+  expect [at, at + 600ms].any(moment => {
+    since = time.format(moment)[..19] + "Z"
+    answer == "device {device} {status} silent=- since={since} waiting=0 dropped=0\nok\n"
+  })
+}
+
+test "show gives a device's line, will, subscriptions and numbers" {
+  with_admin(["probe"], () => {
+    join("probe", keep_alive: 600, has_will: true)
+    expect send("probe", :register(0, 1, "soil/1")) == :register_ack(1, 1, :accepted)
+    subscribe("probe", "cmd/all")
+    subscribe("probe", "cmd/#", :at_least_once)
+    wait(2.5s)
+    move_clock(each(0s, -48h))
+    expect ask("show probe") == """
+      device probe active silent=2 since=- waiting=0 dropped=0
+      will lost/probe
+      sub 1 cmd/#
+      sub 0 cmd/all
+      number 1 soil/1
+      number 2 cmd/all
+      ok
+
+      """
+  })
+}
+
+test "any packet from a device makes it silent for 0 s, and a repeat to it doesn't" {
+  with_admin(["probe"], () => {
+    join("probe", keep_alive: 600)
+    publish("probe", "lost/sheep", "1")
+    wait(12s)
+    packet = each<Packet>(:ping([]), :publish_unconnected(:predefined(900), "full", false))
+    _ = send("probe", packet)
+    expect ask("list") == """
+      device desk active silent=12 since=- waiting=1 dropped=0
+      device probe active silent=0 since=- waiting=0 dropped=0
+      ok
+
+      """
+  })
+}
+
+test "a device's counts of waiting and dropped messages outlast a crash" {
+  with_admin(["valve", "mast"], () => {
+    for device in ["valve", "mast"] { connect(device) }
+    subscribe("valve", "weather/#")
+    expect send("valve", :disconnect(3_600)) == :disconnect(none)
+    for i in 0..20 { publish("mast", "weather/wind", "{i}") }
+    kill()
+    start([])
+    expect ask("list asleep") == "device valve asleep silent=- since=- waiting=16 dropped=4\nok\n"
+
+    expect send("valve", :ping("valve")) == :register(1, 1, "weather/wind")
+    _ = send("valve", :register_ack(1, 1, :accepted))
+    _ = receive_all("valve")
+    expect ask("list asleep") == "device valve asleep silent=0 since=- waiting=0 dropped=4\nok\n"
+  })
+}
+
+test "a device that overstays is lost until it connects, and one that says goodbye has left" {
+  with_admin(["a", "b", "c", "d"], () => {
+    for device in ["c", "d"] { join(device, keep_alive: 2, is_clean: device == "d") }
+    c_left = Clock.now()
+    for device in ["c", "d"] { expect send(device, :disconnect(none)) == :disconnect(none) }
+    a_heard = Clock.now()
+    join("a", keep_alive: 2)
+    join("b", keep_alive: 2, is_clean: false, has_will: true)
+    b_heard = Clock.now()
+
+    while Clock.now() < b_heard + 2.8s {
+      _ = write_bytes("admin", "list\nshow b\n", 100ms)
+      expect receive("desk", 1ms) is none
+    }
+
+    // A timer can be two ticks late, since it's judged by when the last wait for datagrams began.
+    expect receive("desk", 800ms) == :register(1, 1, "lost/b")
+    expect send("desk", :register_ack(1, 1, :accepted)) == reading(1, "bye")
+    expect receive("desk", 1s) is none
+    expect roll() == ["a lost", "b lost", "c left", "desk active"]
+    expect ask("show d") == "error unknown device\n"
+    expect_gone(ask("show a"), "a", "lost", a_heard + 3s)
+    expect_gone(ask("show b").replace("will lost/b\n", ""), "b", "lost", b_heard + 3s)
+    expect_gone(ask("show c"), "c", "left", c_left)
+
+    before = ask("list")
+    crash_and_restart()
+    expect ask("list").lines()[..3] == before.lines()[..3]
+    expect send("a", :ping("a")) == :disconnect(none)
+    expect roll("list lost") == ["a lost", "b lost"]
+    join("a", keep_alive: 2)
+    expect roll("list lost") == ["b lost"]
+  })
+}
+
+test "odd ids are escaped, and a failure leaves the connection open" {
+  with_admin(["bin 7%", "é"], () => {
+    for device in ["bin 7%", "é"] { connect(device) }
+    expect roll() == ["bin%207%25 active", "desk active", "é active"]
+    expect roll("show bin%207%25\r") == ["bin%207%25 active"]
+
+    expect ask("show nobody") == "error unknown device\n"
+    for command in ["list sleepy", "LIST", "show", "show a b", "show a%2", ""] {
+      expect ask(command) == "error bad command\n"
+    }
+
+    expect ask("list joining") == "ok\n"
+  })
+}
+
+test "only a line of over 1,024 bytes closes a connection" {
+  with_admin([], () => {
+    expect ask("GET / HTTP/1.1\r") == "error bad command\n"
+    wait(1h)
+    expect write_bytes("admin", "list ", 1s).bytes().is_empty()
+    wait(1h)
+    expect ask("lost") == "ok\n"
+
+    ending = each("\n", "\r\n")
+    longest = "show " + "x".repeat(1_019)
+    expect write_bytes("admin", longest + ending, 1s).bytes() == "error unknown device\n"
+    reply = write_bytes("admin", "{longest}x{ending}list\n", 1s)
+    expect reply.bytes() == "error bad command\n" and reply.is_closed()
+  })
+}
+
+test "a shutdown doesn't wait for an idle admin connection" {
+  with_admin([], () => {
+    expect roll() == ["desk active"]
+    since = checkpoint()
+    send_sigterm()
+    expect since.exit_codes() == [0] and checkpoint().at - since.at < 1000
   })
 }
 
