@@ -102,7 +102,9 @@
 ### The roll call and retiring
 - A command's words have one space between them. An id has one spelling, which is the one that `list`
   gives, and any other is a bad command. The 1,024 bytes don't include the line's ending.
-- A connection may stay idle, or leave an answer unread, for as long as it likes.
+- A connection may stay idle, or leave an answer unread, for as long as it likes. But unread answers
+  of over 16 KB share a 16th of the broker's memory limit. If another needs the room, connections that
+  hold earlier ones are ended, since rule 9 comes first.
 - Ids and filters are sorted by their own bytes, before they're escaped.
 - `silent` counts from the last packet that the broker handled, so not from one that it couldn't save.
 - `dropped` counts the messages that were pushed out of the session's outbox, and those that there

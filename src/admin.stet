@@ -1,21 +1,29 @@
 // The admin port, which answers commands over TCP while the server's loop runs beside it.
 import cores
 import net
+import runtime
+import tasks
 import server/listener { Connection, EndReason }
+import server/slots
 import ./commands
 import ./roll_call
-import ./state { database }
+import ./state { State, database }
 
 const max_line_size = 1_024
 const bad_command = "error bad command\n"
 const unknown_device = "error unknown device\n"
 
-// Only a line that's too long closes a connection.
+const max_short_answer = 16 << 10
+const assumed_memory = 1 << 30  // if the runtime doesn't know how much there is
+const needs_room = tasks.Notify.new()
+
+// Neither silence nor a line that looks like HTTP closes a connection.
 const options = listener.Options {
   idle_timeout: forever,
   write_timeout: forever,
   evict_when_full: :never,
   http: true,
+  queues_new_callers: false,  // Or those that flood could keep a newcomer waiting.
   files_per_connection: 0,
 }
 
@@ -37,15 +45,41 @@ fn talk(edit connection: Connection) fails EndReason {
       return connection.send(bad_command)
     }
 
-    connection.send(answer(line))
+    send(edit connection, answer(line))
   }
 }
 
 fn answer(line: [u8]) -> Text fails EndReason {
-  command = commands.parse(line) else return bad_command
-  (state, now) = (database.state(), Clock.monotonic())
-  cores.compute(() => match command {
-    :list(wanted) => roll_call.list(state, wanted, now) + "ok\n"
-    :show(client_id) => (roll_call.show(state, client_id, now) else return unknown_device) + "ok\n"
+  match commands.parse(line) else return bad_command {
+    :list(wanted) => look("list", (state, now) => roll_call.list(state, wanted, now))
+    :show(client_id) => look("show", (state, now) => roll_call.show(state, client_id, now))
+  }
+}
+
+// Answers from one snapshot, in slices of time that let the server's loop go on. Commands of one
+// kind take turns, so a flood of long lists doesn't hold up a `show`, or hold many snapshots.
+fn look(kind: Str, describe: pure fn(State, MonotonicTime) -> Text?) -> Text fails EndReason {
+  slots.run_when_free(kind, () => 1, forever, () => {
+    (state, now) = (database.state(), Clock.monotonic())
+    cores.compute(() => (describe(state, now) else return unknown_device) + "ok\n")
+      else fail EndReason.aborted
   }) else fail :aborted
+}
+
+// Long answers that aren't being read mustn't take the memory that the devices need. So they share
+// a 16th of it, and if there's no room for this one, connections that hold earlier ones are ended.
+fn send(edit connection: Connection, text: Str) fails EndReason {
+  if text.size <= max_short_answer { return connection.send(text) }
+
+  room = (runtime.read(:memory_limit) else assumed_memory) / 16
+  while not tasks.is_canceled() {
+    sent = slots.run_when_free_by_size("unread", text.size, room, 10ms, () => {
+      tasks.cancel_on_wake(needs_room, () => connection.send(text))
+    })
+
+    if sent is not none { return }
+    needs_room.wake_one()
+  }
+
+  fail :aborted
 }

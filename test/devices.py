@@ -45,8 +45,8 @@ class Device:
         packet = self.receive()
         assert packet == (kind, body), f"{self.name} got {packet}, and not {(kind, body)}"
 
-    def connect(self, flags=CLEAN):
-        self.send(CONNECT, struct.pack(">BBH", flags, 1, 0) + self.name)
+    def connect(self, flags=CLEAN, keep_alive=0):
+        self.send(CONNECT, struct.pack(">BBH", flags, 1, keep_alive) + self.name)
 
     def subscribe(self, topic_filter, flags=QOS_1):
         self.send(SUBSCRIBE, struct.pack(">BH", flags, 1) + topic_filter)
@@ -71,10 +71,36 @@ def exchange(wave, send, kind, body=b""):
         device.expect(kind, body)
 
 
+class Admin:
+    """A connection to the admin port."""
+
+    OPTION = ("--admin", f"127.0.0.1:{PORT + 1}")
+
+    def __init__(self):
+        self.socket = socket.create_connection(("127.0.0.1", PORT + 1), timeout=60)
+        self.lines = self.socket.makefile("rb")
+
+    def ask(self, command):
+        self.socket.sendall(command + b"\n")
+        return self.read_answer()
+
+    def read_answer(self):
+        answer = []
+        for line in self.lines:
+            answer.append(line[:-1])
+            if line == b"ok\n" or line.startswith(b"error"):
+                return answer
+        raise AssertionError("the broker closed the connection")
+
+    def close(self):
+        self.lines.close()
+        self.socket.close()
+
+
 class Broker:
-    def start(self):
+    def start(self, *options):
         command = [os.environ["PROGRAM"], "--listen", f"127.0.0.1:{PORT}", "--data", "data"]
-        self.process = subprocess.Popen(command, stdout=subprocess.PIPE)
+        self.process = subprocess.Popen([*command, *options], stdout=subprocess.PIPE)
         assert self.process.stdout.readline().startswith(b"listening on"), "the broker didn't start"
 
     @contextlib.contextmanager

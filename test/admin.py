@@ -1,0 +1,113 @@
+#!/usr/bin/env python3
+"""Runs the built broker's admin port with a full farm, and with connections that stall or flood."""
+import os
+import threading
+import time
+
+from devices import *
+
+MAX_SESSIONS = 20_000
+WAVE = 100  # devices that talk at once
+
+os.environ["STET_MEMORY"] = "300M"  # Unread lists could soon fill this.
+broker = Broker()
+desk, probe = Device(0), Device(1)
+desk.name = b"desk"
+
+
+def a_full_farm_is_listed():
+    exchange([desk, probe], Device.connect, CONNACK, b"\0")
+    desk.subscribe(b"lost/#")
+    desk.expect(SUBACK, b"\x20\0\0\0\1\0")
+    for start in range(2, MAX_SESSIONS, WAVE):
+        wave = [Device(index) for index in range(start, min(start + WAVE, MAX_SESSIONS))]
+        exchange(wave, Device.connect, CONNACK, b"\0")
+        for device in wave:
+            device.socket.close()
+
+    *lines, end = Admin().ask(b"list")
+    names = [desk.name] + sorted(b"device-%d" % index for index in range(1, MAX_SESSIONS))
+    assert [line.split()[1] for line in lines] == names and end == b"ok"
+
+
+def within_a_second(action):
+    began = time.monotonic()
+    action()
+    assert time.monotonic() - began < 1, f"{action.__name__} was held up"
+
+
+def ping():
+    exchange([desk], lambda it: it.send(PINGREQ), PINGRESP)
+
+
+def show_desk():
+    admin = Admin()
+    assert admin.ask(b"show desk")[0].startswith(b"device desk active")
+    admin.close()
+
+
+def expect_usual_service():
+    probe.connect(CLEAN | WILL, keep_alive=2)
+    probe.expect(WILLTOPICREQ)
+    probe.send(WILLTOPIC, b"\0lost/probe")
+    probe.expect(WILLMSGREQ)
+    began = time.monotonic()
+    probe.send(WILLMSG, b"bye")
+    probe.expect(CONNACK, b"\0")
+
+    while time.monotonic() < began + 1:
+        within_a_second(ping)
+        within_a_second(show_desk)
+        time.sleep(0.05)
+    assert desk.read_message() == (b"lost/probe", b"bye")
+    assert 3 <= time.monotonic() - began < 4.5
+
+
+def connections_that_stall_or_flood_hold_nobody_up():
+    unread, unfinished, busy = Admin(), Admin(), Admin()
+    unread.socket.sendall(b"list\n" * 1000)
+    unfinished.socket.sendall(b"show de")
+    is_done, sizes = threading.Event(), []
+
+    def keep_listing():
+        while not is_done.is_set():
+            sizes.append(len(busy.ask(b"list")))
+
+    reader = threading.Thread(target=keep_listing, daemon=True)
+    reader.start()
+    expect_usual_service()
+    assert reader.is_alive()
+    is_done.set()
+    reader.join()
+
+    assert set(sizes) == {MAX_SESSIONS + 1}
+    assert unfinished.ask(b"sk")[-1] == b"ok"
+    for _ in range(10):
+        assert len(unread.read_answer()) == MAX_SESSIONS + 1
+    unread.close()
+
+
+def nor_do_more_unread_lists_than_there_is_memory_for():
+    crowd = [Admin() for _ in range(200)]
+    for admin in crowd:
+        admin.socket.sendall(b"list\n" * 10)
+    for _ in range(3):
+        expect_usual_service()
+    assert len(Admin().ask(b"list")) == MAX_SESSIONS + 1
+
+    with open(f"/proc/{broker.process.pid}/status") as status:
+        [peak_kb] = [int(line.split()[1]) for line in status if line.startswith("VmHWM")]
+    assert peak_kb < 150_000, f"the broker took {peak_kb} KB"
+
+    # This comes with those connections still open.
+    broker.process.terminate()
+    assert broker.process.wait(timeout=30) == 0
+
+
+broker.start(*Admin.OPTION)
+try:
+    step(a_full_farm_is_listed)
+    step(connections_that_stall_or_flood_hold_nobody_up)
+    step(nor_do_more_unread_lists_than_there_is_memory_for)
+finally:
+    broker.kill()
