@@ -4,14 +4,18 @@ import net
 import runtime
 import tasks
 import server/listener { Connection, EndReason }
+import server/rules
 import server/slots
 import ./commands
+import ./connections
 import ./roll_call
 import ./state { State, database }
 
 const max_line_size = 1_024
+const ok = "ok\n"
 const bad_command = "error bad command\n"
 const unknown_device = "error unknown device\n"
+const not_saved = "error not saved\n"
 
 const max_short_answer = 16 << 10
 const assumed_memory = 1 << 30  // if the runtime doesn't know how much there is
@@ -51,19 +55,34 @@ fn talk(edit connection: Connection) fails EndReason {
 
 fn answer(line: [u8]) -> Text fails EndReason {
   match commands.parse(line) else return bad_command {
-    :list(wanted) => look("list", (state, now) => roll_call.list(state, wanted, now))
-    :show(client_id) => look("show", (state, now) => roll_call.show(state, client_id, now))
+    :list(wanted) => in_turn("list", () => look((state, now) => roll_call.list(state, wanted, now)))
+    :show(id) => in_turn("show", () => look((state, now) => roll_call.show(state, id, now)))
+    :retire(id) => in_turn("retire", () => retire(id))
   }
 }
 
-// Answers from one snapshot, in slices of time that let the server's loop go on. Commands of one
-// kind take turns, so a flood of long lists doesn't hold up a `show`, or hold many snapshots.
-fn look(kind: Str, describe: pure fn(State, MonotonicTime) -> Text?) -> Text fails EndReason {
-  slots.run_when_free(kind, () => 1, forever, () => {
-    (state, now) = (database.state(), Clock.monotonic())
-    cores.compute(() => (describe(state, now) else return unknown_device) + "ok\n")
-      else fail EndReason.aborted
-  }) else fail :aborted
+// Commands of one kind take turns. So a flood of long lists doesn't hold up a `show` or keep many
+// snapshots, and the server's changes never wait behind more than one `retire`.
+fn in_turn(kind: Str, run: fn() -> Text fails EndReason) -> Text fails EndReason {
+  slots.run_when_free(kind, () => 1, forever, run) else fail :aborted
+}
+
+// Answers from one snapshot, in slices of time that let the server's loop go on.
+fn look(describe: pure fn(State, MonotonicTime) -> Text?) -> Text fails EndReason {
+  (state, now) = (database.state(), Clock.monotonic())
+  cores.compute(() => (describe(state, now) else return unknown_device) + ok) else fail :aborted
+}
+
+fn retire(client_id: Str) -> Text {
+  now = Clock.now()
+  is_known = database.change(
+    rules.no_caller(),
+    (state, _) => connections.retire(edit state, client_id, now),
+  ) catch _ {
+    return not_saved
+  }
+
+  if is_known { ok } else { unknown_device }
 }
 
 // Long answers that aren't being read mustn't take the memory that the devices need. So they share

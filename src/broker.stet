@@ -173,7 +173,11 @@ pub fn handle(edit state: State, edit effects: Effects, event: Event, now: Momen
 
   match event {
     :received(datagram) => receive(edit state, edit effects, datagram, now)
-    :unanswered(session) => delivery.resume(edit state, edit effects, session)
+
+    // Its device may have been retired since the timer ran out.
+    :unanswered(session) => if state.sessions.find(session) is not none {
+      delivery.resume(edit state, edit effects, session)
+    }
     :overdue(session) => connections.announce_lost(edit state, edit effects, session, now)
   }
 }

@@ -2,7 +2,7 @@
 import ./names
 import ./roll_call { Status }
 
-pub type Command = list(Status?) | show(client_id: Text)
+pub type Command = list(Status?) | show(client_id: Text) | retire(client_id: Text)
 
 // Returns none for a bad command. The line has no ending.
 pub fn parse(line: [u8]) -> Command? {
@@ -10,6 +10,7 @@ pub fn parse(line: [u8]) -> Command? {
     ["list"] => :list(none)
     ["list", status] => :list(try Status.from_name(status))
     ["show", id] => :show(try parse_id(id))
+    ["retire", id] => :retire(try parse_id(id))
     else => none
   }
 }

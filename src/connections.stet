@@ -166,3 +166,19 @@ pub fn leave(edit state: State, id: SessionId, now: Moment) {
   if not state.sessions.get(id).is_persistent { return state.end_session(id) }
   state.sessions.end_connection(id, Departure { reason: :left, at: now })
 }
+
+// Returns false if the device isn't known. Its timer is left to run out, which then does nothing.
+pub fn retire(edit state: State, client_id: Str, now: Moment) -> Bool {
+  departure = Departure { reason: :retired, at: now }
+  if state.sessions.named(client_id) is some(id) {
+    state.end_and_remember(id, departure)
+    return true
+  }
+
+  device = state.former.find(client_id) else return false
+  if device.departure.reason is not :retired {
+    state.former.remember(client_id, departure, device.last_number)
+  }
+
+  true
+}

@@ -1,6 +1,7 @@
 // A broker and its devices, for tests of the rules that need no network, disk or clock.
 import net
 import ./broker { Event }
+import ./connections
 import ./effects { Datagram, Effects }
 import ./packets { Connect, MessageId, Packet, Publish, Qos, TopicNumber, WillTopic }
 import ./state { State }
@@ -109,6 +110,8 @@ pub fn will_topic(name: Str) -> WillTopic {
 pub fn Farm.time_out(edit self, device: Str) {
   @handle(:overdue(@state.sessions.named(device) else panic("{device} has no session")))
 }
+
+pub fn Farm.retire(edit self, device: Str) -> Bool { connections.retire(edit @state, device, @now) }
 
 pub fn Farm.sleep(edit self, device: Str) {
   expect @send(device, :disconnect(600)) == [:disconnect(none)]

@@ -1,7 +1,7 @@
 // The devices that were lost or retired, and no longer have a session.
 import server/store
 import ./packets { TopicNumber }
-import ./sessions { ClientId, Departure }
+import ./sessions { Departure }
 
 pub const max_remembered = 20_000
 
@@ -33,7 +33,7 @@ pub fn FormerDevices.all(self) -> List<(Text, FormerDevice)> { @rows.all().to_li
 // Makes this the latest device, and forgets the earliest if there's no room for it.
 pub fn FormerDevices.remember(
   edit self,
-  client_id: ClientId,
+  client_id: Str,
   departure: Departure,
   last_number: TopicNumber,
 ) {

@@ -278,8 +278,8 @@ test "a reading that comes just after a late answer is repeated every 10 s too" 
 // ## Lost devices
 
 // The probe has a keep-alive of a minute and a will, and the desk waits for that will forever.
-fn with_watched_probe(scene: fn()) {
-  with_broker(["probe", "desk"], () => {
+fn with_watched_probe(options: [Str] = [], scene: fn()) {
+  with_broker(["probe", "desk"], options, () => {
     desk = Connect { client_id: "desk", keep_alive: 0, is_clean: true, has_will: false }
     expect send("desk", :connect(desk)) == :connect_ack(:accepted)
     subscribe("desk", "lost/probe")
@@ -420,13 +420,15 @@ test "a device that goes on to publish is held to its keep-alive" {
 }
 
 test "a device that goes on waking after a late CONNECT is allowed its sleep each time" {
-  with_watched_probe(() => {
+  with_watched_probe(admin_option, () => {
+    connect_to("admin", 9000)
     expect send("probe", late_connect()) == :connect_ack(:accepted)
     sleep_for(10)
     expect send("probe", late_connect()) == :connect_ack(:accepted)
     for _ in 0..3 {
       expect receive("desk", 8s) is none
       wake()
+      expect roll("list active") == ["desk active", "probe active"]
     }
 
     expect_will_after(15s)
@@ -553,9 +555,11 @@ test "a possible overflow is logged at most once a minute" {
 
 // ## The admin port
 
+const admin_option: [Str] = ["--admin", "127.0.0.1:9000"]
+
 // The desk has a keep-alive of 0, and waits for any will under "lost/".
 fn with_admin(devices: [Str], scene: fn()) {
-  with_broker(["desk"] + devices, ["--admin", "127.0.0.1:9000"], () => {
+  with_broker(["desk"] + devices, admin_option, () => {
     connect_to("admin", 9000)
     join("desk", keep_alive: 0)
     subscribe("desk", "lost/#", :at_least_once)
@@ -699,7 +703,10 @@ test "odd ids are escaped, and a failure leaves the connection open" {
     expect roll() == ["bin%207%25 active", "desk active", "é active"]
     expect roll("show bin%207%25\r") == ["bin%207%25 active"]
 
-    expect ask("show nobody") == "error unknown device\n"
+    for command in ["show nobody", "retire nobody"] {
+      expect ask(command) == "error unknown device\n"
+    }
+
     for command in ["list sleepy", "LIST", "show", "show a b", "show a%2", ""] {
       expect ask(command) == "error bad command\n"
     }
@@ -730,6 +737,110 @@ test "a shutdown doesn't wait for an idle admin connection" {
     since = checkpoint()
     send_sigterm()
     expect since.exit_codes() == [0] and checkpoint().at - since.at < 1000
+  })
+}
+
+// ## Retiring
+
+test "a retired device isn't announced, and its old numbers are refused when it comes back" {
+  with_admin(["old", "new"], () => {
+    join("old", keep_alive: 60, is_clean: false, has_will: true)
+    expect send("old", :register(0, 1, "x/1")) == :register_ack(1, 1, :accepted)
+    expect send("old", :register(0, 2, "x/2")) == :register_ack(2, 2, :accepted)
+    kept = Publish { label: :number(1), payload: "7", retain: true }
+    expect send("old", :publish(kept)) is none
+    expect send("old", :disconnect(2)) == :disconnect(none)
+
+    retired = Clock.now()
+    expect ask("retire old") == "ok\n"
+    if each(true, false) { crash_and_restart() }
+    expect send("desk", :ping([])) == :ping_response
+    expect receive("desk", 5s) is none and receive("old") is none
+    expect roll() == ["desk active"]
+    expect_gone(ask("list retired"), "old", "retired", retired)
+
+    expect send("old", :ping("old")) == :disconnect(none)
+    join("old", keep_alive: 60, is_clean: false)
+    expect send("old", :register(0, 3, "y")) == :register_ack(3, 3, :accepted)
+    expect send("old", reading(1, "8", :at_least_once, id: 4)) == :publish_ack(1, 4, :invalid_topic)
+    connect("new")
+    subscribe("new", "x/1")
+    expect receive("new") == :publish(kept)
+  })
+}
+
+test "a retirement that can't be saved changes nothing, and doesn't put off a will" {
+  with_admin(["probe"], () => {
+    join("probe", keep_alive: 10, has_will: true)
+    wait(10s)
+    set_disk_fault(:full)
+    expect ask("retire probe") == "error not saved\n"
+    expect ask("retire nobody") == "error unknown device\n"
+    expect roll() == ["desk active", "probe active"]
+
+    set_disk_fault(:ok)
+    expect receive("desk", 6s) == :register(1, 1, "lost/probe")
+  })
+}
+
+test "a device's timers may run out while its retirement is being saved" {
+  with_admin(["old", "probe"], () => {
+    join("old", keep_alive: 7, has_will: true)
+    subscribe("old", "x/1", :at_least_once)
+    join("probe", keep_alive: 10, has_will: true)
+    publish("probe", "x/1", "7")
+    expect receive("old") == reading(1, "7", :at_least_once, id: 1)
+
+    // Its message is due to be repeated at 10 s, and its will is due at 10.5 s.
+    wait(9s)
+    set_disk_fault(:slow(2s))
+    connect_to("again", 9000)
+    for connection in ["admin", "again"] {
+      expect write_bytes(connection, "retire old\n", 200ms).bytes().is_empty()
+    }
+
+    set_disk_fault(:ok)
+    for connection in ["admin", "again"] {
+      expect write_bytes(connection, "", 3s).bytes() == "ok\n"
+    }
+
+    expect receive("old") is none
+    expect receive("desk", 5s) == :register(1, 1, "lost/probe")
+  })
+}
+
+// This runs many times, with the tasks in different orders.
+test "devices and admin connections that act at once each see a whole change" {
+  with_admin(["old", "probe"], () => {
+    subscribe("desk", "x/1", :at_least_once)
+    for device in ["old", "probe"] { join(device, keep_alive: 2, has_will: device == "old") }
+    subscribe("old", "x/1", :at_least_once)
+    for connection in ["first", "second"] { connect_to(connection, 9000) }
+    simulate(only: [], () => tasks.each_index(4, i => match i {
+      0 => expect ask("retire old", "first") == "ok\n"
+      1 => expect ask("retire old", "second") == "ok\n"
+      2 => publish("probe", "x/1", "7")
+      else => {
+        shown = ask("show old")
+        expect shown.contains(" retired ") == (shown.lines().size == 2)
+      }
+    }))
+
+    expect receive("desk") == reading(1, "7", :at_least_once, id: 1)
+    expect send("desk", :publish_ack(1, 1, :accepted)) is none
+    expect receive("desk", 5s) is none
+    expect roll("list retired") == ["old retired"]
+  })
+}
+
+// This runs many times, with a crash, a power failure or a bad disk at each write in turn.
+test "whatever fails, a device is retired once the broker has said so" {
+  with_admin(["old"], () => {
+    join("old", keep_alive: 0, is_clean: false)
+    answer = simulate(() => ask("retire old"))
+    crash_and_restart()
+    status = roll("show old")
+    expect status == ["old retired"] or (status == ["old active"] and answer != "ok\n")
   })
 }
 

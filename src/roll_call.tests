@@ -74,3 +74,19 @@ test "a device's numbers are shown lowest first, without the predefined ones or 
   later = List.filled_by(299, i => "number {i + 3} t{299 - i}\n").join("")
   expect shown.cut('\n').1 == "sub 0 bin/1\nnumber 1 t300\n{later}"
 }
+
+test "a lost device can be retired, and retiring it again changes nothing" {
+  var farm = farm_with(["old"], is_clean: each(true, false))
+  _ = farm.subscribe("old", "x/1")
+  farm.time_out("old")
+  for _ in 0..2 {
+    farm.now += 5s
+    expect farm.retire("old") and not farm.retire("nobody")
+    expect farm.show("old")
+      == "device old retired silent=- since=1970-01-01T00:00:05Z waiting=0 dropped=0\n"
+  }
+
+  expect farm.list().is_empty()
+  farm.connect("old", is_clean: false)
+  expect farm.register("old", "y") == 2 and farm.list(:retired).is_empty()
+}

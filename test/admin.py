@@ -30,6 +30,13 @@ def a_full_farm_is_listed():
     assert [line.split()[1] for line in lines] == names and end == b"ok"
 
 
+def retiring_a_device_makes_room_for_another():
+    extra = Device(MAX_SESSIONS)
+    exchange([extra], Device.connect, CONNACK, b"\1")
+    assert Admin().ask(b"retire device-2") == [b"ok"]
+    exchange([extra], Device.connect, CONNACK, b"\0")
+
+
 def within_a_second(action):
     began = time.monotonic()
     action()
@@ -107,6 +114,7 @@ def nor_do_more_unread_lists_than_there_is_memory_for():
 broker.start(*Admin.OPTION)
 try:
     step(a_full_farm_is_listed)
+    step(retiring_a_device_makes_room_for_another)
     step(connections_that_stall_or_flood_hold_nobody_up)
     step(nor_do_more_unread_lists_than_there_is_memory_for)
 finally:
