@@ -863,6 +863,8 @@ type Act =
   | wait_until_due  // Time passes, until the last moment of the silence that it declared.
   | wait_for(Length)
   | crash(down_for: Length)
+  | retire
+  | list_lost
 
 type Acts = List<(Sensor, Act)> where it.size <= 24
 
@@ -892,6 +894,7 @@ fn Promise.latest_will(self) -> MonotonicTime {
 
 type Watch {
   promises: Map<Sensor, Promise> = Map(),
+  lost: Set<Sensor> = Set(),  // announced, and not connected or retired since
   has_moved: Set<Sensor> = Set(),
   connections: Int = 0,
 }
@@ -910,6 +913,7 @@ fn Watch.listen(edit self, length: Duration = 0s) {
     sensor = Sensor.all.first_where(each => will.label == short_name(each))
       else panic("the desk got {packet}")
     promise = @promises.swap_remove(sensor) else panic("{sensor} was announced, but had left")
+    _ = @lost.add(sensor)
     expect will.payload == promise.will
     expect promise.earliest_will() < Clock.monotonic() < promise.latest_will()
   }
@@ -939,13 +943,33 @@ fn Watch.speak(edit self, sensor: Sensor, packet: Packet, expected: Packet) {
   }
 }
 
+fn Watch.forget(edit self, sensor: Sensor) {
+  _ = @promises.swap_remove(sensor)
+  _ = @lost.swap_remove(sensor)
+}
+
+// A will may go out while the answer is on its way, so that's heard before the answer is judged.
+fn Watch.ask_admin(edit self, command: Str) -> Text {
+  answer = ask(command)
+  close("admin")
+  @listen()
+  answer
+}
+
+fn Watch.list_lost(edit self) {
+  earlier = copy @lost
+  answer = @ask_admin("list lost")
+  listed = Set.of(Sensor.all.filter(sensor => answer.contains("device {sensor.name} lost")))
+  expect listed.has_all(earlier) and @lost.has_all(listed)
+}
+
 fn Watch.join(edit self, sensor: Sensor, keep_alive: u16, is_clean: Bool) {
   @connections += 1
   will = "bye {@connections}"
   request = Connect { client_id: sensor.name.bytes, keep_alive, is_clean, has_will: true }
   expect @ask(sensor, :connect(request)) == :will_topic_request
   @listen()
-  _ = @promises.swap_remove(sensor)
+  @forget(sensor)
 
   expect @ask(sensor, :will_topic(will_topic(sensor.name))) == :will_message_request
   expect @ask(sensor, :will_message(will.bytes)) == :connect_ack(:accepted)
@@ -1005,13 +1029,20 @@ fn Watch.act(edit self, sensor: Sensor, act: Act) {
       start([])
       expect send("desk", :ping([])) == :ping_response
     }
+    :retire => {
+      is_known = @promises.has(sensor) or @lost.has(sensor)
+      expect @ask_admin("retire {sensor.name}") == "ok\n" or not is_known
+      @forget(sensor)
+    }
+    :list_lost => @list_lost()
   }
 
   @listen()
 }
 
 fn watch_sensors(acts: [(Sensor, Act)]) {
-  with_broker(["desk", "office", "s1", "s2", "s1 moved", "s2 moved"], () => {
+  with_broker(["desk", "office", "s1", "s2", "s1 moved", "s2 moved"], admin_option, () => {
+    connect_to("admin", 9000)
     desk = Connect { client_id: "desk", keep_alive: 0, is_clean: true, has_will: false }
     expect send("desk", :connect(desk)) == :connect_ack(:accepted)
     for sensor in Sensor.all {
@@ -1025,6 +1056,7 @@ fn watch_sensors(acts: [(Sensor, Act)]) {
     watch.listen(20s)
     if watch.promises.any((_, promise) => promise.overflowed is not none) { watch.listen(30s) }
     expect watch.promises.is_empty()
+    watch.list_lost()
   })
 }
 

@@ -1,4 +1,5 @@
 import ./farm { Farm, connect_packet, farm_with, will_topic }
+import ./packets { Packet }
 
 fn Farm.list(self, wanted: Status? = none) -> Text { list(@state, wanted, Clock.monotonic()) }
 
@@ -89,4 +90,86 @@ test "a lost device can be retired, and retiring it again changes nothing" {
   expect farm.list().is_empty()
   farm.connect("old", is_clean: false)
   expect farm.register("old", "y") == 2 and farm.list(:retired).is_empty()
+}
+
+// ## Generated runs, judged by the ticket's words
+
+type Who = north | south
+
+type Step =
+  | connect(is_clean: Bool, has_will: Bool)
+  | send_will
+  | sleep
+  | wake
+  | say_goodbye
+  | subscribe
+  | publish
+  | overstay
+  | retire
+
+data Expected { status: Status, is_clean: Bool = false, since: Moment? = none }
+
+fn Expected.is_connected(self) -> Bool { @status is :joining | :active | :asleep }
+
+fn expected_after(before: Expected?, step: Step, now: Moment) -> Expected? {
+  if step is :connect(is_clean, has_will) {
+    return Expected { status: if has_will { :joining } else { :active }, is_clean }
+  }
+
+  was = try before
+  match step {
+    :retire if was.status is not :retired => Expected { status: :retired, since: now }
+    _ if not was.is_connected() => was
+    :send_will if was.status is :joining => Expected { ..was, status: :active }
+    :sleep => Expected { ..was, status: :asleep }
+    :say_goodbye => if was.is_clean { none } else { Expected { status: :left, since: now } }
+    :overstay => Expected { status: :lost, since: now }
+    else => was
+  }
+}
+
+fn Farm.take_step(edit self, device: Str, step: Step) {
+  packets: List<Packet> = match step {
+    :connect(is_clean, has_will) => [connect_packet(device, is_clean, has_will)]
+    :send_will => [:will_topic(will_topic("lost/{device}")), :will_message("bye")]
+    :sleep => [:disconnect(600)]
+    :wake => [:ping(device.bytes)]
+    :say_goodbye => [:disconnect(none)]
+    :subscribe => [:subscribe(1, :filter("#"), :at_least_once)]
+    :publish => [:publish_unconnected(:predefined(9), "1", false)]
+    :overstay => {
+      if @state.sessions.named(device) is not none { @time_out(device) }
+      []
+    }
+    :retire => {
+      _ = @retire(device)
+      []
+    }
+  }
+
+  for packet in packets { _ = @send(device, packet) }
+}
+
+test "each device shows the state that its own history gives, whatever the other does" (
+  steps: List<(Who, Step)>,
+) {
+  var farm = Farm(), expected: List<Expected?> = [none, none]
+  farm.predefine("9 soil/1")
+  for (who, step) in steps {
+    other = if who is :north { "south" } else { "north" }
+    before = farm.show(other)
+    farm.now += 1s
+    farm.take_step(who.name, step)
+    expected[Int(who)] = expected_after(expected[Int(who)], step, farm.now)
+    if step is :retire { expect farm.show(other) == before }
+
+    for each in Who.all {
+      shown = find(farm.state, each.name, Clock.monotonic())
+      expect shown?.status == expected[Int(each)]?.status
+      expect shown?.since == expected[Int(each)]?.since
+    }
+
+    expect farm.list().lines().size + farm.list(:retired).lines().size
+      == expected.count(each => each is not none)
+  }
 }
