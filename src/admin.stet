@@ -73,12 +73,13 @@ fn look(describe: pure fn(State, MonotonicTime) -> Text?) -> Text fails EndReaso
   cores.compute(() => (describe(state, now) else return unknown_device) + ok) else fail :aborted
 }
 
+// The change is isolated, so that there's still an answer if it runs out of memory.
 fn retire(client_id: Str) -> Text {
   now = Clock.now()
-  is_known = database.change(
-    rules.no_caller(),
-    (state, _) => connections.retire(edit state, client_id, now),
-  ) catch _ {
+  is_known = tasks.isolated(() => {
+    database.change(rules.no_caller(), (state, _) => connections.retire(edit state, client_id, now))
+  }) catch e {
+    Log.line("couldn't retire {client_id}: {e}")
     return not_saved
   }
 
