@@ -5,6 +5,7 @@ import runtime
 import tasks
 import server/listener { Connection, EndReason }
 import server/rules
+import server/saved_state
 import server/slots
 import ./commands
 import ./connections
@@ -54,6 +55,9 @@ fn talk(edit connection: Connection) fails EndReason {
 }
 
 fn answer(line: [u8]) -> Text fails EndReason {
+  // **Looking changes nothing.** Only a `retire` makes a change.
+  claim before saved_state.Database.change(_, _, _) { commands.parse returned some(:retire(_)) }
+
   match commands.parse(line) else return bad_command {
     :list(wanted) => in_turn("list", () => look((state, now) => roll_call.list(state, wanted, now)))
     :show(id) => in_turn("show", () => look((state, now) => roll_call.show(state, id, now)))

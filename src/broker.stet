@@ -169,6 +169,47 @@ pub fn handle(edit state: State, edit effects: Effects, event: Event, now: Momen
     }
   }
 
+  // **Lost.** A connected device is marked as lost when its timer is overdue, and at no other time.
+  claim if event is :overdue(session)
+      and (old state).sessions.find(session) is some(was)
+      and was.phase is not :offline {
+    state.sessions.is_lost(session) or state.former.reason_of(was.client_id) == :lost
+  }
+
+  claim every session: SessionId {
+    if state.sessions.is_lost(session) and not (old state).sessions.is_lost(session) {
+      event == :overdue(session)
+    }
+  }
+
+  // It stays so until that device connects.
+  claim every session: SessionId {
+    if (old state).sessions.is_lost(session)
+        and not (old state).sessions.is_present(session)
+        and not state.sessions.is_lost(session) {
+      event is :received(datagram)
+        and datagram.packet is :connect(request)
+        and (old state).sessions.is_named(session, request.client_id)
+    }
+  }
+
+  // The same goes for one whose session has ended, unless there's no more room to remember it.
+  claim every name: Text {
+    spec reason = state.former.reason_of(name)
+    reason == (old state).former.reason_of(name) or match event {
+      :received(datagram) =>
+        reason is none and datagram.packet is :connect(request) and request.client_id == name.bytes
+      :unanswered(_) => false
+      :overdue(session) => (old state).sessions.is_named(session, name)
+        or (reason is none and (old state).former.is_full())
+    }
+  }
+
+  // A waking doesn't end the allowance for a sleep that a CONNECT interrupted.
+  claim if event is :received(datagram) and datagram.packet is :ping(name) and not name.is_empty() {
+    state.sessions.keeps_sleeps(old state.sessions)
+  }
+
   claim effects.extends(old effects)
 
   match event {
@@ -277,7 +318,11 @@ fn serve(
   }
 
   claim state.sessions.is_steady_except(old state.sessions, session)
-  claim if datagram.packet is :ping(_) { state.sessions.is_steady(old state.sessions) }
+  claim state.sessions.finds_only(old state.sessions, session)
+  claim if datagram.packet is :ping(_) {
+    state.sessions.is_steady(old state.sessions) and state.sessions.keeps_sleeps(old state.sessions)
+  }
+
   claim if datagram.packet is :disconnect(some(sleep)) and sleep > 0 {
     state.sessions.sleep_of(session) == sleep
   }

@@ -33,6 +33,15 @@ pub fn connect(edit state: State, edit effects: Effects, peer: net.Peer, request
     }
   }
 
+  // It's no longer lost, and any other device that was still is.
+  claim if (old state).sessions.is_valid() {
+    every id: SessionId {
+      if state.sessions.peer_of(id) == peer { not state.sessions.is_lost(id) }
+    }
+  }
+
+  claim state.sessions.finds_only_named(old state.sessions, request.client_id)
+  claim state.former.forgets_only(old state.former, request.client_id)
   claim state.numbering.learns_nothing(old state.numbering)
   claim effects.extends(old effects)
 
@@ -54,6 +63,7 @@ pub fn connect(edit state: State, edit effects: Effects, peer: net.Peer, request
 
 pub fn accept(edit state: State, edit effects: Effects, id: SessionId, peer: net.Peer) {
   claim state.sessions.is_steady_except(old state.sessions, id)
+  claim state.sessions.keeps_losses(old state.sessions)
   claim if (old state).sessions.has_noted_sleep(id) {
     state.sessions.keeps_sleeps(old state.sessions)
   }
@@ -76,6 +86,12 @@ fn session_for(edit state: State, edit effects: Effects, request: Connect) -> Se
     state.sessions.is_named(result, request.client_id)
   }
 
+  claim state.sessions.finds_only_named(old state.sessions, request.client_id)
+  claim if succeeds and state.sessions.is_lost(result) {
+    (old state).sessions.is_named(result, request.client_id)
+  }
+
+  claim state.former.forgets_only(old state.former, request.client_id)
   claim state.numbering.learns_nothing(old state.numbering)
 
   name = request.client_id.utf8() else fail :not_supported
@@ -96,6 +112,13 @@ fn session_for(edit state: State, edit effects: Effects, request: Connect) -> Se
 
 // Returns none if there's no room for another session.
 fn start_session(edit state: State, client_id: ClientId) -> SessionId? {
+  // The device is no longer lost or retired, unless it's refused.
+  claim if result is none {
+    identical(state.former, old state.former)
+  } else {
+    state.former.reason_of(client_id) is none
+  }
+
   id = try state.sessions.start(client_id)
   if state.former.find(client_id) is some(device) {
     state.numbering.continue_from(id, device.last_number)
@@ -108,6 +131,8 @@ fn start_session(edit state: State, client_id: ClientId) -> SessionId? {
 // A ping from a sleeping device asks for its messages.
 pub fn ping(edit state: State, edit effects: Effects, id: SessionId, peer: net.Peer) {
   claim state.sessions.is_steady(old state.sessions)
+  claim state.sessions.keeps_sleeps(old state.sessions)
+  claim state.sessions.keeps_losses(old state.sessions)
   claim state.sessions.moves_nobody(old state.sessions)
   claim state.numbering.learns_nothing(old state.numbering)
   claim effects.extends(old effects)
@@ -141,6 +166,18 @@ pub fn announce_lost(edit state: State, edit effects: Effects, id: SessionId, no
       and if (old state).wills.row(id) is not none { delivery.publish called }
   }
 
+  // It's marked as lost, and no other device is.
+  claim if (old state).sessions.find(id) is some(was) and was.phase is not :offline {
+    state.former.adds_only(old state.former, was.client_id)
+      and (state.sessions.is_lost(id) or state.former.reason_of(was.client_id) == :lost)
+  } else {
+    identical(state.former, old state.former) and state.sessions.keeps_losses(old state.sessions)
+  }
+
+  claim every other: SessionId {
+    other == id or state.sessions.is_lost(other) == (old state).sessions.is_lost(other)
+  }
+
   claim if state.sessions.is_present(id) { (old state).sessions.is_present(id) }
   claim state.sessions.is_steady_except(old state.sessions, id) and effects.touched.has(id)
   claim state.sessions.moves_nobody(old state.sessions)
@@ -169,6 +206,22 @@ pub fn leave(edit state: State, id: SessionId, now: Moment) {
 
 // Returns false if the device isn't known. Its timer is left to run out, which then does nothing.
 pub fn retire(edit state: State, client_id: Str, now: Moment) -> Bool {
+  // **Nobody else pays.** Its own session is freed. No other gains or loses anything, so no will
+  // has been published.
+  claim every id: SessionId {
+    if (old state).sessions.is_named(id, client_id) {
+      result and state.has_freed(id)
+    } else {
+      state.keeps_session(old state, id)
+    }
+  }
+
+  claim identical(state.retained, old state.retained)
+  claim if result { state.former.reason_of(client_id) == :retired }
+  claim if (old state).former.reason_of(client_id) is not none { result }
+  claim state.former.adds_only(old state.former, client_id)
+  claim if (old state).is_valid() { state.is_valid() }
+
   departure = Departure { reason: :retired, at: now }
   if state.sessions.named(client_id) is some(id) {
     state.end_and_remember(id, departure)

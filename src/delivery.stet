@@ -29,6 +29,7 @@ pub fn publish(edit state: State, edit effects: Effects, message: Message) {
   }
 
   claim state.sessions.is_steady(old state.sessions)
+  claim state.sessions.keeps_losses(old state.sessions)
   claim state.sessions.moves_nobody(old state.sessions)
   claim state.numbering.learns_nothing(old state.numbering)
   claim effects.extends(old effects)
@@ -50,6 +51,7 @@ pub fn send_retained(
   qos: Qos,
 ) {
   claim state.sessions.is_steady(old state.sessions)
+  claim state.sessions.keeps_losses(old state.sessions)
   claim state.sessions.moves_nobody(old state.sessions)
   claim state.numbering.keeps_topics(old state.numbering)
   claim state.numbering.learns_nothing(old state.numbering)
@@ -100,6 +102,7 @@ pub fn resume(edit state: State, edit effects: Effects, session: SessionId) {
   }
 
   claim state.sessions.is_steady(old state.sessions)
+  claim state.sessions.keeps_losses(old state.sessions)
   claim state.sessions.keeps_sleeps(old state.sessions)
   claim state.sessions.moves_nobody(old state.sessions)
   claim state.numbering.keeps_topics(old state.numbering)

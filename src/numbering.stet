@@ -291,6 +291,10 @@ pub fn Numbering.remove_session(edit self, session: SessionId) {
       == if other == session { none } else { (old self).topic_at(other, number) }
   }
 
+  claim every other: SessionId, number: TopicNumber {
+    other == session or @knows(other, number) == (old self).knows(other, number)
+  }
+
   claim @learns_nothing(old self)
 
   _ = @entries.remove_range(:under(session))

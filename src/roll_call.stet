@@ -23,15 +23,18 @@ table status_after(reason: sessions.Reason) -> Status {
 }
 
 fn status_of(session: Session) -> Status {
+  if session.departure is some(departure) { return status_after(departure.reason) }
   match session.phase {
     :awaiting_will_topic | :awaiting_will_message(_) => :joining
     :active => :active
     :asleep(_) | :awake(_, _) => :asleep
-    :offline => status_after(session.departure?.reason else :left)
+    :offline => :left  // It went before departures were recorded.
   }
 }
 
 fn with_session(state: State, id: SessionId, now: MonotonicTime) -> Device {
+  claim (result.status is :lost) == state.sessions.is_lost(id)
+
   session = state.sessions.get(id)
   heard = if session.phase is :offline { none } else { state.sessions.last_heard(id) }
   Device {
@@ -45,6 +48,8 @@ fn with_session(state: State, id: SessionId, now: MonotonicTime) -> Device {
 }
 
 fn without_session(client_id: Str, device: FormerDevice) -> Device {
+  claim (result.status is :lost) == (device.departure.reason is :lost)
+
   Departure { reason, at } = device.departure
   Device { client_id, status: status_after(reason), since: at }
 }

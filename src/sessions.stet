@@ -228,6 +228,28 @@ pub spec fn Sessions.keeps_sleeps(self, before: Sessions) -> Bool {
   }
 }
 
+pub spec fn Sessions.is_lost(self, id: SessionId) -> Bool {
+  @rows.row(id)?.departure?.reason == :lost
+}
+
+pub spec fn Sessions.keeps_losses(self, before: Sessions) -> Bool {
+  every id: SessionId { @is_lost(id) == before.is_lost(id) }
+}
+
+// No session has become lost, and only this one may have stopped being.
+pub spec fn Sessions.finds_only(self, before: Sessions, found: SessionId) -> Bool {
+  every id: SessionId {
+    @is_lost(id) == before.is_lost(id) or (id == found and not @is_lost(id))
+  }
+}
+
+// The same, for the session of the device with this name.
+pub spec fn Sessions.finds_only_named(self, before: Sessions, name: [u8]) -> Bool {
+  every id: SessionId {
+    @is_lost(id) == before.is_lost(id) or (before.is_named(id, name) and not @is_lost(id))
+  }
+}
+
 // Whether its device is connected, or could act on it without connecting first.
 pub spec fn Sessions.is_present(self, id: SessionId) -> Bool {
   @rows.row(id) is some(session) and (session.phase is not :offline or session.address is not none)
@@ -328,7 +350,7 @@ pub fn Sessions.update<R: Owned>(edit self, id: SessionId, make_edit: fn(edit Se
 
 pub fn Sessions.set_phase(edit self, id: SessionId, phase: Phase) {
   claim @phase_of(id) == phase and @is_steady_except(old self, id)
-  claim @moves_nobody(old self)
+  claim @moves_nobody(old self) and @keeps_losses(old self)
   claim if (old self).has_noted_sleep(id) and phase.sleep() is none { @keeps_sleeps(old self) }
 
   @update(id, session => { session.phase = phase })
@@ -342,6 +364,7 @@ pub fn Sessions.begin_connection(
 ) {
   claim @keeps_sleeps(old self) and @has_noted_sleep(id)
   claim @is_steady(old self) and @moves_nobody(old self)
+  claim @finds_only(old self, id) and not @is_lost(id)
 
   @update(id, session => {
     session.keep_alive = keep_alive
@@ -379,7 +402,7 @@ pub fn Sessions.note_heard(edit self, id: SessionId, now: MonotonicTime) {
 pub fn Sessions.locate(edit self, id: SessionId, peer: net.Peer) -> Bool {
   claim @is_steady_except(old self, id)
   claim @peer_of(id) == peer and @moves_only(old self, id, peer)
-  claim @keeps_sleeps(old self)
+  claim @keeps_sleeps(old self) and @keeps_losses(old self)
   claim every each: SessionId {
     @phase_of(each) == (old self).phase_of(each)
       and @client_id_of(each) == (old self).client_id_of(each)
@@ -394,7 +417,7 @@ pub fn Sessions.locate(edit self, id: SessionId, peer: net.Peer) -> Bool {
 
 // Records that whichever device was at this address no longer is.
 pub fn Sessions.vacate(edit self, peer: net.Peer) {
-  claim @is_steady(old self) and @keeps_sleeps(old self)
+  claim @is_steady(old self) and @keeps_sleeps(old self) and @keeps_losses(old self)
   claim @moves_nobody(old self)
   claim if (old self).is_valid() {
     every id: SessionId { @peer_of(id) != peer }

@@ -5,6 +5,7 @@ import ./former { FormerDevices }
 import ./messages { Message }
 import ./numbering { Numbering }
 import ./outboxes { Outboxes }
+import ./packets { TopicNumber }
 import ./retained { Retained }
 import ./sessions { Departure, SessionId, Sessions }
 import ./subscriptions { Subscriptions }
@@ -36,6 +37,32 @@ pub spec fn State.is_valid(self) -> Bool { @numbering.is_valid() and @sessions.i
 
 pub proof fn new_state_is_valid() { claim State {}.is_valid() }
 
+// The session has the same messages, subscriptions, numbers, will and address as it had.
+pub spec fn State.keeps_session(self, before: State, id: SessionId) -> Bool {
+  @sessions.find(id) == before.sessions.find(id)
+    and @sessions.peer_of(id) == before.sessions.peer_of(id)
+    and @wills.row(id) == before.wills.row(id)
+    and @outboxes.flight(id) == before.outboxes.flight(id)
+    and (every at: Int { @outboxes.held_at(id, at) == before.outboxes.held_at(id, at) })
+    and (every filter: Text {
+      @subscriptions.qos_of(id, filter) == before.subscriptions.qos_of(id, filter)
+    })
+    and every number: TopicNumber {
+      @numbering.topic_at(id, number) == before.numbering.topic_at(id, number)
+        and @numbering.knows(id, number) == before.numbering.knows(id, number)
+    }
+}
+
+// Nothing is left of the session.
+pub spec fn State.has_freed(self, id: SessionId) -> Bool {
+  @sessions.find(id) is none
+    and @wills.row(id) is none
+    and @outboxes.flight(id) is none
+    and (every at: Int { @outboxes.held_at(id, at) is none })
+    and (every filter: Text { @subscriptions.qos_of(id, filter) is none })
+    and every number: TopicNumber { @numbering.topic_at(id, number) is none }
+}
+
 pub const database = saved_state.Database<State>.new()
 
 pub fn State.end_session(edit self, id: SessionId) {
@@ -48,6 +75,13 @@ pub fn State.end_session(edit self, id: SessionId) {
 
 // Ends the session, but keeps what the roll call and the device's next session need.
 pub fn State.end_and_remember(edit self, id: SessionId, departure: Departure) {
+  claim @has_freed(id)
+  claim every other: SessionId { other == id or @keeps_session(old self, other) }
+  claim (old @sessions).client_id_of(id) is some(name)
+    and @former.reason_of(name) == departure.reason
+    and @former.adds_only(old @former, name)
+  claim @sessions.moves_nobody(old @sessions) and @numbering.learns_nothing(old @numbering)
+
   @former.remember(@sessions.get(id).client_id, departure, @numbering.last_number(id))
   @end_session(id)
 }
