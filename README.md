@@ -34,6 +34,51 @@ In another bash shell, connect, subscribe to `bin/#`, and publish `14%` under th
 
 NOTES.md has the timings, the quotas, and what was decided where the protocol is silent.
 
+## The roll call, and retiring a device
+`--admin HOST:PORT` opens a TCP port for commands. Without it, the same records are still kept.
+
+**Anyone who reaches this port can retire devices.** It has no sign-in, so keep it on 127.0.0.1 or
+behind a firewall. Even a web page can send it commands, from a browser on a machine that reaches it.
+
+    tmp/main --listen 127.0.0.1:1883 --data data --admin 127.0.0.1:1884
+
+In another bash shell, connect a device named `probe`, look at it, and retire it:
+
+    exec 3<> /dev/udp/127.0.0.1/1883 4<> /dev/tcp/127.0.0.1/1884
+    printf '\x0b\x04\x04\x01\x00\x3cprobe' >&3
+    dd bs=1500 count=1 status=none <&3 > /dev/null
+    admin() {
+      echo "$1" >&4
+      while read -r line <&4 && echo "$line" && [[ $line != ok && $line != error* ]]; do :; done
+    }
+    admin 'show probe'      # device probe active silent=0 since=- waiting=0 dropped=0, and ok
+    admin 'retire probe'    # ok
+    admin 'list retired'    # device probe retired silent=- since=(the time) waiting=0 dropped=0, and ok
+
+| Command | What it does |
+|-|-|
+| `list` | Gives a line for each device that isn't retired, in the byte order of client ids |
+| `list STATE` | Gives just those in that state |
+| `show ID` | Gives the device's line, any `will TOPIC`, and each `sub QOS FILTER` and `number N TOPIC` |
+| `retire ID` | Ends its session without publishing its will, and frees all that it held |
+
+A command ends in LF or CRLF. Its answer shows one moment and ends with `ok`, or is just
+`error unknown device`, `error bad command` or `error not saved`. A line over 1,024 bytes also closes
+the connection. In ids, topics and filters, a space, `%` or an ASCII control character is written as
+`%` and two capital hex digits, as in `show bin%207%25`.
+
+    device ID STATE silent=S since=T waiting=W dropped=D
+
+- STATE is `joining` (sending its will), `active`, `asleep` (also while collecting), `left` (a
+  persistent session that said goodbye), `lost` (it overstayed) or `retired`. A clean session that
+  says goodbye is forgotten.
+- S is the whole seconds since its last packet, or `-` if it has gone, or is unheard since the broker
+  started. All the rest outlasts a crash.
+- T is when it became left, lost or retired, in UTC, or else `-`.
+- W counts its undelivered messages, and D those that quotas have cost this session.
+
+Data from before the roll call opens as it is, but going back to that build takes a backup.
+
 ## Limits
 **False alarms.** When the socket may have overflowed, the broker logs that and gives every device one
 extension, which is as long again as its silence and at least 30 s. A CONNECT doesn't cut a sleep
@@ -59,8 +104,14 @@ QoS 0 message is lost.
 **Messages.** A sleeping device is held its newest 16. The broker never gives up on the message of a
 device that's congested or keeps refusing it, so that device's later messages wait.
 
-**Sessions don't expire,** so a retired device can keep one of the 20,000 places until a clean session
-with its id ends.
+**Sessions don't expire,** so a scrapped device can keep one of the 20,000 places until it's retired.
+Beside those, the broker remembers the latest 20,000 devices that were retired, or lost with a clean
+session. An earlier one is forgotten, and its numbers then start at 1 again.
+
+**The admin port.** Retiring a device that has filled all of its quotas holds the broker up for about
+half a second. Long answers that aren't being read share a 16th of the memory limit, and beyond that
+their connections are ended. New connections are refused once they'd take over three quarters of the
+process's file descriptors.
 
 ## What's proved
 The proofs assume that the store's tables work as documented. They're about what the broker saves and
@@ -96,7 +147,8 @@ decides to send. That the network then carries it, and that a restart finds it, 
   it by one extension at most. If a stall or a failed save starts it again, it isn't overdue within
   10 s of the last overflow.
 - After any number of CONNECTs, a device that was asleep has a session that allows at least its sleep.
-  That the device's next packet ends this, and no other's, is only tested.
+  A waking doesn't end this. That any other packet from the device does, and no other device's, is
+  only tested.
 - A will is only published for an overdue timer. When a connected device's overdue timer is handled,
   its will is published once, and no more can be until it has connected again.
 - The proofs stop at the clock and the socket. That the timers are looked at often enough, that every
@@ -117,6 +169,20 @@ decides to send. That the network then carries it, and that a restart finds it, 
   telling QoS 2 repeats are only tested.
 - Adding a number or a subscription never goes over the totals.
 
+**The roll call and retiring**
+- Handling a connected device's overdue timer marks it as lost, and nothing else marks any device so.
+  Once it's lost and has no address, no packet or timer takes the mark away but that device's CONNECT,
+  unless it's forgotten because 20,000 others are remembered. A session that has just been connected
+  has no mark, and starting a session clears a remembered device's. The state that's worked out for a
+  device's line is `lost` just if it has the mark.
+- Retiring a device frees its session, messages, subscriptions, numbers and will, and marks it as
+  retired. Every other session keeps just those that it had, and the retained messages stay as they
+  were, so no will is published.
+- Of the admin port's commands, only `retire` makes a change to what's saved.
+- That admin connections don't hold up the devices is only tested. So are the other states, the counts
+  and times, which devices get a line and its text, which device is forgotten first, and that a
+  device's numbers carry on.
+
 **Packets**
 - Reading a datagram can't panic, and nor can writing any packet that the broker sends.
 - A packet that's written reads back the same, if its name or payload is at most 65,000 bytes. That
@@ -128,10 +194,12 @@ a full disk.
 - src/broker.tests generates runs with two subscribers that keep their own tables of numbers. They
   lose packets and replies, restart, sleep, move, take each other's addresses, and refuse short names
   or predefined numbers. Other runs have a QoS 2 publisher that repeats itself and restarts.
-- src/main.tests generates runs of the real broker with wills, naps, overflows, crashes and a clock,
-  and others with a listener whose link goes down. It also plants a bug, to show that a packet that
-  panics is undone and spares those that arrive with it.
-- test/farm.py runs the built broker with 20,000 devices.
+- src/main.tests generates runs of the real broker with wills, naps, overflows, crashes, retirements
+  and a clock, and others with a listener whose link goes down. It also plants a bug, to show that a
+  packet that panics is undone and spares those that arrive with it.
+- src/roll_call.tests generates devices' histories, and compares their states with a plain model.
+- test/farm.py runs the built broker with 20,000 devices. test/admin.py adds admin connections that
+  stall or flood, and test/largest_answers.py has the largest `list`, `show` and `retire`.
 - test/overflow.py overflows its real socket, with 4,000 wakings and with junk of many sizes.
   slow/wakings.py, which the gate doesn't run, has longer runs of up to 15,000 devices. Both use the
   loopback address. The broker allows for a network card that takes up to 4.5 KB for a small datagram,
@@ -145,8 +213,10 @@ a full disk.
   **retries** are its timers, and **backlog** tells it when the socket may have overflowed.
 - **broker** passes each event to **connections**, **wills**, **requests** or **delivery**, which
   have the protocol's rules, and return what to send as **effects**.
-- **state** is what's saved: **sessions**, **numbering**, **subscriptions**, **outboxes** and
-  **retained**.
-- **packets**, **topics**, **messages** and **predefined** are the formats.
+- **admin** serves the admin port beside that loop. **roll_call** writes its answers from a snapshot,
+  and it retires a device by a change of its own.
+- **state** is what's saved: **sessions**, **numbering**, **subscriptions**, **outboxes**,
+  **retained**, and **former** for the lost and retired devices that have no session.
+- **packets**, **topics**, **messages**, **predefined**, **commands** and **names** are the formats.
 - src/proofs/ has the proof that the subscriptions' index misses no filter. The other claims are
   beside their code, and those about every event are on `broker.handle`.
