@@ -1,10 +1,12 @@
 # Notes
 
 ## Open questions about the spec
-- **Should the admin port hang up on a web browser?** Only a line that's too long closes a
-  connection, so an HTTP request just gets `error bad command` for each of its lines. A web page that's
-  open on a machine that reaches the port could therefore post `retire` commands to it. The
-  alternative is to close a connection that begins as HTTP does.
+- **Should a sleeping device's QoS 1 and 2 messages be replaced too?** The ticket on holding only the
+  latest reading makes no exception for them. But it doesn't name rule 5, which lets only a refusal or
+  a quota cost such a message, and it says that replacing is no quota. So rule 5 stands, and only
+  messages that are held at QoS 0 are replaced. A device that takes frequent readings at QoS 1 or 2
+  still wakes to stale ones, which can push out an order. The alternative is to add "or it's replaced
+  while they sleep" to rule 5, and then an acknowledged order could be lost to the next on its topic.
 
 ## Rules that must always hold
 1. A device is never sent a topic number that it hasn't been given or agreed on beforehand. (A reply
@@ -25,6 +27,9 @@
     or is retired, and at no other time.
 11. Retiring a device never announces it, and costs no other device a message, a subscription or a
     number.
+12. A message is only ever replaced by a newer one on its own topic, and only for a device that's
+    asleep.
+13. Nothing that follows an HTTP request's first line on an admin connection is carried out.
 
 ## Other rules
 ### Sessions
@@ -74,9 +79,15 @@
   that were heard among them get the extension too. It's logged at most once a minute.
 - A device can still be announced if the network loses its waking, or if its extension also passes
   with nothing heard.
-- "A few messages" is the newest 16 for each sleeping device, at any QoS.
-- A waking device gets the messages that were held when it woke. Later ones wait for its next waking,
-  but count towards its 16, so they can push out those that it hasn't collected yet.
+- "A few messages" is the newest 16 for each sleeping device, at any QoS, once replacing is done.
+- A message for a sleeping device, at any QoS, replaces all that are held for it at QoS 0 under the same
+  whole topic name, even from before it slept, and goes to the back. A message is held at the lower of
+  its own QoS and the subscription's. That goes for wills too. One that's under way isn't replaced.
+- A retained message that a sleeping device gets by subscribing may be older than what's held. So, by
+  rule 12, it only replaces earlier retained messages and those with the same payload.
+- A waking device gets the messages that were held when it woke, which aren't replaced while it
+  collects. Later ones replace only each other, and wait for its next waking. But they count towards
+  its 16, so they can push out those that it hasn't collected yet.
 - A sleeping device may publish or subscribe, and still counts as asleep.
 - A PINGREQ with a client id moves that session to the sender's address. A device that was lost, or
   isn't known, is sent DISCONNECT.
@@ -102,13 +113,16 @@
 ### The roll call and retiring
 - A command's words have one space between them. An id has one spelling, which is the one that `list`
   gives, and any other is a bad command. The 1,024 bytes don't include the line's ending.
+- A line of three words whose last begins with `HTTP/` is a bad command that closes the connection,
+  wherever it comes. Any ASCII whitespace may part those words, and they needn't be UTF-8.
 - A connection may stay idle, or leave an answer unread, for as long as it likes. But unread answers
   of over 16 KB share a 16th of the broker's memory limit. If another needs the room, connections that
   hold earlier ones are ended, since rule 9 comes first.
 - Ids and filters are sorted by their own bytes, before they're escaped.
 - `silent` counts from the last packet that the broker handled, so not from one that it couldn't save.
 - `dropped` counts the messages that were pushed out of the session's outbox, and those that there
-  was no number for. It lasts as long as the session, so a clean CONNECT starts it again.
+  was no number for. It lasts as long as the session, so a clean CONNECT starts it again. Neither it
+  nor the log counts a message that was replaced.
 - A device whose will is refused while it's joining counts as having said goodbye.
 - An offline session from before the roll call shows as `left since=-`, even if it was lost.
 - Retiring ends a session in any state, publishes no will and sends the device nothing. What it has
