@@ -38,7 +38,7 @@ NOTES.md has the timings, the quotas, and what was decided where the protocol is
 `--admin HOST:PORT` opens a TCP port for commands. Without it, the same records are still kept.
 
 **Anyone who reaches this port can retire devices.** It has no sign-in, so keep it on 127.0.0.1 or
-behind a firewall. Even a web page can send it commands, from a browser on a machine that reaches it.
+behind a firewall. It hangs up on an HTTP request, so that a web page can't post commands to it.
 
     tmp/main --listen 127.0.0.1:1883 --data data --admin 127.0.0.1:1884
 
@@ -64,8 +64,9 @@ In another bash shell, connect a device named `probe`, look at it, and retire it
 
 A command ends in LF or CRLF. Its answer shows one moment and ends with `ok`, or is just
 `error unknown device`, `error bad command` or `error not saved`. A line over 1,024 bytes also closes
-the connection. In ids, topics and filters, a space, `%` or an ASCII control character is written as
-`%` and two capital hex digits, as in `show bin%207%25`.
+the connection, and so does one of three words whose last begins with `HTTP/`. In ids, topics and
+filters, a space, `%` or an ASCII control character is written as `%` and two capital hex digits, as in
+`show bin%207%25`.
 
     device ID STATE silent=S since=T waiting=W dropped=D
 

@@ -22,7 +22,7 @@ const max_short_answer = 16 << 10
 const assumed_memory = 1 << 30  // if the runtime doesn't know how much there is
 const needs_room = tasks.Notify.new()
 
-// Neither silence nor a line that looks like HTTP closes a connection.
+// Silence doesn't close a connection. HTTP is left to `talk`, which answers before it hangs up.
 const options = listener.Options {
   idle_timeout: forever,
   write_timeout: forever,
@@ -50,6 +50,8 @@ fn talk(edit connection: Connection) fails EndReason {
       return connection.send(bad_command)
     }
 
+    // A web page can have a browser post commands, in the lines that follow this one.
+    if commands.is_http_request(line) { return connection.send(bad_command) }
     send(edit connection, answer(line))
   }
 }

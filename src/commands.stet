@@ -15,6 +15,11 @@ pub fn parse(line: [u8]) -> Command? {
   }
 }
 
+// Whether an HTTP request could begin with this line, which needn't be text.
+pub fn is_http_request(line: [u8]) -> Bool {
+  line.words().list()[..] is [_, _, version] and version.starts_with("HTTP/")
+}
+
 fn parse_id(word: Str) -> Text? {
   if word.is_empty() { none } else { names.unescape(word) }
 }

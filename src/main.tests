@@ -715,9 +715,9 @@ test "odd ids are escaped, and a failure leaves the connection open" {
   })
 }
 
-test "only a line of over 1,024 bytes closes a connection" {
+test "a line of over 1,024 bytes closes a connection, but silence and a bad command don't" {
   with_admin([], () => {
-    expect ask("GET / HTTP/1.1\r") == "error bad command\n"
+    expect ask("GET /\r") == "error bad command\n"
     wait(1h)
     expect write_bytes("admin", "list ", 1s).bytes().is_empty()
     wait(1h)
@@ -728,6 +728,28 @@ test "only a line of over 1,024 bytes closes a connection" {
     expect write_bytes("admin", longest + ending, 1s).bytes() == "error unknown device\n"
     reply = write_bytes("admin", "{longest}x{ending}list\n", 1s)
     expect reply.bytes() == "error bad command\n" and reply.is_closed()
+  })
+}
+
+test "an HTTP request gets one error and is closed, and nothing in it is carried out" {
+  with_admin(["valve"], () => {
+    join("valve", keep_alive: 60, is_clean: false)
+    expect send("valve", :disconnect(3_600)) == :disconnect(none)
+    connect_to("browser", 9000)
+    if each(false, true) { expect ask("list lost", "browser") == "ok\n" }
+
+    // It comes all at once, or its first line is split. That line may also be too long to read.
+    path = each("/", "/".repeat(1_024))
+    request = "POST {path} HTTP/1.1\r\nHost: farm\r\n\r\nretire valve\r\n"
+    split = each(0, 9)
+    expect write_bytes("browser", request[..split], 1s).bytes().is_empty()
+    reply = write_bytes("browser", request[split..], 1s)
+    expect reply.bytes() == "error bad command\n" and reply.is_closed()
+
+    expect roll("list asleep") == ["valve asleep"]
+    expect ask("show HTTP/1.1") == "error unknown device\n"
+    expect ask("show a b") == "error bad command\n"
+    expect ask("list retired") == "ok\n"
   })
 }
 

@@ -37,6 +37,14 @@ def retiring_a_device_makes_room_for_another():
     exchange([extra], Device.connect, CONNACK, b"\0")
 
 
+def a_browser_is_answered_once_and_hung_up_on():
+    browser = Admin()
+    browser.socket.sendall(b"POST / HTTP/1.1\r\nHost: farm\r\n\r\n" + b"retire desk\r\n" * 10_000)
+    assert browser.lines.read() == b"error bad command\n"
+    browser.close()
+    show_desk()
+
+
 def within_a_second(action):
     began = time.monotonic()
     action()
@@ -115,6 +123,7 @@ broker.start(*Admin.OPTION)
 try:
     step(a_full_farm_is_listed)
     step(retiring_a_device_makes_room_for_another)
+    step(a_browser_is_answered_once_and_hung_up_on)
     step(connections_that_stall_or_flood_hold_nobody_up)
     step(nor_do_more_unread_lists_than_there_is_memory_for)
 finally:
