@@ -34,6 +34,20 @@ In another bash shell, connect, subscribe to `bin/#`, and publish `14%` under th
 
 NOTES.md has the timings, the quotas, and what was decided where the protocol is silent.
 
+## What a sleeping device is held
+It's held the latest message on each topic at QoS 0, and every one at QoS 1 or 2, up to 16 in all.
+- A new message replaces those held at QoS 0 under the same whole topic name, whoever published them,
+  and goes to the back of the queue. If there are then more than 16, the oldest are dropped. Only those
+  count in `dropped` and in the log.
+- **Messages held at QoS 1 or 2 are never replaced,** since the broker has acknowledged them. To get
+  only the latest reading, subscribe at QoS 0, whatever QoS it's published at.
+- A message that's under way is left to finish. While a device collects, those that it woke for aren't
+  replaced either. Later ones replace only each other, and wait for its next waking.
+- A retained message that it gets by subscribing in its sleep may be older than what's held. So that
+  only replaces earlier retained messages, and those with the same payload.
+
+Nothing is replaced for a device that's joining, active, left or lost.
+
 ## The roll call, and retiring a device
 `--admin HOST:PORT` opens a TCP port for commands. Without it, the same records are still kept.
 
@@ -102,8 +116,9 @@ as given once its REGACK or SUBACK is sent. If that's lost, or a late REGACK pas
 device can be sent a number that it never received. It can refuse that and be introduced to it, but a
 QoS 0 message is lost.
 
-**Messages.** A sleeping device is held its newest 16. The broker never gives up on the message of a
-device that's congested or keeps refusing it, so that device's later messages wait.
+**Messages.** A sleeping device is held 16 at most, so readings on many topics, or at QoS 1 or 2, can
+still push out an order. The broker never gives up on the message of a device that's congested or
+keeps refusing it, so that device's later messages wait.
 
 **Sessions don't expire,** so a scrapped device can keep one of the 20,000 places until it's retired.
 Beside those, the broker remembers the latest 20,000 devices that were retired, or lost with a clean

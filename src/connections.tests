@@ -116,8 +116,10 @@ test "a sleeping device's messages are held until it wakes, and then it's sent b
 
 test "only the newest 16 messages are held" {
   var farm = farm_with_sleeper()
-  for i in 0..20 { farm.publish("desk", "valve/1", "{i}") }
-  expect farm.wake("valve") == List.filled_by(16, i => reading(1, "{i + 4}")) + [:ping_response]
+  numbers = List.filled_by(20, i => farm.register("valve", "all/{i}"))
+  for i in 0..20 { farm.publish("desk", "all/{i}", "{i}") }
+  expect farm.wake("valve")
+    == List.filled_by(16, i => reading(numbers[i + 4], "{i + 4}")) + [:ping_response]
 }
 
 test "a message that arrives while a device is awake waits for its next waking" {

@@ -75,6 +75,12 @@ fn enqueue(edit state: State, edit effects: Effects, session: SessionId, take me
 
   phase = state.sessions.get(session).phase
   if phase is :offline and message.qos is :at_most_once { return }
+  match phase {
+    :asleep(_) => state.outboxes.remove_replaced(session, message, last_kept: 0)
+    :awake(_, last_held) => state.outboxes.remove_replaced(session, message, last_kept: last_held)
+    :offline | :awaiting_will_topic | :awaiting_will_message(_) | :active => {}
+  }
+
   room = if phase.sleep() is none { outboxes.max_backlog } else { outboxes.few_messages }
   effects.queued += 1
   effects.dropped += state.outboxes.push(session, message, room)

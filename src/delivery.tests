@@ -1,4 +1,5 @@
 import ./farm { Farm, connect_packet, farm_with, reading }
+import ./packets { Packet, Publish, Qos }
 
 test "each subscriber gets a reading under its own number for the topic" {
   var farm = farm_with(["probe", "desk", "pump"])
@@ -197,6 +198,68 @@ test "a persistent session collects QoS 1 and 2 messages while it's offline" {
     == [reading(1, "b", :at_least_once, id: 2)]
 }
 
+// ## Replacing what's held for a sleeping device
+
+// The valve is asleep. It and the probe both know "wind" as 1.
+fn farm_with_valve(qos: Qos = :at_most_once) -> Farm {
+  var farm = farm_with(["probe", "valve"], is_clean: false)
+  expect farm.subscribe("valve", "wind", qos) == 1 and farm.register("probe", "wind") == 1
+  farm.sleep("valve")
+  farm
+}
+
+test "an acknowledged reading isn't replaced for a subscriber at QoS 1 or 2" {
+  qos = each(Qos.at_least_once, :exactly_once)
+  var farm = farm_with_valve(qos)
+  farm.publish("probe", "wind", "1", qos)
+  farm.publish("probe", "wind", "2", each(Qos.all))
+  expect farm.wake("valve") == [reading(1, "1", qos, id: 1)]
+}
+
+test "a reading that's held at QoS 0 is replaced, whichever side chose that" {
+  (published, wanted) = each((Qos.at_most_once, Qos.at_least_once), (:exactly_once, :at_most_once))
+  var farm = farm_with_valve(wanted)
+  farm.publish("probe", "wind", "1", published)
+  farm.publish("probe", "wind", "2", :at_least_once)
+  expect farm.wake("valve")[0] == reading(1, "2", wanted, id: u16(wanted.level))
+}
+
+test "a short name is the same topic as a number for that name" {
+  var farm = farm_with_valve()
+  number = farm.subscribe("valve", "t1")
+  farm.publish("probe", "t1", "1")
+  _ = farm.send("stranger", :publish_unconnected(:short_name(['t', '1']), "2", false))
+  expect farm.wake("valve") == [reading(number, "2"), :ping_response]
+}
+
+test "all that waited from before a sleep are replaced, but not the one that's under way" {
+  var farm = farm_with(["probe", "valve"])
+  _ = farm.subscribe("valve", "#")
+  for i in 0..40 { farm.publish("probe", "wind", "{i}") }
+  expect farm.inbox("valve") == [:register(1, 1, "wind")]
+  farm.sleep("valve")
+  farm.publish("probe", "wind", "now")
+
+  expect farm.wake("valve") == [:register(1, 1, "wind")] and dropped(farm, "valve") == 0
+  expect farm.send("valve", :register_ack(1, 1, :accepted))
+    == [reading(1, "0"), reading(1, "now"), :ping_response]
+}
+
+fn retained(payload: Str) -> Packet {
+  :publish(Publish { label: :number(1), payload: payload.bytes, retain: true })
+}
+
+test "a retained message replaces its own copies, but not a newer reading" {
+  var farm = farm_with_valve()
+  _ = farm.send("probe", retained("old"))
+  _ = farm.subscribe("valve", "wind")
+  expect farm.wake("valve") == [retained("old"), :ping_response]
+
+  farm.publish("probe", "wind", "new")
+  for _ in 0..2 { _ = farm.subscribe("valve", "wind") }
+  expect farm.wake("valve") == [reading(1, "new"), retained("old"), :ping_response]
+}
+
 // ## Counting what's dropped
 
 fn dropped(farm: Farm, device: Str) -> Int? {
@@ -205,10 +268,10 @@ fn dropped(farm: Farm, device: Str) -> Int? {
 
 test "a session's count of dropped messages is its own, and lasts as long as it does" {
   var farm = farm_with(["probe", "valve", "desk"], is_clean: false)
-  for device in ["valve", "desk"] { _ = farm.subscribe(device, "soil/1") }
+  for device in ["valve", "desk"] { _ = farm.subscribe(device, "soil/+") }
   farm.sleep("valve")
   _ = farm.send("desk", :disconnect(none))  // No quota makes it miss these, which are at QoS 0.
-  for i in 0..20 { farm.publish("probe", "soil/1", "{i}") }
+  for i in 0..20 { farm.publish("probe", "soil/{i}", "{i}") }
   expect ["probe", "valve", "desk"].map(device => dropped(farm, device)) == [0, 4, 0]
 
   is_clean = each(false, true)

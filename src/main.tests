@@ -7,7 +7,7 @@ import server/scenarios {
   udp_connect_to, wait, write_bytes, write_bytes_until,
 }
 import ./farm { connect_packet, reading, will_topic }
-import ./packets { Connect, Label, Packet, Publish, Qos, Target }
+import ./packets { Connect, Label, Packet, Publish, Qos, Target, TopicNumber }
 import ./sessions { SessionId }
 
 with scenarios
@@ -17,7 +17,7 @@ fn with_broker(devices: [Str], options: [Str] = [], scene: fn()) {
   scenarios.run(
     main,
     settings: ["--listen", "127.0.0.1:8090", "--predefined", "topics"] + options,
-    files: [("topics", "900 bin/1")],
+    files: [("topics", "900 weather/wind")],
     () => {
       for device in devices { udp_connect_to(device, 8090) }
       scene()
@@ -156,7 +156,7 @@ test "a device keeps its session and its numbers through a power failure" {
 test "the predefined topics come from their file" {
   with_broker(["bin", "desk"], () => {
     connect("desk")
-    subscribe("desk", "bin/1")
+    subscribe("desk", "weather/wind")
     expect send("bin", :publish_unconnected(:predefined(900), "full", false)) is none
     expect receive("desk") == reading(1, "full")
   })
@@ -650,14 +650,13 @@ test "a device's counts of waiting and dropped messages outlast a crash" {
     for device in ["valve", "mast"] { connect(device) }
     subscribe("valve", "weather/#")
     expect send("valve", :disconnect(3_600)) == :disconnect(none)
-    for i in 0..20 { publish("mast", "weather/wind", "{i}") }
+    for i in 0..20 { report("mast", "weather/{i}", "{i}") }
     kill()
     start([])
     expect ask("list asleep") == "device valve asleep silent=- since=- waiting=16 dropped=4\nok\n"
 
-    expect send("valve", :ping("valve")) == :register(1, 1, "weather/wind")
-    _ = send("valve", :register_ack(1, 1, :accepted))
-    _ = receive_all("valve")
+    var known = Map<TopicNumber, Text>()
+    expect wake_valve(edit known) == List.filled_by(16, i => "weather/{i + 4} {i + 4}")
     expect ask("list asleep") == "device valve asleep silent=0 since=- waiting=0 dropped=4\nok\n"
   })
 }
@@ -759,6 +758,133 @@ test "a shutdown doesn't wait for an idle admin connection" {
     since = checkpoint()
     send_sigterm()
     expect since.exit_codes() == [0] and checkpoint().at - since.at < 1000
+  })
+}
+
+// ## The latest reading on each topic
+
+// The valve is asleep, and knows only "valve/set", as 1.
+fn with_sleeping_valve(scene: fn()) {
+  with_admin(["valve", "mast", "stranger"], () => {
+    join("mast", keep_alive: 0)
+    join("valve", keep_alive: 60, is_clean: false)
+    subscribe("valve", "valve/set", :at_least_once)
+    subscribe("valve", "weather/#")
+    expect send("valve", :disconnect(3_600)) == :disconnect(none)
+    scene()
+  })
+}
+
+// Publishes at QoS 0, on any topic.
+fn report(device: Str, topic: Str, payload: Str) {
+  reply = send(device, :register(0, 1, topic.bytes))
+  some(:register_ack(number, 1, :accepted)) = reply else panic("{topic} was refused")
+  expect send(device, reading(number, payload)) is none
+}
+
+// The valve sends this, and accepts all that it gets up to a PINGRESP. Returns each message's topic
+// and payload.
+fn collect(edit known: Map<TopicNumber, Text>, first: Packet) -> List<Text> {
+  var collected = List<Text>(), reply = send("valve", first)
+  while reply != :ping_response {
+    reply = match reply else panic("the valve wasn't sent back to sleep") {
+      :register(number, id, name) => {
+        known[number] = name.utf8_lossy()
+        send("valve", :register_ack(number, id, :accepted))
+      }
+      :publish(Publish { label: :number(number), payload, qos, id, .. }) => {
+        collected.push("{known[number]} {payload.utf8_lossy()}")
+        if qos is :at_most_once {
+          receive("valve")
+        } else {
+          send("valve", :publish_ack(number, id, :accepted))
+        }
+      }
+      other => panic("the valve got {other}")
+    }
+  }
+
+  collected
+}
+
+fn wake_valve(edit known: Map<TopicNumber, Text>) -> List<Text> {
+  collect(edit known, :ping("valve"))
+}
+
+fn first_waking() -> List<Text> {
+  var known = Map.of_pairs<TopicNumber, Text>([(1, "valve/set")])
+  wake_valve(edit known)
+}
+
+fn expect_valve_counts(counts: Str) { expect ask("list asleep").ends_with(" {counts}\nok\n") }
+
+test "a valve that sleeps through 60 readings wakes to its order and the last of them" {
+  with_sleeping_valve(() => {
+    since = checkpoint()
+    publish("mast", "valve/set", "close")
+    for i in 1..=60 { report("mast", "weather/wind", "{i}") }
+    expect_valve_counts("waiting=2 dropped=0")
+    expect first_waking() == ["valve/set close", "weather/wind 60"]
+    expect not since.was_logged("there was no room for")
+  })
+}
+
+test "a reading replaces just the one with its whole name, even after a crash, and goes last" {
+  with_sleeping_valve(() => {
+    report("mast", "weather/wind", "w1")
+    report("mast", "weather/rain", "r1")
+    report("mast", "weather/wind/gust", "g1")
+    kill()
+    start([])
+    report("mast", "weather/wind", "w2")
+    expect_valve_counts("waiting=3 dropped=0")
+    expect first_waking() == ["weather/rain r1", "weather/wind/gust g1", "weather/wind w2"]
+  })
+}
+
+test "replacing comes before the limit of 16" {
+  with_sleeping_valve(() => {
+    for i in 1..=16 { report("mast", "weather/{i}", "old") }
+    report("mast", "weather/1", "new")
+    expect_valve_counts("waiting=16 dropped=0")
+    report("mast", "weather/17", "last")
+    expect_valve_counts("waiting=16 dropped=1")
+    expect first_waking()
+      == List.filled_by(14, i => "weather/{i + 3} old") + ["weather/1 new", "weather/17 last"]
+  })
+}
+
+test "a topic is the same whoever publishes on it, and under whatever number" {
+  with_sleeping_valve(() => {
+    report("mast", "weather/wind", "5")
+    expect send("stranger", :publish_unconnected(:predefined(900), "6", false)) is none
+    expect first_waking() == ["weather/wind 6"]
+  })
+}
+
+test "what a device woke for isn't replaced, and later readings replace only each other" {
+  with_sleeping_valve(() => {
+    publish("mast", "valve/set", "close")
+    report("mast", "weather/wind", "1")
+    expect send("valve", :ping("valve")) == reading(1, "close", :at_least_once, id: 1)
+    for payload in ["2", "3"] { report("mast", "weather/wind", payload) }
+
+    var known = Map<TopicNumber, Text>()
+    expect collect(edit known, :publish_ack(1, 1, :accepted)) == ["weather/wind 1"]
+    expect wake_valve(edit known) == ["weather/wind 3"]
+    expect_valve_counts("waiting=0 dropped=0")
+  })
+}
+
+test "an active device's readings aren't replaced while they wait" {
+  with_sleeping_valve(() => {
+    subscribe("desk", "weather/#")
+    for i in 1..=60 { report("mast", "weather/wind", "{i}") }
+    expect receive_all("desk") == [:register(1, 1, "weather/wind"); 2]  // It's repeated at 10 s.
+
+    expect send("desk", :register_ack(1, 1, :accepted)) == reading(1, "1")
+    expect receive_all("desk") == List.filled_by(59, i => reading(1, "{i + 2}"))
+    expect first_waking() == ["weather/wind 60"]
   })
 }
 

@@ -115,6 +115,19 @@ pub fn Outboxes.push(edit self, session: SessionId, take message: Message, room:
   excess
 }
 
+// Removes the waiting messages that `newer` replaces, of those after the position `last_kept`. No
+// quota cost them, so they don't count as dropped.
+pub fn Outboxes.remove_replaced(edit self, session: SessionId, newer: Message, last_kept: Int) {
+  var replaced = List<(SessionId, Int)>()
+  for row in @waiting.all().under(session) {
+    if row.key().1 > last_kept and row.read(held => newer.replaces(held)) {
+      replaced.push(row.key())
+    }
+  }
+
+  for key in replaced { @waiting.remove(key) }
+}
+
 pub fn Outboxes.note_dropped(edit self, session: SessionId, count: Size) {
   @drops.put(session, Drops { count: @dropped(session) + count })
 }
