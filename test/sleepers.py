@@ -1,0 +1,96 @@
+#!/usr/bin/env python3
+"""Replaces held readings in the built broker, for a full farm and in the longest outbox."""
+import struct
+
+from devices import *
+
+MAX_SESSIONS, MAX_BACKLOG, HELD = 20_000, 50_000, 16
+WAVE = 100  # packets that are on their way at once
+
+broker = Broker()
+mast, valve = Device(0), Device(1)
+
+
+def topic(number):
+    return b"all/%0251d" % number
+
+
+def payload(serial):
+    return b"%01024d" % serial
+
+
+def publish(readings):
+    """Takes pairs of a topic's number and a serial. The subscribers take them at QoS 0."""
+    for number, serial in readings:
+        mast.send(PUBLISH, struct.pack(">BHH", QOS_1, number, 2) + payload(serial))
+    for number, _ in readings:
+        mast.expect(PUBACK, struct.pack(">HHB", number, 2, 0))
+
+
+def subscribe(wave):
+    exchange(wave, Device.connect, CONNACK, b"\0")
+    exchange(wave, lambda it: it.subscribe(b"all/#", flags=0), SUBACK, b"\0\0\0\0\1\0")
+
+
+def sleep(wave):
+    exchange(wave, lambda it: it.send(DISCONNECT, b"\x0e\x10"), DISCONNECT)
+
+
+def expect_on_waking(device, readings):
+    device.send(PINGREQ, device.name)
+    for number, serial in readings:
+        assert device.read_message() == (topic(number), payload(serial))
+    device.expect(PINGRESP)
+
+
+def one_reading_replaces_the_longest_backlog():
+    exchange([mast], Device.connect, CONNACK, b"\0")
+    for number in range(1, HELD + 1):
+        mast.send(REGISTER, b"\0\0\0\1" + topic(number))
+        mast.expect(REGACK, struct.pack(">HHB", number, 1, 0))
+
+    # The valve doesn't answer its introduction, so the first reading stays under way.
+    subscribe([valve])
+    publish([(1, 0)])
+    for first in range(1, MAX_BACKLOG + 1, WAVE):
+        publish([(1, serial) for serial in range(first, first + WAVE)])
+    valve.send(DISCONNECT, b"\x0e\x10")
+    while valve.receive()[0] != DISCONNECT:
+        pass
+
+    assert Admin().ask(b"list asleep")[0].endswith(b" waiting=50001 dropped=0")
+    publish([(1, MAX_BACKLOG + 1)])
+    assert Admin().ask(b"list asleep")[0].endswith(b" waiting=2 dropped=0")
+    expect_on_waking(valve, [(1, 0), (1, MAX_BACKLOG + 1)])
+
+
+def a_full_farm_sleeps_with_full_outboxes():
+    for start in range(2, MAX_SESSIONS, WAVE):
+        wave = [Device(index) for index in range(start, min(start + WAVE, MAX_SESSIONS))]
+        subscribe(wave)
+        sleep(wave)
+        for device in wave:
+            device.socket.close()
+    publish([(number, 0) for number in range(1, HELD + 1)])
+
+
+def each_has_its_oldest_reading_replaced():
+    publish([(1, 1)])
+
+
+def none_has_dropped_any():
+    *lines, _ = Admin().ask(b"list asleep")
+    assert len(lines) == MAX_SESSIONS - 1
+    assert all(line.endswith(b" waiting=16 dropped=0") for line in lines)
+    latest = [(number, 0) for number in range(2, HELD + 1)] + [(1, 1)]
+    expect_on_waking(Device(MAX_SESSIONS - 1), latest)
+
+
+broker.start(*Admin.OPTION)
+try:
+    step(one_reading_replaces_the_longest_backlog)
+    step(a_full_farm_sleeps_with_full_outboxes)
+    step(each_has_its_oldest_reading_replaced)
+    step(none_has_dropped_any)
+finally:
+    broker.kill()
