@@ -180,6 +180,11 @@ decides to send. That the network then carries it, and that a restart finds it, 
   reading is published, and under which topic, is only tested.
 - An outbox hands out the message that's under way, and then its oldest. It drops nothing while it
   has room, which is 16 for a sleeping device. Then it drops its oldest, and never another device's.
+- Unless a quota drops something, queueing a message only removes ones that wait at QoS 0 on its own
+  topic, for that device, while it's asleep and isn't collecting them. The new one is then held. It
+  never touches the one that's under way, and nothing counts as dropped unless 16 are left.
+- No other such message is left waiting, unless the new one is a retained message. That only replaces
+  earlier retained ones, and those with the same payload. Which messages a waking is for is only tested.
 - Sending a QoS 1 or 2 message leaves it under way, unless its topic was refused or it's counted as
   dropped. That a waiting message does get sent, that only the right answer ends it, the retries, and
   telling QoS 2 repeats are only tested.
@@ -195,6 +200,8 @@ decides to send. That the network then carries it, and that a restart finds it, 
   retired. Every other session keeps just those that it had, and the retained messages stay as they
   were, so no will is published.
 - Of the admin port's commands, only `retire` makes a change to what's saved.
+- Each line is checked before it's carried out, and once one is taken for an HTTP request, nothing more
+  on that connection is. Telling such a line, and its answer, are only tested.
 - That admin connections don't hold up the devices is only tested. So are the other states, the counts
   and times, which devices get a line and its text, which device is forgotten first, and that a
   device's numbers carry on.
@@ -214,6 +221,8 @@ a full disk.
   and a clock, and others with a listener whose link goes down. It also plants a bug, to show that a
   packet that panics is undone and spares those that arrive with it.
 - src/roll_call.tests generates devices' histories, and compares their states with a plain model.
+- src/sleepers.tests compares what a device is held, sent and dropped with a plain list, as it sleeps,
+  collects, comes and goes. test/sleepers.py replaces the largest readings for a full farm.
 - test/farm.py runs the built broker with 20,000 devices. test/admin.py adds admin connections that
   stall or flood, and test/largest_answers.py has the largest `list`, `show` and `retire`.
 - test/overflow.py overflows its real socket, with 4,000 wakings and with junk of many sizes.

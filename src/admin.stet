@@ -44,6 +44,11 @@ pub fn serve(socket: net.Conn) {
 }
 
 fn talk(edit connection: Connection) fails EndReason {
+  // **No commands from a browser.** Each line is checked, and none is answered after an HTTP one.
+  claim before answer(line) {
+    commands.is_http_request(line) returned false and not commands.is_http_request returned true
+  }
+
   loop {
     connection.mark_idle()
     line = connection.read_line(max_line_size) catch :too_long {

@@ -64,6 +64,15 @@ pub fn send_retained(
   flush(edit state, edit effects, session)
 }
 
+// Whether the device is asleep, and isn't collecting the message at this position. The first is 1.
+spec fn may_replace(state: State, session: SessionId, position: Int) -> Bool {
+  match state.sessions.phase_of(session) {
+    some(:asleep(_)) => position > 0
+    some(:awake(_, last_held)) => position > last_held
+    else => false
+  }
+}
+
 fn enqueue(edit state: State, edit effects: Effects, session: SessionId, take message: Message) {
   // A sleeping device's messages are held at any QoS.
   claim if (old state).sessions.sleep_of(session) is not none {
@@ -71,6 +80,41 @@ fn enqueue(edit state: State, edit effects: Effects, session: SessionId, take me
   } else if (old message).qos is not :at_most_once
       or (old state).sessions.phase_of(session) != :offline {
     Outboxes.push(session: session, message: old message, room: 50_000) called
+  }
+
+  // **Only the latest.** Nothing that it could replace is still held at QoS 0 on its topic.
+  claim every position: Int {
+    if may_replace(old state, session, position)
+        and not (old message).retain
+        and position != state.outboxes.pushed
+        and state.outboxes.held_at(session, position) is some(held) {
+      held.topic != (old message).topic or held.qos is not :at_most_once
+    }
+  }
+
+  // **Nothing else is lost,** unless it's counted as dropped. In particular, no message at QoS 1 or
+  // 2 is, and a retained one doesn't take the place of another reading that was passed on.
+  claim every other: SessionId, position: Int {
+    if (old state).outboxes.held_at(other, position) is some(held)
+        and state.outboxes.held_at(other, position) != held
+        and effects.dropped == old effects.dropped {
+      other == session
+        and may_replace(old state, session, position)
+        and held.topic == (old message).topic
+        and held.qos is :at_most_once
+        and if (old message).retain { held.retain or held.payload == (old message).payload }
+        and state.outboxes.held_at(session, state.outboxes.pushed) == old message
+    }
+  }
+
+  claim every other: SessionId {
+    state.outboxes.flight(other) == (old state).outboxes.flight(other)
+  }
+
+  // Replacing comes first, so a sleeping device only has one dropped if it's left with 16.
+  claim if effects.dropped != old effects.dropped
+      or state.outboxes.dropped(session) != (old state).outboxes.dropped(session) {
+    state.outboxes.held_count(session) >= 16
   }
 
   phase = state.sessions.get(session).phase

@@ -50,6 +50,10 @@ pub spec fn Outboxes.held_count(self, session: SessionId) -> Int {
   @waiting.count_in(:under(session))
 }
 
+spec fn Outboxes.is_stale(self, session: SessionId, position: Int, newer: Message) -> Bool {
+  @held_at(session, position) is some(held) and newer.replaces(held)
+}
+
 // What has gone is older than all that's left.
 spec fn Outboxes.keeps_newest(self, before: Outboxes, session: SessionId) -> Bool {
   every gone: Int, kept: Int {
@@ -118,14 +122,54 @@ pub fn Outboxes.push(edit self, session: SessionId, take message: Message, room:
 // Removes the waiting messages that `newer` replaces, of those after the position `last_kept`. No
 // quota cost them, so they don't count as dropped.
 pub fn Outboxes.remove_replaced(edit self, session: SessionId, newer: Message, last_kept: Int) {
-  var replaced = List<(SessionId, Int)>()
-  for row in @waiting.all().under(session) {
-    if row.key().1 > last_kept and row.read(held => newer.replaces(held)) {
-      replaced.push(row.key())
+  claim every other: SessionId, position: Int {
+    if other == session and position > last_kept and (old self).is_stale(session, position, newer) {
+      @held_at(other, position) is none
+    } else {
+      @held_at(other, position) == (old self).held_at(other, position)
     }
   }
 
-  for key in replaced { @waiting.remove(key) }
+  claim identical(self, Outboxes { ..old self, waiting: @waiting })
+
+  replaced = @replaced_by(newer, session, last_kept)
+  for done, position in replaced {
+    invariant every other: SessionId, at: Int {
+      if other == session and replaced[..done].has(at) {
+        @held_at(other, at) is none
+      } else {
+        @held_at(other, at) == (old self).held_at(other, at)
+      }
+    }
+
+    @waiting.remove((session, position))
+  }
+}
+
+// Returns the positions of those messages.
+fn Outboxes.replaced_by(self, newer: Message, session: SessionId, last_kept: Int) -> List<Int> {
+  claim every position in result { position > last_kept and @is_stale(session, position, newer) }
+  claim every position: Int {
+    if position > last_kept and @is_stale(session, position, newer) { result.has(position) }
+  }
+
+  var found = List<Int>()
+  for row in @waiting.all().under(session) {
+    invariant every position in found {
+      position > last_kept and @is_stale(session, position, newer)
+    }
+
+    invariant every position: Int {
+      if position > last_kept and @is_stale(session, position, newer) {
+        found.has(position) or _rest.rows_left().get((session, position)) is not none
+      }
+    }
+
+    (_, position) = row.key()
+    if position > last_kept and row.read(held => newer.replaces(held)) { found.push(position) }
+  }
+
+  found
 }
 
 pub fn Outboxes.note_dropped(edit self, session: SessionId, count: Size) {
