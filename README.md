@@ -151,44 +151,54 @@ decides to send. That the network then carries it, and that a restart finds it, 
   session, which clears only that session's numbers. The number that a topic is assigned is that
   topic's. The rule is also checked on every change before it's saved, along with the fact that
   numbers only go when their session ends.
+- That doesn't cover a QoS -1 reading, which has no session. Its predefined number means whatever the
+  file said when the broker last started.
 
 **Never lost early, and announced once**
 - Each packet from a device's address marks its timer to be started again, and so does a sleeping
   device's waking from any address, and any change to its sleep. Once a change is saved and its
   replies are sent, the marked timers start again.
 - A timer that's started again allows at least the sleep that was declared, and has no extension. It
-  isn't overdue until that has passed, and with no overflow it's overdue once half as much again has.
+  isn't overdue within the time that it allows. With no overflow, it's overdue after one and a half
+  times that.
 - A possible overflow extends every timer. One that's extended isn't overdue until its silence has
   passed and then as long again, or 30 s if that's more. However many overflows there are, they delay
   it by one extension at most. If a stall or a failed save starts it again, it isn't overdue within
   10 s of the last overflow.
-- After any number of CONNECTs, a device that was asleep has a session that allows at least its sleep.
+- After any number of CONNECTs, a device that was asleep may still stay silent for its whole sleep.
   A waking doesn't end this. That any other packet from the device does, and no other device's, is
-  only tested.
+  only tested. Its messages aren't covered: it counts as active, so they aren't held for its wakings.
 - A will is only published for an overdue timer. When a connected device's overdue timer is handled,
   its will is published once, and no more can be until it has connected again.
-- The proofs stop at the clock and the socket. That the timers are looked at often enough, that every
-  datagram up to that moment has been read, that an overflow is noticed and ordinary traffic isn't
-  taken for one, and that the timers start again after a restart, a stall or a failed save, are only
-  tested. So are gathering a whole batch's marks, the extra minute for a device that's collecting its
-  messages, and which will a device has on record.
+- The proofs stop at the clock and the socket. These are only tested:
+  - that the timers are looked at often enough, and each overdue one is handled
+  - that every datagram up to that moment has been read, and none of a batch's marks is missed
+  - that an overflow is noticed, and ordinary traffic isn't taken for one
+  - how the timers start again after a restart, a stall or a failed save
+  - the extra minute for a device that's collecting its messages, and which will a device has on record
 
 **Delivery**
 - A published message is queued for just the sessions that have a matching filter, by MQTT's rule for
-  `+` and `#`, with the topic and payload that it came with. A reading that's accepted is published,
-  unless it's taken for a QoS 2 repeat. An offline session may skip those at QoS 0. That a QoS -1
-  reading is published, and under which topic, is only tested.
-- An outbox hands out the message that's under way, and then its oldest. It drops nothing while it
-  has room, which is 16 for a sleeping device. Then it drops its oldest, and never another device's.
-- Unless a quota drops something, queueing a message only removes ones that wait at QoS 0 on its own
-  topic, for that device, while it's asleep and isn't collecting them. The new one is then held. It
-  never touches the one that's under way, and nothing counts as dropped unless 16 are left.
-- No other such message is left waiting, unless the new one is a retained message. That only replaces
-  earlier retained ones, and those with the same payload. Which messages a waking is for is only tested.
-- Sending a QoS 1 or 2 message leaves it under way, unless its topic was refused or it's counted as
-  dropped. That a waiting message does get sent, that only the right answer ends it, the retries, and
-  telling QoS 2 repeats are only tested.
-- Adding a number or a subscription never goes over the totals.
+  `+` and `#`, with the topic and payload that it came with. An offline session may skip those at QoS 0.
+- A reading that passes the broker's checks is published, unless it's taken for a QoS 2 repeat. Which
+  readings pass, and that only those are acknowledged, are only tested. So are telling QoS 2 repeats,
+  and publishing at QoS -1.
+- An outbox hands out the message that's under way, and then its oldest.
+- An outbox drops nothing while it has room. That's 50,000 waiting messages, but only 16 for a sleeping
+  device, or for any device once 500,000 are waiting in all. Beyond that it drops its own oldest, and
+  keeps at least 16. That it drops no more than it has to is only tested.
+- A newly published message replaces all that wait at QoS 0 on its topic for a sleeping device, except
+  those that the device is collecting. Which ones a waking collects is only tested. A retained message
+  that comes by subscribing can only replace earlier retained ones, and those with the same payload.
+- Unless a quota drops something, queueing a message removes no others, and one that replaces any is
+  itself held. It never touches the one that's under way, and only counts any as dropped if at least 16
+  are left.
+- Sending a QoS 1 or 2 message leaves it under way, unless it's counted as dropped or its topic was
+  refused. A refused topic's messages are discarded, and aren't counted. Telling which topics were
+  refused is only tested, and an introduction that's answered with "congestion" counts (see REVIEWS.md).
+- It isn't proved that a message arrives. That a waiting one gets sent, that only the right answer ends
+  it, and the retries are only tested.
+- Adding a number or a subscription never goes over the totals, which are 2,000,000 and 500,000.
 
 **The roll call and retiring**
 - Handling a connected device's overdue timer marks it as lost, and nothing else marks any device so.
@@ -199,7 +209,8 @@ decides to send. That the network then carries it, and that a restart finds it, 
 - Retiring a device frees its session, messages, subscriptions, numbers and will, and marks it as
   retired. Every other session keeps just those that it had, and the retained messages stay as they
   were, so no will is published.
-- Of the admin port's commands, only `retire` makes a change to what's saved.
+- Of the admin port's commands, only `retire` makes a change to what's saved. Reading a line's command
+  and id is only tested.
 - Each line is checked before it's carried out, and once one is taken for an HTTP request, nothing more
   on that connection is. Telling such a line, and its answer, are only tested.
 - That admin connections don't hold up the devices is only tested. So are the other states, the counts
