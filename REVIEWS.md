@@ -78,3 +78,68 @@ Each of these was seen. They follow from NOTES.md or README.md, but could hurt a
 - Data that's cut short, damaged, missing, linked or in use, and odd predefined files.
 - 19,900 devices that each subscribe to their own `farm/+/N/set`, among 50,000 retained topics. That took
   45 s in all, against 1 s with the `+` at the end.
+
+## 2027-01-09, at b1c7e59
+This looked where the review above didn't: at scarce memory, a failing disk, old data, and a full farm
+that answers at once. Two more bugs were seen in the built broker, on real sockets. The code hasn't
+changed, so the four above still stand.
+
+### Bugs, worst first
+**1. With little memory, admin connections that flood hold back wills and cost devices their replies.**
+- Input: the broker has `STET_MEMORY=300M`, as in test/admin.py, and about 200 devices. `probe` has a
+  will, declares a 10 s sleep, and dies. For the next 30 s, 5,000 admin connections each send `list` over
+  and over, and read nothing. Another device publishes at QoS 1 five times a second.
+- Right: the will comes at 15 s, and every reading is acknowledged. Rule 9 says that no admin connection
+  that stalls or floods changes what a device is sent or holds back its will.
+- Seen: in three runs of four, a reading got no PUBACK and the will came at 18, 22 or 29 s. The log has
+  `a change failed ("the work ran out of memory"), so every device's silence starts again`. When the
+  connections that the broker ended were opened again, 13 readings went unanswered. The will then came at
+  44 s, which is a whole silence after the flood's end.
+- It also happened with 10,000 connections at 512M, with 14,000 at 1G, and with 5,000 at 300M that sent
+  empty lines and read the answers. It didn't with 4,000 at 300M, or with 5,000 at 24G.
+
+**2. One message to a full farm takes three minutes if the devices answer promptly.**
+- Input: 19,998 active devices subscribe to `notice/#` at QoS 1, and each answers every packet at once.
+  One message is published on `notice/frost` at QoS 1. There are no predefined numbers, and
+  `net.core.rmem_max` is four times what README.md asks for.
+- Right: they all have it within seconds. They did in 3 s when each put off its answers by a random time
+  of up to 1 s, so the broker can keep up.
+- Seen: about 3,000 had it after 1 s, and about as many more every 10 s. Some 3,000 waited until 112 s,
+  and the last 100 until 172 s, in both runs. The log only says that the socket may have overflowed.
+- It took 52 s with subscriptions at QoS 0, 31 s with answers put off by up to 0.1 s, and 11 s with
+  5,000 devices.
+
+### For the owner to decide
+Each of these was seen. They follow from NOTES.md or README.md, or neither covers them.
+- **A reading can be acknowledged and filed under another device's topic.** Sleepers A and B each have
+  the number 1. B comes up at A's old address, as it may behind a router, and publishes before it pings.
+  Its reading goes out on `soil/A`.
+- **On a small machine, memory runs out before the quotas do.** At 512M, ten scrapped sessions and 34,800
+  readings of 1 KB stopped all further readings and a new device's CONNECT. The log says so, and it worked
+  again after a restart, once one had collected its messages and one was retired. With a full farm of
+  sleepers, the 14th such message got no PUBACK. README.md doesn't say what memory waiting messages need.
+- **A fast sensor can stop every will.** With 19,990 sleepers on `weather/#`, ten wind readings a second
+  kept the broker behind for the whole minute. A ping took 18 s, and a will that was due at 15 s never
+  came. One reading a second was fine.
+- **A late copy of a CONNECT with the will flag cuts off an active listener.** A display with a keep-alive
+  of 0 ignored the WILLTOPICREQ that it hadn't asked for. It got no more readings, and was announced at 90 s.
+- **A congested sleeper is kept awake.** While it answers a message with "congestion", it gets that
+  message every 10 s and no PINGRESP. It was still waiting after 100 s, on its battery.
+- **Readings that have waited can swamp their listener.** 5,000 at QoS 0 waited behind one introduction,
+  and were then sent all at once. The listener's socket took 2,792, and its line had `dropped=0`.
+- **A newly predefined number doesn't work for devices that were once given it.** After `1 bin/1` is added
+  to the file, a persistent device that had registered any topic is refused under the predefined number 1,
+  even after connecting again.
+- **A repeated goodbye gets no answer,** so a device that missed the first reply can't get another.
+
+### Also tried, with nothing wrong
+- Data from the builds at 29c82aa and 09c7ab1, with devices that were asleep, offline, joining or partway
+  through QoS 2. Those builds then refuse the newer data, and leave it whole.
+- Writes that fail and later work, during a reading, a move, a goodbye, a CONNECT and a `retire`.
+- Twelve kills during heavy writes. 19,990 devices lost together, whose wills each came once at QoS 2
+  through seven kills.
+- 50,000 retained messages for one subscriber, and one message for a full farm, with the longest topics
+  and with payloads of random bytes or zeros.
+- Ids and topics with control characters, a byte order mark or U+10FFFF, through restarts and wildcards.
+- On the admin port, 2,000 connections that flood with ample memory, more connections than file
+  descriptors on one core, and a caller that half closes. A second broker on the same UDP port.
