@@ -888,6 +888,71 @@ test "an active device's readings aren't replaced while they wait" {
   })
 }
 
+// ## A device that says "congestion"
+
+test "a valve that's too busy for an introduction gets its orders at its next waking" {
+  with_admin(["valve", "mast"], () => {
+    join("mast", keep_alive: 0)
+    join("valve", keep_alive: 60, is_clean: false)
+    subscribe("valve", "valve/#", :at_least_once)
+    expect send("valve", :disconnect(3_600)) == :disconnect(none)
+    publish("mast", "valve/set", "close")
+
+    expect send("valve", :ping("valve")) == :register(1, 1, "valve/set")
+    expect send("valve", :register_ack(1, 1, :congestion)) == :ping_response
+    expect_valve_counts("waiting=1 dropped=0")
+    publish("mast", "valve/set", "open")
+
+    // It's asleep again, so neither a copy of its answer nor the timer gets it anything.
+    expect send("valve", :register_ack(1, 1, :congestion)) is none
+    expect receive("valve", 2m) is none
+    kill()
+    start([])
+
+    var known = Map<TopicNumber, Text>()
+    expect wake_valve(edit known) == ["valve/set close", "valve/set open"]
+  })
+}
+
+// The display has been sent the introduction of "bin/1", and "61" waits for its answer.
+fn with_introduction(scene: fn()) {
+  with_display("bin/#", :at_least_once, () => {
+    publish("bin", "bin/1", "61")
+    expect receive("display") == :register(1, 1, "bin/1")
+    scene()
+  })
+}
+
+test "an active device that's too busy is introduced again 10 s after each time that it says so" {
+  with_introduction(() => {
+    wait(each(0s, 6s))
+    if each(false, true) {
+      kill()
+      start([])
+    }
+
+    expect send("display", :register_ack(1, 1, :congestion)) is none
+    publish("bin", "bin/1", "75")
+    for _ in 0..7 {
+      expect_repeats(:register(1, 1, "bin/1"), [10s])
+      expect send("display", :register_ack(1, 1, :congestion)) is none
+    }
+
+    expect_repeats(:register(1, 1, "bin/1"), [10s])
+    expect send("display", :register_ack(1, 1, :accepted))
+      == reading(1, "61", :at_least_once, id: 2)
+    expect send("display", :publish_ack(1, 2, :accepted)) == reading(1, "75", :at_least_once, id: 3)
+  })
+}
+
+test "the other codes refuse an introduction, and the device gets nothing on that topic" {
+  with_introduction(() => {
+    expect send("display", :register_ack(1, 1, each(:not_supported, :invalid_topic))) is none
+    publish("bin", "bin/1", "75")
+    expect receive("display", 2m) is none
+  })
+}
+
 // ## Retiring
 
 test "a retired device isn't announced, and its old numbers are refused when it comes back" {
