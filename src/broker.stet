@@ -92,6 +92,13 @@ pub fn handle(edit state: State, edit effects: Effects, event: Event, now: Momen
     }
   }
 
+  // **Busy isn't a refusal.** A topic only counts as refused when a device has said that it is.
+  claim before Numbering.mark_declined(_, _, number) {
+    event is :received(datagram)
+      and datagram.packet is :register_ack(refused, _, :invalid_topic | :not_supported)
+      and refused == number
+  }
+
   // **Its own address.** A session only moves to where a packet from its device came from.
   claim if (old state).sessions.is_valid() {
     state.sessions.is_valid() and every session: SessionId {

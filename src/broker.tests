@@ -363,7 +363,7 @@ test "a device only gets numbers that it knows, and each keeps its topic" (
 fn keeps_everything(step: Step) -> Bool {
   match step {
     :restart(is_clean) | :move_and_restart(_, is_clean) => not is_clean
-    :answer(code) => code is :accepted
+    :answer(code) => code is :accepted | :congestion
     :subscribe(_, qos, _) | :use_predefined(qos) => qos is :exactly_once
     else => true
   }
@@ -379,7 +379,7 @@ fn Run.take_lossless_step(edit self, who: Who, step: Step, publishes_too: Bool) 
   }
 }
 
-test "at QoS 2, each reading arrives once and in order, whatever is lost or can't be read" (
+test "at QoS 2, each reading arrives once and in order, whatever is lost, unreadable or put off" (
   steps: List<(Who, Step, Bool)>,
   seed: u64,
   takes: Labels,

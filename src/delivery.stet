@@ -266,6 +266,11 @@ fn introduce(
 // ## The device's answers
 // One that isn't awaited is a late or repeated datagram, and is ignored.
 
+// Every message is where it was, and no topic has been refused.
+spec fn has_lost_nothing(state: State, before: State) -> Bool {
+  identical(state.outboxes, before.outboxes) and identical(state.numbering, before.numbering)
+}
+
 pub fn on_register_ack(
   edit state: State,
   edit effects: Effects,
@@ -282,6 +287,7 @@ pub fn on_register_ack(
     state.numbering.learns_nothing(old state.numbering)
   }
 
+  claim if code is :congestion { has_lost_nothing(state, old state) }
   claim effects.extends(old effects)
 
   flight = state.outboxes.flight(session) else return
@@ -308,6 +314,7 @@ pub fn on_publish_ack(
     not state.numbering.knows(session, number)
   }
 
+  claim if code is :congestion { has_lost_nothing(state, old state) }
   claim state.numbering.learns_nothing(old state.numbering)
   claim effects.extends(old effects)
 
