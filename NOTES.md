@@ -30,6 +30,7 @@
 12. A message is only ever replaced by a newer one on its own topic, and only for a device that's
     asleep.
 13. Nothing that follows an HTTP request's first line on an admin connection is carried out.
+14. Saying "congestion" never costs a device a QoS 1 or 2 message, short of a quota.
 
 ## Other rules
 ### Sessions
@@ -57,6 +58,9 @@
   the short name at QoS 1 or 2, it's introduced to a number.
 - A device that refuses a REGISTER gets nothing on that topic until it connects again, or registers
   or subscribes to the topic by name. A short name, or a predefined number that it uses, still goes.
+- "Congestion" isn't a refusal, though the other codes are. An active device gets the same REGISTER
+  10 s after it says so. One that's collecting gets PINGRESP at once, and the REGISTER when it next wakes.
+  An earlier build saved it as a refusal, and one that it saved stays so.
 
 ### Silence and sleep
 - A keep-alive or a sleep may run over by half, up to 30 s, or by a tenth if that's more. Any packet

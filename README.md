@@ -194,8 +194,10 @@ decides to send. That the network then carries it, and that a restart finds it, 
   itself held. It never touches the one that's under way, and only counts any as dropped if at least 16
   are left.
 - Sending a QoS 1 or 2 message leaves it under way, unless it's counted as dropped or its topic was
-  refused. A refused topic's messages are discarded, and aren't counted. Telling which topics were
-  refused is only tested, and an introduction that's answered with "congestion" counts (see REVIEWS.md).
+  refused. A refused topic's messages are discarded, and aren't counted. A topic is only marked as refused
+  by a REGACK that says "invalid topic" or "not supported". Looking that mark up is only tested.
+- Acting on a REGACK or a PUBACK that says "congestion" leaves every message and number as it was.
+  When the packet is then sent again is only tested.
 - It isn't proved that a message arrives. That a waiting one gets sent, that only the right answer ends
   it, and the retries are only tested.
 - Adding a number or a subscription never goes over the totals, which are 2,000,000 and 500,000.

@@ -174,9 +174,14 @@ pub fn resume(edit state: State, edit effects: Effects, session: SessionId) {
     }
   }
 
-  if phase is :awake(sleep, _) {
+  end_waking(edit state, edit effects, session, peer)
+}
+
+// Sends a device that's collecting its messages back to sleep.
+fn end_waking(edit state: State, edit effects: Effects, session: SessionId, peer: net.Peer) {
+  if state.sessions.get(session).phase is :awake(sleep, _) {
     state.sessions.set_phase(session, :asleep(sleep))
-    effects.send(peer, :ping_response)  // This sends it back to sleep.
+    effects.send(peer, :ping_response)
   }
 }
 
@@ -293,13 +298,20 @@ pub fn on_register_ack(
   flight = state.outboxes.flight(session) else return
   if flight.awaited != :register_ack(number, id) { return }
 
-  if code is :accepted {
-    state.numbering.mark_given(session, number)
-  } else {
-    state.numbering.mark_declined(session, number)
+  match code {
+    :accepted => state.numbering.mark_given(session, number)
+    :invalid_topic | :not_supported => state.numbering.mark_declined(session, number)
+    :congestion => return put_off(edit state, edit effects, session)
   }
 
   resume(edit state, edit effects, session)
+}
+
+// Leaves the introduction under way, to be repeated by the timer or at the device's next waking.
+fn put_off(edit state: State, edit effects: Effects, session: SessionId) {
+  peer = state.sessions.listening_at(session) else return
+  _ = effects.asked.add(session)
+  end_waking(edit state, edit effects, session, peer)
 }
 
 pub fn on_publish_ack(

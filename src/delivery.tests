@@ -44,7 +44,8 @@ test "a topic that's declined is skipped until the device asks for it" {
   _ = farm.subscribe("desk", "#")
   for topic in ["soil/1", "soil/1", "soil/2"] { farm.publish("probe", topic, "a") }
   _ = farm.inbox("desk")
-  expect farm.send("desk", :register_ack(1, 1, :congestion)) == [:register(2, 2, "soil/2")]
+  expect farm.send("desk", :register_ack(1, 1, each(:invalid_topic, :not_supported)))
+    == [:register(2, 2, "soil/2")]
   expect farm.send("desk", :register_ack(2, 2, :accepted)) == [reading(2, "a")]
 
   expect farm.subscribe("desk", "soil/1") == 1

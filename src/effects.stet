@@ -10,7 +10,7 @@ pub data Datagram { peer: net.Peer, packet: Packet }
 pub type Effects {
   pub readonly outgoing: List<Datagram> = [],
   pub touched: Set<SessionId> = Set(),  // whose devices were heard from, or which have ended
-  pub asked: Set<SessionId> = Set(),    // whose devices were sent one that needs an answer
+  pub asked: Set<SessionId> = Set(),    // whose devices were asked for an answer, or put one off
   pub queued: Int = 0,                  // messages that were put in outboxes
   pub dropped: Int = 0,                 // messages that there was no room for
 }
