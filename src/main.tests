@@ -953,6 +953,63 @@ test "the other codes refuse an introduction, and the device gets nothing on tha
   })
 }
 
+// ## Waking after a late CONNECT
+
+// The device has a will and a keep-alive of 60 s, and a copy of its CONNECT arrives as it sleeps.
+fn sleep_through_connect(device: Str, sleep: u16) {
+  join(device, keep_alive: 60, is_clean: false, has_will: true)
+  subscribe(device, "{device}/set", :at_least_once)
+  expect send(device, :disconnect(sleep)) == :disconnect(none)
+  join(device, keep_alive: 60, is_clean: false)
+}
+
+fn expect_announced_after(device: Str, silence: Duration) {
+  expect send("desk", :ping([])) == :ping_response
+  expect receive("desk", silence - 1s) is none
+  expect receive("desk", 2s) == :register(1, 1, "lost/{device}".bytes)
+}
+
+test "a valve's wakings still collect its orders after a late CONNECT" {
+  with_admin(["valve", "mast"], () => {
+    join("mast", keep_alive: 0)
+    sleep_through_connect("valve", 75)
+    first = Clock.monotonic() + 73s
+    publish("mast", "valve/set", "close")
+    if each(false, true) { crash_and_restart() }
+
+    // It isn't listening to what it's sent meanwhile.
+    while Clock.monotonic() < first { _ = receive("valve", first - Clock.monotonic()) }
+    var known = Map<TopicNumber, Text>()
+    expect wake_valve(edit known) == ["valve/set close"]
+    expect_valve_counts("waiting=0 dropped=0")
+
+    publish("mast", "valve/set", "open")
+    expect receive("valve", 73s) is none
+    expect wake_valve(edit known) == ["valve/set open"]
+    expect_announced_after("valve", 105s)
+  })
+}
+
+test "a device that wakes after such a CONNECT sleeps for its keep-alive, if that's longer" {
+  with_admin(["probe"], () => {
+    sleep_through_connect("probe", 10)
+    wake()
+    expect roll("list asleep") == ["probe asleep"]
+    expect_announced_after("probe", 90s)
+  })
+}
+
+test "one that pings without its id first stays active" {
+  with_admin(["probe"], () => {
+    sleep_through_connect("probe", 10)
+    expect send("probe", :ping([])) == :ping_response
+    for _ in 0..3 {
+      expect roll() == ["desk active", "probe active"]
+      wake()
+    }
+  })
+}
+
 // ## Retiring
 
 test "a retired device isn't announced, and its old numbers are refused when it comes back" {
