@@ -147,6 +147,17 @@ pub fn handle(edit state: State, edit effects: Effects, event: Event, now: Momen
     }
   }
 
+  // **A waking collects.** A device that may have been asleep is then collecting, or else is asleep
+  // with nothing left for it. Only one that's joining has to finish that first.
+  claim if event is :received(datagram) and datagram.packet is :ping(name) {
+    every session: SessionId {
+      if (old state).sessions.is_named(session, name)
+          and (old state).sessions.may_wake(session) {
+        effects.touched.has(session) and state.is_collecting_or_done(session)
+      }
+    }
+  }
+
   // However many CONNECTs arrive, each device that was asleep is still allowed its whole sleep.
   claim if (old state).sessions.is_valid()
       and event is :received(datagram)

@@ -204,6 +204,11 @@ pub spec fn Sessions.possible_sleep_of(self, id: SessionId) -> Seconds? {
   @rows.row(id)?.possible_sleep()
 }
 
+// Whether the device may be in a sleep, and has no connection to finish.
+pub spec fn Sessions.may_wake(self, id: SessionId) -> Bool {
+  @possible_sleep_of(id) is not none and @phase_of(id) is some(:active | :asleep(_) | :awake(_, _))
+}
+
 // Whether any sleep that the device may be in would outlast the session's phase.
 pub spec fn Sessions.has_noted_sleep(self, id: SessionId) -> Bool {
   @rows.row(id)?.interrupted_sleep == @possible_sleep_of(id)

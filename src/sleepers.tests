@@ -20,6 +20,7 @@ data Held { topic: u8, serial: Int, needs_answer: Bool, woke_for: Bool = false }
 type Model {
   is_at_qos_1: Bool,
   mode: Mode = :active,
+  has_only_connected: Bool = false,  // It sent a CONNECT in its sleep, and nothing else since.
   queue: List<Held> = [],
   under_way: Held? = none,
   dropped: Int = 0,
@@ -63,10 +64,16 @@ fn Model.send(edit self) {
 
 fn Model.take_step(edit self, step: Step, serial: Int) {
   match step {
+    :connect | :begin_joining => if @is_sleeping() { @has_only_connected = true }
+    :sleep | :answer | :leave | :time_out => @has_only_connected = false
+    :publish(_, _) | :wake => {}
+  }
+
+  match step {
     :publish(topic, is_acknowledged) =>
       @hold(Held { topic, serial, needs_answer: is_acknowledged and @is_at_qos_1 })
     :sleep => if @mode is not :gone { @mode = :asleep }
-    :wake => if @is_sleeping() {
+    :wake => if @is_sleeping() or (@has_only_connected and @mode is :active) {
       @mode = :collecting
       for edit held in @queue { held.woke_for = true }
       @send()

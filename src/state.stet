@@ -53,6 +53,17 @@ pub spec fn State.keeps_session(self, before: State, id: SessionId) -> Bool {
     }
 }
 
+// The device is collecting all that it's held, or it's asleep and is held nothing.
+pub spec fn State.is_collecting_or_done(self, id: SessionId) -> Bool {
+  match @sessions.phase_of(id) {
+    some(:awake(_, last_held)) => last_held == @outboxes.pushed and @outboxes.flight(id) is not none
+    some(:asleep(_)) => @outboxes.flight(id) is none and every at: Int {
+      if at <= @outboxes.pushed { @outboxes.held_at(id, at) is none }
+    }
+    else => false
+  }
+}
+
 // Nothing is left of the session.
 pub spec fn State.has_freed(self, id: SessionId) -> Bool {
   @sessions.find(id) is none
