@@ -31,6 +31,7 @@
     asleep.
 13. Nothing that follows an HTTP request's first line on an admin connection is carried out.
 14. Saying "congestion" never costs a device a QoS 1 or 2 message, short of a quota.
+15. After a CONNECT with no flags, a sleeper's wakings still collect its orders.
 
 ## Other rules
 ### Sessions
@@ -69,7 +70,10 @@
 - A sleep counts once the broker has acknowledged it.
 - A CONNECT from a sleeping device, clean or not, gets the usual replies and starts its silence
   again. It's allowed that sleep if that's longer, even through a restart of the broker, until it
-  sends something other than a CONNECT or a PINGREQ with its client id. It counts as active meanwhile.
+  wakes or sends something other than a CONNECT. It counts as active meanwhile.
+- If it has sent nothing but CONNECTs since, a PINGREQ with its client id is a waking. It collects its
+  messages, gets PINGRESP and is asleep again, for its sleep or its keep-alive, whichever is the larger
+  number. While it's joining, that ping gets DISCONNECT and changes nothing.
 - A device that's collecting its messages gets an extra minute, and one that's sending its will gets
   at least a minute.
 - Every device's silence starts again after the broker restarts, fails to save, or falls 5 s behind.

@@ -100,9 +100,17 @@ extension, which is as long again as its silence and at least 30 s. A CONNECT do
 short. A device that woke in time can still be announced if:
 - the network loses its waking, or its extension also passes with nothing heard.
 - a late copy of a shorter sleep arrives, since any late datagram but a CONNECT counts as new.
-- it sends anything but a waking (a PINGREQ with its client id) after a late CONNECT, even the answer
-  to a message, and then sleeps on past its keep-alive without declaring a new sleep.
+- its next packet after a late CONNECT isn't a waking (a PINGREQ with its client id), even if it's the
+  answer to a message, and it then sleeps on past its keep-alive without declaring a new sleep.
 - it sleeps for under 7 s, and the broker restarts before it has repeated a waking that was missed.
+
+**A CONNECT from a sleeping device** may be a late copy, and the broker can't tell. The device counts as
+active, but if it has sent nothing but CONNECTs since, a PINGREQ with its client id is a waking. It
+collects its messages and is asleep again, for its sleep or its keep-alive, whichever number is larger.
+- QoS 0 messages before that waking can be missed, since they're sent while it isn't listening.
+- A clean CONNECT still empties the session, and one with the will flag leaves the device joining.
+- If any other packet comes first, the device stays active, and its pings collect nothing.
+- **A device that means to stay active should ping without its id.**
 
 **Late wills.** Overflows delay a will by one extension at most. But each restart, failed save or pause
 of over 5 s starts every silence again, so those can put it off without limit.
@@ -166,8 +174,8 @@ decides to send. That the network then carries it, and that a restart finds it, 
   it by one extension at most. If a stall or a failed save starts it again, it isn't overdue within
   10 s of the last overflow.
 - After any number of CONNECTs, a device that was asleep may still stay silent for its whole sleep.
-  A waking doesn't end this. That any other packet from the device does, and no other device's, is
-  only tested. Its messages aren't covered: it counts as active, so they aren't held for its wakings.
+  Unless it's joining, its waking puts it back to sleep, for the larger of that and its keep-alive. That
+  any other packet from the device ends this, and no other device's, is only tested.
 - A will is only published for an overdue timer. When a connected device's overdue timer is handled,
   its will is published once, and no more can be until it has connected again.
 - The proofs stop at the clock and the socket. These are only tested:
@@ -198,6 +206,8 @@ decides to send. That the network then carries it, and that a restart finds it, 
   by a REGACK that says "invalid topic" or "not supported". Looking that mark up is only tested.
 - Acting on a REGACK or a PUBACK that says "congestion" leaves every message and number as it was.
   When the packet is then sent again is only tested.
+- A waking leaves a device collecting all that it's held, or else asleep with nothing left for it. So
+  does one that follows CONNECTs in its sleep, unless it's joining.
 - It isn't proved that a message arrives. That a waiting one gets sent, that only the right answer ends
   it, and the retries are only tested.
 - Adding a number or a subscription never goes over the totals, which are 2,000,000 and 500,000.

@@ -5,7 +5,7 @@ import ./effects { Datagram, Effects }
 import ./numbering { Numbering }
 import ./packets { Packet, TopicNumber }
 import ./requests
-import ./sessions { Session, SessionId }
+import ./sessions { SessionId }
 import ./state { State }
 import ./wills
 
@@ -151,8 +151,7 @@ pub fn handle(edit state: State, edit effects: Effects, event: Event, now: Momen
   // with nothing left for it. Only one that's joining has to finish that first.
   claim if event is :received(datagram) and datagram.packet is :ping(name) {
     every session: SessionId {
-      if (old state).sessions.is_named(session, name)
-          and (old state).sessions.may_wake(session) {
+      if (old state).sessions.is_named(session, name) and (old state).sessions.may_wake(session) {
         effects.touched.has(session) and state.is_collecting_or_done(session)
       }
     }
@@ -223,9 +222,21 @@ pub fn handle(edit state: State, edit effects: Effects, event: Event, now: Momen
     }
   }
 
-  // A waking doesn't end the allowance for a sleep that a CONNECT interrupted.
+  // A waking resumes a sleep that a CONNECT interrupted, never shortens it, and changes no other.
   claim if event is :received(datagram) and datagram.packet is :ping(name) and not name.is_empty() {
-    state.sessions.keeps_sleeps(old state.sessions)
+    every session: SessionId {
+      if (old state).sessions.is_named(session, name)
+          and (old state).sessions.find(session) is some(was)
+          and was.phase is :active
+          and was.interrupted_sleep is some(sleep) {
+        state.sessions.sleep_of(session) == max(sleep, was.keep_alive)
+      } else {
+        state.sessions.client_id_of(session) == (old state).sessions.client_id_of(session)
+          and state.sessions.possible_sleep_of(session)
+            == (old state).sessions.possible_sleep_of(session)
+          and state.sessions.sleep_of(session) == (old state).sessions.sleep_of(session)
+      }
+    }
   }
 
   claim effects.extends(old effects)
@@ -255,11 +266,8 @@ fn receive(edit state: State, edit effects: Effects, datagram: Datagram, now: Mo
 
   _ = effects.touched.add(session)
   is_newly_reachable = state.sessions.locate(session, peer)
-  Session { phase, interrupted_sleep, .. } = state.sessions.get(session)
-  if interrupted_sleep is not none and not is_waking(packet) {
-    state.sessions.forget_interrupted_sleep(session)
-  }
-
+  state.sessions.settle_interrupted_sleep(session, is_waking(packet))
+  phase = state.sessions.get(session).phase
   if phase.is_joining() and is_request(packet) {
     return effects.send(peer, :disconnect(none))  // It has to finish connecting first.
   }
@@ -308,7 +316,7 @@ fn sender_of(state: State, datagram: Datagram) -> SessionId? {
   state.sessions.at(datagram.peer)
 }
 
-// A device that sends this may be asleep, whatever CONNECT has arrived since it said so.
+// A device that sends this is taken to be asleep, whatever CONNECT has arrived since it said so.
 fn is_waking(packet: Packet) -> Bool { packet is :ping(client_id) and not client_id.is_empty() }
 
 // A stranger's other packets get no reply, so that two brokers can't be set to answer each other
@@ -341,6 +349,12 @@ fn serve(
   claim state.sessions.finds_only(old state.sessions, session)
   claim if datagram.packet is :ping(_) {
     state.sessions.is_steady(old state.sessions) and state.sessions.keeps_sleeps(old state.sessions)
+  }
+
+  claim if datagram.packet is :ping(_)
+      and (old state).sessions.peer_of(session) is not none
+      and (old state).sessions.sleep_of(session) is not none {
+    state.is_collecting_or_done(session)
   }
 
   claim if datagram.packet is :disconnect(some(sleep)) and sleep > 0 {

@@ -80,6 +80,10 @@ pub fn accept(edit state: State, edit effects: Effects, id: SessionId, peer: net
 // Resumes the device's session, or starts one.
 fn session_for(edit state: State, edit effects: Effects, request: Connect) -> SessionId
     fails ReturnCode {
+  claim every id: SessionId {
+    effects.touched.has(id) or state.sessions.sleep_of(id) == (old state).sessions.sleep_of(id)
+  }
+
   claim state.sessions.moves_nobody(old state.sessions)
   claim if (old state).sessions.is_valid() { state.sessions.honors_sleeps(old state.sessions) }
   claim if succeeds and (old state).sessions.is_valid() {
@@ -136,6 +140,10 @@ pub fn ping(edit state: State, edit effects: Effects, id: SessionId, peer: net.P
   claim state.sessions.moves_nobody(old state.sessions)
   claim state.numbering.learns_nothing(old state.numbering)
   claim effects.extends(old effects)
+  claim if (old state).sessions.peer_of(id) is not none
+      and (old state).sessions.sleep_of(id) is not none {
+    state.is_collecting_or_done(id)
+  }
 
   if state.sessions.get(id).phase.sleep() is some(sleep) and not state.outboxes.is_empty(id) {
     state.sessions.set_phase(id, :awake(sleep, state.outboxes.pushed))

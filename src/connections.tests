@@ -203,7 +203,21 @@ fn allowance(farm: Farm) -> Duration? {
   farm.state.sessions.get(try farm.state.sessions.named("valve")).declared_silence()
 }
 
-test "CONNECTs leave a device the longer of its sleep and the usual time, and so do its wakings" (
+// The valve wakes, accepts all that it's sent, and then has this long.
+fn expect_sleep(edit farm: Farm, last: Arrival, sleep: Seconds) {
+  var replies = farm.send(last.address(), :ping("valve"))
+  while replies != [:ping_response] {
+    replies = farm.send(last.address(), match replies[..] {
+      [:register(number, id, _)] => :register_ack(number, id, :accepted)
+      [:publish(publish)] => :publish_ack(publish.label.field(), publish.id, :accepted)
+      else => panic("the valve got {replies}")
+    })
+  }
+
+  expect allowance(farm) == Duration.from_seconds(sleep)
+}
+
+test "CONNECTs leave a device the longer of its sleep and the usual time, until another packet" (
   sleep: Sleep,
   is_collecting: Bool,
   arrivals: List<Arrival>,
@@ -226,6 +240,11 @@ test "CONNECTs leave a device the longer of its sleep and the usual time, and so
   }
 
   if wakes {
+    // A device that's joining has to finish that first. Any other is asleep again.
+    if not last.has_will {
+      return expect_sleep(edit sleeper, last, max(sleep, last.keep_alive))
+    }
+
     before = allowance(sleeper)
     reply = usual.send(last.address(), :ping("valve"))
     expect sleeper.send(last.address(), :ping("valve")) == reply

@@ -145,6 +145,12 @@ pub fn resume(edit state: State, edit effects: Effects, session: SessionId) {
     if step is some(unfinished) { state.outboxes.flight(session) == unfinished }
   }
 
+  claim if (old state).sessions.peer_of(session) is not none
+      and (old state).sessions.phase_of(session) is some(:awake(_, last_held))
+      and last_held == (old state).outboxes.pushed {
+    state.is_collecting_or_done(session)
+  }
+
   claim before Effects.send_message(_, _, _, _, _, _, label, _, _) {
     if (old state).numbering.is_valid() and label is :number(number) | :predefined(number) {
       (old state).numbering.knows(session, number)

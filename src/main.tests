@@ -428,7 +428,7 @@ test "a device that goes on waking after a late CONNECT is allowed its sleep eac
     for _ in 0..3 {
       expect receive("desk", 8s) is none
       wake()
-      expect roll("list active") == ["desk active", "probe active"]
+      expect roll() == ["desk active", "probe asleep"]
     }
 
     expect_will_after(15s)
@@ -975,7 +975,10 @@ test "a valve's wakings still collect its orders after a late CONNECT" {
     sleep_through_connect("valve", 75)
     first = Clock.monotonic() + 73s
     publish("mast", "valve/set", "close")
-    if each(false, true) { crash_and_restart() }
+    if each(false, true) {
+      kill()
+      start([])
+    }
 
     // It isn't listening to what it's sent meanwhile.
     while Clock.monotonic() < first { _ = receive("valve", first - Clock.monotonic()) }

@@ -107,21 +107,33 @@ type Step =
   | overstay
   | retire
 
-data Expected { status: Status, is_clean: Bool = false, since: Moment? = none }
+data Expected {
+  status: Status,
+  is_clean: Bool = false,
+  since: Moment? = none,
+  has_only_connected: Bool = false,  // It sent a CONNECT in its sleep, and nothing else since.
+}
 
 fn Expected.is_connected(self) -> Bool { @status is :joining | :active | :asleep }
 
 fn expected_after(before: Expected?, step: Step, now: Moment) -> Expected? {
   if step is :connect(is_clean, has_will) {
-    return Expected { status: if has_will { :joining } else { :active }, is_clean }
+    has_only_connected = before is some(it) and (it.status is :asleep or it.has_only_connected)
+    return Expected {
+      status: if has_will { :joining } else { :active },
+      is_clean,
+      has_only_connected,
+    }
   }
 
-  was = try before
+  var was = try before
+  if step is not :wake { was.has_only_connected = false }
   match step {
     :retire if was.status is not :retired => Expected { status: :retired, since: now }
     _ if not was.is_connected() => was
     :send_will if was.status is :joining => Expected { ..was, status: :active }
     :sleep => Expected { ..was, status: :asleep }
+    :wake if was.status is :active and was.has_only_connected => Expected { ..was, status: :asleep }
     :say_goodbye => if was.is_clean { none } else { Expected { status: :left, since: now } }
     :overstay => Expected { status: :lost, since: now }
     else => was

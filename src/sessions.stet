@@ -51,7 +51,7 @@ pub data Session {
   is_persistent: Bool = false,
   unreleased: List<Unreleased> = [],
 
-  // The sleep that a CONNECT interrupted, until the device sends anything but that or a waking.
+  // The sleep that a CONNECT interrupted, until the device wakes from it or sends something else.
   // The CONNECT may have been a late copy, from a device that's still asleep.
   interrupted_sleep: Seconds? = none,
 
@@ -388,8 +388,29 @@ pub fn Sessions.end_connection(edit self, id: SessionId, departure: Departure) {
   })
 }
 
-pub fn Sessions.forget_interrupted_sleep(edit self, id: SessionId) {
-  @update(id, session => { session.interrupted_sleep = none })
+// The packet that follows a CONNECT shows whether the device is still in the sleep that it was in.
+pub fn Sessions.settle_interrupted_sleep(edit self, id: SessionId, is_waking: Bool) {
+  claim every each: SessionId {
+    @peer_of(each) == (old self).peer_of(each)
+      and @client_id_of(each) == (old self).client_id_of(each)
+  }
+
+  claim @is_steady_except(old self, id) and @moves_nobody(old self) and @keeps_losses(old self)
+  claim every other: SessionId {
+    other == id or @possible_sleep_of(other) == (old self).possible_sleep_of(other)
+  }
+
+  Session { phase, keep_alive, interrupted_sleep, .. } = @get(id)
+  sleep = interrupted_sleep else return
+  if not is_waking {
+    @update(id, session => { session.interrupted_sleep = none })
+  } else if phase is :active {
+    // The CONNECT may have been meant, so its keep-alive is allowed too.
+    @update(id, session => {
+      session.phase = :asleep(max(sleep, keep_alive))
+      session.interrupted_sleep = none
+    })
+  }
 }
 
 pub fn Sessions.remove(edit self, id: SessionId) {
@@ -410,6 +431,7 @@ pub fn Sessions.locate(edit self, id: SessionId, peer: net.Peer) -> Bool {
   claim @keeps_sleeps(old self) and @keeps_losses(old self)
   claim every each: SessionId {
     @phase_of(each) == (old self).phase_of(each)
+      and @find(each)?.keep_alive == (old self).find(each)?.keep_alive
       and @client_id_of(each) == (old self).client_id_of(each)
   }
 

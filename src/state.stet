@@ -53,14 +53,14 @@ pub spec fn State.keeps_session(self, before: State, id: SessionId) -> Bool {
     }
 }
 
-// The device is collecting all that it's held, or it's asleep and is held nothing.
+// The device is collecting all that it's held, or else it's asleep and is held nothing.
 pub spec fn State.is_collecting_or_done(self, id: SessionId) -> Bool {
-  match @sessions.phase_of(id) {
-    some(:awake(_, last_held)) => last_held == @outboxes.pushed and @outboxes.flight(id) is not none
-    some(:asleep(_)) => @outboxes.flight(id) is none and every at: Int {
+  if @outboxes.flight(id) is not none {
+    @sessions.phase_of(id) is some(:awake(_, last_held)) and last_held == @outboxes.pushed
+  } else {
+    @sessions.sleep_of(id) is not none and every at: Int {
       if at <= @outboxes.pushed { @outboxes.held_at(id, at) is none }
     }
-    else => false
   }
 }
 
