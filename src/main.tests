@@ -888,6 +888,58 @@ test "an active device's readings aren't replaced while they wait" {
   })
 }
 
+// ## What a sleeper's quota drops
+
+fn weather(first: Int, last: Int, payload: Str) -> List<Text> {
+  List.filled_by(last - first + 1, i => "weather/{first + i} {payload}")
+}
+
+test "new readings don't push out the order of a valve that missed its waking's first packet" {
+  with_sleeping_valve(() => {
+    connect("stranger")
+    report("mast", "weather/1", "old")
+    publish("stranger", "valve/set", "close")
+    for i in 2..=9 { report("mast", "weather/{i}", "old") }
+    expect send("valve", :ping("valve")) == :register(2, 1, "weather/1")
+
+    for i in 1..=9 { report("mast", "weather/{i}", "new") }
+    expect_valve_counts("waiting=17 dropped=2")
+    expect first_waking()
+      == ["weather/1 old", "valve/set close"] + weather(4, 9, "old") + weather(1, 9, "new")
+  })
+}
+
+test "readings go before any order does, even the one that has just come" {
+  with_sleeping_valve(() => {
+    publish("mast", "valve/set", "close")
+    for i in 1..=16 { report("mast", "weather/{i}", "fair") }
+    expect_valve_counts("waiting=16 dropped=1")
+    expect first_waking() == ["valve/set close"] + weather(2, 16, "fair")
+
+    for i in 1..=17 { publish("mast", "valve/set", "{i}") }
+    report("mast", "weather/1", "wet")
+    expect_valve_counts("waiting=16 dropped=3")
+    expect first_waking() == List.filled_by(16, i => "valve/set {i + 2}")
+  })
+}
+
+test "readings on topics that a valve has refused don't push out its order" {
+  with_sleeping_valve(() => {
+    join("valve", keep_alive: 60, is_clean: false)
+    for i in 1..=16 {
+      report("mast", "weather/{i}", "fair")
+      some(:register(number, id, _)) = receive("valve") else panic("it wasn't introduced")
+      expect send("valve", :register_ack(number, id, :not_supported)) is none
+    }
+
+    expect send("valve", :disconnect(3_600)) == :disconnect(none)
+    connect("stranger")
+    publish("stranger", "valve/set", "close")
+    for i in 1..=16 { report("mast", "weather/{i}", "wet") }
+    expect first_waking() == ["valve/set close"]
+  })
+}
+
 // ## A device that says "congestion"
 
 test "a valve that's too busy for an introduction gets its orders at its next waking" {
