@@ -107,6 +107,14 @@ fn enqueue(edit state: State, edit effects: Effects, session: SessionId, take me
     }
   }
 
+  // **Orders come first.** A sleeping device that's left with a message at QoS 0 has lost no other.
+  claim if (old state).sessions.sleep_of(session) is not none
+      and state.outboxes.holds_qos_0(session) {
+    state.outboxes.keeps_acknowledged((old state).outboxes, session)
+      and ((old message).qos is :at_most_once
+        or state.outboxes.held_at(session, state.outboxes.pushed) == old message)
+  }
+
   claim every other: SessionId {
     state.outboxes.flight(other) == (old state).outboxes.flight(other)
   }

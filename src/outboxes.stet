@@ -54,6 +54,19 @@ spec fn Outboxes.is_stale(self, session: SessionId, position: Int, newer: Messag
   @held_at(session, position) is some(held) and newer.replaces(held)
 }
 
+pub spec fn Outboxes.holds_qos_0(self, session: SessionId) -> Bool {
+  any position: Int { @held_at(session, position)?.qos == :at_most_once }
+}
+
+// No waiting message at QoS 1 or 2 has gone.
+pub spec fn Outboxes.keeps_acknowledged(self, before: Outboxes, session: SessionId) -> Bool {
+  every position: Int {
+    if before.held_at(session, position) is some(held) and held.qos is not :at_most_once {
+      @held_at(session, position) == held
+    }
+  }
+}
+
 // What has gone is older than all that's left.
 spec fn Outboxes.keeps_newest(self, before: Outboxes, session: SessionId) -> Bool {
   every gone: Int, kept: Int {

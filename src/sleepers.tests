@@ -40,7 +40,7 @@ fn Model.hold(edit self, held: Held) {
 
   @queue.push(held)
   while @is_sleeping() and @queue.size > 16 {
-    _ = @queue.remove(0)
+    _ = @queue.remove(@queue.find_where(each => not each.needs_answer) else 0)
     @dropped += 1
   }
 
@@ -114,6 +114,7 @@ fn take_step(edit farm: Farm, step: Step, serial: Int, last_id: MessageId) -> Li
 fn long_run(seed: u64) -> List<Step> {
   var rng = random.new(seed), steps = List<Step>()
   topic_count = [2, 6, 24][rng.below(3)]
+  acknowledged_in_4 = [1, 3][rng.below(2)]
   others: [Step] = [
     :sleep,
     :sleep,
@@ -132,7 +133,7 @@ fn long_run(seed: u64) -> List<Step> {
       if rng.below(4) == 0 {
         others[rng.below(others.size)]
       } else {
-        :publish(u8(rng.below(topic_count)), rng.below(4) == 0)
+        :publish(u8(rng.below(topic_count)), rng.below(4) < acknowledged_in_4)
       }
     )
   }
