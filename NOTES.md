@@ -32,6 +32,7 @@
 13. Nothing that follows an HTTP request's first line on an admin connection is carried out.
 14. Saying "congestion" never costs a device a QoS 1 or 2 message, short of a quota.
 15. After a CONNECT with no flags, a sleeper's wakings still collect its orders.
+16. A sleeper's quota never drops a QoS 1 or 2 message while one at QoS 0 waits.
 
 ## Other rules
 ### Sessions
@@ -87,7 +88,9 @@
   that were heard among them get the extension too. It's logged at most once a minute.
 - A device can still be announced if the network loses its waking, or if its extension also passes
   with nothing heard.
-- "A few messages" is the newest 16 for each sleeping device, at any QoS, once replacing is done.
+- "A few messages" is 16 for each sleeping or collecting device, once replacing is done. Beyond that,
+  those held at QoS 0 are dropped, oldest first, even if that takes the new one. Only when there are
+  none does the oldest other message go. The one that's under way doesn't count, and isn't dropped.
 - A message for a sleeping device, at any QoS, replaces all that are held for it at QoS 0 under the same
   whole topic name, even from before it slept, and goes to the back. A message is held at the lower of
   its own QoS and the subscription's. That goes for wills too. One that's under way isn't replaced.
@@ -149,7 +152,7 @@
 | Lost or retired devices with no session | 20,000 | the earliest is forgotten |
 | Subscriptions | 10,000 each, 500,000 in all | "congestion" |
 | Topic numbers | 65,534 each, less the predefined ones, and 2,000,000 in all | "congestion", or a message that needs one is dropped |
-| Waiting messages | 50,000 each, or 16 while asleep or once there are 500,000 in all | the next message drops the oldest, down to the limit |
+| Waiting messages | 50,000 each, or 16 while asleep or once there are 500,000 in all | the next message drops the oldest, down to the limit, but a sleeper's at QoS 0 go first |
 | Retained topics | 50,000 | the message is delivered but not retained |
 
 Dropped messages are counted in the log, at most once a minute.

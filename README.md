@@ -37,8 +37,10 @@ NOTES.md has the timings, the quotas, and what was decided where the protocol is
 ## What a sleeping device is held
 It's held the latest message on each topic at QoS 0, and every one at QoS 1 or 2, up to 16 in all.
 - A new message replaces those held at QoS 0 under the same whole topic name, whoever published them,
-  and goes to the back of the queue. If there are then more than 16, the oldest are dropped. Only those
-  count in `dropped` and in the log.
+  and goes to the back of the queue.
+- If there are then more than 16, those held at QoS 0 are dropped, oldest first, even if that takes the
+  new one. Only when there are none does the oldest other message go. These count in `dropped` and in
+  the log, and those that were replaced don't.
 - **Messages held at QoS 1 or 2 are never replaced,** since the broker has acknowledged them. To get
   only the latest reading, subscribe at QoS 0, whatever QoS it's published at.
 - A message that's under way is left to finish. While a device collects, those that it woke for aren't
@@ -124,8 +126,8 @@ as given once its REGACK or SUBACK is sent. If that's lost, or a late REGACK pas
 device can be sent a number that it never received. It can refuse that and be introduced to it, but a
 QoS 0 message is lost.
 
-**Messages.** A sleeping device is held 16 at most, so readings on many topics, or at QoS 1 or 2, can
-still push out an order. The broker never gives up on the message of a device that's congested or
+**Messages.** A sleeping device is held 16 at most, so readings that are held at QoS 1 or 2 can still
+push out an order. The broker never gives up on the message of a device that's congested or
 keeps refusing it, so that device's later messages wait.
 
 **Sessions don't expire,** so a scrapped device can keep one of the 20,000 places until it's retired.
@@ -195,6 +197,8 @@ decides to send. That the network then carries it, and that a restart finds it, 
 - An outbox drops nothing while it has room. That's 50,000 waiting messages, but only 16 for a sleeping
   device, or for any device once 500,000 are waiting in all. Beyond that it drops its own oldest, and
   keeps at least 16. That it drops no more than it has to is only tested.
+- A sleeping or collecting device's messages at QoS 0 go first. If any of those still waits once a
+  message has been queued, that has cost it none at QoS 1 or 2.
 - A newly published message replaces all that wait at QoS 0 on its topic for a sleeping device, except
   those that the device is collecting. Which ones a waking collects is only tested. A retained message
   that comes by subscribing can only replace earlier retained ones, and those with the same payload.

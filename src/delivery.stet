@@ -76,10 +76,10 @@ spec fn may_replace(state: State, session: SessionId, position: Int) -> Bool {
 fn enqueue(edit state: State, edit effects: Effects, session: SessionId, take message: Message) {
   // A sleeping device's messages are held at any QoS.
   claim if (old state).sessions.sleep_of(session) is not none {
-    Outboxes.push(session: session, message: old message, room: 16) called
+    Outboxes.push(session: session, message: old message, room: 16, order: :qos_0_first) called
   } else if (old message).qos is not :at_most_once
       or (old state).sessions.phase_of(session) != :offline {
-    Outboxes.push(session: session, message: old message, room: 50_000) called
+    Outboxes.push(session: session, message: old message, room: 50_000, order: :any_qos) called
   }
 
   // **Only the latest.** Nothing that it could replace is still held at QoS 0 on its topic.
@@ -133,9 +133,12 @@ fn enqueue(edit state: State, edit effects: Effects, session: SessionId, take me
     :offline | :awaiting_will_topic | :awaiting_will_message(_) | :active => {}
   }
 
-  room = if phase.sleep() is none { outboxes.max_backlog } else { outboxes.few_messages }
   effects.queued += 1
-  effects.dropped += state.outboxes.push(session, message, room)
+  effects.dropped += if phase.sleep() is none {
+    state.outboxes.push(session, message, outboxes.max_backlog, :any_qos)
+  } else {
+    state.outboxes.push(session, message, outboxes.few_messages, :qos_0_first)
+  }
 }
 
 // ## Sending

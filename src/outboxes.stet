@@ -24,6 +24,9 @@ pub data Flight {
   has_bounced: Bool = false,  // The device has refused it for its number or short name.
 }
 
+// Which messages go when an outbox is over its limit. Either way, the oldest of them go first.
+pub type DropOrder = any_qos | qos_0_first
+
 data LastId { id: MessageId }
 data Drops { count: Int }  // the messages that quotas have cost a session
 
@@ -54,8 +57,12 @@ spec fn Outboxes.is_stale(self, session: SessionId, position: Int, newer: Messag
   @held_at(session, position) is some(held) and newer.replaces(held)
 }
 
+spec fn Outboxes.is_at_qos_0(self, session: SessionId, position: Int) -> Bool {
+  @held_at(session, position)?.qos == :at_most_once
+}
+
 pub spec fn Outboxes.holds_qos_0(self, session: SessionId) -> Bool {
-  any position: Int { @held_at(session, position)?.qos == :at_most_once }
+  any position: Int { @is_at_qos_0(session, position) }
 }
 
 // No waiting message at QoS 1 or 2 has gone.
@@ -67,21 +74,41 @@ pub spec fn Outboxes.keeps_acknowledged(self, before: Outboxes, session: Session
   }
 }
 
-// What has gone is older than all that's left.
-spec fn Outboxes.keeps_newest(self, before: Outboxes, session: SessionId) -> Bool {
+// What has gone is older than all that's left, unless it went first for being at QoS 0.
+spec fn Outboxes.keeps_newest(
+  self,
+  before: Outboxes,
+  session: SessionId,
+  order: DropOrder,
+) -> Bool {
   every gone: Int, kept: Int {
-    if before.held_at(session, gone) is not none
+    if before.held_at(session, gone) is some(lost)
         and @held_at(session, gone) is none
-        and @held_at(session, kept) is not none {
+        and @held_at(session, kept) is some(held) {
       gone < kept
+        or (order is :qos_0_first and lost.qos is :at_most_once and held.qos is not :at_most_once)
     }
+  }
+}
+
+// Only this session may have lost messages, and none has gained any.
+spec fn Outboxes.only_loses(self, before: Outboxes, session: SessionId) -> Bool {
+  every other: SessionId, position: Int {
+    @held_at(other, position) == before.held_at(other, position)
+      or (other == session and @held_at(other, position) is none)
   }
 }
 
 // ## Queueing
 
-// Adds a message, and drops the oldest that there's no room for. Returns how many it dropped.
-pub fn Outboxes.push(edit self, session: SessionId, take message: Message, room: Size) -> Size {
+// Adds a message, and drops those that there's no room for. Returns how many it dropped.
+pub fn Outboxes.push(
+  edit self,
+  session: SessionId,
+  take message: Message,
+  room: Size,
+  order: DropOrder = :any_qos,
+) -> Size {
   claim @pushed == old @pushed + 1 and identical(@flights, old @flights)
 
   // Nothing else is added, and no other device loses a message.
@@ -96,7 +123,11 @@ pub fn Outboxes.push(edit self, session: SessionId, take message: Message, room:
 
   claim if result == 0 { @held_at(session, @pushed) == message }
 
-  claim @keeps_newest(old self, session)
+  claim @keeps_newest(old self, session, order)
+  claim if order is :qos_0_first and @holds_qos_0(session) {
+    @keeps_acknowledged(old self, session)
+      and (message.qos is :at_most_once or @held_at(session, @pushed) == message)
+  }
 
   claim @held_count(session) == (old self).held_count(session) + 1 - result
   claim if result > 0 { @held_count(session) >= min(room, 16) }
@@ -113,23 +144,84 @@ pub fn Outboxes.push(edit self, session: SessionId, take message: Message, room:
   @waiting.insert((session, @pushed), message)
 
   excess = max(@waiting.count_under(session) - limit, 0)
-  spec queued = self
-  for dropped in 0..excess {
-    invariant @held_count(session) == queued.held_count(session) - dropped
-    invariant if dropped == 0 { identical(@waiting, queued.waiting) }
-    invariant every other: SessionId, position: Int {
-      @held_at(other, position) == queued.held_at(other, position)
-        or (other == session and @held_at(other, position) is none)
+  if excess == 0 { return 0 }
+
+  at_qos_0 = if order is :qos_0_first { @drop_qos_0(session, excess) } else { 0 }
+  @drop_oldest(session, excess - at_qos_0)
+  @note_dropped(session, excess)
+  excess
+}
+
+// Removes up to this many of the messages at QoS 0, oldest first, and returns how many.
+fn Outboxes.drop_qos_0(edit self, session: SessionId, most: Size) -> Size {
+  claim identical(self, Outboxes { ..old self, waiting: @waiting })
+  claim result <= most and @held_count(session) == (old self).held_count(session) - result
+  claim @only_loses(old self, session) and @keeps_acknowledged(old self, session)
+  claim @keeps_newest(old self, session, :qos_0_first)
+  claim result == most or not @holds_qos_0(session)
+
+  positions = @oldest_at_qos_0(session, most)
+  for done, position in positions {
+    invariant @held_count(session) == (old self).held_count(session) - done
+    invariant every other: SessionId, at: Int {
+      if other == session and positions[..done].has(at) {
+        @held_at(other, at) is none
+      } else {
+        @held_at(other, at) == (old self).held_at(other, at)
+      }
     }
 
-    invariant @keeps_newest(queued, session)
+    @waiting.remove((session, position))
+  }
+
+  positions.size
+}
+
+// Returns the positions of those messages.
+fn Outboxes.oldest_at_qos_0(self, session: SessionId, most: Size) -> List<Int> {
+  claim result.size <= most
+  claim every i in 0..result.size, j in 0..i { result[j] < result[i] }
+  claim every position in result { @is_at_qos_0(session, position) }
+  claim every at: Int {
+    if @is_at_qos_0(session, at) and not result.has(at) {
+      result.size == most and every position in result { position < at }
+    }
+  }
+
+  var found = List<Int>()
+  for row in @waiting.all().under(session) {
+    invariant found.size <= most
+    invariant every i in 0..found.size, j in 0..i { found[j] < found[i] }
+    invariant every position in found { @is_at_qos_0(session, position) }
+    invariant every at: Int {
+      if _rest.rows_left().get((session, at)) is not none {
+        every position in found { position < at }
+      } else {
+        found.has(at) or not @is_at_qos_0(session, at)
+      }
+    }
+
+    if found.size == most { break }
+    if row.read(held => held.qos is :at_most_once) { found.push(row.key().1) }
+  }
+
+  found
+}
+
+fn Outboxes.drop_oldest(edit self, session: SessionId, count: Size) {
+  claim identical(self, Outboxes { ..old self, waiting: @waiting })
+  claim @held_count(session) == (old self).held_count(session) - count
+  claim if count == 0 { identical(@waiting, old @waiting) }
+  claim @only_loses(old self, session) and @keeps_newest(old self, session, :any_qos)
+
+  for dropped in 0..count {
+    invariant @held_count(session) == (old self).held_count(session) - dropped
+    invariant if dropped == 0 { identical(@waiting, old @waiting) }
+    invariant @only_loses(old self, session) and @keeps_newest(old self, session, :any_qos)
 
     (position, _) = @oldest(session) else panic("it has more than its limit")
     @waiting.remove((session, position))
   }
-
-  if excess > 0 { @note_dropped(session, excess) }
-  excess
 }
 
 // Removes the waiting messages that `newer` replaces, of those after the position `last_kept`. No

@@ -17,6 +17,19 @@ test "an outbox that overflows loses its oldest messages, but not the one being 
   expect outboxes.is_empty(session)
 }
 
+test "a long outbox is cut back by its oldest messages, or by those at QoS 0 first" {
+  (order, left) = each((DropOrder.any_qos, [4, 5, 6, 7]), (:qos_0_first, [0, 3, 6, 7]))
+  session = SessionId(1)
+  var outboxes = Outboxes()
+  for serial in 0..8 {
+    sent = message(serial).limited_to(if serial % 3 == 0 { :at_least_once } else { :at_most_once })
+    _ = outboxes.push(session, sent, room: if serial < 7 { 9 } else { 4 }, order)
+  }
+
+  expect outboxes.waiting.all().values().map(held => Int(held.payload[1])) == left
+  expect outboxes.dropped(session) == 4
+}
+
 test "message ids go round without using 0" {
   var outboxes = Outboxes()
   outboxes.last_ids.put(SessionId(1), LastId { id: 0xfffe })

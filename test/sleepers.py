@@ -1,5 +1,5 @@
 #!/usr/bin/env python3
-"""Replaces held readings in the built broker, for a full farm and in the longest outbox."""
+"""Replaces and drops held readings in the built broker, for a full farm and in the longest outbox."""
 import struct
 
 from devices import *
@@ -45,7 +45,7 @@ def expect_on_waking(device, readings):
 
 def one_reading_replaces_the_longest_backlog():
     exchange([mast], Device.connect, CONNACK, b"\0")
-    for number in range(1, HELD + 1):
+    for number in range(1, HELD + 2):
         mast.send(REGISTER, b"\0\0\0\1" + topic(number))
         mast.expect(REGACK, struct.pack(">HHB", number, 1, 0))
 
@@ -86,11 +86,20 @@ def none_has_dropped_any():
     expect_on_waking(Device(MAX_SESSIONS - 1), latest)
 
 
+def each_has_its_oldest_reading_dropped():
+    publish([(HELD + 1, 0)])
+    *lines, _ = Admin().ask(b"list asleep")
+    assert sum(line.endswith(b" waiting=16 dropped=1") for line in lines) == MAX_SESSIONS - 2
+    latest = [(number, 0) for number in range(3, HELD + 1)] + [(1, 1), (HELD + 1, 0)]
+    expect_on_waking(Device(MAX_SESSIONS - 2), latest)
+
+
 broker.start(*Admin.OPTION)
 try:
     step(one_reading_replaces_the_longest_backlog)
     step(a_full_farm_sleeps_with_full_outboxes)
     step(each_has_its_oldest_reading_replaced)
     step(none_has_dropped_any)
+    step(each_has_its_oldest_reading_dropped)
 finally:
     broker.kill()
