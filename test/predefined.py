@@ -1,12 +1,13 @@
 #!/usr/bin/env python3
 """Gives a full farm new numbers in the built broker, while most numbers are predefined."""
+import random
 import shutil
 import struct
 import time
 
 from devices import *
 
-DEVICES = 19_900
+DEVICES, HIGHEST_NUMBER = 19_900, 65_534
 WAVE = 100  # devices that talk at once
 
 broker = Broker()
@@ -29,7 +30,7 @@ def start_with(numbers):
 
 def subscribe_all():
     for wave in waves():
-        exchange(wave, Device.connect, CONNACK, b"\0")
+        exchange(wave, lambda it: it.connect(flags=0), CONNACK, b"\0")
         exchange(wave, lambda it: it.subscribe(b"notice/#"), SUBACK, b"\x20\0\0\0\1\0")
 
 
@@ -45,7 +46,7 @@ def publish_promptly(topic):
 
 
 def expect_introductions(topic, number):
-    """The devices weren't listening, so each connects again to have its introduction repeated."""
+    """Each device connects again to have its introduction repeated, and refuses it."""
     for wave in waves():
         for device in wave:
             device.connect(flags=0)
@@ -54,6 +55,8 @@ def expect_introductions(topic, number):
                 pass
             kind, body = device.receive()
             assert (kind, body[:2], body[4:]) == (REGISTER, struct.pack(">H", number), topic), body
+            device.send(REGACK, body[:4] + b"\3")
+        exchange(wave, lambda it: it.send(PINGREQ), PINGRESP)
 
 
 def the_first_notice_is_prompt_with_the_lowest_numbers_predefined():
@@ -66,7 +69,20 @@ def the_first_notice_is_prompt_with_the_lowest_numbers_predefined():
         shutil.rmtree("data")
 
 
+def so_is_each_notice_wherever_the_few_free_numbers_are():
+    rng, last = random.Random(2), 0  # With this seed, the numbers also go round the end.
+    for serial in range(3):
+        free = set(rng.sample(range(1, HIGHEST_NUMBER + 1), 2))
+        start_with(number for number in range(1, HIGHEST_NUMBER + 1) if number not in free)
+        subscribe_all()
+        publish_promptly(b"notice/%d" % serial)
+        last = min([number for number in free if number > last] or free)
+        expect_introductions(b"notice/%d" % serial, last)
+        broker.kill()
+
+
 try:
     step(the_first_notice_is_prompt_with_the_lowest_numbers_predefined)
+    step(so_is_each_notice_wherever_the_few_free_numbers_are)
 finally:
     broker.kill()
