@@ -252,6 +252,8 @@ a full disk.
   collects, comes and goes. test/sleepers.py replaces the largest readings for a full farm.
 - test/farm.py runs the built broker with 20,000 devices. test/admin.py adds admin connections that
   stall or flood, and test/largest_answers.py has the largest `list`, `show` and `retire`.
+- test/predefined.py times a message that needs a new number for each of 19,900 devices, with up to
+  65,531 numbers predefined. src/numbering.tests compares the numbers with a plain search.
 - test/overflow.py overflows its real socket, with 4,000 wakings and with junk of many sizes.
   slow/wakings.py, which the gate doesn't run, has longer runs of up to 15,000 devices. Both use the
   loopback address. The broker allows for a network card that takes up to 4.5 KB for a small datagram,

@@ -40,6 +40,9 @@ pub type Numbering {
     store.Table(),
   counters: store.Table<SessionId, Counters> = store.Table(),
   predefined: store.Table<TopicNumber, Predefined> = store.Table(),
+
+  // For each predefined number, how many there are in a row from it on. Every start fills this in.
+  run_lengths: store.Table<TopicNumber, Size, store.Unsaved> = store.Table(),
 }
 
 pub Numbering is store.Tables
@@ -66,6 +69,11 @@ pub fn Numbering.set_predefined(edit self, topics_by_number: Map<TopicNumber, To
 
   for number, topic in topics_by_number {
     if @predefined.get(number)?.topic != topic { @predefined.put(number, Predefined { topic }) }
+  }
+
+  @run_lengths.clear()
+  for number in @predefined.all().reversed().keys() {
+    @run_lengths.put(number, 1 + (@run_lengths.get(number + 1) else 0))
   }
 }
 
@@ -332,9 +340,13 @@ fn Numbering.free_number(self, session: SessionId) -> TopicNumber? {
   if taken >= highest_number or @entries.size() >= max_entries { return none }
 
   last = Int(@counters_of(session).last_number)
-  for step in 0..highest_number {
+  var step = 0
+  while step < highest_number {
     number = u16((last + step) % highest_number + 1)
     if not @entries.has((session, number)) and not @predefined.has(number) { return number }
+
+    // One message can need a number for every device, so a run is passed in one step.
+    step += @run_lengths.get(number) else 1
   }
 
   none

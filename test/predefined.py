@@ -72,7 +72,7 @@ def the_first_notice_is_prompt_with_the_lowest_numbers_predefined():
 def so_is_each_notice_wherever_the_few_free_numbers_are():
     rng, last = random.Random(2), 0  # With this seed, the numbers also go round the end.
     for serial in range(3):
-        free = set(rng.sample(range(1, HIGHEST_NUMBER + 1), 2))
+        free = set(rng.sample(range(1, HIGHEST_NUMBER + 1), 3))  # Each session comes to hold three.
         start_with(number for number in range(1, HIGHEST_NUMBER + 1) if number not in free)
         subscribe_all()
         publish_promptly(b"notice/%d" % serial)
