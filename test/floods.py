@@ -1,0 +1,117 @@
+#!/usr/bin/env python3
+"""Floods the admin port of a built broker that has little memory, while its devices carry on."""
+import contextlib
+import multiprocessing
+import os
+import resource
+import selectors
+import shutil
+import socket
+import struct
+import time
+
+from devices import *
+
+CONNECTIONS = 5_000
+WAVE = 100  # devices that talk at once
+SHORT_NAME = 0x02
+
+os.environ["STET_MEMORY"] = "300M"
+resource.setrlimit(resource.RLIMIT_NOFILE, [resource.getrlimit(resource.RLIMIT_NOFILE)[1]] * 2)
+broker = Broker()
+desk, probe, mast = Device(0), Device(1), Device(2)
+
+
+@contextlib.contextmanager
+def farm(size):
+    broker.start(*Admin.OPTION)
+    try:
+        for start in range(3, size, WAVE):
+            wave = [Device(index) for index in range(start, min(start + WAVE, size))]
+            exchange(wave, Device.connect, CONNACK, b"\0")
+            for device in wave:
+                device.socket.close()
+        exchange([desk, mast], Device.connect, CONNACK, b"\0")
+        desk.subscribe(b"lp", flags=SHORT_NAME)
+        desk.expect(SUBACK, b"\0\0\0\0\1\0")
+        yield
+        assert len(Admin().ask(b"list")) == size + 1
+    finally:
+        broker.kill()
+        shutil.rmtree("data")
+
+
+def flood(end, line, reopens):
+    """Each connection sends the line over and over, and reads nothing."""
+    selector = selectors.DefaultSelector()
+
+    def open_one():
+        connection = socket.socket()
+        connection.setblocking(False)
+        connection.setsockopt(socket.SOL_SOCKET, socket.SO_SNDBUF, 1 << 16)
+        connection.connect_ex(("127.0.0.1", PORT + 1))
+        selector.register(connection, selectors.EVENT_WRITE)
+
+    for _ in range(CONNECTIONS):
+        open_one()
+    lines = line * ((1 << 16) // len(line))
+    while time.monotonic() < end:
+        for key, _ in selector.select(0.1):
+            try:
+                key.fileobj.send(lines)
+            except BlockingIOError:
+                pass
+            except OSError:
+                selector.unregister(key.fileobj)
+                key.fileobj.close()
+                if reopens:
+                    open_one()
+
+
+def fall_asleep(seconds):
+    probe.connect(CLEAN | WILL)
+    probe.expect(WILLTOPICREQ)
+    probe.send(WILLTOPIC, b"\0lp")
+    probe.expect(WILLMSGREQ)
+    probe.send(WILLMSG, b"bye")
+    probe.expect(CONNACK, b"\0")
+    began = time.monotonic()
+    probe.send(DISCONNECT, struct.pack(">H", seconds))
+    probe.expect(DISCONNECT)
+    return began
+
+
+def expect_will(due):
+    desk.expect(PUBLISH, bytes([SHORT_NAME]) + b"lp\0\0bye")
+    assert due <= time.monotonic() < due + 1.5, f"the will was {time.monotonic() - due:.1f} s late"
+
+
+def expect_usual_service(sleep, **how):
+    """The flood lasts for three of the probe's sleeps, and its will is due halfway through."""
+    began = fall_asleep(sleep)
+    fork = multiprocessing.get_context("fork")
+    others = [
+        fork.Process(target=flood, args=[began + 3 * sleep], kwargs=how, daemon=True),
+        fork.Process(target=expect_will, args=[began + 1.5 * sleep], daemon=True),
+    ]
+    for other in others:
+        other.start()
+
+    mast.socket.settimeout(5)
+    for serial in range(1, 15 * sleep + 1):
+        label_and_id = b"rr" + struct.pack(">H", serial)
+        mast.send(PUBLISH, bytes([QOS_1 | SHORT_NAME | RETAIN]) + label_and_id + b"%d" % serial)
+        mast.expect(PUBACK, label_and_id + b"\0")
+        time.sleep(max(began + serial / 5 - time.monotonic(), 0))
+
+    for other in others:
+        other.join()
+        assert other.exitcode == 0
+
+
+def lists_that_are_never_read_cost_the_devices_nothing():
+    with farm(200):
+        expect_usual_service(sleep=10, line=b"list\n", reopens=True)
+
+
+step(lists_that_are_never_read_cost_the_devices_nothing)
