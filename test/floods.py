@@ -12,18 +12,28 @@ import time
 
 from devices import *
 
-CONNECTIONS = 5_000
+CONNECTIONS, MEMORY_MB = 5_000, 300
 WAVE = 100  # devices that talk at once
 SHORT_NAME = 0x02
 
-os.environ["STET_MEMORY"] = "300M"
+os.environ["STET_MEMORY"] = f"{MEMORY_MB}M"
 resource.setrlimit(resource.RLIMIT_NOFILE, [resource.getrlimit(resource.RLIMIT_NOFILE)[1]] * 2)
 broker = Broker()
 desk, probe, mast = Device(0), Device(1), Device(2)
 
 
+def status_kb(name):
+    with open(f"/proc/{broker.process.pid}/status") as status:
+        return next(int(line.split()[1]) for line in status if line.startswith(name))
+
+
+def open_files():
+    return len(os.listdir(f"/proc/{broker.process.pid}/fd"))
+
+
 @contextlib.contextmanager
 def farm(size):
+    """Whatever happens meanwhile may take a quarter of the memory, and `list` has to work after it."""
     broker.start(*Admin.OPTION)
     try:
         for start in range(3, size, WAVE):
@@ -34,15 +44,24 @@ def farm(size):
         exchange([desk, mast], Device.connect, CONNACK, b"\0")
         desk.subscribe(b"lp", flags=SHORT_NAME)
         desk.expect(SUBACK, b"\0\0\0\0\1\0")
+        files, before_kb = open_files(), status_kb("VmRSS")
         yield
+
+        # The broker takes a moment to learn that the connections have closed.
+        deadline = time.monotonic() + 30
+        while open_files() > files + 10:
+            assert time.monotonic() < deadline, "the broker kept connections that had closed"
+            time.sleep(0.05)
+        taken_kb = status_kb("VmHWM") - before_kb
+        assert taken_kb < MEMORY_MB * 1024 // 4, f"the flood took {taken_kb} KB"
         assert len(Admin().ask(b"list")) == size + 1
     finally:
         broker.kill()
         shutil.rmtree("data")
 
 
-def flood(end, line, reopens):
-    """Each connection sends the line over and over, and reads nothing."""
+def flood(end, line, reopens, reads=False):
+    """Each connection sends the line over and over."""
     selector = selectors.DefaultSelector()
 
     def open_one():
@@ -50,14 +69,16 @@ def flood(end, line, reopens):
         connection.setblocking(False)
         connection.setsockopt(socket.SOL_SOCKET, socket.SO_SNDBUF, 1 << 16)
         connection.connect_ex(("127.0.0.1", PORT + 1))
-        selector.register(connection, selectors.EVENT_WRITE)
+        selector.register(connection, selectors.EVENT_WRITE | (selectors.EVENT_READ if reads else 0))
 
     for _ in range(CONNECTIONS):
         open_one()
     lines = line * ((1 << 16) // len(line))
     while time.monotonic() < end:
-        for key, _ in selector.select(0.1):
+        for key, events in selector.select(0.1):
             try:
+                if events & selectors.EVENT_READ:
+                    key.fileobj.recv(1 << 16)
                 key.fileobj.send(lines)
             except BlockingIOError:
                 pass
@@ -114,4 +135,17 @@ def lists_that_are_never_read_cost_the_devices_nothing():
         expect_usual_service(sleep=10, line=b"list\n", reopens=True)
 
 
+def nor_does_any_other_flood():
+    # The list of 250 devices is just short of being a long answer, and that of 2,000 is one.
+    for size, line, reopens, reads in [
+        (250, b"list\n", False, False),
+        (2_000, b"list\n", True, False),
+        (200, b"\n", False, True),
+        (200, b"show device-0\nretire nobody\n", True, False),
+    ]:
+        with farm(size):
+            expect_usual_service(sleep=1, line=line, reopens=reopens, reads=reads)
+
+
 step(lists_that_are_never_read_cost_the_devices_nothing)
+step(nor_does_any_other_flood)
