@@ -136,8 +136,13 @@ session. An earlier one is forgotten, and its numbers then start at 1 again.
 
 **The admin port.** Retiring a device that has filled all of its quotas holds the broker up for about
 half a second. Long answers that aren't being read share a 16th of the memory limit, and beyond that
-their connections are ended. New connections are refused once they'd take over three quarters of the
-process's file descriptors.
+their connections are ended.
+
+**Admin connections** share an eighth of the memory limit, at 160 KB each. So there can be 240 with
+`STET_MEMORY=300M`, and about 800 for each GB. They can also only take three quarters of the process's
+file descriptors. Beyond either limit a new one is reset with no answer, so a flood can keep an operator
+out. Places come free a moment after their connections close. The kernel's buffers for them aren't
+counted, so in a container set `STET_MEMORY` below the container's own limit.
 
 ## What's proved
 The proofs assume that the store's tables work as documented. They're about what the broker saves and
@@ -252,6 +257,7 @@ a full disk.
   collects, comes and goes. test/sleepers.py replaces the largest readings for a full farm.
 - test/farm.py runs the built broker with 20,000 devices. test/admin.py adds admin connections that
   stall or flood, and test/largest_answers.py has the largest `list`, `show` and `retire`.
+- test/floods.py floods the admin port of a broker with 300 MB from 5,000 connections, in several ways.
 - test/predefined.py times a message that needs a new number for each of 19,900 devices, with up to
   65,531 numbers predefined. src/numbering.tests compares the numbers with a plain search.
 - test/overflow.py overflows its real socket, with 4,000 wakings and with junk of many sizes.
