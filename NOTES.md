@@ -1,12 +1,7 @@
 # Notes
 
 ## Open questions about the spec
-- **Should a sleeping device's QoS 1 and 2 messages be replaced too?** The ticket on holding only the
-  latest reading makes no exception for them. But it doesn't name rule 5, which lets only a refusal or
-  a quota cost such a message, and it says that replacing is no quota. So rule 5 stands, and only
-  messages that are held at QoS 0 are replaced. A device that takes frequent readings at QoS 1 or 2
-  still wakes to stale ones, which can push out an order. The alternative is to add "or it's replaced
-  while they sleep" to rule 5, and then an acknowledged order could be lost to the next on its topic.
+None.
 
 ## Rules that must always hold
 1. A device is never sent a topic number that it hasn't been given or agreed on beforehand. (A reply

@@ -3,6 +3,9 @@
 ## 2027-01-09, at fb73feb
 Four bugs were seen in the built broker, on real sockets. Devices are persistent unless it says otherwise.
 
+*Since mended: bugs 1, 2 and 4, and every case below in which readings at QoS 0 push out an order. The
+owner has decided that the rest need no change.*
+
 ### Bugs, worst first
 **1. A device that says "congestion" to an introduction loses acknowledged messages, with no trace.**
 - Input: `valve` subscribes to `valve/#` at QoS 1, and sleeps. `close` is published on `valve/set` at
@@ -83,6 +86,8 @@ Each of these was seen. They follow from NOTES.md or README.md, but could hurt a
 This looked where the review above didn't: at scarce memory, a failing disk, old data, and a full farm
 that answers at once. Two more bugs were seen in the built broker, on real sockets. The code hasn't
 changed, so the four above still stand.
+
+*Since mended: bug 1. The owner has decided that the rest need no change.*
 
 ### Bugs, worst first
 **1. With little memory, admin connections that flood hold back wills and cost devices their replies.**
