@@ -138,11 +138,11 @@ session. An earlier one is forgotten, and its numbers then start at 1 again.
 half a second. Long answers that aren't being read share a 16th of the memory limit, and beyond that
 their connections are ended.
 
-**Admin connections** share an eighth of the memory limit, at 160 KB each. So there can be 240 with
-`STET_MEMORY=300M`, and about 800 for each GB. They can also only take three quarters of the process's
-file descriptors. Beyond either limit a new one is reset with no answer, so a flood can keep an operator
-out. Places come free a moment after their connections close. The kernel's buffers for them aren't
-counted, so in a container set `STET_MEMORY` below the container's own limit.
+**Admin connections** share an eighth of the memory limit, at 160 KB each. That's 240 with
+`STET_MEMORY=300M`, and about 800 for each GB, with a few to spare for other addresses. They can also
+only take three quarters of the process's file descriptors. Beyond either limit a new one is reset with
+no answer, so a flood can keep an operator out. Places come free a moment after their connections
+close. The kernel's buffers aren't counted, so in a container set `STET_MEMORY` below its own limit.
 
 ## What's proved
 The proofs assume that the store's tables work as documented. They're about what the broker saves and

@@ -18,28 +18,27 @@ const bad_command = "error bad command\n"
 const unknown_device = "error unknown device\n"
 const not_saved = "error not saved\n"
 
+// One that floods holds its input, up to 64 KB of unsent answers, and the next short answer.
+const max_connection_size = 160 << 10
 const max_short_answer = 16 << 10
 const assumed_memory = 1 << 30  // if the runtime doesn't know how much there is
 const needs_room = tasks.Notify.new()
 
-// One that floods holds its input, up to 64 KB of unsent answers, and the next short answer.
-const memory_per_connection = 160 << 10
+// Silence doesn't close a connection. HTTP is left to `talk`, which answers before it hangs up.
+const options = listener.Options {
+  idle_timeout: forever,
+  write_timeout: forever,
+  evict_when_full: :never,
+  http: true,
+  queues_new_callers: false,  // Or those that flood could keep a newcomer waiting.
+  files_per_connection: 0,
 
-fn memory_limit() -> Int { runtime.read(:memory_limit) else assumed_memory }
+  // The listener lets connections have half of the memory, so this holds them to an eighth.
+  memory_per_connection: 4 * max_connection_size,
+}
 
 // Returns when it's canceled, or soon after SIGTERM.
 pub fn serve(socket: net.Conn) {
-  // Silence doesn't close a connection. HTTP is left to `talk`, which answers before it hangs up.
-  options = listener.Options {
-    max_connections: memory_limit() / 8 / memory_per_connection,  // The devices need the rest.
-    idle_timeout: forever,
-    write_timeout: forever,
-    evict_when_full: :never,
-    http: true,
-    queues_new_callers: false,  // Or those that flood could keep a newcomer waiting.
-    files_per_connection: 0,
-  }
-
   listener.serve_on(
     socket,
     options,
@@ -109,7 +108,7 @@ fn retire(client_id: Str) -> Text {
 fn send(edit connection: Connection, text: Str) fails EndReason {
   if text.size <= max_short_answer { return connection.send(text) }
 
-  room = memory_limit() / 16
+  room = (runtime.read(:memory_limit) else assumed_memory) / 16
   while not tasks.is_canceled() {
     sent = slots.run_when_free_by_size("unread", text.size, room, 10ms, () => {
       tasks.cancel_on_wake(needs_room, () => connection.send(text))
