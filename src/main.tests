@@ -1414,6 +1414,16 @@ test "nothing is acknowledged while the disk is full, and it all works once ther
   })
 }
 
+test "the broker starts again on a full disk" {
+  with_broker(["probe"], () => {
+    connect("probe")
+    kill()
+    set_disk_fault(:full)
+    start([])
+    expect send("probe", :ping([])) == :ping_response
+  })
+}
+
 test "a request that can't be saved doesn't fail the others that arrive with it" {
   with_broker(["probe", "bin", "desk"], () => {
     for device in ["probe", "bin", "desk"] { connect(device) }
