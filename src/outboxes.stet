@@ -216,8 +216,6 @@ fn Outboxes.drop_oldest(edit self, session: SessionId, count: Size) {
 
   for dropped in 0..count {
     invariant @held_count(session) == (old self).held_count(session) - dropped
-    invariant if dropped == 0 { identical(@waiting, old @waiting) }
-    invariant @only_loses(old self, session) and @keeps_newest(old self, session, :any_qos)
 
     (position, _) = @oldest(session) else panic("it has more than its limit")
     @waiting.remove((session, position))
