@@ -56,8 +56,8 @@ None.
 - A device that refuses a REGISTER gets nothing on that topic until it connects again, or registers
   or subscribes to the topic by name. A short name, or a predefined number that it uses, still goes.
 - "Congestion" isn't a refusal, though the other codes are. An active device gets the same REGISTER
-  10 s after it says so. One that's collecting gets PINGRESP at once, and the REGISTER when it next wakes.
-  An earlier build saved it as a refusal, and one that it saved stays so.
+  10 s after it says so. One that's collecting gets PINGRESP at once, and the REGISTER when it next
+  wakes. Where an earlier build has saved it as a refusal, that lasts as any other does.
 
 ### Silence and sleep
 - A keep-alive or a sleep may run over by half, up to 30 s, or by a tenth if that's more. Any packet

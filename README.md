@@ -205,18 +205,18 @@ decides to send. That the network then carries it, and that a restart finds it, 
 - A sleeping or collecting device's messages at QoS 0 go first. If any of those still waits once a
   message has been queued, that has cost it none at QoS 1 or 2.
 - A newly published message replaces all that wait at QoS 0 on its topic for a sleeping device, except
-  those that the device is collecting. Which ones a waking collects is only tested. A retained message
-  that comes by subscribing can only replace earlier retained ones, and those with the same payload.
+  those that the device is collecting. A retained message that comes by subscribing can only replace
+  earlier retained ones, and those with the same payload.
 - Unless a quota drops something, queueing a message removes no others, and one that replaces any is
   itself held. It never touches the one that's under way, and only counts any as dropped if at least 16
   are left.
 - Sending a QoS 1 or 2 message leaves it under way, unless it's counted as dropped or its topic was
-  refused. A refused topic's messages are discarded, and aren't counted. A topic is only marked as refused
-  by a REGACK that says "invalid topic" or "not supported". Looking that mark up is only tested.
+  refused. A refused topic's messages are discarded, and aren't counted. A topic is only marked as
+  refused by a REGACK that says "invalid topic" or "not supported". Looking that up is only tested.
 - Acting on a REGACK or a PUBACK that says "congestion" leaves every message and number as it was.
   When the packet is then sent again is only tested.
-- A waking leaves a device collecting all that it's held, or else asleep with nothing left for it. So
-  does one that follows CONNECTs in its sleep, unless it's joining.
+- A sleeping device's PINGREQ with its id leaves it collecting all that it's held, or else asleep with
+  nothing left for it. So does one that follows CONNECTs in its sleep, unless it's joining.
 - It isn't proved that a message arrives. That a waiting one gets sent, that only the right answer ends
   it, and the retries are only tested.
 - Adding a number or a subscription never goes over the totals, which are 2,000,000 and 500,000.
@@ -254,7 +254,7 @@ a full disk.
   packet that panics is undone and spares those that arrive with it.
 - src/roll_call.tests generates devices' histories, and compares their states with a plain model.
 - src/sleepers.tests compares what a device is held, sent and dropped with a plain list, as it sleeps,
-  collects, comes and goes. test/sleepers.py replaces the largest readings for a full farm.
+  collects, comes and goes. test/sleepers.py replaces and drops the largest readings for a full farm.
 - test/farm.py runs the built broker with 20,000 devices. test/admin.py adds admin connections that
   stall or flood, and test/largest_answers.py has the largest `list`, `show` and `retire`.
 - test/floods.py floods the admin port of a broker with 300 MB from 5,000 connections, in several ways.
