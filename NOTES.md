@@ -7,27 +7,27 @@ None.
 1. A device is never sent a topic number that it hasn't been given or agreed on beforehand. (A reply
    may repeat the number in the device's own packet.)
 2. Two topics never share a number within one session, through naps and restarts.
-3. A device that wakes within its declared sleep is never announced as lost, within the limits below.
+3. A device that wakes within its declared sleep is never announced as lost, short of the false alarms
+   in README.md's Limits. A CONNECT alone never brings forward the end of an acknowledged sleep. One
+   waking that the broker had no room for never gets a device announced, if it repeats it after 10 s
+   or wakes in time again.
 4. A device that overstays its silence has its parting message published, once. Overflows delay that
    by one extension at most.
 5. A reading that the broker has acknowledged reaches its QoS 1 and 2 subscribers, in order and
-   under its own topic, unless they refuse it or a quota is reached.
-6. No datagram, however malformed, stops the broker.
-7. One waking that the broker had no room for never gets a device announced, if it repeats it after
-   10 s or wakes in time again.
-8. A CONNECT alone never brings forward the end of an acknowledged sleep.
+   under its own topic, unless they refuse it or a quota is reached. Saying "congestion" is no refusal,
+   and never costs a device a QoS 1 or 2 message, short of a quota. A sleeper's quota never drops such
+   a message while one at QoS 0 waits.
+6. A message is only ever replaced by a newer one on its own topic, and only for a device that's
+   asleep.
+7. After a CONNECT with no flags, a sleeper's wakings still collect its orders.
+8. No datagram, however malformed, stops the broker.
 9. Looking changes nothing. No `list` or `show`, and no admin connection that stalls or floods,
    changes what a device is sent or holds back its will.
 10. While a device is remembered, it shows as lost from the moment that it overstays until it connects
     or is retired, and at no other time.
 11. Retiring a device never announces it, and costs no other device a message, a subscription or a
     number.
-12. A message is only ever replaced by a newer one on its own topic, and only for a device that's
-    asleep.
-13. Nothing that follows an HTTP request's first line on an admin connection is carried out.
-14. Saying "congestion" never costs a device a QoS 1 or 2 message, short of a quota.
-15. After a CONNECT with no flags, a sleeper's wakings still collect its orders.
-16. A sleeper's quota never drops a QoS 1 or 2 message while one at QoS 0 waits.
+12. Nothing that follows an HTTP request's first line on an admin connection is carried out.
 
 ## Other rules
 ### Sessions
@@ -90,7 +90,7 @@ None.
   whole topic name, even from before it slept, and goes to the back. A message is held at the lower of
   its own QoS and the subscription's. That goes for wills too. One that's under way isn't replaced.
 - A retained message that a sleeping device gets by subscribing may be older than what's held. So, by
-  rule 12, it only replaces earlier retained messages and those with the same payload.
+  rule 6, it only replaces earlier retained messages and those with the same payload.
 - A waking device gets the messages that were held when it woke, which aren't replaced while it
   collects. Later ones replace only each other, and wait for its next waking. But they count towards
   its 16, so they can push out those that it hasn't collected yet.
