@@ -3,7 +3,7 @@ import net
 import ./broker { Event }
 import ./connections
 import ./effects { Datagram, Effects }
-import ./packets { Connect, MessageId, Packet, Publish, Qos, TopicNumber, WillTopic }
+import ./packets { Connect, MessageId, Packet, Publish, Qos, Seconds, TopicNumber, WillTopic }
 import ./state { State }
 import ./predefined
 
@@ -44,8 +44,13 @@ pub fn Farm.send(edit self, device: Str, packet: Packet) -> List<Packet> {
   @inbox(device)
 }
 
-pub fn connect_packet(client_id: Str, is_clean: Bool = true, has_will: Bool = false) -> Packet {
-  :connect(Connect { client_id: client_id.bytes, keep_alive: 60, is_clean, has_will })
+pub fn connect_packet(
+  client_id: Str,
+  is_clean: Bool = true,
+  has_will: Bool = false,
+  keep_alive: Seconds = 60,
+) -> Packet {
+  :connect(Connect { client_id: client_id.bytes, keep_alive, is_clean, has_will })
 }
 
 pub fn Farm.connect(edit self, device: Str, is_clean: Bool = true) {

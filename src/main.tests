@@ -7,7 +7,7 @@ import server/scenarios {
   udp_connect_to, wait, write_bytes, write_bytes_until,
 }
 import ./farm { connect_packet, reading, will_topic }
-import ./packets { Connect, Label, Packet, Publish, Qos, Target, TopicNumber }
+import ./packets { Label, Packet, Publish, Qos, Seconds, Target, TopicNumber }
 import ./sessions { SessionId }
 
 with scenarios
@@ -42,8 +42,16 @@ fn send(device: Str, packet: Packet) -> Packet? {
   packets.decode(exchange(device, packets.encode(packet)))
 }
 
-fn connect(device: Str) {
-  expect send(device, connect_packet(device)) == :connect_ack(:accepted)
+// Any will is "bye", on the topic "lost/" and the device's name.
+fn connect(device: Str, keep_alive: Seconds = 60, is_clean: Bool = true, has_will: Bool = false) {
+  var reply = send(device, connect_packet(device, is_clean, has_will, keep_alive))
+  if has_will {
+    expect reply == :will_topic_request
+    expect send(device, :will_topic(will_topic("lost/{device}"))) == :will_message_request
+    reply = send(device, :will_message("bye"))
+  }
+
+  expect reply == :connect_ack(:accepted)
 }
 
 fn receive(device: Str, limit: Duration = 200ms) -> Packet? {
@@ -167,11 +175,7 @@ test "the predefined topics come from their file" {
 // The display has a keep-alive of 0, so it never speaks unless it's spoken to.
 fn with_display(filter: Str, qos: Qos, scene: fn()) {
   with_broker(["bin", "display"], () => {
-    for device in ["bin", "display"] {
-      request = Connect { client_id: device.bytes, keep_alive: 0, is_clean: true, has_will: false }
-      expect send(device, :connect(request)) == :connect_ack(:accepted)
-    }
-
+    for device in ["bin", "display"] { connect(device, keep_alive: 0) }
     subscribe("display", filter, qos)
     scene()
   })
@@ -280,13 +284,9 @@ test "a reading that comes just after a late answer is repeated every 10 s too" 
 // The probe has a keep-alive of a minute and a will, and the desk waits for that will forever.
 fn with_watched_probe(options: [Str] = [], scene: fn()) {
   with_broker(["probe", "desk"], options, () => {
-    desk = Connect { client_id: "desk", keep_alive: 0, is_clean: true, has_will: false }
-    expect send("desk", :connect(desk)) == :connect_ack(:accepted)
+    connect("desk", keep_alive: 0)
     subscribe("desk", "lost/probe")
-
-    expect send("probe", connect_packet("probe", has_will: true)) == :will_topic_request
-    expect send("probe", :will_topic(will_topic("lost/probe"))) == :will_message_request
-    expect send("probe", :will_message("bye")) == :connect_ack(:accepted)
+    connect("probe", has_will: true)
     scene()
   })
 }
@@ -384,17 +384,13 @@ test "setting the date doesn't end a sleep" {
 
 // ## A late CONNECT
 
-fn late_connect(is_clean: Bool = false, has_will: Bool = false) -> Packet {
-  :connect(Connect { client_id: "probe", keep_alive: 2, is_clean, has_will })
-}
-
 // The probe has a keep-alive of 2 s, and a copy of its CONNECT arrives 1 s into a sleep of 60 s.
 fn with_late_connect(scene: fn()) {
   with_watched_probe(() => {
-    expect send("probe", late_connect()) == :connect_ack(:accepted)
+    connect("probe", keep_alive: 2, is_clean: false)
     sleep_for(60)
     wait(1s)
-    expect send("probe", late_connect()) == :connect_ack(:accepted)
+    connect("probe", keep_alive: 2, is_clean: false)
     scene()
   })
 }
@@ -422,9 +418,9 @@ test "a device that goes on to publish is held to its keep-alive" {
 test "a device that goes on waking after a late CONNECT is allowed its sleep each time" {
   with_watched_probe(admin_option, () => {
     connect_to("admin", 9000)
-    expect send("probe", late_connect()) == :connect_ack(:accepted)
+    connect("probe", keep_alive: 2, is_clean: false)
     sleep_for(10)
-    expect send("probe", late_connect()) == :connect_ack(:accepted)
+    connect("probe", keep_alive: 2, is_clean: false)
     for _ in 0..3 {
       expect receive("desk", 8s) is none
       wake()
@@ -438,7 +434,8 @@ test "a device that goes on waking after a late CONNECT is allowed its sleep eac
 test "a clean CONNECT doesn't cut a sleep short, though its will never follows" {
   with_watched_probe(() => {
     sleep_for(600)
-    expect send("probe", late_connect(is_clean: true, has_will: true)) == :will_topic_request
+    expect send("probe", connect_packet("probe", has_will: true, keep_alive: 2))
+      == :will_topic_request
     expect_will_after(660s)
   })
 }
@@ -561,22 +558,10 @@ const admin_option: [Str] = ["--admin", "127.0.0.1:9000"]
 fn with_admin(devices: [Str], scene: fn()) {
   with_broker(["desk"] + devices, admin_option, () => {
     connect_to("admin", 9000)
-    join("desk", keep_alive: 0)
+    connect("desk", keep_alive: 0)
     subscribe("desk", "lost/#", :at_least_once)
     scene()
   })
-}
-
-fn join(device: Str, keep_alive: u16, is_clean: Bool = true, has_will: Bool = false) {
-  var reply =
-    send(device, :connect(Connect { client_id: device.bytes, keep_alive, is_clean, has_will }))
-  if has_will {
-    expect reply == :will_topic_request
-    expect send(device, :will_topic(will_topic("lost/{device}"))) == :will_message_request
-    reply = send(device, :will_message("bye"))
-  }
-
-  expect reply == :connect_ack(:accepted)
 }
 
 fn crash_and_restart() {
@@ -610,7 +595,7 @@ fn expect_gone(answer: Str, device: Str, status: Str, at: Moment) {
 
 test "show gives a device's line, will, subscriptions and numbers" {
   with_admin(["probe"], () => {
-    join("probe", keep_alive: 600, has_will: true)
+    connect("probe", keep_alive: 600, has_will: true)
     expect send("probe", :register(0, 1, "soil/1")) == :register_ack(1, 1, :accepted)
     subscribe("probe", "cmd/all")
     subscribe("probe", "cmd/#", :at_least_once)
@@ -631,7 +616,7 @@ test "show gives a device's line, will, subscriptions and numbers" {
 
 test "any packet from a device makes it silent for 0 s, and a repeat to it doesn't" {
   with_admin(["probe"], () => {
-    join("probe", keep_alive: 600)
+    connect("probe", keep_alive: 600)
     publish("probe", "lost/sheep", "1")
     wait(12s)
     packet = each<Packet>(:ping([]), :publish_unconnected(:predefined(900), "full", false))
@@ -663,12 +648,12 @@ test "a device's counts of waiting and dropped messages outlast a crash" {
 
 test "a device that overstays is lost until it connects, and one that says goodbye has left" {
   with_admin(["a", "b", "c", "d"], () => {
-    for device in ["c", "d"] { join(device, keep_alive: 2, is_clean: device == "d") }
+    for device in ["c", "d"] { connect(device, keep_alive: 2, is_clean: device == "d") }
     c_left = Clock.now()
     for device in ["c", "d"] { expect send(device, :disconnect(none)) == :disconnect(none) }
     a_heard = Clock.now()
-    join("a", keep_alive: 2)
-    join("b", keep_alive: 2, is_clean: false, has_will: true)
+    connect("a", keep_alive: 2)
+    connect("b", keep_alive: 2, is_clean: false, has_will: true)
     b_heard = Clock.now()
 
     while Clock.now() < b_heard + 2.8s {
@@ -691,7 +676,7 @@ test "a device that overstays is lost until it connects, and one that says goodb
     expect ask("list").lines()[..3] == before.lines()[..3]
     expect send("a", :ping("a")) == :disconnect(none)
     expect roll("list lost") == ["a lost", "b lost"]
-    join("a", keep_alive: 2)
+    connect("a", keep_alive: 2)
     expect roll("list lost") == ["b lost"]
   })
 }
@@ -732,7 +717,7 @@ test "a line of over 1,024 bytes closes a connection, but silence and a bad comm
 
 test "an HTTP request gets one error and is closed, and nothing in it is carried out" {
   with_admin(["valve"], () => {
-    join("valve", keep_alive: 60, is_clean: false)
+    connect("valve", is_clean: false)
     expect send("valve", :disconnect(3_600)) == :disconnect(none)
     connect_to("browser", 9000)
     if each(false, true) { expect ask("list lost", "browser") == "ok\n" }
@@ -766,8 +751,8 @@ test "a shutdown doesn't wait for an idle admin connection" {
 // The valve is asleep, and knows only "valve/set", as 1.
 fn with_sleeping_valve(scene: fn()) {
   with_admin(["valve", "mast", "stranger"], () => {
-    join("mast", keep_alive: 0)
-    join("valve", keep_alive: 60, is_clean: false)
+    connect("mast", keep_alive: 0)
+    connect("valve", is_clean: false)
     subscribe("valve", "valve/set", :at_least_once)
     subscribe("valve", "weather/#")
     expect send("valve", :disconnect(3_600)) == :disconnect(none)
@@ -925,7 +910,7 @@ test "readings go before any order does, even the one that has just come" {
 
 test "readings on topics that a valve has refused don't push out its order" {
   with_sleeping_valve(() => {
-    join("valve", keep_alive: 60, is_clean: false)
+    connect("valve", is_clean: false)
     for i in 1..=16 {
       report("mast", "weather/{i}", "fair")
       some(:register(number, id, _)) = receive("valve") else panic("it wasn't introduced")
@@ -944,8 +929,8 @@ test "readings on topics that a valve has refused don't push out its order" {
 
 test "a valve that's too busy for an introduction gets its orders at its next waking" {
   with_admin(["valve", "mast"], () => {
-    join("mast", keep_alive: 0)
-    join("valve", keep_alive: 60, is_clean: false)
+    connect("mast", keep_alive: 0)
+    connect("valve", is_clean: false)
     subscribe("valve", "valve/#", :at_least_once)
     expect send("valve", :disconnect(3_600)) == :disconnect(none)
     publish("mast", "valve/set", "close")
@@ -1009,10 +994,10 @@ test "the other codes refuse an introduction, and the device gets nothing on tha
 
 // The device has a will and a keep-alive of 60 s, and a copy of its CONNECT arrives as it sleeps.
 fn sleep_through_connect(device: Str, sleep: u16) {
-  join(device, keep_alive: 60, is_clean: false, has_will: true)
+  connect(device, is_clean: false, has_will: true)
   subscribe(device, "{device}/set", :at_least_once)
   expect send(device, :disconnect(sleep)) == :disconnect(none)
-  join(device, keep_alive: 60, is_clean: false)
+  connect(device, is_clean: false)
 }
 
 fn expect_announced_after(device: Str, silence: Duration) {
@@ -1023,7 +1008,7 @@ fn expect_announced_after(device: Str, silence: Duration) {
 
 test "a valve's wakings still collect its orders after a late CONNECT" {
   with_admin(["valve", "mast"], () => {
-    join("mast", keep_alive: 0)
+    connect("mast", keep_alive: 0)
     sleep_through_connect("valve", 75)
     first = Clock.monotonic() + 73s
     publish("mast", "valve/set", "close")
@@ -1069,7 +1054,7 @@ test "one that pings without its id first stays active" {
 
 test "a retired device isn't announced, and its old numbers are refused when it comes back" {
   with_admin(["old", "new"], () => {
-    join("old", keep_alive: 60, is_clean: false, has_will: true)
+    connect("old", is_clean: false, has_will: true)
     expect send("old", :register(0, 1, "x/1")) == :register_ack(1, 1, :accepted)
     expect send("old", :register(0, 2, "x/2")) == :register_ack(2, 2, :accepted)
     kept = Publish { label: :number(1), payload: "7", retain: true }
@@ -1085,7 +1070,7 @@ test "a retired device isn't announced, and its old numbers are refused when it 
     expect_gone(ask("list retired"), "old", "retired", retired)
 
     expect send("old", :ping("old")) == :disconnect(none)
-    join("old", keep_alive: 60, is_clean: false)
+    connect("old", is_clean: false)
     expect send("old", :register(0, 3, "y")) == :register_ack(3, 3, :accepted)
     expect send("old", reading(1, "8", :at_least_once, id: 4)) == :publish_ack(1, 4, :invalid_topic)
     connect("new")
@@ -1096,7 +1081,7 @@ test "a retired device isn't announced, and its old numbers are refused when it 
 
 test "a retirement that can't be saved changes nothing, and doesn't put off a will" {
   with_admin(["probe"], () => {
-    join("probe", keep_alive: 10, has_will: true)
+    connect("probe", keep_alive: 10, has_will: true)
     wait(10s)
     set_disk_fault(:full)
     expect ask("retire probe") == "error not saved\n"
@@ -1110,9 +1095,9 @@ test "a retirement that can't be saved changes nothing, and doesn't put off a wi
 
 test "a device's timers may run out while its retirement is being saved" {
   with_admin(["old", "probe"], () => {
-    join("old", keep_alive: 7, has_will: true)
+    connect("old", keep_alive: 7, has_will: true)
     subscribe("old", "x/1", :at_least_once)
-    join("probe", keep_alive: 10, has_will: true)
+    connect("probe", keep_alive: 10, has_will: true)
     publish("probe", "x/1", "7")
     expect receive("old") == reading(1, "7", :at_least_once, id: 1)
 
@@ -1138,7 +1123,7 @@ test "a device's timers may run out while its retirement is being saved" {
 test "devices and admin connections that act at once each see a whole change" {
   with_admin(["old", "probe"], () => {
     subscribe("desk", "x/1", :at_least_once)
-    for device in ["old", "probe"] { join(device, keep_alive: 2, has_will: device == "old") }
+    for device in ["old", "probe"] { connect(device, keep_alive: 2, has_will: device == "old") }
     subscribe("old", "x/1", :at_least_once)
     for connection in ["first", "second"] { connect_to(connection, 9000) }
     simulate(only: [], () => tasks.each_index(4, i => match i {
@@ -1161,7 +1146,7 @@ test "devices and admin connections that act at once each see a whole change" {
 // This runs many times, with a crash, a power failure or a bad disk at each write in turn.
 test "whatever fails, a device is retired once the broker has said so" {
   with_admin(["old"], () => {
-    join("old", keep_alive: 0, is_clean: false)
+    connect("old", keep_alive: 0, is_clean: false)
     answer = simulate(() => ask("retire old"))
     crash_and_restart()
     status = roll("show old")
@@ -1177,7 +1162,7 @@ type Sensor = s1 | s2
 type Length = u16 where 2 <= it <= 12  // in seconds
 
 type Act =
-  | join(keep_alive: Length, is_clean: Bool)  // It connects, with a new will.
+  | connect(keep_alive: Length, is_clean: Bool)  // It connects, with a new will.
   | nap(Length)
   | wake
   | wake_elsewhere
@@ -1288,11 +1273,11 @@ fn Watch.list_lost(edit self) {
   expect listed.has_all(earlier) and @lost.has_all(listed)
 }
 
-fn Watch.join(edit self, sensor: Sensor, keep_alive: u16, is_clean: Bool) {
+fn Watch.connect(edit self, sensor: Sensor, keep_alive: u16, is_clean: Bool) {
   @connections += 1
   will = "bye {@connections}"
-  request = Connect { client_id: sensor.name.bytes, keep_alive, is_clean, has_will: true }
-  expect @ask(sensor, :connect(request)) == :will_topic_request
+  request = connect_packet(sensor.name, is_clean, has_will: true, keep_alive)
+  expect @ask(sensor, request) == :will_topic_request
   @listen()
   @forget(sensor)
 
@@ -1317,7 +1302,7 @@ fn order_topic(sensor: Sensor) -> [u8; 2] { ['o', sensor.name[1]] }
 
 fn Watch.act(edit self, sensor: Sensor, act: Act) {
   match act {
-    :join(keep_alive, is_clean) => @join(sensor, keep_alive, is_clean)
+    :connect(keep_alive, is_clean) => @connect(sensor, keep_alive, is_clean)
     :nap(seconds) => {
       @speak(sensor, :disconnect(seconds), :disconnect(none))
       if edit @promises.get(sensor) is some(promise) {
@@ -1368,15 +1353,14 @@ fn Watch.act(edit self, sensor: Sensor, act: Act) {
 fn watch_sensors(acts: [(Sensor, Act)]) {
   with_broker(["desk", "office", "s1", "s2", "s1 moved", "s2 moved"], admin_option, () => {
     connect_to("admin", 9000)
-    desk = Connect { client_id: "desk", keep_alive: 0, is_clean: true, has_will: false }
-    expect send("desk", :connect(desk)) == :connect_ack(:accepted)
+    connect("desk", keep_alive: 0)
     for sensor in Sensor.all {
       target = Target.short_name([sensor.name[0], sensor.name[1]])
       expect send("desk", :subscribe(1, target, :at_most_once)) is some(:subscribe_ack(_, _, _, _))
     }
 
     var watch = Watch {}
-    for sensor in Sensor.all { watch.act(sensor, :join(10, sensor is :s1)) }
+    for sensor in Sensor.all { watch.act(sensor, :connect(10, sensor is :s1)) }
     for (sensor, act) in acts { watch.act(sensor, act) }
     watch.listen(20s)
     if watch.promises.any((_, promise) => promise.overflowed is not none) { watch.listen(30s) }
@@ -1392,7 +1376,16 @@ test "a will goes out once, never within the declared silence, and soon after it
 test "a device that speaks at the last moment, in any way, is never announced" {
   sensor = each(Sensor.all)
   var acts = List<Act>()
-  for act in [Act.nap(3), :wake, :wake_elsewhere, :report, :nap(9), :wake, :join(4, false), :wake] {
+  for act in [
+    Act.nap(3),
+    :wake,
+    :wake_elsewhere,
+    :report,
+    :nap(9),
+    :wake,
+    :connect(4, false),
+    :wake,
+  ] {
     acts += [:get_order, :wait_until_due, act]
   }
 
