@@ -12,7 +12,7 @@ import ./sessions { SessionId }
 
 with scenarios
 
-// Each of the devices gets a UDP port of its own.
+// Each of the devices gets a UDP port of its own, and "admin" names a connection to the admin port.
 fn with_broker(devices: [Str], options: [Str] = [], scene: fn()) {
   scenarios.run(
     main,
@@ -20,6 +20,7 @@ fn with_broker(devices: [Str], options: [Str] = [], scene: fn()) {
     files: [("topics", "900 weather/wind")],
     () => {
       for device in devices { udp_connect_to(device, 8090) }
+      connect_to("admin", 9000)
       scene()
     },
   )
@@ -117,7 +118,7 @@ test "after a restart, messages wait until their subscriber speaks" {
 
 test "if it speaks to go to sleep, they're held until it wakes" {
   with_message_after_restart(() => {
-    expect send("desk", :disconnect(600)) == :disconnect(none)
+    sleep_for("desk", 600)
     expect receive("desk") is none
     expect send("desk", :ping("desk")) == reading(1, "dry")
   })
@@ -220,7 +221,7 @@ test "it's tried once a minute while its link stays down, and every 10 s once it
 
 test "a device that's collecting its messages gets five repeats, and no more until it speaks" {
   with_display("bin/1/heat", :at_least_once, () => {
-    expect send("display", :disconnect(3_600)) == :disconnect(none)
+    sleep_for("display", 3_600)
     publish("bin", "bin/1/heat", "61")
     expect send("display", :ping("display")) == reading(1, "61", :at_least_once, id: 1)
     expect_repeats(heat_again(), [10s; 5])
@@ -281,17 +282,34 @@ test "a reading that comes just after a late answer is repeated every 10 s too" 
 
 // ## Lost devices
 
-// The probe has a keep-alive of a minute and a will, and the desk waits for that will forever.
-fn with_watched_probe(options: [Str] = [], scene: fn()) {
-  with_broker(["probe", "desk"], options, () => {
+const admin_option: [Str] = ["--admin", "127.0.0.1:9000"]
+
+// Adds a desk, which has a keep-alive of 0 and waits for any will under "lost/".
+fn with_desk(devices: [Str], options: [Str] = [], scene: fn()) {
+  with_broker(["desk"] + devices, options, () => {
     connect("desk", keep_alive: 0)
-    subscribe("desk", "lost/probe")
-    connect("probe", has_will: true)
+    subscribe("desk", "lost/#", :at_least_once)
     scene()
   })
 }
 
-// Expects the will once, within about a second of this long from now.
+fn with_admin(devices: [Str], scene: fn()) { with_desk(devices, admin_option, scene) }
+
+// Connects a device with a will, whose topic the desk then knows as 1.
+fn connect_watched(device: Str, is_clean: Bool = true) {
+  subscribe("desk", "lost/{device}")
+  connect(device, is_clean: is_clean, has_will: true)
+}
+
+// The probe has a keep-alive of a minute, and a will.
+fn with_watched_probe(options: [Str] = [], scene: fn()) {
+  with_desk(["probe"], options, () => {
+    connect_watched("probe")
+    scene()
+  })
+}
+
+// Expects the watched device's will once, within about a second of this long from now.
 fn expect_will_after(silence: Duration) {
   expect receive("desk", silence - 1s) is none
   expect receive("desk", 2s) == reading(1, "bye")
@@ -316,18 +334,19 @@ test "a device that never comes back after the broker's restart is announced too
   })
 }
 
-fn sleep_for(seconds: u16) {
-  expect send("probe", :disconnect(seconds)) == :disconnect(none)
+fn sleep_for(device: Str, seconds: Seconds) {
+  expect send(device, :disconnect(seconds)) == :disconnect(none)
 }
 
-fn wake() { expect send("probe", :ping("probe")) == :ping_response }
+// Wakes a device that has nothing to collect.
+fn wake(device: Str) { expect send(device, :ping(device.bytes)) == :ping_response }
 
 test "a device that wakes in time isn't announced, and one that oversleeps is" {
   with_watched_probe(() => {
-    sleep_for(200)
+    sleep_for("probe", 200)
     for _ in 0..3 {
       expect receive("desk", 200s) is none
-      wake()
+      wake("probe")
     }
 
     expect_will_after(230s)
@@ -336,7 +355,7 @@ test "a device that wakes in time isn't announced, and one that oversleeps is" {
 
 test "a device that only reports at QoS -1 isn't announced, awake or asleep" {
   with_watched_probe(() => {
-    if each(true, false) { sleep_for(60) }
+    if each(true, false) { sleep_for("probe", 60) }
     for _ in 0..3 {
       expect receive("desk", 55s) is none
       expect send("probe", :publish_unconnected(:predefined(900), "full", false)) is none
@@ -348,7 +367,7 @@ test "a device that only reports at QoS -1 isn't announced, awake or asleep" {
 
 test "a device that wakes while the broker is down gets a whole sleep to be heard again" {
   with_watched_probe(() => {
-    sleep_for(200)
+    sleep_for("probe", 200)
     wait(195s)
     power_loss()
     wait(10s)
@@ -356,14 +375,14 @@ test "a device that wakes while the broker is down gets a whole sleep to be hear
 
     expect send("desk", :ping([])) == :ping_response
     expect receive("desk", 200s) is none
-    wake()
+    wake("probe")
   })
 }
 
 test "a device that's waiting for a lost packet after a short sleep isn't announced" {
   with_watched_probe(() => {
     subscribe("probe", "orders", :at_least_once)
-    sleep_for(2)
+    sleep_for("probe", 2)
     expect send("desk", :register(0, 1, "orders")) == :register_ack(2, 1, :accepted)
     _ = send("desk", reading(2, "go", :at_least_once, id: 2))
 
@@ -376,7 +395,7 @@ test "a device that's waiting for a lost packet after a short sleep isn't announ
 
 test "setting the date doesn't end a sleep" {
   with_watched_probe(() => {
-    sleep_for(200)
+    sleep_for("probe", 200)
     move_clock(each(48h, -48h))
     expect_will_after(230s)
   })
@@ -388,7 +407,7 @@ test "setting the date doesn't end a sleep" {
 fn with_late_connect(scene: fn()) {
   with_watched_probe(() => {
     connect("probe", keep_alive: 2, is_clean: false)
-    sleep_for(60)
+    sleep_for("probe", 60)
     wait(1s)
     connect("probe", keep_alive: 2, is_clean: false)
     scene()
@@ -417,13 +436,12 @@ test "a device that goes on to publish is held to its keep-alive" {
 
 test "a device that goes on waking after a late CONNECT is allowed its sleep each time" {
   with_watched_probe(admin_option, () => {
-    connect_to("admin", 9000)
     connect("probe", keep_alive: 2, is_clean: false)
-    sleep_for(10)
+    sleep_for("probe", 10)
     connect("probe", keep_alive: 2, is_clean: false)
     for _ in 0..3 {
       expect receive("desk", 8s) is none
-      wake()
+      wake("probe")
       expect roll() == ["desk active", "probe asleep"]
     }
 
@@ -433,7 +451,7 @@ test "a device that goes on waking after a late CONNECT is allowed its sleep eac
 
 test "a clean CONNECT doesn't cut a sleep short, though its will never follows" {
   with_watched_probe(() => {
-    sleep_for(600)
+    sleep_for("probe", 600)
     expect send("probe", connect_packet("probe", has_will: true, keep_alive: 2))
       == :will_topic_request
     expect_will_after(660s)
@@ -457,13 +475,13 @@ fn overflow(length: Duration = 1s) { hold_up(length, junk_count: 300, junk_size:
 
 test "a device whose waking the broker had no room for isn't announced" {
   with_watched_probe(() => {
-    sleep_for(10)
+    sleep_for("probe", 10)
     wait(8s)
     overflow()
     expect send("probe", :ping("probe")) is none
 
     expect receive("probe", each(8s, 10s)) is none
-    wake()
+    wake("probe")
     expect_will_after(15s)
   })
 }
@@ -475,7 +493,7 @@ test "one waking that's missed never gets a device announced, if it tries again 
   (sleep, setback) = (each<u16>(1, 2, 6, 10, 40), each(Setback.all))
   length = Duration.from_seconds(sleep)
   with_watched_probe(() => {
-    sleep_for(sleep)
+    sleep_for("probe", sleep)
     wait(each(0s, length - 100ms))
     overflow(if setback is :long_pause { 6s } else { 200ms })
     next_try = Clock.monotonic() + each(10s, length)
@@ -490,13 +508,13 @@ test "one waking that's missed never gets a device announced, if it tries again 
     // During a long pause, a short sleep's next waking would be a second one that's missed.
     if setback is :long_pause { expect receive("desk", 6s) is none }
     expect receive("desk", max(next_try - Clock.monotonic(), 1ms)) is none
-    wake()
+    wake("probe")
   })
 }
 
 test "a dead device is announced after one extension, however often the socket overflows" {
   with_watched_probe(() => {
-    sleep_for(10)
+    sleep_for("probe", 10)
     for _ in 0..5 {
       expect receive("desk", 8s) is none
       overflow()
@@ -508,7 +526,7 @@ test "a dead device is announced after one extension, however often the socket o
 
 test "an overflow during a long sleep doubles it, tolerance included" {
   with_watched_probe(() => {
-    sleep_for(100)
+    sleep_for("probe", 100)
     wait(50s)
     overflow()
     expect_will_after(210s)
@@ -519,7 +537,7 @@ test "an overflow before a sleep began doesn't extend it" {
   with_watched_probe(() => {
     overflow()
     wait(each(2s, 61s))
-    sleep_for(100)
+    sleep_for("probe", 100)
     expect_will_after(130s)
   })
 }
@@ -527,7 +545,7 @@ test "an overflow before a sleep began doesn't extend it" {
 test "100 datagrams at once extend nothing, however often they come" {
   with_watched_probe(() => {
     since = checkpoint()
-    sleep_for(100)
+    sleep_for("probe", 100)
     end = Clock.monotonic() + 130s
     while Clock.monotonic() < end - 5s {
       hold_up(100ms, junk_count: 100, junk_size: 30)
@@ -551,18 +569,6 @@ test "a possible overflow is logged at most once a minute" {
 }
 
 // ## The admin port
-
-const admin_option: [Str] = ["--admin", "127.0.0.1:9000"]
-
-// The desk has a keep-alive of 0, and waits for any will under "lost/".
-fn with_admin(devices: [Str], scene: fn()) {
-  with_broker(["desk"] + devices, admin_option, () => {
-    connect_to("admin", 9000)
-    connect("desk", keep_alive: 0)
-    subscribe("desk", "lost/#", :at_least_once)
-    scene()
-  })
-}
 
 fn crash_and_restart() {
   power_loss()
@@ -634,7 +640,7 @@ test "a device's counts of waiting and dropped messages outlast a crash" {
   with_admin(["valve", "mast"], () => {
     for device in ["valve", "mast"] { connect(device) }
     subscribe("valve", "weather/#")
-    expect send("valve", :disconnect(3_600)) == :disconnect(none)
+    sleep_for("valve", 3_600)
     for i in 0..20 { report("mast", "weather/{i}", "{i}") }
     kill()
     start([])
@@ -718,7 +724,7 @@ test "a line of over 1,024 bytes closes a connection, but silence and a bad comm
 test "an HTTP request gets one error and is closed, and nothing in it is carried out" {
   with_admin(["valve"], () => {
     connect("valve", is_clean: false)
-    expect send("valve", :disconnect(3_600)) == :disconnect(none)
+    sleep_for("valve", 3_600)
     connect_to("browser", 9000)
     if each(false, true) { expect ask("list lost", "browser") == "ok\n" }
 
@@ -755,7 +761,7 @@ fn with_sleeping_valve(scene: fn()) {
     connect("valve", is_clean: false)
     subscribe("valve", "valve/set", :at_least_once)
     subscribe("valve", "weather/#")
-    expect send("valve", :disconnect(3_600)) == :disconnect(none)
+    sleep_for("valve", 3_600)
     scene()
   })
 }
@@ -917,7 +923,7 @@ test "readings on topics that a valve has refused don't push out its order" {
       expect send("valve", :register_ack(number, id, :not_supported)) is none
     }
 
-    expect send("valve", :disconnect(3_600)) == :disconnect(none)
+    sleep_for("valve", 3_600)
     connect("stranger")
     publish("stranger", "valve/set", "close")
     for i in 1..=16 { report("mast", "weather/{i}", "wet") }
@@ -932,7 +938,7 @@ test "a valve that's too busy for an introduction gets its orders at its next wa
     connect("mast", keep_alive: 0)
     connect("valve", is_clean: false)
     subscribe("valve", "valve/#", :at_least_once)
-    expect send("valve", :disconnect(3_600)) == :disconnect(none)
+    sleep_for("valve", 3_600)
     publish("mast", "valve/set", "close")
 
     expect send("valve", :ping("valve")) == :register(1, 1, "valve/set")
@@ -994,16 +1000,10 @@ test "the other codes refuse an introduction, and the device gets nothing on tha
 
 // The device has a will and a keep-alive of 60 s, and a copy of its CONNECT arrives as it sleeps.
 fn sleep_through_connect(device: Str, sleep: u16) {
-  connect(device, is_clean: false, has_will: true)
+  connect_watched(device, is_clean: false)
   subscribe(device, "{device}/set", :at_least_once)
-  expect send(device, :disconnect(sleep)) == :disconnect(none)
+  sleep_for(device, sleep)
   connect(device, is_clean: false)
-}
-
-fn expect_announced_after(device: Str, silence: Duration) {
-  expect send("desk", :ping([])) == :ping_response
-  expect receive("desk", silence - 1s) is none
-  expect receive("desk", 2s) == :register(1, 1, "lost/{device}".bytes)
 }
 
 test "a valve's wakings still collect its orders after a late CONNECT" {
@@ -1026,16 +1026,17 @@ test "a valve's wakings still collect its orders after a late CONNECT" {
     publish("mast", "valve/set", "open")
     expect receive("valve", 73s) is none
     expect wake_valve(edit known) == ["valve/set open"]
-    expect_announced_after("valve", 105s)
+    expect send("desk", :ping([])) == :ping_response  // The broker may have restarted.
+    expect_will_after(105s)
   })
 }
 
 test "a device that wakes after such a CONNECT sleeps for its keep-alive, if that's longer" {
   with_admin(["probe"], () => {
     sleep_through_connect("probe", 10)
-    wake()
+    wake("probe")
     expect roll("list asleep") == ["probe asleep"]
-    expect_announced_after("probe", 90s)
+    expect_will_after(90s)
   })
 }
 
@@ -1045,7 +1046,7 @@ test "one that pings without its id first stays active" {
     expect send("probe", :ping([])) == :ping_response
     for _ in 0..3 {
       expect roll() == ["desk active", "probe active"]
-      wake()
+      wake("probe")
     }
   })
 }
@@ -1059,7 +1060,7 @@ test "a retired device isn't announced, and its old numbers are refused when it 
     expect send("old", :register(0, 2, "x/2")) == :register_ack(2, 2, :accepted)
     kept = Publish { label: :number(1), payload: "7", retain: true }
     expect send("old", :publish(kept)) is none
-    expect send("old", :disconnect(2)) == :disconnect(none)
+    sleep_for("old", 2)
 
     retired = Clock.now()
     expect ask("retire old") == "ok\n"
@@ -1352,7 +1353,6 @@ fn Watch.act(edit self, sensor: Sensor, act: Act) {
 
 fn watch_sensors(acts: [(Sensor, Act)]) {
   with_broker(["desk", "office", "s1", "s2", "s1 moved", "s2 moved"], admin_option, () => {
-    connect_to("admin", 9000)
     connect("desk", keep_alive: 0)
     for sensor in Sensor.all {
       target = Target.short_name([sensor.name[0], sensor.name[1]])
@@ -1434,20 +1434,20 @@ test "a request that can't be saved doesn't fail the others that arrive with it"
 
 test "a device whose waking couldn't be saved isn't announced" {
   with_watched_probe(() => {
-    sleep_for(100)
+    sleep_for("probe", 100)
     wait(99s)
     set_disk_fault(:full)
     expect send("probe", connect_packet("probe", is_clean: false)) is none
 
     set_disk_fault(:ok)
     expect receive("desk", 100s) is none
-    wake()
+    wake("probe")
   })
 }
 
 test "a device that wakes while the disk holds the broker up isn't announced" {
   with_watched_probe(() => {
-    sleep_for(2)
+    sleep_for("probe", 2)
     wait(1s)
     set_disk_fault(:slow(each(3s, 20s)))
     expect send("desk", :register(0, 1, "slow")) is none
@@ -1491,7 +1491,7 @@ test "whatever fails, a number keeps its topic and a QoS 2 reading arrives once"
   with_broker(["probe", "valve"], () => {
     for device in ["probe", "valve"] { connect(device) }
     subscribe("valve", "soil/#", :at_least_once)
-    expect send("valve", :disconnect(3_600)) == :disconnect(none)
+    sleep_for("valve", 3_600)
 
     dry = reading(1, "dry", :exactly_once, id: 2)
     simulate(() => {
