@@ -646,8 +646,8 @@ test "a device's counts of waiting and dropped messages outlast a crash" {
     start([])
     expect ask("list asleep") == "device valve asleep silent=- since=- waiting=16 dropped=4\nok\n"
 
-    var known = Map<TopicNumber, Text>()
-    expect wake_valve(edit known) == List.filled_by(16, i => "weather/{i + 4} {i + 4}")
+    var valve = Sleeper { name: "valve" }
+    expect valve.collect() == List.filled_by(16, i => "weather/{i + 4} {i + 4}")
     expect ask("list asleep") == "device valve asleep silent=0 since=- waiting=0 dropped=4\nok\n"
   })
 }
@@ -755,14 +755,15 @@ test "a shutdown doesn't wait for an idle admin connection" {
 // ## The latest reading on each topic
 
 // The valve is asleep, and knows only "valve/set", as 1.
-fn with_sleeping_valve(scene: fn()) {
+fn with_sleeping_valve(scene: fn(edit Sleeper)) {
   with_admin(["valve", "mast", "stranger"], () => {
     connect("mast", keep_alive: 0)
     connect("valve", is_clean: false)
     subscribe("valve", "valve/set", :at_least_once)
     subscribe("valve", "weather/#")
     sleep_for("valve", 3_600)
-    scene()
+    var valve = Sleeper { name: "valve", topics: Map.of_pairs([(1, "valve/set")]) }
+    scene(edit valve)
   })
 }
 
@@ -773,109 +774,105 @@ fn report(device: Str, topic: Str, payload: Str) {
   expect send(device, reading(number, payload)) is none
 }
 
-// The valve sends this, and accepts all that it gets up to a PINGRESP. Returns each message's topic
-// and payload.
-fn collect(edit known: Map<TopicNumber, Text>, first: Packet) -> List<Text> {
-  var collected = List<Text>(), reply = send("valve", first)
+// A sleeping device, with the topics that it knows by number.
+data Sleeper { name: Text, topics: Map<TopicNumber, Text> = Map() }
+
+// It wakes, and accepts all that it gets up to a PINGRESP. Returns each topic and payload.
+fn Sleeper.collect(edit self) -> List<Text> { @collect_after(:ping(@name.bytes)) }
+
+// The same, for a device that's partway through a waking and sends this next.
+fn Sleeper.collect_after(edit self, packet: Packet) -> List<Text> {
+  var collected = List<Text>(), reply = send(@name, packet)
   while reply != :ping_response {
-    reply = match reply else panic("the valve wasn't sent back to sleep") {
+    reply = match reply else panic("{@name} wasn't sent back to sleep") {
       :register(number, id, name) => {
-        known[number] = name.utf8_lossy()
-        send("valve", :register_ack(number, id, :accepted))
+        @topics[number] = name.utf8_lossy()
+        send(@name, :register_ack(number, id, :accepted))
       }
       :publish(Publish { label: :number(number), payload, qos, id, .. }) => {
-        collected.push("{known[number]} {payload.utf8_lossy()}")
+        collected.push("{@topics[number]} {payload.utf8_lossy()}")
         if qos is :at_most_once {
-          receive("valve")
+          receive(@name)
         } else {
-          send("valve", :publish_ack(number, id, :accepted))
+          send(@name, :publish_ack(number, id, :accepted))
         }
       }
-      other => panic("the valve got {other}")
+      other => panic("{@name} got {other}")
     }
   }
 
   collected
 }
 
-fn wake_valve(edit known: Map<TopicNumber, Text>) -> List<Text> {
-  collect(edit known, :ping("valve"))
-}
-
-fn first_waking() -> List<Text> {
-  var known = Map.of_pairs<TopicNumber, Text>([(1, "valve/set")])
-  wake_valve(edit known)
-}
-
-fn expect_valve_counts(counts: Str) { expect ask("list asleep").ends_with(" {counts}\nok\n") }
+// Expects the last sleeping device's line to end with these.
+fn expect_sleeper_counts(counts: Str) { expect ask("list asleep").ends_with(" {counts}\nok\n") }
 
 test "a valve that sleeps through 60 readings wakes to its order and the last of them" {
-  with_sleeping_valve(() => {
+  with_sleeping_valve(valve => {
     since = checkpoint()
     publish("mast", "valve/set", "close")
     for i in 1..=60 { report("mast", "weather/wind", "{i}") }
-    expect_valve_counts("waiting=2 dropped=0")
-    expect first_waking() == ["valve/set close", "weather/wind 60"]
+    expect_sleeper_counts("waiting=2 dropped=0")
+    expect valve.collect() == ["valve/set close", "weather/wind 60"]
     expect not since.was_logged("there was no room for")
   })
 }
 
 test "a reading replaces just the one with its whole name, even after a crash, and goes last" {
-  with_sleeping_valve(() => {
+  with_sleeping_valve(valve => {
     report("mast", "weather/wind", "w1")
     report("mast", "weather/rain", "r1")
     report("mast", "weather/wind/gust", "g1")
     kill()
     start([])
     report("mast", "weather/wind", "w2")
-    expect_valve_counts("waiting=3 dropped=0")
-    expect first_waking() == ["weather/rain r1", "weather/wind/gust g1", "weather/wind w2"]
+    expect_sleeper_counts("waiting=3 dropped=0")
+    expect valve.collect() == ["weather/rain r1", "weather/wind/gust g1", "weather/wind w2"]
   })
 }
 
 test "replacing comes before the limit of 16" {
-  with_sleeping_valve(() => {
+  with_sleeping_valve(valve => {
     for i in 1..=16 { report("mast", "weather/{i}", "old") }
     report("mast", "weather/1", "new")
-    expect_valve_counts("waiting=16 dropped=0")
+    expect_sleeper_counts("waiting=16 dropped=0")
     report("mast", "weather/17", "last")
-    expect_valve_counts("waiting=16 dropped=1")
-    expect first_waking()
+    expect_sleeper_counts("waiting=16 dropped=1")
+    expect valve.collect()
       == List.filled_by(14, i => "weather/{i + 3} old") + ["weather/1 new", "weather/17 last"]
   })
 }
 
 test "a topic is the same whoever publishes on it, and under whatever number" {
-  with_sleeping_valve(() => {
+  with_sleeping_valve(valve => {
     report("mast", "weather/wind", "5")
     expect send("stranger", :publish_unconnected(:predefined(900), "6", false)) is none
-    expect first_waking() == ["weather/wind 6"]
+    expect valve.collect() == ["weather/wind 6"]
   })
 }
 
 test "what a device woke for isn't replaced, and later readings replace only each other" {
-  with_sleeping_valve(() => {
+  with_sleeping_valve(valve => {
     publish("mast", "valve/set", "close")
     report("mast", "weather/wind", "1")
     expect send("valve", :ping("valve")) == reading(1, "close", :at_least_once, id: 1)
     for payload in ["2", "3"] { report("mast", "weather/wind", payload) }
 
-    var known = Map<TopicNumber, Text>()
-    expect collect(edit known, :publish_ack(1, 1, :accepted)) == ["weather/wind 1"]
-    expect wake_valve(edit known) == ["weather/wind 3"]
-    expect_valve_counts("waiting=0 dropped=0")
+    expect valve.collect_after(:publish_ack(1, 1, :accepted)) == ["weather/wind 1"]
+    expect valve.collect() == ["weather/wind 3"]
+    expect_sleeper_counts("waiting=0 dropped=0")
   })
 }
 
 test "an active device's readings aren't replaced while they wait" {
-  with_sleeping_valve(() => {
+  with_sleeping_valve(valve => {
     subscribe("desk", "weather/#")
     for i in 1..=60 { report("mast", "weather/wind", "{i}") }
     expect receive_all("desk") == [:register(1, 1, "weather/wind"); 2]  // It's repeated at 10 s.
 
     expect send("desk", :register_ack(1, 1, :accepted)) == reading(1, "1")
     expect receive_all("desk") == List.filled_by(59, i => reading(1, "{i + 2}"))
-    expect first_waking() == ["weather/wind 60"]
+    expect valve.collect() == ["weather/wind 60"]
   })
 }
 
@@ -886,7 +883,7 @@ fn weather(first: Int, last: Int, payload: Str) -> List<Text> {
 }
 
 test "new readings don't push out the order of a valve that missed its waking's first packet" {
-  with_sleeping_valve(() => {
+  with_sleeping_valve(valve => {
     connect("stranger")
     report("mast", "weather/1", "old")
     publish("stranger", "valve/set", "close")
@@ -894,28 +891,28 @@ test "new readings don't push out the order of a valve that missed its waking's 
     expect send("valve", :ping("valve")) == :register(2, 1, "weather/1")
 
     for i in 1..=9 { report("mast", "weather/{i}", "new") }
-    expect_valve_counts("waiting=17 dropped=2")
-    expect first_waking()
+    expect_sleeper_counts("waiting=17 dropped=2")
+    expect valve.collect()
       == ["weather/1 old", "valve/set close"] + weather(4, 9, "old") + weather(1, 9, "new")
   })
 }
 
 test "readings go before any order does, even the one that has just come" {
-  with_sleeping_valve(() => {
+  with_sleeping_valve(valve => {
     publish("mast", "valve/set", "close")
     for i in 1..=16 { report("mast", "weather/{i}", "fair") }
-    expect_valve_counts("waiting=16 dropped=1")
-    expect first_waking() == ["valve/set close"] + weather(2, 16, "fair")
+    expect_sleeper_counts("waiting=16 dropped=1")
+    expect valve.collect() == ["valve/set close"] + weather(2, 16, "fair")
 
     for i in 1..=17 { publish("mast", "valve/set", "{i}") }
     report("mast", "weather/1", "wet")
-    expect_valve_counts("waiting=16 dropped=3")
-    expect first_waking() == List.filled_by(16, i => "valve/set {i + 2}")
+    expect_sleeper_counts("waiting=16 dropped=3")
+    expect valve.collect() == List.filled_by(16, i => "valve/set {i + 2}")
   })
 }
 
 test "readings on topics that a valve has refused don't push out its order" {
-  with_sleeping_valve(() => {
+  with_sleeping_valve(valve => {
     connect("valve", is_clean: false)
     for i in 1..=16 {
       report("mast", "weather/{i}", "fair")
@@ -927,7 +924,7 @@ test "readings on topics that a valve has refused don't push out its order" {
     connect("stranger")
     publish("stranger", "valve/set", "close")
     for i in 1..=16 { report("mast", "weather/{i}", "wet") }
-    expect first_waking() == ["valve/set close"]
+    expect valve.collect() == ["valve/set close"]
   })
 }
 
@@ -943,7 +940,7 @@ test "a valve that's too busy for an introduction gets its orders at its next wa
 
     expect send("valve", :ping("valve")) == :register(1, 1, "valve/set")
     expect send("valve", :register_ack(1, 1, :congestion)) == :ping_response
-    expect_valve_counts("waiting=1 dropped=0")
+    expect_sleeper_counts("waiting=1 dropped=0")
     publish("mast", "valve/set", "open")
 
     // It's asleep again, so neither a copy of its answer nor the timer gets it anything.
@@ -952,8 +949,8 @@ test "a valve that's too busy for an introduction gets its orders at its next wa
     kill()
     start([])
 
-    var known = Map<TopicNumber, Text>()
-    expect wake_valve(edit known) == ["valve/set close", "valve/set open"]
+    var valve = Sleeper { name: "valve" }
+    expect valve.collect() == ["valve/set close", "valve/set open"]
   })
 }
 
@@ -1019,13 +1016,13 @@ test "a valve's wakings still collect its orders after a late CONNECT" {
 
     // It isn't listening to what it's sent meanwhile.
     while Clock.monotonic() < first { _ = receive("valve", first - Clock.monotonic()) }
-    var known = Map<TopicNumber, Text>()
-    expect wake_valve(edit known) == ["valve/set close"]
-    expect_valve_counts("waiting=0 dropped=0")
+    var valve = Sleeper { name: "valve" }
+    expect valve.collect() == ["valve/set close"]
+    expect_sleeper_counts("waiting=0 dropped=0")
 
     publish("mast", "valve/set", "open")
     expect receive("valve", 73s) is none
-    expect wake_valve(edit known) == ["valve/set open"]
+    expect valve.collect() == ["valve/set open"]
     expect send("desk", :ping([])) == :ping_response  // The broker may have restarted.
     expect_will_after(105s)
   })
