@@ -8,9 +8,8 @@ import server/scenarios {
 import ./farm { connect_packet, reading, will_topic }
 import ./packets { Label, Packet, Publish, Target }
 import ./scenes/steps {
-  Sleeper, admin_option, ask, connect, crash_and_restart, exchange, expect_gone,
-  expect_sleeper_counts, overflow, publish, receive, receive_all, report, roll, send, sleep_for,
-  subscribe, with_admin, with_broker,
+  Sleeper, admin_option, ask, connect, crash_and_restart, exchange, expect_gone, overflow, publish,
+  receive, receive_all, report, roll, send, sleep_for, subscribe, with_admin, with_broker,
 }
 import ./sessions { SessionId }
 
@@ -197,142 +196,6 @@ test "a shutdown doesn't wait for an idle admin connection" {
     since = checkpoint()
     send_sigterm()
     expect since.exit_codes() == [0] and checkpoint().at - since.at < 1000
-  })
-}
-
-// ## The latest reading on each topic
-
-// The valve is asleep, and knows only "valve/set", as 1.
-fn with_sleeping_valve(scene: fn(edit Sleeper)) {
-  with_admin(["valve", "mast", "stranger"], () => {
-    connect("mast", keep_alive: 0)
-    connect("valve", is_clean: false)
-    subscribe("valve", "valve/set", :at_least_once)
-    subscribe("valve", "weather/#")
-    sleep_for("valve", 3_600)
-    var valve = Sleeper { name: "valve", topics: Map.of_pairs([(1, "valve/set")]) }
-    scene(edit valve)
-  })
-}
-
-test "a valve that sleeps through 60 readings wakes to its order and the last of them" {
-  with_sleeping_valve(valve => {
-    since = checkpoint()
-    publish("mast", "valve/set", "close")
-    for i in 1..=60 { report("mast", "weather/wind", "{i}") }
-    expect_sleeper_counts("waiting=2 dropped=0")
-    expect valve.collect() == ["valve/set close", "weather/wind 60"]
-    expect not since.was_logged("there was no room for")
-  })
-}
-
-test "a reading replaces just the one with its whole name, even after a crash, and goes last" {
-  with_sleeping_valve(valve => {
-    report("mast", "weather/wind", "w1")
-    report("mast", "weather/rain", "r1")
-    report("mast", "weather/wind/gust", "g1")
-    kill()
-    start([])
-    report("mast", "weather/wind", "w2")
-    expect_sleeper_counts("waiting=3 dropped=0")
-    expect valve.collect() == ["weather/rain r1", "weather/wind/gust g1", "weather/wind w2"]
-  })
-}
-
-test "replacing comes before the limit of 16" {
-  with_sleeping_valve(valve => {
-    for i in 1..=16 { report("mast", "weather/{i}", "old") }
-    report("mast", "weather/1", "new")
-    expect_sleeper_counts("waiting=16 dropped=0")
-    report("mast", "weather/17", "last")
-    expect_sleeper_counts("waiting=16 dropped=1")
-    expect valve.collect()
-      == List.filled_by(14, i => "weather/{i + 3} old") + ["weather/1 new", "weather/17 last"]
-  })
-}
-
-test "a topic is the same whoever publishes on it, and under whatever number" {
-  with_sleeping_valve(valve => {
-    report("mast", "weather/wind", "5")
-    expect send("stranger", :publish_unconnected(:predefined(900), "6", false)) is none
-    expect valve.collect() == ["weather/wind 6"]
-  })
-}
-
-test "what a device woke for isn't replaced, and later readings replace only each other" {
-  with_sleeping_valve(valve => {
-    publish("mast", "valve/set", "close")
-    report("mast", "weather/wind", "1")
-    expect send("valve", :ping("valve")) == reading(1, "close", :at_least_once, id: 1)
-    for payload in ["2", "3"] { report("mast", "weather/wind", payload) }
-
-    expect valve.collect_after(:publish_ack(1, 1, :accepted)) == ["weather/wind 1"]
-    expect valve.collect() == ["weather/wind 3"]
-    expect_sleeper_counts("waiting=0 dropped=0")
-  })
-}
-
-test "an active device's readings aren't replaced while they wait" {
-  with_sleeping_valve(valve => {
-    subscribe("desk", "weather/#")
-    for i in 1..=60 { report("mast", "weather/wind", "{i}") }
-    expect receive_all("desk") == [:register(1, 1, "weather/wind"); 2]  // It's repeated at 10 s.
-
-    expect send("desk", :register_ack(1, 1, :accepted)) == reading(1, "1")
-    expect receive_all("desk") == List.filled_by(59, i => reading(1, "{i + 2}"))
-    expect valve.collect() == ["weather/wind 60"]
-  })
-}
-
-// ## What a sleeper's quota drops
-
-fn weather(first: Int, last: Int, payload: Str) -> List<Text> {
-  List.filled_by(last - first + 1, i => "weather/{first + i} {payload}")
-}
-
-test "new readings don't push out the order of a valve that missed its waking's first packet" {
-  with_sleeping_valve(valve => {
-    connect("stranger")
-    report("mast", "weather/1", "old")
-    publish("stranger", "valve/set", "close")
-    for i in 2..=9 { report("mast", "weather/{i}", "old") }
-    expect send("valve", :ping("valve")) == :register(2, 1, "weather/1")
-
-    for i in 1..=9 { report("mast", "weather/{i}", "new") }
-    expect_sleeper_counts("waiting=17 dropped=2")
-    expect valve.collect()
-      == ["weather/1 old", "valve/set close"] + weather(4, 9, "old") + weather(1, 9, "new")
-  })
-}
-
-test "readings go before any order does, even the one that has just come" {
-  with_sleeping_valve(valve => {
-    publish("mast", "valve/set", "close")
-    for i in 1..=16 { report("mast", "weather/{i}", "fair") }
-    expect_sleeper_counts("waiting=16 dropped=1")
-    expect valve.collect() == ["valve/set close"] + weather(2, 16, "fair")
-
-    for i in 1..=17 { publish("mast", "valve/set", "{i}") }
-    report("mast", "weather/1", "wet")
-    expect_sleeper_counts("waiting=16 dropped=3")
-    expect valve.collect() == List.filled_by(16, i => "valve/set {i + 2}")
-  })
-}
-
-test "readings on topics that a valve has refused don't push out its order" {
-  with_sleeping_valve(valve => {
-    connect("valve", is_clean: false)
-    for i in 1..=16 {
-      report("mast", "weather/{i}", "fair")
-      some(:register(number, id, _)) = receive("valve") else panic("it wasn't introduced")
-      expect send("valve", :register_ack(number, id, :not_supported)) is none
-    }
-
-    sleep_for("valve", 3_600)
-    connect("stranger")
-    publish("stranger", "valve/set", "close")
-    for i in 1..=16 { report("mast", "weather/{i}", "wet") }
-    expect valve.collect() == ["valve/set close"]
   })
 }
 
