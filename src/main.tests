@@ -1,4 +1,4 @@
-// These tests run the real main on a simulated network, disk and clock.
+// Scenes in which the broker starts, stops and fails. The others are in scenes/, by subject.
 import sim
 import tasks
 import server/scenarios {
@@ -21,6 +21,42 @@ test "a device connects, and a datagram that isn't a packet gets no reply" {
   })
 }
 
+test "the predefined topics come from their file" {
+  with_broker(["bin", "desk"], () => {
+    connect("desk")
+    subscribe("desk", "weather/wind")
+    expect send("bin", :publish_unconnected(:predefined(900), "full", false)) is none
+    expect receive("desk") == reading(1, "full")
+  })
+}
+
+test "devices that publish at once are all heard, each under its own topic" {
+  probes = ["a", "b", "c"]
+  with_broker(["a", "b", "c", "desk"], () => {
+    connect("desk")
+    for probe in probes { subscribe("desk", "soil/{probe}") }
+    simulate(only: [], () => {
+      _ = tasks.map(probes, probe => {
+        connect(probe)
+        publish(probe, "soil/{probe}", probe)
+      })
+    })
+
+    arrived = List.filled_by(3, _ => receive("desk"))
+    for i, probe in probes { expect arrived.has(reading(u16(i + 1), probe)) }
+  })
+}
+
+test "a shutdown is prompt and clean" {
+  with_broker([], () => {
+    since = checkpoint()
+    send_sigterm()
+    expect since.exit_codes() == [0] and checkpoint().at - since.at < 1000
+  })
+}
+
+// ## Crashes and a bad disk
+
 test "a device keeps its session and its numbers through a power failure" {
   with_broker(["probe"], () => {
     connect("probe")
@@ -32,17 +68,6 @@ test "a device keeps its session and its numbers through a power failure" {
     expect send("probe", :register(0, 3, "soil/1")) == :register_ack(1, 3, :accepted)
   })
 }
-
-test "the predefined topics come from their file" {
-  with_broker(["bin", "desk"], () => {
-    connect("desk")
-    subscribe("desk", "weather/wind")
-    expect send("bin", :publish_unconnected(:predefined(900), "full", false)) is none
-    expect receive("desk") == reading(1, "full")
-  })
-}
-
-// ## Failures
 
 test "nothing is acknowledged while the disk is full, and it all works once there's room" {
   with_broker(["probe"], () => {
@@ -79,23 +104,6 @@ test "a request that can't be saved doesn't fail the others that arrive with it"
 
     expect receive("bin", 2s) == :ping_response
     expect receive("probe") is none
-  })
-}
-
-test "devices that publish at once are all heard, each under its own topic" {
-  probes = ["a", "b", "c"]
-  with_broker(["a", "b", "c", "desk"], () => {
-    connect("desk")
-    for probe in probes { subscribe("desk", "soil/{probe}") }
-    simulate(only: [], () => {
-      _ = tasks.map(probes, probe => {
-        connect(probe)
-        publish(probe, "soil/{probe}", probe)
-      })
-    })
-
-    arrived = List.filled_by(3, _ => receive("desk"))
-    for i, probe in probes { expect arrived.has(reading(u16(i + 1), probe)) }
   })
 }
 
@@ -207,13 +215,5 @@ test "the packets that arrive with one that panics each take effect once" {
     }
 
     expect receive_all("desk") == [reading(1, "a"), reading(1, "b")]
-  })
-}
-
-test "a shutdown is prompt and clean" {
-  with_broker([], () => {
-    since = checkpoint()
-    send_sigterm()
-    expect since.exit_codes() == [0] and checkpoint().at - since.at < 1000
   })
 }
