@@ -2,12 +2,14 @@
 import sim
 import tasks
 import server/scenarios {
-  checkpoint, kill, power_loss, send_sigterm, set_disk_fault, start, udp_connect_to, wait,
+  checkpoint, kill, power_loss, run_command, send_sigterm, set_disk_fault, start, udp_connect_to,
+  wait,
 }
 import ./farm { reading }
 import ./packets { Label, Packet, Publish }
 import ./scenes/steps {
-  connect, exchange, publish, receive, receive_all, send, sleep_for, subscribe, with_broker,
+  admin_option, connect, exchange, publish, receive, receive_all, send, sleep_for, subscribe,
+  with_broker,
 }
 import ./sessions { SessionId }
 
@@ -27,6 +29,21 @@ test "the predefined topics come from their file" {
     subscribe("desk", "weather/wind")
     expect send("bin", :publish_unconnected(:predefined(900), "full", false)) is none
     expect receive("desk") == reading(1, "full")
+  })
+}
+
+test "a predefined file that repeats a number is refused, with its line" {
+  scenarios.run(main, autostart: false, files: [("topics", "7 bin/1\n# spare\n7 bin/2\n")], () => {
+    ended = run_command("--listen 127.0.0.1:8090 --admin 127.0.0.1:9000 --predefined topics")
+    expect ended.exit_code == 2 and ended.stderr.contains("line 3 repeats a number")
+  })
+}
+
+test "a second broker can't use a running one's data, and does it no harm" {
+  with_broker(["probe"], admin_option, () => {
+    connect("probe", is_clean: false)
+    expect run_command("--listen 127.0.0.1:8091 --data data").exit_code == 3
+    expect send("probe", :ping([])) == :ping_response
   })
 }
 

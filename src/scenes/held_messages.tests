@@ -1,9 +1,9 @@
 // What a sleeping device is held, and wakes to.
-import server/scenarios { checkpoint, kill, start }
+import server/scenarios { becomes_true, checkpoint, kill, start, wait }
 import ../farm { reading }
 import ./steps {
-  Sleeper, connect, expect_sleeper_counts, publish, receive, receive_all, report, send, sleep_for,
-  subscribe, with_admin,
+  Sleeper, connect, expect_counts, expect_sleeper_counts, publish, receive, receive_all, report,
+  send, sleep_for, subscribe, with_admin, with_valve_for_orders,
 }
 
 with scenarios
@@ -141,5 +141,23 @@ test "readings on topics that a valve has refused don't push out its order" {
     publish("stranger", "valve/set", "close")
     for i in 1..=16 { report("mast", "weather/{i}", "wet") }
     expect valve.collect() == ["valve/set close"]
+  })
+}
+
+test "what's dropped is logged at once, and then added up for a minute" {
+  with_valve_for_orders(:at_least_once, () => {
+    since = checkpoint()
+    for i in 1..=17 { publish("mast", "valve/set", "{i}") }
+    expect becomes_true(500ms, () => since.was_logged("dropped 1 messages"))
+    first = Clock.monotonic()
+
+    wait(1s)
+    for i in 18..=20 { publish("mast", "valve/set", "{i}") }
+    wait(first + 59.5s - Clock.monotonic())
+    expect since.log_lines().count(line => line.contains("dropped")) == 1
+    wait(1s)
+    expect since.log_lines().count(line => line.contains("dropped")) == 2
+    expect since.was_logged("dropped 3 messages")
+    expect_counts("valve", "waiting=16 dropped=4")
   })
 }

@@ -2,8 +2,9 @@
 import server/scenarios { kill, power_loss, start, wait }
 import ../farm { connect_packet }
 import ./steps {
-  Sleeper, admin_option, connect, connect_watched, expect_sleeper_counts, expect_will_after,
-  publish, receive, roll, send, sleep_for, subscribe, wake, with_admin, with_watched_probe,
+  Sleeper, admin_option, ask, connect, connect_watched, expect_counts, expect_sleeper_counts,
+  expect_will_after, publish, receive, roll, send, sleep_for, subscribe, wake, with_admin,
+  with_valve_for_orders, with_watched_probe,
 }
 
 with scenarios
@@ -117,5 +118,21 @@ test "one that pings without its id first stays active" {
       expect roll() == ["desk active", "probe active"]
       wake("probe")
     }
+  })
+}
+
+// ## A CONNECT with flags
+
+test "a clean CONNECT empties a sleeper's session, though it still goes back to sleep" {
+  with_valve_for_orders(:at_least_once, () => {
+    publish("mast", "valve/set", "close")
+    connect("valve", is_clean: true)
+    expect roll("show valve") == ["valve active"]
+    expect_counts("valve", "waiting=0 dropped=0")
+
+    wake("valve")
+    expect receive("valve") is none
+    expect ask("show valve") == "device valve asleep silent=0 since=- waiting=0 dropped=0\nok\n"
+    expect send("valve", :register(0, 1, "valve/set")) == :register_ack(2, 1, :accepted)
   })
 }

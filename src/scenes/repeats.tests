@@ -3,8 +3,8 @@ import server/scenarios { kill, start, wait }
 import ../farm { reading }
 import ../packets { Packet, Qos }
 import ./steps {
-  Sleeper, connect, exchange, expect_sleeper_counts, publish, receive, send, sleep_for, subscribe,
-  with_admin, with_broker,
+  Sleeper, admin_option, connect, exchange, expect_counts, expect_sleeper_counts, publish, receive,
+  receive_all, send, sleep_for, subscribe, with_admin, with_broker, with_valve_for_orders,
 }
 
 with scenarios
@@ -26,6 +26,43 @@ test "a packet that isn't answered gets five quick repeats, and more once the de
     expect receive("desk", 11s) == reading(1, "dry", :at_least_once, id: 2, is_duplicate: true)
     expect send("desk", :publish_ack(1, 2, :accepted)) is none
     expect receive("desk", 30s) is none
+  })
+}
+
+// The desk has subscribed to "bin/1", and knows it as 1.
+fn with_bin_and_desk(qos: Qos, scene: fn()) {
+  with_broker(["bin", "desk"], admin_option, () => {
+    for device in ["bin", "desk"] { connect(device, is_clean: false) }
+    subscribe("desk", "bin/1", qos)
+    scene()
+  })
+}
+
+test "a message that's answered with \"not supported\" isn't repeated, or counted as dropped" {
+  with_bin_and_desk(:at_least_once, () => {
+    for payload in ["61", "75"] { publish("bin", "bin/1", payload) }
+    expect receive("desk") == reading(1, "61", :at_least_once, id: 1)
+    expect send("desk", :publish_ack(1, 1, :not_supported))
+      == reading(1, "75", :at_least_once, id: 2)
+    expect send("desk", :publish_ack(1, 2, :accepted)) is none
+    expect_counts("desk", "waiting=0 dropped=0")
+    expect receive("desk", 11s) is none
+  })
+}
+
+test "a publisher's repeat at QoS 2 is only known among the latest 64 that it hasn't released" {
+  with_bin_and_desk(:at_most_once, () => {
+    expect send("bin", :register(0, 1, "bin/1")) == :register_ack(1, 1, :accepted)
+    readings = List.filled_by(65, i => reading(1, "{i + 1}", :exactly_once, id: u16(i + 1)))
+    for i, packet in readings { expect send("bin", packet) == :publish_received(u16(i + 1)) }
+    expect receive_all("desk") == List.filled_by(65, i => reading(1, "{i + 1}"))
+
+    expect send("bin", reading(1, "2", :exactly_once, id: 2, is_duplicate: true))
+      == :publish_received(2)
+    expect receive("desk") is none
+    expect send("bin", reading(1, "1", :exactly_once, id: 1, is_duplicate: true))
+      == :publish_received(1)
+    expect receive_all("desk") == [reading(1, "1")]
   })
 }
 
@@ -82,6 +119,23 @@ test "a message that was under way at a restart is repeated at once, unless it's
 
     expect send("desk", :publish_ack(1, 1, :accepted)) == reading(1, "wet", :at_least_once, id: 2)
     expect receive("desk") is none
+  })
+}
+
+test "a sleeper's QoS 2 order that it has received is only released after a crash" {
+  with_valve_for_orders(:exactly_once, () => {
+    expect send("mast", :register(0, 1, "valve/set")) == :register_ack(1, 1, :accepted)
+    expect send("mast", reading(1, "close", :exactly_once, id: 2)) == :publish_received(2)
+    expect send("mast", :publish_release(2)) == :publish_complete(2)
+    expect send("valve", :ping("valve")) == reading(1, "close", :exactly_once, id: 1)
+    expect send("valve", :publish_received(1)) == :publish_release(1)
+    kill()
+    start([])
+    expect_counts("valve", "waiting=1 dropped=0")
+
+    expect send("valve", :ping("valve")) == :publish_release(1)
+    expect send("valve", :publish_complete(1)) == :ping_response
+    expect_counts("valve", "waiting=0 dropped=0")
   })
 }
 
@@ -217,6 +271,19 @@ test "a valve that's too busy for an introduction gets its orders at its next wa
 
     var valve = Sleeper { name: "valve" }
     expect valve.collect() == ["valve/set close", "valve/set open"]
+  })
+}
+
+test "a valve that's too busy for an order is kept awake, and gets it again after 10 s" {
+  with_valve_for_orders(:at_least_once, () => {
+    publish("mast", "valve/set", "close")
+    expect send("valve", :ping("valve")) == reading(1, "close", :at_least_once, id: 1)
+    expect send("valve", :publish_ack(1, 1, :congestion)) is none
+
+    // Those two steps took 0.3 s of the 10.
+    expect receive("valve", 9.6s) is none
+    expect receive("valve", 1s) == reading(1, "close", :at_least_once, id: 1, is_duplicate: true)
+    expect send("valve", :publish_ack(1, 1, :accepted)) == :ping_response
   })
 }
 

@@ -2,8 +2,8 @@
 import server/scenarios { checkpoint, kill, move_clock, power_loss, set_disk_fault, start, wait }
 import ../farm { connect_packet, reading }
 import ./steps {
-  expect_will_after, hold_up, overflow, receive, send, sleep_for, subscribe, wake, with_broker,
-  with_watched_probe,
+  connect, expect_will_after, hold_up, overflow, receive, roll, send, sleep_for, subscribe, wake,
+  with_admin, with_broker, with_watched_probe,
 }
 
 with scenarios
@@ -75,6 +75,18 @@ test "a device that's waiting for a lost packet after a short sleep isn't announ
     expect receive("probe", 11s) == reading(1, "go", :at_least_once, id: 1, is_duplicate: true)
     expect send("probe", :publish_ack(1, 1, :accepted)) == :ping_response
     expect_will_after(3s)
+  })
+}
+
+test "a device that dies while it's joining has its earlier will published after 90 s" {
+  with_admin(["probe"], () => {
+    subscribe("desk", "lost/probe")
+    connect("probe", keep_alive: 2, is_clean: false, has_will: true)
+    again = connect_packet("probe", is_clean: false, has_will: true, keep_alive: 2)
+    expect send("probe", again) == :will_topic_request
+    expect roll() == ["desk active", "probe joining"]
+    expect_will_after(90s)
+    expect roll() == ["desk active", "probe lost"]
   })
 }
 

@@ -1,8 +1,8 @@
 // What the scenes share. A scene runs the real main on a simulated network, disk and clock.
 import time
 import server/scenarios {
-  close, connect_to, power_loss, start, udp_connect_to, write_bytes, write_bytes_until, kill,
-  set_disk_fault, wait,
+  close, connect_to, power_loss, set_disk_fault, start, udp_connect_to, wait, write_bytes,
+  write_bytes_until,
 }
 import ../farm { connect_packet, reading, will_topic }
 import ../main
@@ -41,6 +41,16 @@ pub fn with_admin(devices: [Str], scene: fn()) { with_desk(devices, admin_option
 pub fn with_watched_probe(options: [Str] = [], scene: fn()) {
   with_desk(["probe"], options, () => {
     connect_watched("probe")
+    scene()
+  })
+}
+
+// The valve is asleep for an hour, and knows "valve/set" as 1. Its orders come from the mast.
+pub fn with_valve_for_orders(qos: Qos, scene: fn()) {
+  with_broker(["valve", "mast"], admin_option, () => {
+    for device in ["valve", "mast"] { connect(device, is_clean: false) }
+    subscribe("valve", "valve/set", qos)
+    sleep_for("valve", 3_600)
     scene()
   })
 }
@@ -178,7 +188,12 @@ pub fn expect_gone(answer: Str, device: Str, status: Str, at: Moment) {
   })
 }
 
-// Expects the last sleeping device's line to end with these.
+// Expects the device's line to end with these.
+pub fn expect_counts(device: Str, counts: Str) {
+  expect ask("show {device}").lines()[0].ends_with(" {counts}")
+}
+
+// The same for the last device that's listed as asleep.
 pub fn expect_sleeper_counts(counts: Str) { expect ask("list asleep").ends_with(" {counts}\nok\n") }
 
 // ## Trouble
