@@ -318,6 +318,21 @@ test "an active device that's too busy is introduced again 10 s after each time 
   })
 }
 
+test "after a restart, even a stray \"congestion\" leaves the message under way to its timer" {
+  with_introduction(() => {
+    kill()
+    start([])
+    expect send("display", :register_ack(9, 9, :congestion)) is none
+    expect_repeats(:register(1, 1, "bin/1"), [10s])
+  })
+}
+
+test "but it holds nothing back if no message was under way" {
+  with_message_after_restart(() => {
+    expect send("desk", :register_ack(9, 9, :congestion)) == reading(1, "dry")
+  })
+}
+
 test "the other codes refuse an introduction, and the device gets nothing on that topic" {
   with_introduction(() => {
     expect send("display", :register_ack(1, 1, each(:not_supported, :invalid_topic))) is none
