@@ -274,15 +274,8 @@ fn receive(edit state: State, edit effects: Effects, datagram: Datagram, now: Mo
 
   under_way = state.outboxes.flight(session)
   serve(edit state, edit effects, session, datagram, now)
-
-  // Its messages have waited for an address, unless this packet moved them along or put them off.
-  is_put_off = under_way is not none and packet is :register_ack(_, _, :congestion)
-  if is_newly_reachable
-      and not is_put_off
-      and phase is :active
-      and state.sessions.find(session)?.phase == :active
-      and state.outboxes.flight(session) == under_way {
-    delivery.resume(edit state, edit effects, session)
+  if is_newly_reachable and phase is :active {
+    delivery.catch_up(edit state, edit effects, session, packet, under_way)
   }
 }
 

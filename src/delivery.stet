@@ -5,7 +5,7 @@ import ./effects { Effects }
 import ./messages { Message }
 import ./numbering { Numbering }
 import ./outboxes { Flight, Outboxes }
-import ./packets { Label, MessageId, Publish, Qos, ReturnCode, TopicNumber }
+import ./packets { Label, MessageId, Packet, Publish, Qos, ReturnCode, TopicNumber }
 import ./sessions { SessionId }
 import ./state { State }
 import ./topics { Filter }
@@ -192,6 +192,27 @@ pub fn resume(edit state: State, edit effects: Effects, session: SessionId) {
   }
 
   end_waking(edit state, edit effects, session, peer)
+}
+
+// Sends what waited while an active device had no address, once its first packet has taken effect.
+// `under_way` is what was being sent before that.
+pub fn catch_up(
+  edit state: State,
+  edit effects: Effects,
+  session: SessionId,
+  first: Packet,
+  under_way: Flight?,
+) {
+  // It may have spoken to say goodbye, or to go to sleep.
+  if state.sessions.find(session)?.phase != :active { return }
+
+  // Its packet may have moved the messages along already.
+  if state.outboxes.flight(session) != under_way { return }
+
+  // It may be too busy. As in `put_off`, that's left to the timer, even for a stray answer.
+  if under_way is not none and first is :register_ack(_, _, :congestion) { return }
+
+  resume(edit state, edit effects, session)
 }
 
 // Sends a device that's collecting its messages back to sleep.
