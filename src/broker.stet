@@ -266,7 +266,14 @@ fn receive(edit state: State, edit effects: Effects, datagram: Datagram, now: Mo
 
   _ = effects.touched.add(session)
   is_newly_reachable = state.sessions.locate(session, peer)
-  state.sessions.settle_interrupted_sleep(session, is_waking(packet))
+
+  // The packet that follows a CONNECT shows whether the device is still in an earlier sleep.
+  if waker_in(packet) is not none {
+    state.sessions.put_back_to_sleep(session)
+  } else {
+    state.sessions.forget_interrupted_sleep(session)
+  }
+
   phase = state.sessions.get(session).phase
   if phase.is_joining() and is_request(packet) {
     return effects.send(peer, :disconnect(none))  // It has to finish connecting first.
@@ -301,7 +308,7 @@ fn sender_of(state: State, datagram: Datagram) -> SessionId? {
     }
   }
 
-  if datagram.packet is :ping(client_id) and not client_id.is_empty() {
+  if waker_in(datagram.packet) is some(client_id) {
     session = try state.sessions.named(try client_id.utf8())
     return if state.sessions.get(session).phase is :offline { none } else { session }
   }
@@ -309,8 +316,10 @@ fn sender_of(state: State, datagram: Datagram) -> SessionId? {
   state.sessions.at(datagram.peer)
 }
 
-// A device that sends this is taken to be asleep, whatever CONNECT has arrived since it said so.
-fn is_waking(packet: Packet) -> Bool { packet is :ping(client_id) and not client_id.is_empty() }
+// A waking is a ping that gives a client id. Returns that id, or none for any other packet.
+fn waker_in(packet: Packet) -> [u8]? {
+  if packet is :ping(client_id) and not client_id.is_empty() { client_id[..] } else { none }
+}
 
 // A stranger's other packets get no reply, so that two brokers can't be set to answer each other
 // forever.

@@ -273,6 +273,18 @@ spec fn Sessions.is_steady_at(self, before: Sessions, id: SessionId) -> Bool {
   @sleep_of(id) == before.sleep_of(id) and if @is_present(id) { before.is_present(id) }
 }
 
+// Each session has the address, client id and loss that it had, and each other one the same sleep.
+spec fn Sessions.changes_only_sleep_of(self, before: Sessions, changed: SessionId) -> Bool {
+  @is_steady_except(before, changed)
+    and @moves_nobody(before)
+    and @keeps_losses(before)
+    and every id: SessionId {
+      @peer_of(id) == before.peer_of(id)
+        and @client_id_of(id) == before.client_id_of(id)
+        and (id == changed or @possible_sleep_of(id) == before.possible_sleep_of(id))
+    }
+}
+
 // ## Finding sessions
 
 pub fn Sessions.ids(self) -> List<SessionId> {
@@ -388,29 +400,27 @@ pub fn Sessions.end_connection(edit self, id: SessionId, departure: Departure) {
   })
 }
 
-// The packet that follows a CONNECT shows whether the device is still in the sleep that it was in.
-pub fn Sessions.settle_interrupted_sleep(edit self, id: SessionId, is_waking: Bool) {
-  claim every each: SessionId {
-    @peer_of(each) == (old self).peer_of(each)
-      and @client_id_of(each) == (old self).client_id_of(each)
-  }
-
-  claim @is_steady_except(old self, id) and @moves_nobody(old self) and @keeps_losses(old self)
-  claim every other: SessionId {
-    other == id or @possible_sleep_of(other) == (old self).possible_sleep_of(other)
-  }
+// Resumes any sleep that a CONNECT interrupted, unless the device has yet to finish joining.
+pub fn Sessions.put_back_to_sleep(edit self, id: SessionId) {
+  claim @changes_only_sleep_of(old self, id)
 
   Session { phase, keep_alive, interrupted_sleep, .. } = @get(id)
   sleep = interrupted_sleep else return
-  if not is_waking {
-    @update(id, session => { session.interrupted_sleep = none })
-  } else if phase is :active {
-    // The CONNECT may have been meant, so its keep-alive is allowed too.
-    @update(id, session => {
-      session.phase = :asleep(max(sleep, keep_alive))
-      session.interrupted_sleep = none
-    })
-  }
+  if phase is not :active { return }
+
+  // The CONNECT may have been meant, so its keep-alive is allowed too.
+  @update(id, session => {
+    session.phase = :asleep(max(sleep, keep_alive))
+    session.interrupted_sleep = none
+  })
+}
+
+// The device has shown that it meant its CONNECT, so it's held to its keep-alive from now on.
+pub fn Sessions.forget_interrupted_sleep(edit self, id: SessionId) {
+  claim @changes_only_sleep_of(old self, id)
+
+  if @get(id).interrupted_sleep is none { return }
+  @update(id, session => { session.interrupted_sleep = none })
 }
 
 pub fn Sessions.remove(edit self, id: SessionId) {
