@@ -186,7 +186,7 @@ pub fn resume(edit state: State, edit effects: Effects, session: SessionId) {
     invariant state.numbering.learns_nothing(old state.numbering)
 
     if send_step(edit state, edit effects, session, peer, flight) is some(unfinished) {
-      _ = effects.asked.add(session)
+      _ = effects.to_retry.add(session)
       return state.outboxes.set_flight(session, unfinished)
     }
   }
@@ -348,7 +348,7 @@ pub fn on_register_ack(
 // Leaves the introduction under way, to be repeated by the timer or at the device's next waking.
 fn put_off(edit state: State, edit effects: Effects, session: SessionId) {
   peer = state.sessions.listening_at(session) else return
-  _ = effects.asked.add(session)
+  _ = effects.to_retry.add(session)
   end_waking(edit state, edit effects, session, peer)
 }
 

@@ -9,10 +9,10 @@ pub data Datagram { peer: net.Peer, packet: Packet }
 
 pub type Effects {
   pub readonly outgoing: List<Datagram> = [],
-  pub touched: Set<SessionId> = Set(),  // whose devices were heard from, or which have ended
-  pub asked: Set<SessionId> = Set(),    // whose devices were asked for an answer, or put one off
-  pub queued: Int = 0,                  // messages that were put in outboxes
-  pub dropped: Int = 0,                 // messages that there was no room for
+  pub touched: Set<SessionId> = Set(),   // whose devices were heard from, or which have ended
+  pub to_retry: Set<SessionId> = Set(),  // whose packet is to be repeated later, unless answered
+  pub queued: Int = 0,                   // messages that were put in outboxes
+  pub dropped: Int = 0,                  // messages that there was no room for
 }
   // The replies are written outside any change, where a panic would stop the broker.
   claim every datagram in @outgoing { packets.fits(datagram.packet) }

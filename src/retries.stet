@@ -14,7 +14,8 @@ pub type Retries { pending: Map<SessionId, Retry> = Map() }
 
 pub fn Retries.new() -> Retries { Retries {} }
 
-pub fn Retries.asked(edit self, session: SessionId, now: MonotonicTime) {
+// Times the next repeat from now, when a packet has just been sent or its device has put it off.
+pub fn Retries.schedule(edit self, session: SessionId, now: MonotonicTime) {
   @pending.get_or_insert(session, Retry { sent: now }).sent = now
 }
 

@@ -249,7 +249,7 @@ fn Server.carry_out(edit self, effects: Effects) {
   // A device times its silence from the reply, so the broker mustn't start any sooner.
   @restart_timers(effects.touched.keys(), :device)
   now = Clock.monotonic()
-  for session in effects.asked { @retries.asked(session, now) }
+  for session in effects.to_retry { @retries.schedule(session, now) }
 
   @unreported_drops += effects.dropped
 }
