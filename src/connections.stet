@@ -146,7 +146,7 @@ pub fn ping(edit state: State, edit effects: Effects, id: SessionId, peer: net.P
   }
 
   if state.sessions.get(id).phase.sleep() is some(sleep) and not state.outboxes.is_empty(id) {
-    state.sessions.set_phase(id, :awake(sleep, state.outboxes.pushed))
+    state.sessions.set_phase(id, :collecting(sleep, state.outboxes.pushed))
     return delivery.resume(edit state, edit effects, id)
   }
 

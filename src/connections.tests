@@ -122,7 +122,7 @@ test "only the newest 16 messages are held" {
     == List.filled_by(16, i => reading(numbers[i + 4], "{i + 4}")) + [:ping_response]
 }
 
-test "a message that arrives while a device is awake waits for its next waking" {
+test "a message that arrives while a device is collecting waits for its next waking" {
   var farm = farm_with_sleeper()
   farm.publish("desk", "valve/1", "open", :at_least_once)
   _ = farm.wake("valve")

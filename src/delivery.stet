@@ -68,7 +68,7 @@ pub fn send_retained(
 spec fn may_replace(state: State, session: SessionId, position: Int) -> Bool {
   match state.sessions.phase_of(session) {
     some(:asleep(_)) => position > 0
-    some(:awake(_, last_held)) => position > last_held
+    some(:collecting(_, last_held)) => position > last_held
     else => false
   }
 }
@@ -129,7 +129,8 @@ fn enqueue(edit state: State, edit effects: Effects, session: SessionId, take me
   if phase is :offline and message.qos is :at_most_once { return }
   match phase {
     :asleep(_) => state.outboxes.remove_replaced(session, message, last_kept: 0)
-    :awake(_, last_held) => state.outboxes.remove_replaced(session, message, last_kept: last_held)
+    :collecting(_, last_held) =>
+      state.outboxes.remove_replaced(session, message, last_kept: last_held)
     :offline | :awaiting_will_topic | :awaiting_will_message(_) | :active => {}
   }
 
@@ -157,7 +158,7 @@ pub fn resume(edit state: State, edit effects: Effects, session: SessionId) {
   }
 
   claim if (old state).sessions.peer_of(session) is not none
-      and (old state).sessions.phase_of(session) is some(:awake(_, last_held))
+      and (old state).sessions.phase_of(session) is some(:collecting(_, last_held))
       and last_held == (old state).outboxes.pushed {
     state.is_collecting_or_done(session)
   }
@@ -181,7 +182,7 @@ pub fn resume(edit state: State, edit effects: Effects, session: SessionId) {
 
   // Newer messages wait for the next waking, or a busy topic could keep a device from ever
   // sleeping.
-  last = if phase is :awake(_, last_held) { last_held } else { state.outboxes.pushed }
+  last = if phase is :collecting(_, last_held) { last_held } else { state.outboxes.pushed }
   while state.outboxes.take_next(session, last) is some(flight) {
     invariant state.numbering.learns_nothing(old state.numbering)
 
@@ -217,7 +218,7 @@ pub fn catch_up(
 
 // Sends a device that's collecting its messages back to sleep.
 fn end_waking(edit state: State, edit effects: Effects, session: SessionId, peer: net.Peer) {
-  if state.sessions.get(session).phase is :awake(sleep, _) {
+  if state.sessions.get(session).phase is :collecting(sleep, _) {
     state.sessions.set_phase(session, :asleep(sleep))
     effects.send(peer, :ping_response)
   }

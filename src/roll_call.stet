@@ -27,7 +27,7 @@ fn status_of(session: Session) -> Status {
   match session.phase {
     :awaiting_will_topic | :awaiting_will_message(_) => :joining
     :active => :active
-    :asleep(_) | :awake(_, _) => :asleep
+    :asleep(_) | :collecting(_, _) => :asleep
     :offline => :left  // It went before departures were recorded.
   }
 }

@@ -24,11 +24,13 @@ pub type Phase =
   | awaiting_will_message(draft: Message)
   | active
   | asleep(sleep: Seconds)
-  | awake(sleep: Seconds, last_held: Int)  // collecting its outbox, up to that position
+  | collecting(sleep: Seconds, last_held: Int)  // its outbox up to that position, as it wakes
+
+pub Phase is store.Row { collecting as "awake" }
 
 pub fn Phase.sleep(self) -> Seconds? {
   match self {
-    :asleep(sleep) | :awake(sleep, _) => sleep
+    :asleep(sleep) | :collecting(sleep, _) => sleep
     :offline | :awaiting_will_topic | :awaiting_will_message(_) | :active => none
   }
 }
@@ -103,7 +105,7 @@ pub fn Session.declared_silence(self) -> Duration? {
     :asleep(sleep) => Duration.from_seconds(sleep)
 
     // It may be waiting for a packet that was lost, or have gone back to sleep without the rest.
-    :awake(sleep, _) => Duration.from_seconds(sleep) + exchange_time
+    :collecting(sleep, _) => Duration.from_seconds(sleep) + exchange_time
   }
 }
 
@@ -157,7 +159,7 @@ pub spec fn Sessions.is_named(self, id: SessionId, name: [u8]) -> Bool {
 
 // Whether this is the device's address, and it's neither asleep nor still connecting.
 pub spec fn Sessions.is_listening(self, id: SessionId, peer: net.Peer) -> Bool {
-  @peer_of(id) == peer and @phase_of(id) is some(:active | :awake(_, _))
+  @peer_of(id) == peer and @phase_of(id) is some(:active | :collecting(_, _))
 }
 
 // Each id is one that has been handed out. Each peer belongs to one session, whose saved address is
@@ -197,7 +199,7 @@ pub spec fn Sessions.moves_only(self, before: Sessions, mover: SessionId, to: ne
 }
 
 pub spec fn Sessions.sleep_of(self, id: SessionId) -> Seconds? {
-  if @phase_of(id) is some(:asleep(sleep) | :awake(sleep, _)) { sleep } else { none }
+  if @phase_of(id) is some(:asleep(sleep) | :collecting(sleep, _)) { sleep } else { none }
 }
 
 pub spec fn Sessions.possible_sleep_of(self, id: SessionId) -> Seconds? {
@@ -206,7 +208,8 @@ pub spec fn Sessions.possible_sleep_of(self, id: SessionId) -> Seconds? {
 
 // Whether the device may be in a sleep, and has no connection to finish.
 pub spec fn Sessions.may_wake(self, id: SessionId) -> Bool {
-  @possible_sleep_of(id) is not none and @phase_of(id) is some(:active | :asleep(_) | :awake(_, _))
+  @possible_sleep_of(id) is not none
+    and @phase_of(id) is some(:active | :asleep(_) | :collecting(_, _))
 }
 
 // Whether any sleep that the device may be in would outlast the session's phase.
@@ -326,7 +329,7 @@ pub fn Sessions.last_heard(self, id: SessionId) -> MonotonicTime? { @heard.get(i
 
 // Returns where to send the device's messages, or none if they have to wait.
 pub fn Sessions.listening_at(self, id: SessionId) -> net.Peer? {
-  if @get(id).phase is :active | :awake(_, _) { @peers.get(id) } else { none }
+  if @get(id).phase is :active | :collecting(_, _) { @peers.get(id) } else { none }
 }
 
 // ## Changing them

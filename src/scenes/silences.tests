@@ -38,7 +38,7 @@ test "a device that wakes in time isn't announced, and one that oversleeps is" {
   })
 }
 
-test "a device that only reports at QoS -1 isn't announced, awake or asleep" {
+test "a device that only reports at QoS -1 isn't announced, active or asleep" {
   with_watched_probe(() => {
     if each(true, false) { sleep_for("probe", 60) }
     for _ in 0..3 {
