@@ -68,7 +68,7 @@ pub fn send_retained(
 spec fn may_replace(state: State, session: SessionId, position: Int) -> Bool {
   match state.sessions.phase_of(session) {
     some(:asleep(_)) => position > 0
-    some(:collecting(_, last_held)) => position > last_held
+    some(:collecting(_, last_due)) => position > last_due
     else => false
   }
 }
@@ -128,9 +128,8 @@ fn enqueue(edit state: State, edit effects: Effects, session: SessionId, take me
   phase = state.sessions.get(session).phase
   if phase is :offline and message.qos is :at_most_once { return }
   match phase {
-    :asleep(_) => state.outboxes.remove_replaced(session, message, last_kept: 0)
-    :collecting(_, last_held) =>
-      state.outboxes.remove_replaced(session, message, last_kept: last_held)
+    :asleep(_) => state.outboxes.remove_replaced(session, message, last_due: 0)
+    :collecting(_, last_due) => state.outboxes.remove_replaced(session, message, last_due)
     :offline | :awaiting_will_topic | :awaiting_will_message(_) | :active => {}
   }
 
@@ -158,8 +157,8 @@ pub fn resume(edit state: State, edit effects: Effects, session: SessionId) {
   }
 
   claim if (old state).sessions.peer_of(session) is not none
-      and (old state).sessions.phase_of(session) is some(:collecting(_, last_held))
-      and last_held == (old state).outboxes.pushed {
+      and (old state).sessions.phase_of(session) is some(:collecting(_, last_due))
+      and last_due == (old state).outboxes.pushed {
     state.is_collecting_or_done(session)
   }
 
@@ -182,8 +181,8 @@ pub fn resume(edit state: State, edit effects: Effects, session: SessionId) {
 
   // Newer messages wait for the next waking, or a busy topic could keep a device from ever
   // sleeping.
-  last = if phase is :collecting(_, last_held) { last_held } else { state.outboxes.pushed }
-  while state.outboxes.take_next(session, last) is some(flight) {
+  last_due = if phase is :collecting(_, position) { position } else { state.outboxes.pushed }
+  while state.outboxes.take_next(session, last_due) is some(flight) {
     invariant state.numbering.learns_nothing(old state.numbering)
 
     if send_step(edit state, edit effects, session, peer, flight) is some(unfinished) {

@@ -222,11 +222,11 @@ fn Outboxes.drop_oldest(edit self, session: SessionId, count: Size) {
   }
 }
 
-// Removes the waiting messages that `newer` replaces, of those after the position `last_kept`. No
+// Removes the waiting messages that `newer` replaces, of those after the position `last_due`. No
 // quota cost them, so they don't count as dropped.
-pub fn Outboxes.remove_replaced(edit self, session: SessionId, newer: Message, last_kept: Int) {
+pub fn Outboxes.remove_replaced(edit self, session: SessionId, newer: Message, last_due: Int) {
   claim every other: SessionId, position: Int {
-    if other == session and position > last_kept and (old self).is_stale(session, position, newer) {
+    if other == session and position > last_due and (old self).is_stale(session, position, newer) {
       @held_at(other, position) is none
     } else {
       @held_at(other, position) == (old self).held_at(other, position)
@@ -235,7 +235,7 @@ pub fn Outboxes.remove_replaced(edit self, session: SessionId, newer: Message, l
 
   claim identical(self, Outboxes { ..old self, waiting: @waiting })
 
-  replaced = @replaced_by(newer, session, last_kept)
+  replaced = @replaced_by(newer, session, last_due)
   for done, position in replaced {
     invariant every other: SessionId, at: Int {
       if other == session and replaced[..done].has(at) {
@@ -250,26 +250,26 @@ pub fn Outboxes.remove_replaced(edit self, session: SessionId, newer: Message, l
 }
 
 // Returns the positions of those messages.
-fn Outboxes.replaced_by(self, newer: Message, session: SessionId, last_kept: Int) -> List<Int> {
-  claim every position in result { position > last_kept and @is_stale(session, position, newer) }
+fn Outboxes.replaced_by(self, newer: Message, session: SessionId, last_due: Int) -> List<Int> {
+  claim every position in result { position > last_due and @is_stale(session, position, newer) }
   claim every position: Int {
-    if position > last_kept and @is_stale(session, position, newer) { result.has(position) }
+    if position > last_due and @is_stale(session, position, newer) { result.has(position) }
   }
 
   var found = List<Int>()
   for row in @waiting.all().under(session) {
     invariant every position in found {
-      position > last_kept and @is_stale(session, position, newer)
+      position > last_due and @is_stale(session, position, newer)
     }
 
     invariant every position: Int {
-      if position > last_kept and @is_stale(session, position, newer) {
+      if position > last_due and @is_stale(session, position, newer) {
         found.has(position) or _rest.rows_left().get((session, position)) is not none
       }
     }
 
     (_, position) = row.key()
-    if position > last_kept and row.read(held => newer.replaces(held)) { found.push(position) }
+    if position > last_due and row.read(held => newer.replaces(held)) { found.push(position) }
   }
 
   found
@@ -306,14 +306,14 @@ pub fn Outboxes.is_empty(self, session: SessionId) -> Bool {
 }
 
 // Removes and returns the message that's being sent, or else the oldest that's waiting, unless
-// that's after the position `last`.
-pub fn Outboxes.take_next(edit self, session: SessionId, last: Int) -> Flight? {
+// that's after the position `last_due`.
+pub fn Outboxes.take_next(edit self, session: SessionId, last_due: Int) -> Flight? {
   // The message that's under way comes first, and the others in the order that they were queued.
   claim if (old self).flight(session) is some(flight) {
     result == flight and identical(@waiting, old @waiting)
   } else if result is some(next) {
     any taken: Int {
-      taken <= last
+      taken <= last_due
         and (old self).held_at(session, taken) == next.message
         and @held_at(session, taken) is none
         and @waiting.differs_only_at(old @waiting, (session, taken))
@@ -323,7 +323,7 @@ pub fn Outboxes.take_next(edit self, session: SessionId, last: Int) -> Flight? {
     }
   } else {
     identical(@waiting, old @waiting) and every position: Int {
-      if position <= last { @held_at(session, position) is none }
+      if position <= last_due { @held_at(session, position) is none }
     }
   }
 
@@ -333,7 +333,7 @@ pub fn Outboxes.take_next(edit self, session: SessionId, last: Int) -> Flight? {
   }
 
   (position, message) = try @oldest(session)
-  if position > last { return none }
+  if position > last_due { return none }
   @waiting.remove((session, position))
   Flight { message }
 }

@@ -24,7 +24,7 @@ pub type Phase =
   | awaiting_will_message(draft: Message)
   | active
   | asleep(sleep: Seconds)
-  | collecting(sleep: Seconds, last_held: Int)  // its outbox up to that position, as it wakes
+  | collecting(sleep: Seconds, last_due: Int)  // It woke for its messages up to that position.
 
 pub Phase is store.Row { collecting as "awake" }
 

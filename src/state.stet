@@ -56,7 +56,7 @@ pub spec fn State.keeps_session(self, before: State, id: SessionId) -> Bool {
 // The device is collecting all that it's held, or else it's asleep and is held nothing.
 pub spec fn State.is_collecting_or_done(self, id: SessionId) -> Bool {
   if @outboxes.flight(id) is not none {
-    @sessions.phase_of(id) is some(:collecting(_, last_held)) and last_held == @outboxes.pushed
+    @sessions.phase_of(id) is some(:collecting(_, last_due)) and last_due == @outboxes.pushed
   } else {
     @sessions.sleep_of(id) is not none and every at: Int {
       if at <= @outboxes.pushed { @outboxes.held_at(id, at) is none }
