@@ -4,7 +4,7 @@ import net
 import ./effects { Effects }
 import ./messages { Message }
 import ./numbering { Numbering }
-import ./outboxes { Flight, Outboxes }
+import ./outboxes { Flight, Outboxes, Quota }
 import ./packets { Label, MessageId, Packet, Publish, Qos, ReturnCode, TopicNumber }
 import ./sessions { SessionId }
 import ./state { State }
@@ -76,10 +76,16 @@ spec fn may_replace(state: State, session: SessionId, position: Int) -> Bool {
 fn enqueue(edit state: State, edit effects: Effects, session: SessionId, take message: Message) {
   // A sleeping device's messages are held at any QoS.
   claim if (old state).sessions.sleep_of(session) is not none {
-    Outboxes.push(session: session, message: old message, room: 16, order: :qos_0_first) called
+    Outboxes.push(session: session, message: old message, quota: Quota {
+      room: 16,
+      order: :qos_0_first,
+    }) called
   } else if (old message).qos is not :at_most_once
       or (old state).sessions.phase_of(session) != :offline {
-    Outboxes.push(session: session, message: old message, room: 50_000, order: :any_qos) called
+    Outboxes.push(session: session, message: old message, quota: Quota {
+      room: 50_000,
+      order: :any_qos,
+    }) called
   }
 
   // **Only the latest.** Nothing that it could replace is still held at QoS 0 on its topic.
@@ -125,20 +131,21 @@ fn enqueue(edit state: State, edit effects: Effects, session: SessionId, take me
     state.outboxes.held_count(session) >= 16
   }
 
-  phase = state.sessions.get(session).phase
-  if phase is :offline and message.qos is :at_most_once { return }
-  match phase {
-    :asleep(_) => state.outboxes.remove_replaced(session, message, last_due: 0)
-    :collecting(_, last_due) => state.outboxes.remove_replaced(session, message, last_due)
-    :offline | :awaiting_will_topic | :awaiting_will_message(_) | :active => {}
+  quota = match state.sessions.get(session).phase {
+    :offline if message.qos is :at_most_once => return
+    :offline | :awaiting_will_topic | :awaiting_will_message(_) | :active => outboxes.usual_quota
+    :asleep(_) => {
+      state.outboxes.remove_replaced(session, message, last_due: 0)
+      outboxes.sleeper_quota
+    }
+    :collecting(_, last_due) => {
+      state.outboxes.remove_replaced(session, message, last_due)
+      outboxes.sleeper_quota
+    }
   }
 
   effects.queued += 1
-  effects.dropped += if phase.sleep() is none {
-    state.outboxes.push(session, message, outboxes.max_backlog, :any_qos)
-  } else {
-    state.outboxes.push(session, message, outboxes.few_messages, :qos_0_first)
-  }
+  effects.dropped += state.outboxes.push(session, message, quota)
 }
 
 // ## Sending

@@ -4,8 +4,6 @@ import ./messages { Message }
 import ./packets { MessageId, TopicNumber }
 import ./sessions { SessionId }
 
-pub const max_backlog = 50_000
-
 // Once this many messages are waiting in all, each outbox only gets room for a few.
 const max_total_backlog = 500_000
 pub const few_messages = 16
@@ -26,6 +24,12 @@ pub data Flight {
 
 // Which messages go when an outbox is over its limit. Either way, the oldest of them go first.
 pub type DropOrder = any_qos | qos_0_first
+
+// How many messages may wait in an outbox, and which go if there are more.
+pub data Quota { room: Size, order: DropOrder }
+
+pub const usual_quota = Quota { room: 50_000, order: :any_qos }
+pub const sleeper_quota = Quota { room: few_messages, order: :qos_0_first }
 
 data LastId { id: MessageId }
 data Drops { count: Int }  // the messages that quotas have cost a session
@@ -102,13 +106,7 @@ spec fn Outboxes.only_loses(self, before: Outboxes, session: SessionId) -> Bool 
 // ## Queueing
 
 // Adds a message, and drops those that there's no room for. Returns how many it dropped.
-pub fn Outboxes.push(
-  edit self,
-  session: SessionId,
-  take message: Message,
-  room: Size,
-  order: DropOrder = :any_qos,
-) -> Size {
+pub fn Outboxes.push(edit self, session: SessionId, take message: Message, quota: Quota) -> Size {
   claim @pushed == old @pushed + 1 and identical(@flights, old @flights)
 
   // Nothing else is added, and no other device loses a message.
@@ -123,22 +121,23 @@ pub fn Outboxes.push(
 
   claim if result == 0 { @held_at(session, @pushed) == message }
 
-  claim @keeps_newest(old self, session, order)
-  claim if order is :qos_0_first and @holds_qos_0(session) {
+  claim @keeps_newest(old self, session, quota.order)
+  claim if quota.order is :qos_0_first and @holds_qos_0(session) {
     @keeps_acknowledged(old self, session)
       and (message.qos is :at_most_once or @held_at(session, @pushed) == message)
   }
 
   claim @held_count(session) == (old self).held_count(session) + 1 - result
-  claim if result > 0 { @held_count(session) >= min(room, 16) }
-  claim @held_count(session) <= room
+  claim if result > 0 { @held_count(session) >= min(quota.room, 16) }
+  claim @held_count(session) <= quota.room
 
   // Nothing is dropped while there's room.
-  claim if (old self).held_count(session) < room
+  claim if (old self).held_count(session) < quota.room
       and ((old self).held_count(session) < 16 or old @waiting.size() < 500_000) {
     result == 0
   }
 
+  Quota { room, order } = quota
   limit = if @waiting.size() >= max_total_backlog { min(room, few_messages) } else { room }
   @pushed += 1
   @waiting.insert((session, @pushed), message)

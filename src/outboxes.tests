@@ -6,8 +6,8 @@ test "an outbox that overflows loses its oldest messages, but not the one being 
   session = SessionId(1)
   var outboxes = Outboxes()
   outboxes.set_flight(session, Flight { message: message(0) })
-  expect [1, 2, 3, 4].map(serial => outboxes.push(session, message(serial), room: 2))
-    == [0, 0, 1, 1]
+  quota = Quota { room: 2, order: :any_qos }
+  expect [1, 2, 3, 4].map(serial => outboxes.push(session, message(serial), quota)) == [0, 0, 1, 1]
   expect outboxes.undelivered(session) == 3 and outboxes.dropped(session) == 2
 
   for serial in [0, 3, 4] {
@@ -23,7 +23,7 @@ test "a long outbox is cut back by its oldest messages, or by those at QoS 0 fir
   var outboxes = Outboxes()
   for serial in 0..8 {
     sent = message(serial).limited_to(if serial % 3 == 0 { :at_least_once } else { :at_most_once })
-    _ = outboxes.push(session, sent, room: if serial < 7 { 9 } else { 4 }, order)
+    _ = outboxes.push(session, sent, Quota { room: if serial < 7 { 9 } else { 4 }, order })
   }
 
   expect outboxes.waiting.all().values().map(held => Int(held.payload[1])) == left
@@ -40,11 +40,12 @@ test "once the outboxes are full between them, a long one is cut back to make ro
   set_time_limit(120s)
   var outboxes = Outboxes()
   for i in 0..max_total_backlog {
-    _ = outboxes.push(SessionId(i % 10), message(0), max_backlog)
+    _ = outboxes.push(SessionId(i % 10), message(0), usual_quota)
   }
 
-  expect outboxes.push(SessionId(10), message(0), max_backlog) == 0
-  expect outboxes.push(SessionId(0), message(0), max_backlog) == max_backlog + 1 - few_messages
-  expect outboxes.push(SessionId(0), message(0), max_backlog) == 0
-  expect [0, 1].map(id => outboxes.dropped(SessionId(id))) == [max_backlog + 1 - few_messages, 0]
+  excess = usual_quota.room + 1 - few_messages
+  expect outboxes.push(SessionId(10), message(0), usual_quota) == 0
+  expect outboxes.push(SessionId(0), message(0), usual_quota) == excess
+  expect outboxes.push(SessionId(0), message(0), usual_quota) == 0
+  expect [0, 1].map(id => outboxes.dropped(SessionId(id))) == [excess, 0]
 }
