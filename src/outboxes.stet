@@ -31,6 +31,16 @@ pub data Quota { room: Size, order: DropOrder }
 pub const usual_quota = Quota { room: 50_000, order: :any_qos }
 pub const sleeper_quota = Quota { room: few_messages, order: :qos_0_first }
 
+// Which of a session's waiting messages to remove.
+type Selection = at_qos_0 | replaced_by(newer: read Message, last_due: Int)
+
+fn Selection.includes(self, position: Int, held: Message) -> Bool {
+  match self {
+    :at_qos_0 => held.qos is :at_most_once
+    :replaced_by(newer, last_due) => position > last_due and newer.replaces(held)
+  }
+}
+
 data LastId { id: MessageId }
 data Drops { count: Int }  // the messages that quotas have cost a session
 
@@ -63,6 +73,10 @@ spec fn Outboxes.is_stale(self, session: SessionId, position: Int, newer: Messag
 
 spec fn Outboxes.is_at_qos_0(self, session: SessionId, position: Int) -> Bool {
   @held_at(session, position)?.qos == :at_most_once
+}
+
+spec fn Outboxes.is_selected(self, session: SessionId, position: Int, which: Selection) -> Bool {
+  @held_at(session, position) is some(held) and which.includes(position, held)
 }
 
 pub spec fn Outboxes.holds_qos_0(self, session: SessionId) -> Bool {
@@ -145,66 +159,15 @@ pub fn Outboxes.push(edit self, session: SessionId, take message: Message, quota
   excess = max(@waiting.count_under(session) - limit, 0)
   if excess == 0 { return 0 }
 
-  at_qos_0 = if order is :qos_0_first { @drop_qos_0(session, excess) } else { 0 }
+  at_qos_0 = if order is :qos_0_first {
+    @remove_selected(session, :at_qos_0, most: excess)
+  } else {
+    0
+  }
+
   @drop_oldest(session, excess - at_qos_0)
   @note_dropped(session, excess)
   excess
-}
-
-// Removes up to this many of the messages at QoS 0, oldest first, and returns how many.
-fn Outboxes.drop_qos_0(edit self, session: SessionId, most: Size) -> Size {
-  claim identical(self, Outboxes { ..old self, waiting: @waiting })
-  claim result <= most and @held_count(session) == (old self).held_count(session) - result
-  claim @only_loses(old self, session) and @keeps_acknowledged(old self, session)
-  claim @keeps_newest(old self, session, :qos_0_first)
-  claim result == most or not @holds_qos_0(session)
-
-  positions = @oldest_at_qos_0(session, most)
-  for done, position in positions {
-    invariant @held_count(session) == (old self).held_count(session) - done
-    invariant every other: SessionId, at: Int {
-      if other == session and positions[..done].has(at) {
-        @held_at(other, at) is none
-      } else {
-        @held_at(other, at) == (old self).held_at(other, at)
-      }
-    }
-
-    @waiting.remove((session, position))
-  }
-
-  positions.size
-}
-
-// Returns the positions of those messages.
-fn Outboxes.oldest_at_qos_0(self, session: SessionId, most: Size) -> List<Int> {
-  claim result.size <= most
-  claim every i in 0..result.size, j in 0..i { result[j] < result[i] }
-  claim every position in result { @is_at_qos_0(session, position) }
-  claim every at: Int {
-    if @is_at_qos_0(session, at) and not result.has(at) {
-      result.size == most and every position in result { position < at }
-    }
-  }
-
-  var found = List<Int>()
-  for row in @waiting.all().under(session) {
-    invariant found.size <= most
-    invariant every i in 0..found.size, j in 0..i { found[j] < found[i] }
-    invariant every position in found { @is_at_qos_0(session, position) }
-    invariant every at: Int {
-      if _rest.rows_left().get((session, at)) is not none {
-        every position in found { position < at }
-      } else {
-        found.has(at) or not @is_at_qos_0(session, at)
-      }
-    }
-
-    if found.size == most { break }
-    if row.read(held => held.qos is :at_most_once) { found.push(row.key().1) }
-  }
-
-  found
 }
 
 fn Outboxes.drop_oldest(edit self, session: SessionId, count: Size) {
@@ -234,10 +197,35 @@ pub fn Outboxes.remove_replaced(edit self, session: SessionId, newer: Message, l
 
   claim identical(self, Outboxes { ..old self, waiting: @waiting })
 
-  replaced = @replaced_by(newer, session, last_due)
-  for done, position in replaced {
+  _ = @remove_selected(session, :replaced_by(newer, last_due), most: none)
+}
+
+// Removes the selected messages, oldest first and up to any limit. Returns how many it removed.
+fn Outboxes.remove_selected(edit self, session: SessionId, which: Selection, most: Size?) -> Size {
+  claim identical(self, Outboxes { ..old self, waiting: @waiting })
+  claim @held_count(session) == (old self).held_count(session) - result
+  claim if most is some(limit) { result <= limit }
+  claim @only_loses(old self, session)
+
+  // Only selected messages go. One only stays at the limit, and is newer than all that went.
+  claim every at: Int {
+    (old self).is_selected(session, at, which)
+      or @held_at(session, at) == (old self).held_at(session, at)
+  }
+
+  claim every kept: Int {
+    if @is_selected(session, kept, which) {
+      most == result and every gone: Int {
+        if @held_at(session, gone) != (old self).held_at(session, gone) { gone < kept }
+      }
+    }
+  }
+
+  positions = @oldest_selected(session, which, most)
+  for done, position in positions {
+    invariant @held_count(session) == (old self).held_count(session) - done
     invariant every other: SessionId, at: Int {
-      if other == session and replaced[..done].has(at) {
+      if other == session and positions[..done].has(at) {
         @held_at(other, at) is none
       } else {
         @held_at(other, at) == (old self).held_at(other, at)
@@ -246,29 +234,37 @@ pub fn Outboxes.remove_replaced(edit self, session: SessionId, newer: Message, l
 
     @waiting.remove((session, position))
   }
+
+  positions.size
 }
 
-// Returns the positions of those messages.
-fn Outboxes.replaced_by(self, newer: Message, session: SessionId, last_due: Int) -> List<Int> {
-  claim every position in result { position > last_due and @is_stale(session, position, newer) }
-  claim every position: Int {
-    if position > last_due and @is_stale(session, position, newer) { result.has(position) }
+// Returns the positions of the oldest selected messages, in order and up to any limit.
+fn Outboxes.oldest_selected(self, session: SessionId, which: Selection, most: Size?) -> List<Int> {
+  claim if most is some(limit) { result.size <= limit }
+  claim every i in 0..result.size, j in 0..i { result[j] < result[i] }
+  claim every position in result { @is_selected(session, position, which) }
+  claim every at: Int {
+    if @is_selected(session, at, which) and not result.has(at) {
+      most == result.size and every position in result { position < at }
+    }
   }
 
   var found = List<Int>()
   for row in @waiting.all().under(session) {
-    invariant every position in found {
-      position > last_due and @is_stale(session, position, newer)
-    }
-
-    invariant every position: Int {
-      if position > last_due and @is_stale(session, position, newer) {
-        found.has(position) or _rest.rows_left().get((session, position)) is not none
+    invariant if most is some(limit) { found.size <= limit }
+    invariant every i in 0..found.size, j in 0..i { found[j] < found[i] }
+    invariant every position in found { @is_selected(session, position, which) }
+    invariant every at: Int {
+      if _rest.rows_left().get((session, at)) is not none {
+        every position in found { position < at }
+      } else {
+        found.has(at) or not @is_selected(session, at, which)
       }
     }
 
+    if most == found.size { break }
     (_, position) = row.key()
-    if position > last_due and row.read(held => newer.replaces(held)) { found.push(position) }
+    if row.read(held => which.includes(position, held)) { found.push(position) }
   }
 
   found
