@@ -161,7 +161,7 @@ pub fn handle(edit state: State, edit effects: Effects, event: Event, now: Momen
   claim if (old state).sessions.is_valid()
       and event is :received(datagram)
       and datagram.packet is :connect(_) {
-    state.sessions.honors_sleeps(old state.sessions)
+    state.sessions.keeps_possible_sleeps_by_device(old state.sessions)
   }
 
   // No sleep begins, ends or changes without its timer being set again.
@@ -347,10 +347,11 @@ fn serve(
     not state.numbering.knows(session, number)
   }
 
-  claim state.sessions.is_steady_except(old state.sessions, session)
-  claim state.sessions.finds_only(old state.sessions, session)
+  claim state.sessions.keeps_sleeps_and_absences_except(old state.sessions, session)
+  claim state.sessions.only_clears_loss_of(old state.sessions, session)
   claim if datagram.packet is :ping(_) {
-    state.sessions.is_steady(old state.sessions) and state.sessions.keeps_sleeps(old state.sessions)
+    state.sessions.keeps_sleeps_and_absences(old state.sessions)
+      and state.sessions.keeps_possible_sleeps_by_session(old state.sessions)
   }
 
   claim if datagram.packet is :ping(_)

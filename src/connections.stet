@@ -11,7 +11,9 @@ pub fn connect(edit state: State, edit effects: Effects, peer: net.Peer, request
     effects.touched.has(id) or state.sessions.sleep_of(id) == (old state).sessions.sleep_of(id)
   }
 
-  claim if (old state).sessions.is_valid() { state.sessions.honors_sleeps(old state.sessions) }
+  claim if (old state).sessions.is_valid() {
+    state.sessions.keeps_possible_sleeps_by_device(old state.sessions)
+  }
 
   // Only the device that connects is at this address now. It may have forgotten its numbers, so it
   // starts with none but the predefined ones.
@@ -40,7 +42,7 @@ pub fn connect(edit state: State, edit effects: Effects, peer: net.Peer, request
     }
   }
 
-  claim state.sessions.finds_only_named(old state.sessions, request.client_id)
+  claim state.sessions.only_clears_loss_of_named(old state.sessions, request.client_id)
   claim state.former.forgets_only(old state.former, request.client_id)
   claim state.numbering.learns_nothing(old state.numbering)
   claim effects.extends(old effects)
@@ -62,10 +64,10 @@ pub fn connect(edit state: State, edit effects: Effects, peer: net.Peer, request
 }
 
 pub fn accept(edit state: State, edit effects: Effects, id: SessionId, peer: net.Peer) {
-  claim state.sessions.is_steady_except(old state.sessions, id)
+  claim state.sessions.keeps_sleeps_and_absences_except(old state.sessions, id)
   claim state.sessions.keeps_losses(old state.sessions)
   claim if (old state).sessions.has_noted_sleep(id) {
-    state.sessions.keeps_sleeps(old state.sessions)
+    state.sessions.keeps_possible_sleeps_by_session(old state.sessions)
   }
 
   claim state.sessions.moves_nobody(old state.sessions)
@@ -85,12 +87,15 @@ fn session_for(edit state: State, edit effects: Effects, request: Connect) -> Se
   }
 
   claim state.sessions.moves_nobody(old state.sessions)
-  claim if (old state).sessions.is_valid() { state.sessions.honors_sleeps(old state.sessions) }
+  claim if (old state).sessions.is_valid() {
+    state.sessions.keeps_possible_sleeps_by_device(old state.sessions)
+  }
+
   claim if succeeds and (old state).sessions.is_valid() {
     state.sessions.is_named(result, request.client_id)
   }
 
-  claim state.sessions.finds_only_named(old state.sessions, request.client_id)
+  claim state.sessions.only_clears_loss_of_named(old state.sessions, request.client_id)
   claim if succeeds and state.sessions.is_lost(result) {
     (old state).sessions.is_named(result, request.client_id)
   }
@@ -134,8 +139,8 @@ fn start_session(edit state: State, client_id: ClientId) -> SessionId? {
 
 // A ping from a sleeping device asks for its messages.
 pub fn ping(edit state: State, edit effects: Effects, id: SessionId, peer: net.Peer) {
-  claim state.sessions.is_steady(old state.sessions)
-  claim state.sessions.keeps_sleeps(old state.sessions)
+  claim state.sessions.keeps_sleeps_and_absences(old state.sessions)
+  claim state.sessions.keeps_possible_sleeps_by_session(old state.sessions)
   claim state.sessions.keeps_losses(old state.sessions)
   claim state.sessions.moves_nobody(old state.sessions)
   claim state.numbering.learns_nothing(old state.numbering)
@@ -187,7 +192,8 @@ pub fn announce_lost(edit state: State, edit effects: Effects, id: SessionId, no
   }
 
   claim if state.sessions.is_present(id) { (old state).sessions.is_present(id) }
-  claim state.sessions.is_steady_except(old state.sessions, id) and effects.touched.has(id)
+  claim state.sessions.keeps_sleeps_and_absences_except(old state.sessions, id)
+    and effects.touched.has(id)
   claim state.sessions.moves_nobody(old state.sessions)
   claim state.numbering.learns_nothing(old state.numbering)
   claim effects.extends(old effects)

@@ -28,7 +28,7 @@ pub fn publish(edit state: State, edit effects: Effects, message: Message) {
     }
   }
 
-  claim state.sessions.is_steady(old state.sessions)
+  claim state.sessions.keeps_sleeps_and_absences(old state.sessions)
   claim state.sessions.keeps_losses(old state.sessions)
   claim state.sessions.moves_nobody(old state.sessions)
   claim state.numbering.learns_nothing(old state.numbering)
@@ -50,7 +50,7 @@ pub fn send_retained(
   filter: Filter,
   qos: Qos,
 ) {
-  claim state.sessions.is_steady(old state.sessions)
+  claim state.sessions.keeps_sleeps_and_absences(old state.sessions)
   claim state.sessions.keeps_losses(old state.sessions)
   claim state.sessions.moves_nobody(old state.sessions)
   claim state.numbering.keeps_topics(old state.numbering)
@@ -175,9 +175,9 @@ pub fn resume(edit state: State, edit effects: Effects, session: SessionId) {
     }
   }
 
-  claim state.sessions.is_steady(old state.sessions)
+  claim state.sessions.keeps_sleeps_and_absences(old state.sessions)
   claim state.sessions.keeps_losses(old state.sessions)
-  claim state.sessions.keeps_sleeps(old state.sessions)
+  claim state.sessions.keeps_possible_sleeps_by_session(old state.sessions)
   claim state.sessions.moves_nobody(old state.sessions)
   claim state.numbering.keeps_topics(old state.numbering)
   claim state.numbering.learns_nothing(old state.numbering)

@@ -198,10 +198,12 @@ pub spec fn Sessions.moves_only(self, before: Sessions, mover: SessionId, to: ne
   }
 }
 
+// The sleep that the session is in now, which a CONNECT ends.
 pub spec fn Sessions.sleep_of(self, id: SessionId) -> Seconds? {
   if @phase_of(id) is some(:asleep(sleep) | :collecting(sleep, _)) { sleep } else { none }
 }
 
+// That, or else the sleep that a CONNECT interrupted.
 pub spec fn Sessions.possible_sleep_of(self, id: SessionId) -> Seconds? {
   @rows.row(id)?.possible_sleep()
 }
@@ -217,22 +219,23 @@ pub spec fn Sessions.has_noted_sleep(self, id: SessionId) -> Bool {
   @rows.row(id)?.interrupted_sleep == @possible_sleep_of(id)
 }
 
-// Each device that may have been in a sleep still has a session that allows for it.
-pub spec fn Sessions.honors_sleeps(self, before: Sessions) -> Bool {
+// No session has begun or ended, and each allows for the sleep that it did.
+pub spec fn Sessions.keeps_possible_sleeps_by_session(self, before: Sessions) -> Bool {
+  every id: SessionId {
+    @client_id_of(id) == before.client_id_of(id)
+      and @possible_sleep_of(id) == before.possible_sleep_of(id)
+  }
+}
+
+// Each device that may have been in a sleep is still allowed it, though a clean CONNECT may have
+// given it a new session.
+pub spec fn Sessions.keeps_possible_sleeps_by_device(self, before: Sessions) -> Bool {
   every was: SessionId {
     if before.possible_sleep_of(was) is some(sleep) {
       any id: SessionId {
         @client_id_of(id) == before.client_id_of(was) and @possible_sleep_of(id) == sleep
       }
     }
-  }
-}
-
-// No session has begun or ended, and each allows for the sleep that it did.
-pub spec fn Sessions.keeps_sleeps(self, before: Sessions) -> Bool {
-  every id: SessionId {
-    @client_id_of(id) == before.client_id_of(id)
-      and @possible_sleep_of(id) == before.possible_sleep_of(id)
   }
 }
 
@@ -245,14 +248,14 @@ pub spec fn Sessions.keeps_losses(self, before: Sessions) -> Bool {
 }
 
 // No session has become lost, and only this one may have stopped being.
-pub spec fn Sessions.finds_only(self, before: Sessions, found: SessionId) -> Bool {
+pub spec fn Sessions.only_clears_loss_of(self, before: Sessions, cleared: SessionId) -> Bool {
   every id: SessionId {
-    @is_lost(id) == before.is_lost(id) or (id == found and not @is_lost(id))
+    @is_lost(id) == before.is_lost(id) or (id == cleared and not @is_lost(id))
   }
 }
 
 // The same, for the session of the device with this name.
-pub spec fn Sessions.finds_only_named(self, before: Sessions, name: [u8]) -> Bool {
+pub spec fn Sessions.only_clears_loss_of_named(self, before: Sessions, name: [u8]) -> Bool {
   every id: SessionId {
     @is_lost(id) == before.is_lost(id) or (before.is_named(id, name) and not @is_lost(id))
   }
@@ -264,21 +267,25 @@ pub spec fn Sessions.is_present(self, id: SessionId) -> Bool {
 }
 
 // No absent device has become present, and no sleep has begun, ended or changed.
-pub spec fn Sessions.is_steady(self, before: Sessions) -> Bool {
-  every id: SessionId { @is_steady_at(before, id) }
+pub spec fn Sessions.keeps_sleeps_and_absences(self, before: Sessions) -> Bool {
+  every id: SessionId { @keeps_sleep_and_absence_of(before, id) }
 }
 
-pub spec fn Sessions.is_steady_except(self, before: Sessions, changed: SessionId) -> Bool {
-  every id: SessionId { id == changed or @is_steady_at(before, id) }
+pub spec fn Sessions.keeps_sleeps_and_absences_except(
+  self,
+  before: Sessions,
+  changed: SessionId,
+) -> Bool {
+  every id: SessionId { id == changed or @keeps_sleep_and_absence_of(before, id) }
 }
 
-spec fn Sessions.is_steady_at(self, before: Sessions, id: SessionId) -> Bool {
+spec fn Sessions.keeps_sleep_and_absence_of(self, before: Sessions, id: SessionId) -> Bool {
   @sleep_of(id) == before.sleep_of(id) and if @is_present(id) { before.is_present(id) }
 }
 
 // Each session has the address, client id and loss that it had, and each other one the same sleep.
 spec fn Sessions.changes_only_sleep_of(self, before: Sessions, changed: SessionId) -> Bool {
-  @is_steady_except(before, changed)
+  @keeps_sleeps_and_absences_except(before, changed)
     and @moves_nobody(before)
     and @keeps_losses(before)
     and every id: SessionId {
@@ -346,7 +353,9 @@ pub fn Sessions.start(edit self, client_id: ClientId) -> SessionId? {
 pub fn Sessions.replace(edit self, previous: SessionId) -> SessionId {
   claim @moves_nobody(old self)
   claim @client_id_of(result) == (old self).client_id_of(previous)
-  claim if (old self).is_valid() { result != previous and @honors_sleeps(old self) }
+  claim if (old self).is_valid() {
+    result != previous and @keeps_possible_sleeps_by_device(old self)
+  }
 
   ended = @get(previous)
   @remove(previous)
@@ -369,9 +378,11 @@ pub fn Sessions.update<R: Owned>(edit self, id: SessionId, make_edit: fn(edit Se
 }
 
 pub fn Sessions.set_phase(edit self, id: SessionId, phase: Phase) {
-  claim @phase_of(id) == phase and @is_steady_except(old self, id)
+  claim @phase_of(id) == phase and @keeps_sleeps_and_absences_except(old self, id)
   claim @moves_nobody(old self) and @keeps_losses(old self)
-  claim if (old self).has_noted_sleep(id) and phase.sleep() is none { @keeps_sleeps(old self) }
+  claim if (old self).has_noted_sleep(id) and phase.sleep() is none {
+    @keeps_possible_sleeps_by_session(old self)
+  }
 
   @update(id, session => { session.phase = phase })
 }
@@ -382,9 +393,9 @@ pub fn Sessions.begin_connection(
   keep_alive: Seconds,
   is_persistent: Bool,
 ) {
-  claim @keeps_sleeps(old self) and @has_noted_sleep(id)
-  claim @is_steady(old self) and @moves_nobody(old self)
-  claim @finds_only(old self, id) and not @is_lost(id)
+  claim @keeps_possible_sleeps_by_session(old self) and @has_noted_sleep(id)
+  claim @keeps_sleeps_and_absences(old self) and @moves_nobody(old self)
+  claim @only_clears_loss_of(old self, id) and not @is_lost(id)
 
   @update(id, session => {
     session.keep_alive = keep_alive
@@ -439,9 +450,9 @@ pub fn Sessions.note_heard(edit self, id: SessionId, now: MonotonicTime) {
 
 // Records that the device is at this address, and so that no other is. Returns whether that's news.
 pub fn Sessions.locate(edit self, id: SessionId, peer: net.Peer) -> Bool {
-  claim @is_steady_except(old self, id)
+  claim @keeps_sleeps_and_absences_except(old self, id)
   claim @peer_of(id) == peer and @moves_only(old self, id, peer)
-  claim @keeps_sleeps(old self) and @keeps_losses(old self)
+  claim @keeps_possible_sleeps_by_session(old self) and @keeps_losses(old self)
   claim every each: SessionId {
     @phase_of(each) == (old self).phase_of(each)
       and @find(each)?.keep_alive == (old self).find(each)?.keep_alive
@@ -457,7 +468,9 @@ pub fn Sessions.locate(edit self, id: SessionId, peer: net.Peer) -> Bool {
 
 // Records that whichever device was at this address no longer is.
 pub fn Sessions.vacate(edit self, peer: net.Peer) {
-  claim @is_steady(old self) and @keeps_sleeps(old self) and @keeps_losses(old self)
+  claim @keeps_sleeps_and_absences(old self)
+    and @keeps_possible_sleeps_by_session(old self)
+    and @keeps_losses(old self)
   claim @moves_nobody(old self)
   claim if (old self).is_valid() {
     every id: SessionId { @peer_of(id) != peer }
