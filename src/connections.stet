@@ -139,12 +139,7 @@ fn start_session(edit state: State, client_id: ClientId) -> SessionId? {
 
 // A ping from a sleeping device asks for its messages.
 pub fn ping(edit state: State, edit effects: Effects, id: SessionId, peer: net.Peer) {
-  claim state.sessions.keeps_sleeps_and_absences(old state.sessions)
-  claim state.sessions.keeps_possible_sleeps_by_session(old state.sessions)
-  claim state.sessions.keeps_losses(old state.sessions)
-  claim state.sessions.moves_nobody(old state.sessions)
-  claim state.numbering.learns_nothing(old state.numbering)
-  claim effects.extends(old effects)
+  claim state.only_delivers(old state) and effects.extends(old effects)
   claim if (old state).sessions.peer_of(id) is not none
       and (old state).sessions.sleep_of(id) is not none {
     state.is_collecting_or_done(id)

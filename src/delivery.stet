@@ -28,11 +28,7 @@ pub fn publish(edit state: State, edit effects: Effects, message: Message) {
     }
   }
 
-  claim state.sessions.keeps_sleeps_and_absences(old state.sessions)
-  claim state.sessions.keeps_losses(old state.sessions)
-  claim state.sessions.moves_nobody(old state.sessions)
-  claim state.numbering.learns_nothing(old state.numbering)
-  claim effects.extends(old effects)
+  claim state.only_delivers(old state) and effects.extends(old effects)
 
   if message.retain and not state.retained.keep(message) { effects.dropped += 1 }
 
@@ -50,12 +46,7 @@ pub fn send_retained(
   filter: Filter,
   qos: Qos,
 ) {
-  claim state.sessions.keeps_sleeps_and_absences(old state.sessions)
-  claim state.sessions.keeps_losses(old state.sessions)
-  claim state.sessions.moves_nobody(old state.sessions)
-  claim state.numbering.keeps_topics(old state.numbering)
-  claim state.numbering.learns_nothing(old state.numbering)
-  claim effects.extends(old effects)
+  claim state.only_delivers(old state) and effects.extends(old effects)
 
   for message in state.retained.matching(filter) {
     enqueue(edit state, edit effects, session, message.limited_to(qos))
@@ -175,13 +166,7 @@ pub fn resume(edit state: State, edit effects: Effects, session: SessionId) {
     }
   }
 
-  claim state.sessions.keeps_sleeps_and_absences(old state.sessions)
-  claim state.sessions.keeps_losses(old state.sessions)
-  claim state.sessions.keeps_possible_sleeps_by_session(old state.sessions)
-  claim state.sessions.moves_nobody(old state.sessions)
-  claim state.numbering.keeps_topics(old state.numbering)
-  claim state.numbering.learns_nothing(old state.numbering)
-  claim effects.extends(old effects)
+  claim state.only_delivers(old state) and effects.extends(old effects)
 
   peer = state.sessions.listening_at(session) else return
   phase = state.sessions.get(session).phase

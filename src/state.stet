@@ -53,6 +53,18 @@ pub spec fn State.keeps_session(self, before: State, id: SessionId) -> Bool {
     }
 }
 
+// What passing messages on leaves alone: every sleep, absence, loss and address, and what each
+// number means and who knows it. The functions that send claim this because nearly every event ends
+// in one of them, and the claims on `broker.handle` have to hold afterwards.
+pub spec fn State.only_delivers(self, before: State) -> Bool {
+  @sessions.keeps_sleeps_and_absences(before.sessions)
+    and @sessions.keeps_possible_sleeps_by_session(before.sessions)
+    and @sessions.keeps_losses(before.sessions)
+    and @sessions.moves_nobody(before.sessions)
+    and @numbering.keeps_topics(before.numbering)
+    and @numbering.learns_nothing(before.numbering)
+}
+
 // The device is collecting all that it's held, or else it's asleep and is held nothing.
 pub spec fn State.is_collecting_or_done(self, id: SessionId) -> Bool {
   if @outboxes.flight(id) is not none {
