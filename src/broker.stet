@@ -50,6 +50,8 @@ spec fn payload_in(packet: Packet) -> List<u8>? {
   }
 }
 
+// Every packet and timer comes through here, so these claims hold whatever happens. Each group of
+// them begins with its rule in bold.
 pub fn handle(edit state: State, edit effects: Effects, event: Event, now: Moment) {
   // **No unknown numbers.** A number only becomes known by a packet from its session's own device.
   claim if (old state).numbering.is_valid() {
@@ -127,7 +129,7 @@ pub fn handle(edit state: State, edit effects: Effects, event: Event, now: Momen
     }
   }
 
-  // Each packet in a session has its timer started again.
+  // Each packet in a session has its timer started again, and a sleep is as long as was asked.
   claim if event is :received(datagram)
       and datagram.packet is not :connect(_)
       and sender_of(old state, datagram) is some(session) {
@@ -137,14 +139,17 @@ pub fn handle(edit state: State, edit effects: Effects, event: Event, now: Momen
       }
   }
 
-  // So does a sleeping device's waking, from any address, and its sleep is as long as before.
-  claim if event is :received(datagram) and datagram.packet is :ping(name) {
-    every session: SessionId {
-      if (old state).sessions.is_named(session, name)
-          and (old state).sessions.sleep_of(session) is some(sleep) {
-        effects.touched.has(session) and state.sessions.sleep_of(session) == sleep
-      }
-    }
+  // No sleep begins, ends or changes without its timer being set again.
+  claim every session: SessionId {
+    effects.touched.has(session)
+      or state.sessions.sleep_of(session) == (old state).sessions.sleep_of(session)
+  }
+
+  // However many CONNECTs arrive, each device that was asleep is still allowed its whole sleep.
+  claim if (old state).sessions.is_valid()
+      and event is :received(datagram)
+      and datagram.packet is :connect(_) {
+    state.sessions.keeps_possible_sleeps_by_device(old state.sessions)
   }
 
   // **A waking collects.** A device that may have been asleep is then collecting, or else is asleep
@@ -157,20 +162,25 @@ pub fn handle(edit state: State, edit effects: Effects, event: Event, now: Momen
     }
   }
 
-  // However many CONNECTs arrive, each device that was asleep is still allowed its whole sleep.
-  claim if (old state).sessions.is_valid()
-      and event is :received(datagram)
-      and datagram.packet is :connect(_) {
-    state.sessions.keeps_possible_sleeps_by_device(old state.sessions)
+  // It resumes a sleep that a CONNECT interrupted, and never shortens it. Every other sleep is as
+  // long as before, including that of a device that was simply asleep.
+  claim if event is :received(datagram) and datagram.packet is :ping(name) and not name.is_empty() {
+    every session: SessionId {
+      if (old state).sessions.is_named(session, name)
+          and (old state).sessions.find(session) is some(was)
+          and was.phase is :active
+          and was.interrupted_sleep is some(sleep) {
+        state.sessions.sleep_of(session) == max(sleep, was.keep_alive)
+      } else {
+        state.sessions.client_id_of(session) == (old state).sessions.client_id_of(session)
+          and state.sessions.possible_sleep_of(session)
+            == (old state).sessions.possible_sleep_of(session)
+          and state.sessions.sleep_of(session) == (old state).sessions.sleep_of(session)
+      }
+    }
   }
 
-  // No sleep begins, ends or changes without its timer being set again.
-  claim every session: SessionId {
-    effects.touched.has(session)
-      or state.sessions.sleep_of(session) == (old state).sessions.sleep_of(session)
-  }
-
-  // A will only goes out when its timer is overdue, and its device then has to connect again.
+  // **Announced once.** A will only goes out when its timer is overdue.
   claim before delivery.publish(_, _, message) {
     match event {
       :received(datagram) => payload_in(datagram.packet) == message.payload
@@ -179,20 +189,24 @@ pub fn handle(edit state: State, edit effects: Effects, event: Event, now: Momen
     }
   }
 
+  // Each overdue timer is acted on, which leaves its device absent.
   claim if event is :overdue(session) { connections.announce_lost(id: session) called }
+
+  // An absent device stays so until a CONNECT, so it can't be announced again.
   claim every session: SessionId {
     if state.sessions.is_present(session) and not (old state).sessions.is_present(session) {
       event is :received(datagram) and datagram.packet is :connect(_)
     }
   }
 
-  // **Lost.** A connected device is marked as lost when its timer is overdue, and at no other time.
+  // **Shown as lost.** A connected device is marked as lost when its timer is overdue.
   claim if event is :overdue(session)
       and (old state).sessions.find(session) is some(was)
       and was.phase is not :offline {
     state.sessions.is_lost(session) or state.former.reason_of(was.client_id) == :lost
   }
 
+  // No device is at any other time.
   claim every session: SessionId {
     if state.sessions.is_lost(session) and not (old state).sessions.is_lost(session) {
       event == :overdue(session)
@@ -222,23 +236,7 @@ pub fn handle(edit state: State, edit effects: Effects, event: Event, now: Momen
     }
   }
 
-  // A waking resumes a sleep that a CONNECT interrupted, never shortens it, and changes no other.
-  claim if event is :received(datagram) and datagram.packet is :ping(name) and not name.is_empty() {
-    every session: SessionId {
-      if (old state).sessions.is_named(session, name)
-          and (old state).sessions.find(session) is some(was)
-          and was.phase is :active
-          and was.interrupted_sleep is some(sleep) {
-        state.sessions.sleep_of(session) == max(sleep, was.keep_alive)
-      } else {
-        state.sessions.client_id_of(session) == (old state).sessions.client_id_of(session)
-          and state.sessions.possible_sleep_of(session)
-            == (old state).sessions.possible_sleep_of(session)
-          and state.sessions.sleep_of(session) == (old state).sessions.sleep_of(session)
-      }
-    }
-  }
-
+  // One change handles many events, and none takes back what an earlier one has to send.
   claim effects.extends(old effects)
 
   match event {
