@@ -95,7 +95,7 @@ pub fn handle(edit state: State, edit effects: Effects, event: Event, now: Momen
   }
 
   // **Busy isn't a refusal.** A topic only counts as refused when a device has said that it is.
-  claim before Numbering.mark_declined(_, _, number) {
+  claim before Numbering.mark_refused(_, _, number) {
     event is :received(datagram)
       and datagram.packet is :register_ack(refused, _, :invalid_topic | :not_supported)
       and refused == number

@@ -231,7 +231,7 @@ fn send_step(
     unfinished.message == flight.message
   } else {
     (flight.message.qos is :at_most_once and Effects.send_message(message: flight.message) called)
-      or Numbering.was_declined returned true
+      or Numbering.was_refused returned true
       or effects.dropped == old effects.dropped + 1
   }
 
@@ -246,7 +246,7 @@ fn send_step(
     return send_message(edit state, edit effects, session, peer, flight, label)
   }
 
-  if state.numbering.was_declined(session, flight.message.topic) { return none }
+  if state.numbering.was_refused(session, flight.message.topic) { return none }
   introduce(edit state, edit effects, session, peer, flight)
 }
 
@@ -330,7 +330,7 @@ pub fn on_register_ack(
 
   match code {
     :accepted => state.numbering.mark_given(session, number)
-    :invalid_topic | :not_supported => state.numbering.mark_declined(session, number)
+    :invalid_topic | :not_supported => state.numbering.mark_refused(session, number)
     :congestion => return put_off(edit state, edit effects, session)
   }
 

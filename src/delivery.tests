@@ -39,7 +39,7 @@ test "a topic that a device registers during an introduction gets another number
   expect farm.register("desk", "pump/1") == 2
 }
 
-test "a topic that's declined is skipped until the device asks for it" {
+test "a topic that's refused is skipped until the device asks for it" {
   var farm = farm_with(["probe", "desk"])
   _ = farm.subscribe("desk", "#")
   for topic in ["soil/1", "soil/1", "soil/2"] { farm.publish("probe", topic, "a") }

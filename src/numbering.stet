@@ -9,7 +9,8 @@ pub const highest_number = 0xfffe
 const max_entries = 2_000_000
 
 // A device may forget its numbers when it restarts, so what it was told counts for one connection.
-pub type Standing = untold | given(connection: Int) | declined(connection: Int)
+pub type Standing = untold | given(connection: Int) | refused(connection: Int)
+pub Standing is store.Row { refused as "declined" }
 
 // A predefined number joins a session's entries when its device first uses it. That shows that the
 // device knows it, and keeps its meaning fixed even if the predefined topics are then changed.
@@ -251,9 +252,9 @@ pub fn Numbering.label_for(self, session: SessionId, topic: Topic) -> Label? {
   if topic.size == 2 { :short_name([topic[0], topic[1]]) } else { none }
 }
 
-pub fn Numbering.was_declined(self, session: SessionId, topic: Topic) -> Bool {
+pub fn Numbering.was_refused(self, session: SessionId, topic: Topic) -> Bool {
   (_, entry) = @assigned(session, topic) else return false
-  entry.standing == :declined(@counters_of(session).connection)
+  entry.standing == :refused(@counters_of(session).connection)
 }
 
 // ## Sessions
@@ -373,11 +374,11 @@ pub fn Numbering.mark_given(edit self, session: SessionId, number: TopicNumber) 
   @set_standing(session, number, :given(@counters_of(session).connection))
 }
 
-pub fn Numbering.mark_declined(edit self, session: SessionId, number: TopicNumber) {
+pub fn Numbering.mark_refused(edit self, session: SessionId, number: TopicNumber) {
   claim @keeps_topics(old self)
   claim not @knows(session, number) and @learns_nothing(old self)
 
-  @set_standing(session, number, :declined(@counters_of(session).connection))
+  @set_standing(session, number, :refused(@counters_of(session).connection))
 }
 
 // The device says that it doesn't know this number, which may be one that it was never given.

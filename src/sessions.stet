@@ -138,10 +138,10 @@ pub type Sessions {
 
   // When each device's last packet was handled, if one has been since the broker started.
   heard: store.Table<SessionId, MonotonicTime, store.Unsaved> = store.Table(),
-  started: Int = 0,
+  last_id: Int = 0,  // the latest SessionId to be handed out, so that none is used twice
 }
 
-pub Sessions is store.Tables
+pub Sessions is store.Tables { last_id as "started" }
 
 pub fn Sessions.new() -> Sessions { Sessions {} }
 
@@ -165,7 +165,7 @@ pub spec fn Sessions.is_listening(self, id: SessionId, peer: net.Peer) -> Bool {
 // Each id is one that has been handed out. Each peer belongs to one session, whose saved address is
 // that peer's.
 pub spec fn Sessions.is_valid(self) -> Bool {
-  (every id: SessionId { @rows.row(id) is none or Int(id) <= @started })
+  (every id: SessionId { @rows.row(id) is none or Int(id) <= @last_id })
     and (every id: SessionId {
       if @peer_of(id) is some(peer) {
         @rows.row(id) is some(session) and session.address == address_of(peer)
@@ -363,9 +363,9 @@ pub fn Sessions.replace(edit self, previous: SessionId) -> SessionId {
 }
 
 fn Sessions.add(edit self, client_id: ClientId, interrupted_sleep: Seconds? = none) -> SessionId {
-  @started += 1
-  @rows.insert(SessionId(@started), Session { client_id, interrupted_sleep })
-  SessionId(@started)
+  @last_id += 1
+  @rows.insert(SessionId(@last_id), Session { client_id, interrupted_sleep })
+  SessionId(@last_id)
 }
 
 // Only writes the row if it changes, so that a ping doesn't have to wait for the disk.
