@@ -59,7 +59,10 @@ pub fn serve(take socket: net.Socket) {
 
     // This comes second, since a device that was just heard from may have lost a later packet.
     if server.backlog.take_overflow() { server.note_overflow() }
-    if Clock.monotonic() >= server.next_tick { server.check_timers() }
+    if Clock.monotonic() >= server.next_tick {
+      server.check_timers()
+      server.report_drops()
+    }
   }
 }
 
@@ -142,12 +145,6 @@ fn Server.check_timers(edit self) {
   }
 
   @run(@silences.overdue(@heard_until).map(session => Event.overdue(session)))
-
-  if @unreported_drops > 0 and now >= @next_drop_report {
-    Log.line("dropped {@unreported_drops} messages that there was no room for")
-    @unreported_drops = 0
-    @next_drop_report = now + report_interval
-  }
 }
 
 // Starts these devices' silences again, and their counts of repeats.
@@ -159,6 +156,17 @@ fn Server.restart_timers(edit self, sessions: [SessionId], cause: Cause) {
   @silences.restart_all(sessions, state.sessions, now, cause)
   for id in sessions {
     @retries.heard(id, now, is_unanswered: state.outboxes.is_busy(id))
+  }
+}
+
+// ## Drops, overflows and missed packets
+
+fn Server.report_drops(edit self) {
+  now = Clock.monotonic()
+  if @unreported_drops > 0 and now >= @next_drop_report {
+    Log.line("dropped {@unreported_drops} messages that there was no room for")
+    @unreported_drops = 0
+    @next_drop_report = now + report_interval
   }
 }
 
