@@ -114,7 +114,7 @@ test "a sleeping device's messages are held until it wakes, and then it's sent b
   expect farm.wake("valve") == [reading(2, "one"), :ping_response]
 }
 
-test "only the newest 16 messages are held" {
+test "of readings that are all at QoS 0, a sleeping device is held the newest 16" {
   var farm = farm_with_sleeper()
   numbers = List.filled_by(20, i => farm.register("valve", "all/{i}"))
   for i in 0..20 { farm.publish("desk", "all/{i}", "{i}") }

@@ -92,7 +92,7 @@ test "a lost device can be retired, and retiring it again changes nothing" {
   expect farm.register("old", "y") == 2 and farm.list(:retired).is_empty()
 }
 
-// ## Generated runs, judged by the ticket's words
+// ## Generated runs, judged by a plain model of each device's state
 
 type Who = north | south
 

@@ -53,9 +53,9 @@ pub spec fn State.keeps_session(self, before: State, id: SessionId) -> Bool {
     }
 }
 
-// What passing messages on leaves alone: every sleep, absence, loss and address, and what each
-// number means and who knows it. The functions that send claim this because nearly every event ends
-// in one of them, and the claims on `broker.handle` have to hold afterwards.
+// Passing messages on changes no sleep or loss, and brings no device back or to a new address. Each
+// number keeps its topic, and none becomes known. The functions that send claim this because nearly
+// every event ends in one of them, and the claims on `broker.handle` have to hold afterwards.
 pub spec fn State.only_delivers(self, before: State) -> Bool {
   @sessions.keeps_sleeps_and_absences(before.sessions)
     and @sessions.keeps_possible_sleeps_by_session(before.sessions)
