@@ -417,6 +417,14 @@ pub fn Sessions.end_connection(edit self, id: SessionId, departure: Departure) {
 // Resumes any sleep that a CONNECT interrupted, unless the device has yet to finish joining.
 pub fn Sessions.put_back_to_sleep(edit self, id: SessionId) {
   claim @changes_only_sleep_of(old self, id)
+  claim if (old self).may_wake(id) { @sleep_of(id) is not none }
+  claim if (old self).find(id) is some(was)
+      and was.phase is :active
+      and was.interrupted_sleep is some(sleep) {
+    @sleep_of(id) == max(sleep, was.keep_alive)
+  } else {
+    identical(self, old self)
+  }
 
   Session { phase, keep_alive, interrupted_sleep, .. } = @get(id)
   sleep = interrupted_sleep else return
