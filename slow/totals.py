@@ -13,7 +13,6 @@ from devices import *
 
 MAX_NUMBERS, NUMBERS_EACH = 2_000_000, 65_534
 MAX_SUBSCRIPTIONS, SUBSCRIPTIONS_EACH = 500_000, 10_000
-WINDOW = 128  # requests that are on their way at once, which a socket's buffer has room for
 CONGESTION = b"\1"
 
 broker = Broker()
@@ -42,8 +41,8 @@ def expect_subscribed(device, _serial=None):
 
 
 def ask_many(device, count, ask, expect):
-    for first in range(1, count + 1, WINDOW):
-        serials = range(first, min(first + WINDOW, count + 1))
+    for first in range(1, count + 1, WAVE):
+        serials = range(first, min(first + WAVE, count + 1))
         for serial in serials:
             ask(device, serial)
         for serial in serials:
@@ -51,12 +50,9 @@ def ask_many(device, count, ask, expect):
 
 
 def everyone_connects():
-    exchange([desk, latecomer], Device.connect, CONNACK, b"\0")
-    exchange(hoarders, lambda it: it.connect(CLEAN | WILL), WILLTOPICREQ)
-    exchange(hoarders, lambda it: it.send(WILLTOPIC, b"\0by"), WILLMSGREQ)
-    exchange(hoarders, lambda it: it.send(WILLMSG, it.name), CONNACK, b"\0")
-    desk.subscribe(b"#", flags=0)
-    expect_subscribed(desk)
+    connect_all([desk, latecomer])
+    connect_with_will(hoarders, lambda _: b"by", payload=lambda it: it.name)
+    subscribe_all([desk], b"#", flags=0)
 
 
 def the_numbers_are_all_given():
@@ -103,7 +99,7 @@ def the_broker_is_killed_and_started_again():
 
 
 def the_hoarders_are_lost_together_and_their_room_is_freed():
-    exchange(hoarders, lambda it: it.send(DISCONNECT, b"\0\1"), DISCONNECT)
+    sleep_for(1, hoarders)
     desk.socket.settimeout(600)  # It takes about a minute to remove all that they hold.
     wills = {desk.receive() for _ in hoarders}
     assert wills == {(PUBLISH, b"\2by\0\0" + it.name) for it in hoarders}

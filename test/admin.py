@@ -6,9 +6,6 @@ import time
 
 from devices import *
 
-MAX_SESSIONS = 20_000
-WAVE = 100  # devices that talk at once
-
 os.environ["STET_MEMORY"] = "300M"  # Unread lists could soon fill this.
 broker = Broker()
 desk, probe = Device(0), Device(1)
@@ -16,14 +13,10 @@ desk.name = b"desk"
 
 
 def a_full_farm_is_listed():
-    exchange([desk, probe], Device.connect, CONNACK, b"\0")
-    desk.subscribe(b"lost/#")
-    desk.expect(SUBACK, b"\x20\0\0\0\1\0")
-    for start in range(2, MAX_SESSIONS, WAVE):
-        wave = [Device(index) for index in range(start, min(start + WAVE, MAX_SESSIONS))]
-        exchange(wave, Device.connect, CONNACK, b"\0")
-        for device in wave:
-            device.socket.close()
+    connect_all([desk, probe])
+    subscribe_all([desk], b"lost/#")
+    for wave in waves(2, MAX_SESSIONS):
+        connect_all(wave)
 
     *lines, end = Admin().ask(b"list")
     names = [desk.name] + sorted(b"device-%d" % index for index in range(1, MAX_SESSIONS))
@@ -34,7 +27,7 @@ def retiring_a_device_makes_room_for_another():
     extra = Device(MAX_SESSIONS)
     exchange([extra], Device.connect, CONNACK, b"\1")
     assert Admin().ask(b"retire device-2") == [b"ok"]
-    exchange([extra], Device.connect, CONNACK, b"\0")
+    connect_all([extra])
 
 
 def a_browser_is_answered_once_and_hung_up_on():
@@ -62,14 +55,7 @@ def show_desk():
 
 
 def expect_usual_service():
-    probe.connect(CLEAN | WILL, keep_alive=2)
-    probe.expect(WILLTOPICREQ)
-    probe.send(WILLTOPIC, b"\0lost/probe")
-    probe.expect(WILLMSGREQ)
-    began = time.monotonic()
-    probe.send(WILLMSG, b"bye")
-    probe.expect(CONNACK, b"\0")
-
+    began = connect_with_will([probe], lambda _: b"lost/probe", keep_alive=2)
     while time.monotonic() < began + 1:
         within_a_second(ping)
         within_a_second(show_desk)
@@ -110,13 +96,11 @@ def nor_do_more_unread_lists_than_there_is_memory_for():
         expect_usual_service()
     assert len(Admin().ask(b"list")) == MAX_SESSIONS + 1
 
-    with open(f"/proc/{broker.process.pid}/status") as status:
-        [peak_kb] = [int(line.split()[1]) for line in status if line.startswith("VmHWM")]
+    peak_kb = broker.status_kb("VmHWM")
     assert peak_kb < 150_000, f"the broker took {peak_kb} KB"
 
     # This comes with those connections still open.
-    broker.process.terminate()
-    assert broker.process.wait(timeout=30) == 0
+    broker.stop_cleanly()
 
 
 broker.start(*Admin.OPTION)

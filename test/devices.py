@@ -5,6 +5,7 @@ The test runner sets PROGRAM and PORT.
 """
 import contextlib
 import os
+import resource
 import signal
 import socket
 import struct
@@ -12,11 +13,14 @@ import subprocess
 import time
 
 PORT = int(os.environ["PORT"])
+MAX_SESSIONS = 20_000
+WAVE = 100  # packets that are on their way at once, which a socket's buffer has room for
 
 CONNECT, CONNACK, WILLTOPICREQ, WILLTOPIC, WILLMSGREQ, WILLMSG = 4, 5, 6, 7, 8, 9
 REGISTER, REGACK, PUBLISH, PUBACK = 0x0A, 0x0B, 0x0C, 0x0D
 SUBSCRIBE, SUBACK, PINGREQ, PINGRESP, DISCONNECT = 0x12, 0x13, 0x16, 0x17, 0x18
 QOS_1, RETAIN, WILL, CLEAN = 0x20, 0x10, 0x08, 0x04
+SHORT_NAME = 0x02
 
 
 class Device:
@@ -64,11 +68,51 @@ class Device:
         return self.topics[body[1:3]], body[5:]
 
 
-def exchange(wave, send, kind, body=b""):
-    for device in wave:
-        send(device)
-    for device in wave:
-        device.expect(kind, body)
+def waves(first, end):
+    """Yields the devices with these indexes a wave at a time, so that few sockets are open."""
+    for start in range(first, end, WAVE):
+        wave = [Device(index) for index in range(start, min(start + WAVE, end))]
+        yield wave
+        for device in wave:
+            device.socket.close()
+
+
+def exchange(devices, send, kind, body=b""):
+    """Has each device send a request, a wave at a time, and expects its reply."""
+    for start in range(0, len(devices), WAVE):
+        wave = devices[start : start + WAVE]
+        for device in wave:
+            send(device)
+        for device in wave:
+            device.expect(kind, body)
+
+
+def connect_all(devices, flags=CLEAN):
+    exchange(devices, lambda it: it.connect(flags), CONNACK, b"\0")
+
+
+def connect_with_will(devices, topic, payload=lambda _: b"bye", flags=0, keep_alive=0):
+    """The topic and payload are functions of the device. Returns a time just before the CONNACKs."""
+    exchange(devices, lambda it: it.connect(CLEAN | WILL, keep_alive), WILLTOPICREQ)
+    exchange(devices, lambda it: it.send(WILLTOPIC, bytes([flags]) + topic(it)), WILLMSGREQ)
+    began = time.monotonic()
+    exchange(devices, lambda it: it.send(WILLMSG, payload(it)), CONNACK, b"\0")
+    return began
+
+
+def subscribe_all(devices, topic_filter, flags=QOS_1):
+    """The filter has to be one that gets no number, such as a wildcard or a short name."""
+    granted = bytes([flags & QOS_1]) + b"\0\0\0\1\0"
+    exchange(devices, lambda it: it.subscribe(topic_filter, flags), SUBACK, granted)
+
+
+def sleep_for(seconds, devices):
+    exchange(devices, lambda it: it.send(DISCONNECT, struct.pack(">H", seconds)), DISCONNECT)
+
+
+def allow_most_files():
+    _, most = resource.getrlimit(resource.RLIMIT_NOFILE)
+    resource.setrlimit(resource.RLIMIT_NOFILE, (most, most))
 
 
 class Admin:
@@ -109,6 +153,14 @@ class Broker:
         os.waitpid(self.process.pid, os.WUNTRACED)
         yield
         self.process.send_signal(signal.SIGCONT)
+
+    def status_kb(self, name):
+        with open(f"/proc/{self.process.pid}/status") as status:
+            return next(int(line.split()[1]) for line in status if line.startswith(name))
+
+    def stop_cleanly(self):
+        self.process.terminate()
+        assert self.process.wait(timeout=30) == 0
 
     def kill(self):
         self.process.kill()

@@ -4,18 +4,6 @@ import time
 
 from devices import *
 
-MAX_SESSIONS = 20_000
-WAVE = 100  # devices that talk at once
-
-
-def waves(first, end):
-    for start in range(first, end, WAVE):
-        wave = [Device(index) for index in range(start, min(start + WAVE, end))]
-        yield wave
-        for device in wave:
-            device.socket.close()
-
-
 LONGEST_TOPIC = b"all/" + b"t" * 251
 LARGEST_PAYLOAD = b"p" * 1024
 broker = Broker()
@@ -23,20 +11,13 @@ desk = Device(0)
 
 
 def a_real_silence_is_announced_on_time():
-    exchange([desk], Device.connect, CONNACK, b"\0")
-    desk.subscribe(b"lost/+")
-    desk.expect(SUBACK, b"\x20\0\0\0\1\0")
+    connect_all([desk])
+    subscribe_all([desk], b"lost/+")
 
     probe = Device(1)
-    probe.connect(CLEAN | WILL)
-    probe.expect(WILLTOPICREQ)
-    probe.send(WILLTOPIC, b"\0lost/probe")
-    probe.expect(WILLMSGREQ)
-    probe.send(WILLMSG, b"bye")
-    probe.expect(CONNACK, b"\0")
+    connect_with_will([probe], lambda _: b"lost/probe")
     began = time.monotonic()
-    probe.send(DISCONNECT, b"\0\1")
-    probe.expect(DISCONNECT)
+    sleep_for(1, [probe])
 
     assert desk.read_message() == (b"lost/probe", b"bye")
     assert time.monotonic() - began >= 1.5
@@ -51,12 +32,12 @@ def the_largest_datagrams_do_no_harm():
 
 def a_full_farm_reports_and_sleeps():
     for wave in waves(1, MAX_SESSIONS):
-        exchange(wave, Device.connect, CONNACK, b"\0")
+        connect_all(wave)
         exchange(wave, lambda it: it.send(REGISTER, b"\0\0\0\1soil/" + it.name), REGACK, b"\0\1\0\1\0")
         reading = bytes([QOS_1 | RETAIN]) + b"\0\1\0\2"
         exchange(wave, lambda it: it.send(PUBLISH, reading + it.name), PUBACK, b"\0\1\0\2\0")
-        exchange(wave, lambda it: it.subscribe(b"all/#"), SUBACK, b"\x20\0\0\0\1\0")
-        exchange(wave, lambda it: it.send(DISCONNECT, b"\x0e\x10"), DISCONNECT)
+        subscribe_all(wave, b"all/#")
+        sleep_for(3_600, wave)
 
     for wave in waves(MAX_SESSIONS, MAX_SESSIONS + 1):
         exchange(wave, Device.connect, CONNACK, b"\1")
@@ -84,15 +65,13 @@ def every_device_wakes_to_its_message():
 
 
 def a_wildcard_subscriber_is_introduced_to_a_thousand_topics():
-    desk.subscribe(b"soil/+", flags=0)
-    desk.expect(SUBACK, b"\0\0\0\0\1\0")
+    subscribe_all([desk], b"soil/+", flags=0)
     for name in sorted(b"device-%d" % index for index in range(1, MAX_SESSIONS))[:1000]:
         assert desk.read_message() == (b"soil/" + name, name)
 
 
 def sigterm_stops_it_cleanly():
-    broker.process.terminate()
-    assert broker.process.wait(timeout=30) == 0
+    broker.stop_cleanly()
 
 
 broker.start()

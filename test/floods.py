@@ -3,7 +3,6 @@
 import contextlib
 import multiprocessing
 import os
-import resource
 import selectors
 import shutil
 import socket
@@ -13,18 +12,11 @@ import time
 from devices import *
 
 CONNECTIONS, MEMORY_MB = 5_000, 300
-WAVE = 100  # devices that talk at once
-SHORT_NAME = 0x02
 
 os.environ["STET_MEMORY"] = f"{MEMORY_MB}M"
-resource.setrlimit(resource.RLIMIT_NOFILE, [resource.getrlimit(resource.RLIMIT_NOFILE)[1]] * 2)
+allow_most_files()
 broker = Broker()
 desk, probe, mast = Device(0), Device(1), Device(2)
-
-
-def status_kb(name):
-    with open(f"/proc/{broker.process.pid}/status") as status:
-        return next(int(line.split()[1]) for line in status if line.startswith(name))
 
 
 def open_files():
@@ -36,15 +28,11 @@ def farm(size):
     """Whatever happens meanwhile may take a quarter of the memory, and `list` has to work after it."""
     broker.start(*Admin.OPTION)
     try:
-        for start in range(3, size, WAVE):
-            wave = [Device(index) for index in range(start, min(start + WAVE, size))]
-            exchange(wave, Device.connect, CONNACK, b"\0")
-            for device in wave:
-                device.socket.close()
-        exchange([desk, mast], Device.connect, CONNACK, b"\0")
-        desk.subscribe(b"lp", flags=SHORT_NAME)
-        desk.expect(SUBACK, b"\0\0\0\0\1\0")
-        files, before_kb = open_files(), status_kb("VmRSS")
+        for wave in waves(3, size):
+            connect_all(wave)
+        connect_all([desk, mast])
+        subscribe_all([desk], b"lp", flags=SHORT_NAME)
+        files, before_kb = open_files(), broker.status_kb("VmRSS")
         yield
 
         # The broker takes a moment to learn that the connections have closed.
@@ -52,7 +40,7 @@ def farm(size):
         while open_files() > files + 10:
             assert time.monotonic() < deadline, "the broker kept connections that had closed"
             time.sleep(0.05)
-        taken_kb = status_kb("VmHWM") - before_kb
+        taken_kb = broker.status_kb("VmHWM") - before_kb
         assert taken_kb < MEMORY_MB * 1024 // 4, f"the flood took {taken_kb} KB"
         assert len(Admin().ask(b"list")) == size + 1
     finally:
@@ -89,19 +77,6 @@ def flood(end, line, reopens, reads=False):
                     open_one()
 
 
-def fall_asleep(seconds):
-    probe.connect(CLEAN | WILL)
-    probe.expect(WILLTOPICREQ)
-    probe.send(WILLTOPIC, b"\0lp")
-    probe.expect(WILLMSGREQ)
-    probe.send(WILLMSG, b"bye")
-    probe.expect(CONNACK, b"\0")
-    began = time.monotonic()
-    probe.send(DISCONNECT, struct.pack(">H", seconds))
-    probe.expect(DISCONNECT)
-    return began
-
-
 def expect_will(due):
     desk.expect(PUBLISH, bytes([SHORT_NAME]) + b"lp\0\0bye")
     assert due <= time.monotonic() < due + 1.5, f"the will was {time.monotonic() - due:.1f} s late"
@@ -109,7 +84,9 @@ def expect_will(due):
 
 def expect_usual_service(sleep, **how):
     """The flood lasts for three of the probe's sleeps, and its will is due halfway through."""
-    began = fall_asleep(sleep)
+    connect_with_will([probe], lambda _: b"lp")
+    began = time.monotonic()
+    sleep_for(sleep, [probe])
     fork = multiprocessing.get_context("fork")
     others = [
         fork.Process(target=flood, args=[began + 3 * sleep], kwargs=how, daemon=True),

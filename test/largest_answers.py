@@ -5,9 +5,8 @@ import time
 
 from devices import *
 
-MAX_SESSIONS = MAX_REMEMBERED = 20_000
+MAX_REMEMBERED = 20_000
 NUMBERS, SUBSCRIPTIONS, MESSAGES = 65_534, 10_000, 50_000
-WAVE = 100  # packets that are on their way at once
 
 broker = Broker()
 desk, hoarder = Device(0), Device(1)
@@ -32,7 +31,7 @@ def ask_many(device, count, kind, body, reply):
 
 
 def a_device_takes_all_that_it_may():
-    exchange([desk, hoarder], Device.connect, CONNACK, b"\0")
+    connect_all([desk, hoarder])
     ask_many(hoarder, NUMBERS, REGISTER, lambda n: b"\0\0\0\1" + longest_name(n), REGACK)
     ask_many(hoarder, SUBSCRIPTIONS, SUBSCRIBE, lambda n: b"\x20\0\1" + longest_name(n), SUBACK)
     ask_many(desk, 1, REGISTER, lambda n: b"\0\0\0\1" + longest_name(n), REGACK)
@@ -52,19 +51,19 @@ def it_is_retired():
     exchange([desk], lambda it: it.send(DISCONNECT), DISCONNECT)
 
 
-def connect_all(serials, keep_alive):
+def connect_many(serials, keep_alive):
     """Each takes the desk's address from the last."""
     fields = struct.pack(">BBH", CLEAN, 1, keep_alive)
     ask_many(desk, len(serials), CONNECT, lambda n: fields + longest_name(serials[n - 1]), CONNACK)
 
 
 def a_whole_farm_is_lost_and_another_connects():
-    connect_all(range(MAX_REMEMBERED), keep_alive=1)
+    connect_many(range(MAX_REMEMBERED), keep_alive=1)
     admin, deadline = Admin(), time.monotonic() + 60
     while admin.ask(b"list active") != [b"ok"]:
         assert time.monotonic() < deadline, "some devices were never lost"
         time.sleep(0.2)
-    connect_all(range(MAX_REMEMBERED, MAX_REMEMBERED + MAX_SESSIONS), keep_alive=0)
+    connect_many(range(MAX_REMEMBERED, MAX_REMEMBERED + MAX_SESSIONS), keep_alive=0)
 
 
 def both_are_listed_and_the_retired_device_is_forgotten():

@@ -3,38 +3,26 @@
 import contextlib
 import os
 import pathlib
-import resource
 import select
 import shutil
-import struct
 import sys
 import time
 
 from devices import *
 
-WAVE = 100  # devices that talk at once, when they aren't meant to overflow the socket
-
-
-def in_waves(devices, send, kind, body=b""):
-    for start in range(0, len(devices), WAVE):
-        exchange(devices[start : start + WAVE], send, kind, body)
-
 
 @contextlib.contextmanager
 def fresh_farm(size):
     """Yields a broker, a desk that watches for wills, and this many devices that each have one."""
-    _, most_files = resource.getrlimit(resource.RLIMIT_NOFILE)
-    resource.setrlimit(resource.RLIMIT_NOFILE, (most_files, most_files))
+    allow_most_files()
     shutil.rmtree("data", ignore_errors=True)
     desk, *devices = [Device(index) for index in range(size + 1)]
     broker = Broker()
     broker.start()
     try:
-        exchange([desk], Device.connect, CONNACK, b"\0")
-        exchange([desk], lambda it: it.subscribe(b"lost/#"), SUBACK, b"\x20\0\0\0\1\0")
-        in_waves(devices, lambda it: it.connect(CLEAN | WILL), WILLTOPICREQ)
-        in_waves(devices, lambda it: it.send(WILLTOPIC, b"\x20lost/" + it.name), WILLMSGREQ)
-        in_waves(devices, lambda it: it.send(WILLMSG, b"bye"), CONNACK, b"\0")
+        connect_all([desk])
+        subscribe_all([desk], b"lost/#")
+        connect_with_will(devices, lambda it: b"lost/" + it.name, flags=QOS_1)
         yield broker, desk, devices
     finally:
         broker.kill()
@@ -42,16 +30,12 @@ def fresh_farm(size):
             device.socket.close()
 
 
-def sleep_for(seconds, devices):
-    in_waves(devices, lambda it: it.send(DISCONNECT, struct.pack(">H", seconds)), DISCONNECT)
-
-
 def ping(device):
     device.send(PINGREQ, device.name)
 
 
 def wake(devices):
-    in_waves(devices, ping, PINGRESP)
+    exchange(devices, ping, PINGRESP)
 
 
 def hears_by(device, deadline):

@@ -8,18 +8,9 @@ import time
 from devices import *
 
 DEVICES, HIGHEST_NUMBER = 19_900, 65_534
-WAVE = 100  # devices that talk at once
 
 broker = Broker()
 mast = Device(0)
-
-
-def waves():
-    for start in range(1, DEVICES + 1, WAVE):
-        wave = [Device(index) for index in range(start, start + WAVE)]
-        yield wave
-        for device in wave:
-            device.socket.close()
 
 
 def start_with(numbers):
@@ -28,14 +19,14 @@ def start_with(numbers):
     broker.start("--predefined", "topics")
 
 
-def subscribe_all():
-    for wave in waves():
-        exchange(wave, lambda it: it.connect(flags=0), CONNACK, b"\0")
-        exchange(wave, lambda it: it.subscribe(b"notice/#"), SUBACK, b"\x20\0\0\0\1\0")
+def subscribe_farm():
+    for wave in waves(1, DEVICES + 1):
+        connect_all(wave, flags=0)
+        subscribe_all(wave, b"notice/#")
 
 
 def publish_promptly(topic):
-    exchange([mast], Device.connect, CONNACK, b"\0")
+    connect_all([mast])
     mast.send(REGISTER, b"\0\0\0\1" + topic)
     number = mast.receive()[1][:2]
     began = time.monotonic()
@@ -47,7 +38,7 @@ def publish_promptly(topic):
 
 def expect_introductions(topic, number):
     """Each device connects again to have its introduction repeated, and refuses it."""
-    for wave in waves():
+    for wave in waves(1, DEVICES + 1):
         for device in wave:
             device.connect(flags=0)
         for device in wave:
@@ -62,7 +53,7 @@ def expect_introductions(topic, number):
 def the_first_notice_is_prompt_with_the_lowest_numbers_predefined():
     for last in [20_000, 60_000]:
         start_with(range(1, last + 1))
-        subscribe_all()
+        subscribe_farm()
         publish_promptly(b"notice/frost")
         expect_introductions(b"notice/frost", last + 1)
         broker.kill()
@@ -74,7 +65,7 @@ def so_is_each_notice_wherever_the_few_free_numbers_are():
     for serial in range(3):
         free = set(rng.sample(range(1, HIGHEST_NUMBER + 1), 3))  # Each session comes to hold three.
         start_with(number for number in range(1, HIGHEST_NUMBER + 1) if number not in free)
-        subscribe_all()
+        subscribe_farm()
         publish_promptly(b"notice/%d" % serial)
         last = min([number for number in free if number > last] or free)
         expect_introductions(b"notice/%d" % serial, last)

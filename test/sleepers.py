@@ -4,8 +4,7 @@ import struct
 
 from devices import *
 
-MAX_SESSIONS, MAX_BACKLOG, HELD = 20_000, 50_000, 16
-WAVE = 100  # packets that are on their way at once
+MAX_BACKLOG, HELD = 50_000, 16
 
 broker = Broker()
 mast, valve = Device(0), Device(1)
@@ -27,13 +26,9 @@ def publish(readings):
         mast.expect(PUBACK, struct.pack(">HHB", number, 2, 0))
 
 
-def subscribe(wave):
-    exchange(wave, Device.connect, CONNACK, b"\0")
-    exchange(wave, lambda it: it.subscribe(b"all/#", flags=0), SUBACK, b"\0\0\0\0\1\0")
-
-
-def sleep(wave):
-    exchange(wave, lambda it: it.send(DISCONNECT, b"\x0e\x10"), DISCONNECT)
+def start_listening(devices):
+    connect_all(devices)
+    subscribe_all(devices, b"all/#", flags=0)
 
 
 def expect_on_waking(device, readings):
@@ -44,13 +39,13 @@ def expect_on_waking(device, readings):
 
 
 def one_reading_replaces_the_longest_backlog():
-    exchange([mast], Device.connect, CONNACK, b"\0")
+    connect_all([mast])
     for number in range(1, HELD + 2):
         mast.send(REGISTER, b"\0\0\0\1" + topic(number))
         mast.expect(REGACK, struct.pack(">HHB", number, 1, 0))
 
     # The valve doesn't answer its introduction, so the first reading stays under way.
-    subscribe([valve])
+    start_listening([valve])
     publish([(1, 0)])
     for first in range(1, MAX_BACKLOG + 1, WAVE):
         publish([(1, serial) for serial in range(first, first + WAVE)])
@@ -65,12 +60,9 @@ def one_reading_replaces_the_longest_backlog():
 
 
 def a_full_farm_sleeps_with_full_outboxes():
-    for start in range(2, MAX_SESSIONS, WAVE):
-        wave = [Device(index) for index in range(start, min(start + WAVE, MAX_SESSIONS))]
-        subscribe(wave)
-        sleep(wave)
-        for device in wave:
-            device.socket.close()
+    for wave in waves(2, MAX_SESSIONS):
+        start_listening(wave)
+        sleep_for(3_600, wave)
     publish([(number, 0) for number in range(1, HELD + 1)])
 
 
