@@ -5,9 +5,10 @@ It takes over two minutes and 15,000 sockets. Run it as slow/totals.py says.
 """
 import pathlib
 import sys
+import time
 
 sys.path.append(str(pathlib.Path(__file__).resolve().parent.parent / "test"))
-from overflow import *
+from watched_farm import *
 
 
 def those_that_got_no_answer_only_repeat_their_ping_after_10_s():

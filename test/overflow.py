@@ -1,70 +1,11 @@
 #!/usr/bin/env python3
 """Overflows the built broker's socket, and expects no device to be announced for it."""
-import contextlib
 import os
 import pathlib
-import select
-import shutil
 import sys
 import time
 
-from devices import *
-
-
-@contextlib.contextmanager
-def fresh_farm(size):
-    """Yields a broker, a desk that watches for wills, and this many devices that each have one."""
-    allow_most_files()
-    shutil.rmtree("data", ignore_errors=True)
-    desk, *devices = [Device(index) for index in range(size + 1)]
-    broker = Broker()
-    broker.start()
-    try:
-        connect_all([desk])
-        subscribe_all([desk], b"lost/#")
-        connect_with_will(devices, lambda it: b"lost/" + it.name, flags=QOS_1)
-        yield broker, desk, devices
-    finally:
-        broker.kill()
-        for device in [desk, *devices]:
-            device.socket.close()
-
-
-def ping(device):
-    device.send(PINGREQ, device.name)
-
-
-def wake(devices):
-    exchange(devices, ping, PINGRESP)
-
-
-def hears_by(device, deadline):
-    poll = select.poll()
-    poll.register(device.socket, select.POLLIN)
-    return bool(poll.poll(max(deadline - time.monotonic(), 0) * 1000))
-
-
-def expect_no_will(desk, until):
-    assert not hears_by(desk, until), f"the desk got {desk.read_message()}"
-
-
-def unanswered(devices):
-    """Reads the replies to a ping from each device, and returns those that got none."""
-    deadline = time.monotonic() + 0.5
-    left = []
-    for device in devices:
-        if hears_by(device, deadline):
-            device.expect(PINGRESP)
-        else:
-            left.append(device)
-    return left
-
-
-def wake_together(broker, devices):
-    with broker.held_up():
-        for device in devices:
-            ping(device)
-        time.sleep(1)
+from watched_farm import *
 
 
 def devices_that_wake_together_are_not_announced():
@@ -112,11 +53,10 @@ def whatever_the_size_of_the_datagrams_that_filled_the_socket():
             assert unanswered([probe]), f"the socket didn't overflow at {size} bytes"
 
 
-if __name__ == "__main__":
-    if int(pathlib.Path("/proc/sys/net/core/rmem_max").read_text()) < 1_048_576:
-        pathlib.Path(os.environ["SKIP_FILE"]).write_text("net.core.rmem_max is below what README.md asks for")
-        sys.exit()
+if int(pathlib.Path("/proc/sys/net/core/rmem_max").read_text()) < 1_048_576:
+    pathlib.Path(os.environ["SKIP_FILE"]).write_text("net.core.rmem_max is below what README.md asks for")
+    sys.exit()
 
-    step(devices_that_wake_together_are_not_announced)
-    step(nor_is_one_that_wakes_behind_large_junk)
-    step(whatever_the_size_of_the_datagrams_that_filled_the_socket)
+step(devices_that_wake_together_are_not_announced)
+step(nor_is_one_that_wakes_behind_large_junk)
+step(whatever_the_size_of_the_datagrams_that_filled_the_socket)
