@@ -25,7 +25,7 @@ def a_full_farm_is_listed():
 
 def retiring_a_device_makes_room_for_another():
     extra = Device(MAX_SESSIONS)
-    exchange([extra], Device.connect, CONNACK, b"\1")
+    extra.ask(connect(extra.name), connack(CONGESTION))
     assert Admin().ask(b"retire device-2") == [b"ok"]
     connect_all([extra])
 
@@ -45,7 +45,7 @@ def within_a_second(action):
 
 
 def ping():
-    exchange([desk], lambda it: it.send(PINGREQ), PINGRESP)
+    desk.ask(pingreq(), pingresp())
 
 
 def show_desk():

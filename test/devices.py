@@ -1,6 +1,5 @@
 """What the scripts share: devices on real sockets, and the built broker.
 
-The packets are put together here from the protocol, and share no code with the broker's.
 The test runner sets PROGRAM and PORT.
 """
 import contextlib
@@ -8,19 +7,14 @@ import os
 import resource
 import signal
 import socket
-import struct
 import subprocess
 import time
+
+from packets import *
 
 PORT = int(os.environ["PORT"])
 MAX_SESSIONS = 20_000
 WAVE = 100  # packets that are on their way at once, which a socket's buffer has room for
-
-CONNECT, CONNACK, WILLTOPICREQ, WILLTOPIC, WILLMSGREQ, WILLMSG = 4, 5, 6, 7, 8, 9
-REGISTER, REGACK, PUBLISH, PUBACK = 0x0A, 0x0B, 0x0C, 0x0D
-SUBSCRIBE, SUBACK, PINGREQ, PINGRESP, DISCONNECT = 0x12, 0x13, 0x16, 0x17, 0x18
-QOS_1, RETAIN, WILL, CLEAN = 0x20, 0x10, 0x08, 0x04
-SHORT_NAME = 0x02
 
 
 class Device:
@@ -35,79 +29,84 @@ class Device:
         self.socket.connect(("127.0.0.1", PORT))
         self.socket.settimeout(60)
 
-    def send(self, kind, body=b""):
-        size = len(body) + 2
-        length = bytes([size]) if size < 256 else struct.pack(">BH", 1, size + 2)
-        self.socket.send(length + bytes([kind]) + body)
+    def send(self, packet):
+        self.socket.send(encode(packet))
 
     def receive(self):
-        datagram = self.socket.recv(65_536)
-        start = 3 if datagram[0] == 1 else 1
-        return datagram[start], datagram[start + 1 :]
+        return decode(self.socket.recv(65_536))
 
-    def expect(self, kind, body=b""):
+    def expect(self, expected):
         packet = self.receive()
-        assert packet == (kind, body), f"{self.name} got {packet}, and not {(kind, body)}"
+        assert packet == expected, f"{self.name} got {packet}, and not {expected}"
 
-    def connect(self, flags=CLEAN, keep_alive=0):
-        self.send(CONNECT, struct.pack(">BBH", flags, 1, keep_alive) + self.name)
+    def ask(self, request, reply):
+        self.send(request)
+        self.expect(reply)
 
-    def subscribe(self, topic_filter, flags=QOS_1):
-        self.send(SUBSCRIBE, struct.pack(">BH", flags, 1) + topic_filter)
+    def ask_many(self, serials, request, reply):
+        """Both the request and its reply are functions of a serial. They go a wave at a time."""
+        for wave in in_waves(serials):
+            for serial in wave:
+                self.send(request(serial))
+            for serial in wave:
+                self.expect(reply(serial))
 
     def read_message(self):
         """Accepts any introduction, and returns the next message's topic and payload."""
-        kind, body = self.receive()
-        while kind == REGISTER:
-            assert self.topics.setdefault(body[:2], body[4:]) == body[4:], "a number was reused"
-            self.send(REGACK, body[:4] + b"\0")
-            kind, body = self.receive()
-        assert kind == PUBLISH, f"{self.name} got {kind} {body}"
-        if body[0] & QOS_1:
-            self.send(PUBACK, body[1:5] + b"\0")
-        return self.topics[body[1:3]], body[5:]
+        packet = self.receive()
+        while packet[0] == REGISTER:
+            number, id, topic = read_register(packet)
+            assert self.topics.setdefault(number, topic) == topic, "a number was reused"
+            self.send(regack(number, id=id))
+            packet = self.receive()
+        flags, number, id, payload = read_publish(packet)
+        if flags & QOS_1:
+            self.send(puback(number, id))
+        return self.topics[number], payload
+
+
+def in_waves(items):
+    return (items[start : start + WAVE] for start in range(0, len(items), WAVE))
 
 
 def waves(first, end):
     """Yields the devices with these indexes a wave at a time, so that few sockets are open."""
-    for start in range(first, end, WAVE):
-        wave = [Device(index) for index in range(start, min(start + WAVE, end))]
+    for indexes in in_waves(range(first, end)):
+        wave = [Device(index) for index in indexes]
         yield wave
         for device in wave:
             device.socket.close()
 
 
-def exchange(devices, send, kind, body=b""):
-    """Has each device send a request, a wave at a time, and expects its reply."""
-    for start in range(0, len(devices), WAVE):
-        wave = devices[start : start + WAVE]
+def exchange(devices, request, reply):
+    """The request is a function of the device, and each gets the same reply."""
+    for wave in in_waves(devices):
         for device in wave:
-            send(device)
+            device.send(request(device))
         for device in wave:
-            device.expect(kind, body)
+            device.expect(reply)
 
 
 def connect_all(devices, flags=CLEAN):
-    exchange(devices, lambda it: it.connect(flags), CONNACK, b"\0")
+    exchange(devices, lambda it: connect(it.name, flags), connack())
 
 
-def connect_with_will(devices, topic, payload=lambda _: b"bye", flags=0, keep_alive=0):
+def connect_with_will(devices, topic, payload=lambda _: b"bye", flags=QOS_0, keep_alive=0):
     """The topic and payload are functions of the device. Returns a time just before the CONNACKs."""
-    exchange(devices, lambda it: it.connect(CLEAN | WILL, keep_alive), WILLTOPICREQ)
-    exchange(devices, lambda it: it.send(WILLTOPIC, bytes([flags]) + topic(it)), WILLMSGREQ)
+    exchange(devices, lambda it: connect(it.name, CLEAN | WILL, keep_alive), willtopicreq())
+    exchange(devices, lambda it: willtopic(topic(it), flags), willmsgreq())
     began = time.monotonic()
-    exchange(devices, lambda it: it.send(WILLMSG, payload(it)), CONNACK, b"\0")
+    exchange(devices, lambda it: willmsg(payload(it)), connack())
     return began
 
 
 def subscribe_all(devices, topic_filter, flags=QOS_1):
     """The filter has to be one that gets no number, such as a wildcard or a short name."""
-    granted = bytes([flags & QOS_1]) + b"\0\0\0\1\0"
-    exchange(devices, lambda it: it.subscribe(topic_filter, flags), SUBACK, granted)
+    exchange(devices, lambda _: subscribe(topic_filter, flags), suback(flags & QOS_1))
 
 
 def sleep_for(seconds, devices):
-    exchange(devices, lambda it: it.send(DISCONNECT, struct.pack(">H", seconds)), DISCONNECT)
+    exchange(devices, lambda _: disconnect(seconds), disconnect())
 
 
 def allow_most_files():

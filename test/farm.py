@@ -26,28 +26,24 @@ def a_real_silence_is_announced_on_time():
 
 def the_largest_datagrams_do_no_harm():
     desk.socket.send(b"\xff" * 65_507)
-    desk.send(REGISTER, b"\0\0\0\1" + b"t" * 65_499)
-    desk.expect(REGACK, b"\0\0\0\1\3")
+    desk.ask(register(b"t" * 65_499), regack(0, NOT_SUPPORTED))
 
 
 def a_full_farm_reports_and_sleeps():
     for wave in waves(1, MAX_SESSIONS):
         connect_all(wave)
-        exchange(wave, lambda it: it.send(REGISTER, b"\0\0\0\1soil/" + it.name), REGACK, b"\0\1\0\1\0")
-        reading = bytes([QOS_1 | RETAIN]) + b"\0\1\0\2"
-        exchange(wave, lambda it: it.send(PUBLISH, reading + it.name), PUBACK, b"\0\1\0\2\0")
+        exchange(wave, lambda it: register(b"soil/" + it.name), regack(1))
+        exchange(wave, lambda it: publish(1, it.name, QOS_1 | RETAIN), puback(1))
         subscribe_all(wave, b"all/#")
         sleep_for(3_600, wave)
 
     for wave in waves(MAX_SESSIONS, MAX_SESSIONS + 1):
-        exchange(wave, Device.connect, CONNACK, b"\1")
+        exchange(wave, lambda it: connect(it.name), connack(CONGESTION))
 
 
 def the_largest_message_is_held_for_every_device():
-    desk.send(REGISTER, b"\0\0\0\1" + LONGEST_TOPIC)
-    desk.expect(REGACK, b"\0\2\0\1\0")
-    desk.send(PUBLISH, b"\x20\0\2\0\2" + LARGEST_PAYLOAD)
-    desk.expect(PUBACK, b"\0\2\0\2\0")
+    desk.ask(register(LONGEST_TOPIC), regack(2))
+    desk.ask(publish(2, LARGEST_PAYLOAD), puback(2))
 
 
 def the_broker_is_killed_and_started_again():
@@ -57,15 +53,13 @@ def the_broker_is_killed_and_started_again():
 
 def every_device_wakes_to_its_message():
     for wave in waves(1, MAX_SESSIONS):
-        introduction = b"\0\2\0\1" + LONGEST_TOPIC
-        exchange(wave, lambda it: it.send(PINGREQ, it.name), REGISTER, introduction)
-        message = b"\x20\0\2\0\2" + LARGEST_PAYLOAD
-        exchange(wave, lambda it: it.send(REGACK, b"\0\2\0\1\0"), PUBLISH, message)
-        exchange(wave, lambda it: it.send(PUBACK, b"\0\2\0\2\0"), PINGRESP)
+        exchange(wave, lambda it: pingreq(it.name), register(LONGEST_TOPIC, number=2))
+        exchange(wave, lambda _: regack(2), publish(2, LARGEST_PAYLOAD))
+        exchange(wave, lambda _: puback(2), pingresp())
 
 
 def a_wildcard_subscriber_is_introduced_to_a_thousand_topics():
-    subscribe_all([desk], b"soil/+", flags=0)
+    subscribe_all([desk], b"soil/+", QOS_0)
     for name in sorted(b"device-%d" % index for index in range(1, MAX_SESSIONS))[:1000]:
         assert desk.read_message() == (b"soil/" + name, name)
 

@@ -6,7 +6,6 @@ import os
 import selectors
 import shutil
 import socket
-import struct
 import time
 
 from devices import *
@@ -31,7 +30,7 @@ def farm(size):
         for wave in waves(3, size):
             connect_all(wave)
         connect_all([desk, mast])
-        subscribe_all([desk], b"lp", flags=SHORT_NAME)
+        subscribe_all([desk], b"lp", QOS_0 | SHORT_NAME)
         files, before_kb = open_files(), broker.status_kb("VmRSS")
         yield
 
@@ -78,7 +77,7 @@ def flood(end, line, reopens, reads=False):
 
 
 def expect_will(due):
-    desk.expect(PUBLISH, bytes([SHORT_NAME]) + b"lp\0\0bye")
+    desk.expect(publish(b"lp", b"bye", QOS_0 | SHORT_NAME))
     assert due <= time.monotonic() < due + 1.5, f"the will was {time.monotonic() - due:.1f} s late"
 
 
@@ -97,9 +96,8 @@ def expect_usual_service(sleep, **how):
 
     mast.socket.settimeout(5)
     for serial in range(1, 15 * sleep + 1):
-        label_and_id = b"rr" + struct.pack(">H", serial)
-        mast.send(PUBLISH, bytes([QOS_1 | SHORT_NAME | RETAIN]) + label_and_id + b"%d" % serial)
-        mast.expect(PUBACK, label_and_id + b"\0")
+        reading = publish(b"rr", b"%d" % serial, QOS_1 | SHORT_NAME | RETAIN, id=serial)
+        mast.ask(reading, puback(b"rr", id=serial))
         time.sleep(max(began + serial / 5 - time.monotonic(), 0))
 
     for other in others:

@@ -1,6 +1,5 @@
 #!/usr/bin/env python3
 """Runs the largest `list`, `show` and `retire` that the quotas allow, with names that are escaped."""
-import struct
 import time
 
 from devices import *
@@ -20,22 +19,16 @@ def escaped(name):
     return name.replace(b" ", b"%20")
 
 
-def ask_many(device, count, kind, body, reply):
-    for first in range(1, count + 1, WAVE):
-        serials = range(first, min(first + WAVE, count + 1))
-        for serial in serials:
-            device.send(kind, body(serial))
-        for _ in serials:
-            got, rest = device.receive()
-            assert (got, rest[-1]) == (reply, 0), f"{device.name} got {got} {rest}"
-
-
 def a_device_takes_all_that_it_may():
     connect_all([desk, hoarder])
-    ask_many(hoarder, NUMBERS, REGISTER, lambda n: b"\0\0\0\1" + longest_name(n), REGACK)
-    ask_many(hoarder, SUBSCRIPTIONS, SUBSCRIBE, lambda n: b"\x20\0\1" + longest_name(n), SUBACK)
-    ask_many(desk, 1, REGISTER, lambda n: b"\0\0\0\1" + longest_name(n), REGACK)
-    ask_many(desk, MESSAGES + 3, PUBLISH, lambda _: b"\x20\0\1\0\2" + b"p" * 1024, PUBACK)
+    hoarder.ask_many(range(1, NUMBERS + 1), lambda n: register(longest_name(n)), regack)
+    hoarder.ask_many(
+        range(1, SUBSCRIPTIONS + 1),
+        lambda n: subscribe(longest_name(n), QOS_1),
+        lambda n: suback(QOS_1, number=n),
+    )
+    desk.ask(register(longest_name(1)), regack(1))
+    desk.ask_many(range(MESSAGES + 3), lambda _: publish(1, b"p" * 1024), lambda _: puback(1))
 
 
 def it_is_shown():
@@ -48,13 +41,12 @@ def it_is_shown():
 
 def it_is_retired():
     assert Admin().ask(b"retire " + hoarder.name) == [b"ok"]
-    exchange([desk], lambda it: it.send(DISCONNECT), DISCONNECT)
+    desk.ask(disconnect(), disconnect())
 
 
 def connect_many(serials, keep_alive):
     """Each takes the desk's address from the last."""
-    fields = struct.pack(">BBH", CLEAN, 1, keep_alive)
-    ask_many(desk, len(serials), CONNECT, lambda n: fields + longest_name(serials[n - 1]), CONNACK)
+    desk.ask_many(serials, lambda n: connect(longest_name(n), CLEAN, keep_alive), lambda _: connack())
 
 
 def a_whole_farm_is_lost_and_another_connects():

@@ -2,7 +2,6 @@
 """Gives a full farm new numbers in the built broker, while most numbers are predefined."""
 import random
 import shutil
-import struct
 import time
 
 from devices import *
@@ -21,17 +20,16 @@ def start_with(numbers):
 
 def subscribe_farm():
     for wave in waves(1, DEVICES + 1):
-        connect_all(wave, flags=0)
+        connect_all(wave, PERSISTENT)
         subscribe_all(wave, b"notice/#")
 
 
 def publish_promptly(topic):
     connect_all([mast])
-    mast.send(REGISTER, b"\0\0\0\1" + topic)
-    number = mast.receive()[1][:2]
+    mast.send(register(topic))
+    number, _, _ = read_regack(mast.receive())
     began = time.monotonic()
-    mast.send(PUBLISH, bytes([QOS_1]) + number + b"\0\2tonight")
-    mast.expect(PUBACK, number + b"\0\2\0")
+    mast.ask(publish(number, b"tonight"), puback(number))
     took = time.monotonic() - began
     assert took < 3, f"the PUBACK took {took:.1f} s"
 
@@ -40,14 +38,14 @@ def expect_introductions(topic, number):
     """Each device connects again to have its introduction repeated, and refuses it."""
     for wave in waves(1, DEVICES + 1):
         for device in wave:
-            device.connect(flags=0)
+            device.send(connect(device.name, PERSISTENT))
         for device in wave:
-            while device.receive() != (CONNACK, b"\0"):
+            while device.receive() != connack():
                 pass
-            kind, body = device.receive()
-            assert (kind, body[:2], body[4:]) == (REGISTER, struct.pack(">H", number), topic), body
-            device.send(REGACK, body[:4] + b"\3")
-        exchange(wave, lambda it: it.send(PINGREQ), PINGRESP)
+            given, id, name = read_register(device.receive())
+            assert (given, name) == (number, topic), (given, name)
+            device.send(regack(number, NOT_SUPPORTED, id))
+        exchange(wave, lambda _: pingreq(), pingresp())
 
 
 def the_first_notice_is_prompt_with_the_lowest_numbers_predefined():

@@ -1,7 +1,5 @@
 #!/usr/bin/env python3
 """Replaces and drops held readings in the built broker, for a full farm and in the longest outbox."""
-import struct
-
 from devices import *
 
 MAX_BACKLOG, HELD = 50_000, 16
@@ -18,43 +16,38 @@ def payload(serial):
     return b"%01024d" % serial
 
 
-def publish(readings):
+def report(readings):
     """Takes pairs of a topic's number and a serial. The subscribers take them at QoS 0."""
-    for number, serial in readings:
-        mast.send(PUBLISH, struct.pack(">BHH", QOS_1, number, 2) + payload(serial))
-    for number, _ in readings:
-        mast.expect(PUBACK, struct.pack(">HHB", number, 2, 0))
+    mast.ask_many(readings, lambda it: publish(it[0], payload(it[1])), lambda it: puback(it[0]))
 
 
 def start_listening(devices):
     connect_all(devices)
-    subscribe_all(devices, b"all/#", flags=0)
+    subscribe_all(devices, b"all/#", QOS_0)
 
 
 def expect_on_waking(device, readings):
-    device.send(PINGREQ, device.name)
+    device.send(pingreq(device.name))
     for number, serial in readings:
         assert device.read_message() == (topic(number), payload(serial))
-    device.expect(PINGRESP)
+    device.expect(pingresp())
 
 
 def one_reading_replaces_the_longest_backlog():
     connect_all([mast])
     for number in range(1, HELD + 2):
-        mast.send(REGISTER, b"\0\0\0\1" + topic(number))
-        mast.expect(REGACK, struct.pack(">HHB", number, 1, 0))
+        mast.ask(register(topic(number)), regack(number))
 
     # The valve doesn't answer its introduction, so the first reading stays under way.
     start_listening([valve])
-    publish([(1, 0)])
-    for first in range(1, MAX_BACKLOG + 1, WAVE):
-        publish([(1, serial) for serial in range(first, first + WAVE)])
-    valve.send(DISCONNECT, b"\x0e\x10")
-    while valve.receive()[0] != DISCONNECT:
+    report([(1, 0)])
+    report([(1, serial) for serial in range(1, MAX_BACKLOG + 1)])
+    valve.send(disconnect(sleep=3_600))
+    while valve.receive() != disconnect():
         pass
 
     assert Admin().ask(b"list asleep")[0].endswith(b" waiting=50001 dropped=0")
-    publish([(1, MAX_BACKLOG + 1)])
+    report([(1, MAX_BACKLOG + 1)])
     assert Admin().ask(b"list asleep")[0].endswith(b" waiting=2 dropped=0")
     expect_on_waking(valve, [(1, 0), (1, MAX_BACKLOG + 1)])
 
@@ -63,11 +56,11 @@ def a_full_farm_sleeps_with_full_outboxes():
     for wave in waves(2, MAX_SESSIONS):
         start_listening(wave)
         sleep_for(3_600, wave)
-    publish([(number, 0) for number in range(1, HELD + 1)])
+    report([(number, 0) for number in range(1, HELD + 1)])
 
 
 def each_has_its_oldest_reading_replaced():
-    publish([(1, 1)])
+    report([(1, 1)])
 
 
 def none_has_dropped_any():
@@ -79,7 +72,7 @@ def none_has_dropped_any():
 
 
 def each_has_its_oldest_reading_dropped():
-    publish([(HELD + 1, 0)])
+    report([(HELD + 1, 0)])
     *lines, _ = Admin().ask(b"list asleep")
     assert sum(line.endswith(b" waiting=16 dropped=1") for line in lines) == MAX_SESSIONS - 2
     latest = [(number, 0) for number in range(3, HELD + 1)] + [(1, 1), (HELD + 1, 0)]

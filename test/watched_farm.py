@@ -27,11 +27,11 @@ def fresh_farm(size):
 
 
 def ping(device):
-    device.send(PINGREQ, device.name)
+    device.send(pingreq(device.name))
 
 
 def wake(devices):
-    exchange(devices, ping, PINGRESP)
+    exchange(devices, lambda it: pingreq(it.name), pingresp())
 
 
 def hears_by(device, deadline):
@@ -50,7 +50,7 @@ def unanswered(devices):
     left = []
     for device in devices:
         if hears_by(device, deadline):
-            device.expect(PINGRESP)
+            device.expect(pingresp())
         else:
             left.append(device)
     return left
