@@ -97,48 +97,86 @@ filters, a space, `%` or an ASCII control character is written as `%` and two ca
 Data from before the roll call opens as it is, but going back to that build takes a backup.
 
 ## Limits
-**False alarms.** When the socket may have overflowed, the broker logs that and gives every device one
-extension, which is as long again as its silence and at least 30 s. A CONNECT doesn't cut a sleep
-short. A device that woke in time can still be announced if:
+### False alarms and late wills
+When the socket may have overflowed, the broker logs that and gives every device one extension, which
+is as long again as its silence and at least 30 s. A device that woke in time can still be announced if:
 - the network loses its waking, or its extension also passes with nothing heard.
 - a late copy of a shorter sleep arrives, since any late datagram but a CONNECT counts as new.
-- its next packet after a late CONNECT isn't a waking (a PINGREQ with its client id), even if it's the
-  answer to a message, and it then sleeps on past its keep-alive without declaring a new sleep.
+- its next packet after a late CONNECT isn't a waking, even if it's a QoS -1 reading or the answer to a
+  message, and it then sleeps on past its keep-alive without declaring a new sleep.
 - it sleeps for under 7 s, and the broker restarts before it has repeated a waking that was missed.
 
-**A CONNECT from a sleeping device** may be a late copy, and the broker can't tell. The device counts as
-active, but if it has sent nothing but CONNECTs since, a PINGREQ with its client id is a waking. It
-collects its messages and is asleep again, for its sleep or its keep-alive, whichever number is larger.
+A will can also come late, or not at all:
+- Overflows delay it by one extension at most. But each restart, failed save or pause of over 5 s starts
+  every silence again, so those can put it off without limit.
+- A dead device isn't announced while another sends QoS -1 readings from its address, so give each
+  device an address and port of its own.
+- Nor is a sleeper with a keep-alive of 0 that dies after a late CONNECT, so give sleepers a keep-alive.
+
+### A CONNECT that comes late
+A CONNECT may be a late copy of an earlier one, and the broker can't tell. So it doesn't cut a sleep
+short. The device counts as active, but if it has sent nothing but CONNECTs since, a PINGREQ with its
+client id is a waking. It collects its messages and is asleep again, for its sleep or its keep-alive,
+whichever number is larger.
 - QoS 0 messages before that waking can be missed, since they're sent while it isn't listening.
-- A clean CONNECT still empties the session, and one with the will flag leaves the device joining.
 - If any other packet comes first, the device stays active, and its pings collect nothing.
 - **A device that means to stay active should ping without its id.**
+- A clean CONNECT still empties the session. The device's wakings get PINGRESP as usual, so it can't tell
+  that its orders and subscriptions have gone. Have sleepers connect without the clean flag.
+- One with the will flag leaves the device joining, and its pings get DISCONNECT. That also cuts off an
+  active listener, which is then announced. Have it answer any WILLTOPICREQ, or ping now and then and
+  connect again when it gets DISCONNECT.
 
-**Late wills.** Overflows delay a will by one extension at most. But each restart, failed save or pause
-of over 5 s starts every silence again, so those can put it off without limit.
+### Topic numbers
+- **A device at a sleeper's old address can have its reading filed under the sleeper's topic,** as may
+  happen behind a router. Have each device ping with its id when it wakes, before it publishes.
+- A number counts as given once its REGACK or SUBACK is sent. If that's lost, or a late REGACK passes for
+  a new one, a device can be sent a number that it never received. It can refuse that and be introduced
+  to it, but a QoS 0 message is lost.
+- If you change a predefined number's topic, a session that has used it keeps the old topic, while QoS -1
+  readings go to the new one. Add a new number instead.
+- A newly predefined number is refused in a session that was once given that number. Predefine high
+  numbers, since the broker gives them out from 1, or have the device connect clean.
 
-**Listeners need a keep-alive.** After it restarts, the broker doesn't speak first, so a device that
-only listens, with a keep-alive of 0, gets nothing more until it sends something. After an outage of
-its own link, an active device is sent the packet that it hasn't answered within a minute.
+### Messages
+- Readings that a sleeper is held at QoS 1 or 2 can push out its order, even on a topic that it has
+  refused. Have it subscribe to readings at QoS 0.
+- The broker never gives up on a message while its device says "congestion", or accepts its number and
+  then refuses it, so later messages wait. A device can answer "not supported" to be rid of it.
+- **A sleeper that answers a message with "congestion" is kept awake.** It gets the message every 10 s,
+  and no PINGRESP. It should declare a new sleep instead, and will get the message when it next wakes.
+- **QoS 0 messages that have waited can swamp their listener,** since they go out all at once. Those that
+  its socket loses aren't counted. Publish and subscribe at QoS 1, which sends one at a time.
+- A sleeper that subscribes again can get a held reading, and then an older retained one. It can tell
+  that one by its retain flag.
+- If a device restarts before its PUBREL, an identical QoS 2 reading with the same id is taken for a
+  repeat and dropped. Put a time or a count in the payload.
+- After it restarts, the broker doesn't speak first, so a device that only listens gets nothing more
+  until it sends something. Give listeners a keep-alive, and have them ping.
+- A repeated goodbye gets no answer, so a device shouldn't keep waiting for one.
 
-**Numbers.** They're kept straight through both the broker's restarts and a device's. A number counts
-as given once its REGACK or SUBACK is sent. If that's lost, or a late REGACK passes for a new one, a
-device can be sent a number that it never received. It can refuse that and be introduced to it, but a
-QoS 0 message is lost.
+### A large farm or a small machine
+- **A full farm that answers at once gets a notice slowly,** since the answers overflow the socket. One
+  message took three minutes to reach 20,000 devices. Have each put off its answers by a random time of
+  up to 1 s, with which it took 3 s.
+- **A fast sensor with a full farm of sleepers can hold back wills.** With 20,000 subscribers, ten readings
+  a second kept the broker behind for as long as they lasted. Keep such a topic to one a second.
+- **With little memory, waiting messages can use it up before any quota does.** At 512 MB, 34,800 readings
+  of 1 KB for ten offline sessions stopped further readings and new devices, and so did 14 for a full farm
+  of sleepers. The log says so. Give the broker more memory, and retire devices that won't come back.
+- Sessions don't expire, so a scrapped device can keep one of the 20,000 places, and 50,000 waiting
+  messages. Ten such outboxes leave every device room for only 16, so a healthy listener loses most of a
+  burst. Retire scrapped devices.
+- Beside its sessions, the broker remembers the latest 20,000 devices that were retired, or lost with a
+  clean session. An earlier one is forgotten, and its numbers then start at 1 again.
+- Among many retained topics, subscribing is slow if a `+` comes early in the filter. Put it last.
 
-**Messages.** A sleeping device is held 16 at most, so readings that are held at QoS 1 or 2 can still
-push out an order. The broker never gives up on the message of a device that's congested or
-keeps refusing it, so that device's later messages wait.
+### The admin port
+Retiring a device that has filled all of its quotas holds the broker up for about half a second. Long
+answers that aren't being read share a 16th of the memory limit, and beyond that their connections are
+ended.
 
-**Sessions don't expire,** so a scrapped device can keep one of the 20,000 places until it's retired.
-Beside those, the broker remembers the latest 20,000 devices that were retired, or lost with a clean
-session. An earlier one is forgotten, and its numbers then start at 1 again.
-
-**The admin port.** Retiring a device that has filled all of its quotas holds the broker up for about
-half a second. Long answers that aren't being read share a 16th of the memory limit, and beyond that
-their connections are ended.
-
-**Admin connections** share an eighth of the memory limit, at 160 KB each. That's 240 with
+Admin connections share an eighth of the memory limit, at 160 KB each. That's 240 with
 `STET_MEMORY=300M`, and about 800 for each GB, with a few to spare for other addresses. They can also
 only take three quarters of the process's file descriptors. Beyond either limit a new one is reset with
 no answer, so a flood can keep an operator out. Places come free a moment after their connections
