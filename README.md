@@ -1,50 +1,86 @@
 # Field sensor datagram broker
-An MQTT-SN 1.2 broker over UDP, for sensors that can only afford tiny packets. It gives each device
-two-byte topic numbers, introduces a topic before using its number, holds messages for devices that
-sleep, and publishes a device's parting message (its *will*) when it overstays its silence. Sessions
-are on disk before any reply is sent, so they outlast a crash or a power failure.
+This broker passes readings and orders between a farm's devices, such as soil probes, valves and the desk
+that watches them. A device publishes a message on a topic, such as `valve/set`, and the broker sends it
+to each device that has subscribed to that topic. They speak MQTT-SN 1.2 over UDP, which is made for
+devices that can only afford tiny packets.
 
-It has QoS -1, 0, 1 and 2, the wildcards `+` and `#`, retained messages, short names and predefined
+- It gives each device two-byte numbers for its topics, and introduces a topic before using its number.
+- It holds messages for a device that sleeps, and hands them over when the device wakes.
+- It publishes a device's parting message, its *will*, when the device stays silent for too long.
+- It saves each change before it replies, so sessions and messages outlast a crash or a power failure.
+
+A message's *QoS* says how hard the broker tries. At 0 it's sent once, at 1 it's repeated until it's
+acknowledged, and at 2 it also arrives only once. QoS -1 lets a sensor publish without connecting. The
+broker has all four, as well as the wildcards `+` and `#`, retained messages, short names and predefined
 numbers. It answers SEARCHGW, but doesn't broadcast ADVERTISE or unwrap a forwarder's packets.
 
-**Run it only on a network that you trust.** The protocol has no sign-in, and a forged address could
-be used to flood someone else.
+**Run it only on a network that you trust.** The protocol has no sign-in, so anyone who can reach the
+port may use any client id and any topic, and a forged address could be used to flood someone else.
 
 ## Running it
+Build the broker and start it. It runs until it gets SIGTERM.
 
     stet build
-    echo '900 bin/1/moisture' > topics.txt
-    tmp/main --listen 127.0.0.1:1883 --data data --predefined topics.txt
+    tmp/main --listen 127.0.0.1:1883
 
-`--data` and `--predefined` are optional. Each line of the predefined file is a number and its topic,
-or a comment that starts with `#`. SIGTERM stops the broker. Set Linux's
-`net.core.rmem_max` to at least 1048576, or the socket's buffer can overflow without the broker knowing.
+| Option | What it does |
+|-|-|
+| `--listen HOST:PORT` | Sets the UDP address that devices send to |
+| `--data DIR` | Names the folder that holds the sessions, which is `data` by default |
+| `--predefined FILE` | Reads topic numbers that devices know beforehand |
+| `--admin HOST:PORT` | Opens a port for the roll call, which is described below |
 
-In another bash shell, connect, subscribe to `bin/#`, and publish `14%` under the number 900:
+Each line of the predefined file is a number and its topic, such as `900 bin/1/moisture`, or a comment
+that starts with `#`. On a real farm, set Linux's `net.core.rmem_max` to at least 1048576, or the
+socket's buffer can overflow without the broker knowing.
 
-    exec 3<> /dev/udp/127.0.0.1/1883
+### An example: a valve wakes to its order
+Paste this into another bash shell. It plays two devices, and prints the broker's reply to each packet,
+which is shown at the end of the line.
+
+    exec 3<> /dev/udp/127.0.0.1/1883 4<> /dev/udp/127.0.0.1/1883
     ask() {
-      printf "$1" | dd obs=1500 status=none >&3
-      dd bs=1500 count=1 status=none <&3 | od -An -tx1 -w32
+      printf "$2" | dd obs=1500 status=none >&$1
+      dd bs=1500 count=1 status=none <&$1 | od -An -tx1
     }
-    ask '\x0a\x04\x04\x01\x00\x3cdesk'         # CONNACK   03 05 00
-    ask '\x0a\x12\x00\x00\x01bin/#'            # SUBACK    08 13 00 00 00 00 01 00
-    ask '\x0a\x0c\x61\x03\x84\x00\x0014%%'     # REGISTER  14 0a 00 01 00 01, and the topic's name
-    ask '\x07\x0b\x00\x01\x00\x01\x00'         # PUBLISH   0a 0c 00 00 01 00 00 31 34 25
+    valve() { ask 3 "$1"; }
+    desk() { ask 4 "$1"; }
+
+    # The valve connects, subscribes to valve/set at QoS 1, and goes to sleep for an hour.
+    valve '\x0b\x04\x04\x01\x00\x00valve'       # CONNACK     03 05 00
+    valve '\x0e\x12\x20\x00\x01valve/set'       # SUBACK      08 13 20 00 01 00 01 00
+    valve '\x04\x18\x0e\x10'                    # DISCONNECT  02 18
+
+    # The desk connects, is given the number 1 for valve/set, and publishes "close" under it.
+    desk '\x0a\x04\x04\x01\x00\x00desk'         # CONNACK     03 05 00
+    desk '\x0f\x0a\x00\x00\x00\x01valve/set'    # REGACK      07 0b 00 01 00 01 00
+    desk '\x0c\x0c\x20\x00\x01\x00\x02close'    # PUBACK      07 0d 00 01 00 02 00
+
+    # The valve wakes and gets "close", which is the last five bytes. It accepts, and is asleep again.
+    valve '\x07\x16valve'                       # PUBLISH     0c 0c 20 00 01 00 01 63 6c 6f 73 65
+    valve '\x07\x0d\x00\x01\x00\x01\x00'        # PINGRESP    02 17
+
+    # Both say goodbye, so the example can be run again.
+    valve '\x02\x18'                            # DISCONNECT  02 18
+    desk '\x02\x18'                             # DISCONNECT  02 18
 
 NOTES.md has the timings, the quotas, and what was decided where the protocol is silent.
 
 ## What a sleeping device is held
-It's held the latest message on each topic at QoS 0, and every one at QoS 1 or 2, up to 16 in all.
-- A new message replaces those held at QoS 0 under the same whole topic name, whoever published them,
-  and goes to the back of the queue.
+A device *wakes* by sending a PINGREQ with its client id. It then *collects* its messages, and a PINGRESP
+sends it back to sleep. It's held the latest message on each topic at QoS 0, and every one at QoS 1 or 2,
+up to 16 in all. A message is held at the lower of its own QoS and the subscription's, and so is a will.
+- A new message replaces those held at QoS 0 under the same whole topic name, whoever published them and
+  even if they're from before the sleep. It goes to the back of the queue.
 - If there are then more than 16, those held at QoS 0 are dropped, oldest first, even if that takes the
   new one. Only when there are none does the oldest other message go. These count in `dropped` and in
   the log, and those that were replaced don't.
 - **Messages held at QoS 1 or 2 are never replaced,** since the broker has acknowledged them. To get
   only the latest reading, subscribe at QoS 0, whatever QoS it's published at.
-- A message that's under way is left to finish. While a device collects, those that it woke for aren't
-  replaced either. Later ones replace only each other, and wait for its next waking.
+- A message that's under way is left to finish, and isn't one of the 16.
+- While a device collects, the messages that it woke for aren't replaced. Later ones replace only each
+  other, and wait for its next waking. But they count towards the 16, so they can push out those that it
+  hasn't collected yet.
 - A retained message that it gets by subscribing in its sleep may be older than what's held. So that
   only replaces earlier retained messages, and those with the same payload.
 
