@@ -219,128 +219,99 @@ no answer, so a flood can keep an operator out. Places come free a moment after 
 close. The kernel's buffers aren't counted, so in a container set `STET_MEMORY` below its own limit.
 
 ## What's proved
-The proofs assume that the store's tables work as documented. They're about what the broker saves and
-decides to send. That the network then carries it, and that a restart finds it, are only tested.
+`stet prove` shows that everything in this section holds for every input, assuming that the store's
+tables work as documented. The proofs are about what the broker decides to save and to send. They stop
+at the network, the disk and the clock, so none of them says that a message arrives.
 
-**No unknown numbers**
-- A message is only sent under a number that its session knows for that topic, or under its own
-  two-letter name.
-- A number only becomes known when that session's device accepts the introduction that's under way,
-  when the broker replies to its REGISTER or SUBSCRIBE with that number for that name, or when it
-  uses a predefined number itself. Such a reply may still be lost.
-- Refusing a message for its number makes that number unknown, and a new connection knows none but
-  predefined ones.
-- A refusal is never answered with a message under that number, nor a DISCONNECT with any message.
-- Messages and introductions go to their session's own address, and never while it's asleep. No two
-  sessions have the same address, and a session only moves to where its device's packet came from.
-  Once a device has given its client id at an address, no other device's session is there.
+**A device is only sent numbers that it has been given.**
+- A message only goes out under a number that's on record as known to that device for that topic, or
+  under its own two-letter name.
+- A number only goes on that record when the device accepts its introduction, is sent it in a REGACK or
+  a SUBACK, or uses a predefined number itself.
+- Refusing a message for its number takes the number off the record. Connecting again takes off all but
+  the predefined ones.
 
-**One topic for each number**
-- Each operation on the numbering leaves every number with the topic that it had, apart from ending a
-  session, which clears only that session's numbers. The number that a topic is assigned is that
-  topic's. The rule is also checked on every change before it's saved, along with the fact that
-  numbers only go when their session ends.
-- That doesn't cover a QoS -1 reading, which has no session. Its predefined number means whatever the
-  file said when the broker last started.
+**A number keeps its topic.** No operation on a session's numbers gives one of them another topic, and
+only ending the session frees them. The broker also checks this on every change before it's saved. A
+QoS -1 reading has no session, so this says nothing about its predefined number.
 
-**Never lost early, and announced once**
-- Each packet from a device's address marks its timer to be started again, and so does a sleeping
-  device's waking from any address, and any change to its sleep. Once a change is saved and its
-  replies are sent, the marked timers start again.
-- A timer that's started again allows at least the sleep that was declared, and has no extension. It
-  isn't overdue within the time that it allows. With no overflow, it's overdue after one and a half
-  times that.
-- A possible overflow extends every timer. One that's extended isn't overdue until its silence has
-  passed and then as long again, or 30 s if that's more. However many overflows there are, they delay
-  it by one extension at most. If a stall or a failed save starts it again, it isn't overdue within
-  10 s of the last overflow.
-- After any number of CONNECTs, a device that was asleep may still stay silent for its whole sleep.
-  Unless it's joining, its waking puts it back to sleep, for the larger of that and its keep-alive. That
-  any other packet from the device ends this, and no other device's, is only tested.
-- A will is only published for an overdue timer. When a connected device's overdue timer is handled,
-  its will is published once, and no more can be until it has connected again.
-- The proofs stop at the clock and the socket. These are only tested:
-  - that the timers are looked at often enough, and each overdue one is handled
-  - that every datagram up to that moment has been read, and none of a batch's marks is missed
-  - that an overflow is noticed, and ordinary traffic isn't taken for one
-  - how the timers start again after a restart, a stall or a failed save
-  - the extra minute for a device that's collecting its messages, and which will a device has on record
+**Messages go to their session's own address,** and never while its device is asleep or in answer to a
+DISCONNECT. No two sessions share an address. Once a device has given its client id at an address, no
+other device's session is there.
 
-**Delivery**
-- A published message is queued for just the sessions that have a matching filter, by MQTT's rule for
-  `+` and `#`, with the topic and payload that it came with. An offline session may skip those at QoS 0.
-- A reading that passes the broker's checks is published, unless it's taken for a QoS 2 repeat. Which
-  readings pass, and that only those are acknowledged, are only tested. So are telling QoS 2 repeats,
-  and publishing at QoS -1.
-- An outbox hands out the message that's under way, and then its oldest.
-- An outbox drops nothing while it has room. That's 50,000 waiting messages, but only 16 for a sleeping
-  device, or for any device once 500,000 are waiting in all. Beyond that it drops its own oldest, and
-  keeps at least 16. That it drops no more than it has to is only tested.
-- A sleeping or collecting device's messages at QoS 0 go first. If any of those still waits once a
-  message has been queued, that has cost it none at QoS 1 or 2.
-- A newly published message replaces all that wait at QoS 0 on its topic for a sleeping device, except
-  those that the device is collecting. A retained message that comes by subscribing can only replace
-  earlier retained ones, and those with the same payload.
-- Unless a quota drops something, queueing a message removes no others, and one that replaces any is
-  itself held. It never touches the one that's under way, and only counts any as dropped if at least 16
-  are left.
-- Sending a QoS 1 or 2 message leaves it under way, unless it's counted as dropped or its topic was
-  refused. A refused topic's messages are discarded, and aren't counted. A topic is only marked as
-  refused by a REGACK that says "invalid topic" or "not supported". Looking that up is only tested.
-- Acting on a REGACK or a PUBACK that says "congestion" leaves every message and number as it was.
-  When the packet is then sent again is only tested.
-- A sleeping device's PINGREQ with its id leaves it collecting all that it's held, or else asleep with
-  nothing left for it. So does one that follows CONNECTs in its sleep, unless it's joining.
-- It isn't proved that a message arrives. That a waiting one gets sent, that only the right answer ends
-  it, and the retries are only tested.
-- Adding a number or a subscription never goes over the totals, which are 2,000,000 and 500,000.
+**A device's timer allows it the whole of its sleep.**
+- Any packet from the device's address, and a waking from any address, marks its timer to be started
+  again. The marked timers start again once the replies have been sent.
+- A timer that's started again allows at least the sleep that was declared, even if CONNECTs have arrived
+  since, and isn't overdue within that time. With no overflow, it's overdue after one and a half times
+  what it allows.
+- A possible overflow extends every running timer, and any number of them add just one extension.
+- A will is only published for an overdue timer. Handling that timer publishes a connected device's will
+  once, and no more can be published until it has connected again.
 
-**The roll call and retiring**
-- Handling a connected device's overdue timer marks it as lost, and nothing else marks any device so.
-  Once it's lost and has no address, no packet or timer takes the mark away but that device's CONNECT,
-  unless it's forgotten because 20,000 others are remembered. A session that has just been connected
-  has no mark, and starting a session clears a remembered device's. The state that's worked out for a
-  device's line is `lost` just if it has the mark.
-- Retiring a device frees its session, messages, subscriptions, numbers and will, and marks it as
-  retired. Every other session keeps just those that it had, and the retained messages stay as they
-  were, so no will is published.
-- Of the admin port's commands, only `retire` makes a change to what's saved. Reading a line's command
-  and id is only tested.
-- Each line is checked before it's carried out, and once one is taken for an HTTP request, nothing more
-  on that connection is. Telling such a line, and its answer, are only tested.
-- That admin connections don't hold up the devices is only tested. So are the other states, the counts
-  and times, which devices get a line and its text, which device is forgotten first, and that a
-  device's numbers carry on.
+**Subscribers are queued their messages, in order.**
+- A published message is queued, with its own topic and payload, for just the sessions that have a
+  matching filter. An offline session may skip those at QoS 0.
+- A device's queue hands out the message that's under way, and then its oldest.
+- Sending a QoS 1 or 2 message leaves it under way, unless it's counted as dropped or the broker finds
+  its topic refused. A topic is only marked as refused by a REGACK that says "invalid topic" or "not
+  supported". Acting on "congestion" leaves every message and number as it was.
+- A queue drops nothing while it has room. That's 50,000 messages, or 16 for a sleeping device, or 16
+  for any device once 500,000 are waiting in all. It never drops so many that fewer than 16 are left.
 
-**Packets**
-- Reading a datagram can't panic, and nor can writing any packet that the broker sends.
-- A packet that's written reads back the same, if its name or payload is at most 65,000 bytes. That
-  the layout is the protocol's is only tested, against bytes worked out by hand.
+**A sleeper's orders come first.**
+- A new message replaces those that a sleeper is held at QoS 0 on its topic, with the exceptions under
+  "What a sleeping device is held". It removes no others, unless they're counted as dropped.
+- Queueing a message never costs a sleeper one at QoS 1 or 2 while one at QoS 0 is left waiting.
+- A waking leaves the device collecting all that it's held, or else asleep with nothing left for it. That
+  holds after a late CONNECT too, unless the device is joining.
+
+**The roll call shows who is lost, and retiring costs nobody else.**
+- A connected device is marked as lost when its overdue timer is handled, and at no other time. Once it's
+  lost and has no address, no packet or timer clears the mark but its own CONNECT, unless it's forgotten
+  because 20,000 others are remembered. The state that's worked out for its line is `lost` just if it has
+  the mark.
+- Retiring a device frees its session, messages, subscriptions, numbers and will. Every other session
+  keeps just what it had, so no will is published.
+- Of the admin port's commands, only `retire` changes what's saved. Once a line is taken for an HTTP
+  request, nothing more on that connection is carried out.
+
+**Reading and writing packets can't panic.** A packet that's written also reads back the same, if its
+name or payload is at most 65,000 bytes.
+
+**The totals hold.** Adding a number never takes them over 2,000,000, or a subscription over 500,000.
 
 ## What's only tested
-Everything else, including finding the retained messages for a filter, and recovery from crashes and
-a full disk.
-- src/broker.tests generates runs with two subscribers that keep their own tables of numbers. They
-  lose packets and replies, restart, sleep, move, take each other's addresses, and refuse short names
-  or predefined numbers. Other runs have a QoS 2 publisher that repeats itself and restarts.
-- src/main.tests generates runs of the real broker with wills, naps, overflows, crashes, retirements
-  and a clock, and others with a listener whose link goes down. It also plants a bug, to show that a
-  packet that panics is undone and spares those that arrive with it.
-- src/roll_call.tests generates devices' histories, and compares their states with a plain model.
-- src/sleepers.tests compares what a device is held, sent and dropped with a plain list, as it sleeps,
-  collects, comes and goes. test/sleepers.py replaces and drops the largest readings for a full farm.
-- test/farm.py runs the built broker with 20,000 devices. test/admin.py adds admin connections that
-  stall or flood, and test/largest_answers.py has the largest `list`, `show` and `retire`.
-- test/floods.py floods the admin port of a broker with 300 MB from 5,000 connections, in several ways.
-- test/predefined.py times a message that needs a new number for each of 19,900 devices, with up to
-  65,531 numbers predefined. src/numbering.tests compares the numbers with a plain search.
-- test/overflow.py overflows its real socket, with 4,000 wakings and with junk of many sizes.
-  slow/wakings.py, which the gate doesn't run, has longer runs of up to 15,000 devices. Both use the
-  loopback address. The broker allows for a network card that takes up to 4.5 KB for a small datagram,
-  but that hasn't been tried.
-- slow/totals.py, which the gate doesn't run, fills it to 2,000,000 numbers and 500,000 subscriptions.
-  With the longest names that takes 2.6 GB. Ending all of those sessions at once holds the broker
-  up for half a minute to a minute.
+Everything else is only tested, by `stet test --scripts`. That includes:
+- **Delivery:** that a waiting message gets sent and repeated, and that only the right answer ends it.
+  Which readings are accepted and acknowledged, telling QoS 2 repeats, publishing at QoS -1, finding
+  retained messages, looking up a refused topic, and dropping no more than a quota needs.
+- **Time:** that every datagram is read and every mark is acted on before a timer is judged, and that
+  each overdue timer is handled promptly. Noticing an overflow, starting the timers after a restart, a
+  stall or a failed save, and the extra minute for a device that's collecting.
+- **Wills and late CONNECTs:** which will a device has on record, and that its own next packet, if it
+  isn't a waking, ends the sleep that a CONNECT interrupted.
+- **Failures:** recovery from a crash, a power failure, a full disk or a panic.
+- **The admin port:** reading commands, telling an HTTP request, the states other than `lost`, each
+  line's counts, times and text, which device is forgotten first, and that its numbers carry on until
+  then. That admin connections don't hold up the devices.
+- **Packets:** that their layout is the protocol's, which is compared with bytes worked out by hand.
+- **Speed and memory,** on the loopback address. The broker allows for a network card that takes up to
+  4.5 KB for a small datagram, but that hasn't been tried.
+
+| Where | What it tries |
+|-|-|
+| src/main.tests, src/scenes/ | The real broker on a simulated network, disk and clock. There's a file for each subject, and steps.tests has what they share |
+| src/broker.tests | Generated runs, in which devices keep their own tables of numbers as they lose packets, restart, sleep and move |
+| src/sleepers.tests, src/roll_call.tests, src/numbering.tests | Generated runs, compared with plain models of what's held, each device's state and the next free number |
+| test/farm.py, test/sleepers.py, test/predefined.py | The built broker with 20,000 devices, the largest messages, and up to 65,531 predefined numbers |
+| test/admin.py, test/floods.py, test/largest_answers.py | Its admin port, with connections that stall or flood, and with the largest answers |
+| test/overflow.py | Its real socket, as 4,000 wakings or junk of many sizes overflow it |
+| slow/wakings.py | Longer runs of those wakings, with up to 15,000 devices |
+| slow/totals.py | 2,000,000 numbers and 500,000 subscriptions. With the longest names they take 2.6 GB, and ending all of those sessions at once holds the broker up for up to a minute |
+
+The scripts build their own packets in test/packets.py, and share test/devices.py. Those in slow/ take
+minutes and have to be run by hand, as their first lines explain.
 
 ## The code
 - **server** is the loop: it reads a batch, saves its changes, and then replies. **silences** and
