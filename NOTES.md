@@ -31,69 +31,39 @@ None.
 
 ## Other rules
 ### Sessions
-- The network is trusted, so anyone who can reach the port may use any client id and any topic.
-- Sessions don't expire. A scrapped device with a persistent session, or with a keep-alive of 0, keeps
-  its place until it's retired, or a clean session with its id ends.
-- A clean session ends when its device is lost. The broker remembers the latest 20,000 devices that
-  ended so or were retired, and they take no session's place. A CONNECT that's refused leaves such a
-  device as it was.
-- Both the broker's restarts and a device's count. Sessions outlast the broker's, and a device that
-  connects again is told its old numbers afresh, since it may have forgotten them.
-- A late datagram counts as new, including a shorter sleep or a REGACK. Only a CONNECT from a
-  sleeping device has a rule of its own, below.
+- A scrapped device with a persistent session, or with a keep-alive of 0, keeps its place until it's
+  retired, or a clean session with its id ends.
+- A clean session ends when its device is lost. A device that's only remembered takes no session's place.
+- A device that connects again is told its old numbers afresh, since it may have forgotten them.
 
 ### Numbers
-- A number is given once its REGACK or SUBACK is sent, or the device accepts the broker's REGISTER.
-  A device that never got that reply can refuse the number, and is then introduced to it.
 - A clean session's numbers carry on from those of the session that it replaces, so they needn't
   start at 1. So do those of a lost or retired device that's remembered. A number from the old session
   is then refused, and not taken for another topic.
-- A predefined number is never assigned, and is only sent to a device that has used it in this
-  session. It then keeps its meaning until that session ends, even if the file changes.
-- A number that a session was given before it became predefined is refused as a predefined one there.
+- A predefined number is never assigned, and is only sent to a device that has used it in this session.
 - A two-byte topic goes out as a short name, unless the device knows a number for it. If it refuses
   the short name at QoS 1 or 2, it's introduced to a number.
 - A device that refuses a REGISTER gets nothing on that topic until it connects again, or registers
   or subscribes to the topic by name. A short name, or a predefined number that it uses, still goes.
 - "Congestion" isn't a refusal, though the other codes are. An active device gets the same REGISTER
   10 s after it says so. One that's collecting gets PINGRESP at once, and the REGISTER when it next
-  wakes. Where an earlier build has saved it as a refusal, that lasts as any other does.
+  wakes.
 
 ### Silence and sleep
 - A keep-alive or a sleep may run over by half, up to 30 s, or by a tenth if that's more. Any packet
   from the device's address starts it again, even one that needs no session. A keep-alive of 0 has no
   limit, and a sleep of 0 is a goodbye.
 - A sleep counts once the broker has acknowledged it.
-- A CONNECT from a sleeping device, clean or not, gets the usual replies and starts its silence
-  again. It's allowed that sleep if that's longer, even through a restart of the broker, until it
-  wakes or sends something other than a CONNECT. It counts as active meanwhile.
-- If it has sent nothing but CONNECTs since, a PINGREQ with its client id is a waking. It collects its
-  messages, gets PINGRESP and is asleep again, for its sleep or its keep-alive, whichever is the larger
-  number. While it's joining, that ping gets DISCONNECT and changes nothing.
+- A CONNECT from a sleeping device, clean or not, starts its silence again. It's allowed that sleep if
+  that's longer than its keep-alive, even through a restart of the broker.
 - A device that's collecting its messages gets an extra minute, and one that's sending its will gets
   at least a minute.
-- Every device's silence starts again after the broker restarts, fails to save, or falls 5 s behind.
-  That may put off a will without limit.
-- If the socket may have overflowed since a device's silence began, the silence gets one extension
-  when it runs out. That's as long again, tolerance included, and at least 30 s. More overflows don't
-  add another, and a silence that starts again starts afresh. After a stall or a failed save, it lasts
-  until 11 s after the overflow if that's later. A restart forgets the overflow.
+- A silence only gets an extension if the socket may have overflowed since it began, and "as long again"
+  includes the tolerance. A silence that starts again starts afresh. After a stall or a failed save, it
+  lasts until 11 s after the overflow if that's later. A restart forgets the overflow.
 - The socket may have overflowed if 1 MiB is read before it's next empty, with each datagram counted
   as twice its size and 2,304 bytes. That's about 450 small ones, or 8 of the largest. The devices
   that were heard among them get the extension too. It's logged at most once a minute.
-- A device can still be announced if the network loses its waking, or if its extension also passes
-  with nothing heard.
-- "A few messages" is 16 for each sleeping or collecting device, once replacing is done. Beyond that,
-  those held at QoS 0 are dropped, oldest first, even if that takes the new one. Only when there are
-  none does the oldest other message go. The one that's under way doesn't count, and isn't dropped.
-- A message for a sleeping device, at any QoS, replaces all that are held for it at QoS 0 under the same
-  whole topic name, even from before it slept, and goes to the back. A message is held at the lower of
-  its own QoS and the subscription's. That goes for wills too. One that's under way isn't replaced.
-- A retained message that a sleeping device gets by subscribing may be older than what's held. So, by
-  rule 6, it only replaces earlier retained messages and those with the same payload.
-- A waking device gets the messages that were held when it woke, which aren't replaced while it
-  collects. Later ones replace only each other, and wait for its next waking. But they count towards
-  its 16, so they can push out those that it hasn't collected yet.
 - A sleeping device may publish or subscribe, and still counts as asleep.
 - A PINGREQ with a client id moves that session to the sender's address. A device that was lost, or
   isn't known, is sent DISCONNECT.
@@ -101,38 +71,34 @@ None.
   one. WILLMSGUPD is refused if there's no will.
 
 ### Delivery
-- Each device gets one packet at a time that needs an answer. QoS 0 messages that have waited go out
-  all at once. An unanswered packet is repeated every 10 s, five times, and then once a minute while
-  the device is connected and active. One that's collecting its messages only gets the five. Hearing
-  from a device brings back the 10 s repeats.
+- Each device gets one packet at a time that needs an answer. An unanswered packet is repeated every
+  10 s, five times, and then once a minute while the device is connected and active. One that's
+  collecting its messages only gets the five. Hearing from a device brings back the 10 s repeats.
 - Overlapping subscriptions give one copy, at their highest QoS. A topic that starts with `$` isn't
   special.
-- A QoS 2 message is a repeat if it has the id, topic and payload of one that hasn't been released.
-  So if a device restarts before its PUBREL, an identical reading with the same id is taken for one.
+- A QoS 2 message is a repeat if it has the id, topic and payload of one of its device's latest 64 that
+  haven't been released.
+- A message that's answered with "not supported" is finished. Neither it nor one on a refused topic counts
+  as dropped.
 - A persistent session collects QoS 1 and 2 messages while it's offline.
-- The broker never gives up on a message while its device says "congestion", or accepts its number
-  and then refuses it. The messages behind it wait.
-- After a restart the broker doesn't speak first, and it has no access that would let it. A device's
-  messages wait until it sends something, such as a ping.
 - A request that can't be saved gets no reply, and nor does a malformed datagram.
 
 ### The roll call and retiring
 - A command's words have one space between them. An id has one spelling, which is the one that `list`
   gives, and any other is a bad command. The 1,024 bytes don't include the line's ending.
-- A line of three words whose last begins with `HTTP/` is a bad command that closes the connection,
-  wherever it comes. Any ASCII whitespace may part those words, and they needn't be UTF-8.
-- A connection may stay idle, or leave an answer unread, for as long as it likes. But unread answers
-  of over 16 KB share a 16th of the broker's memory limit. If another needs the room, connections that
-  hold earlier ones are ended, since rule 9 comes first.
+- An HTTP request's line is a bad command wherever it comes. Any ASCII whitespace may part its three
+  words, and they needn't be UTF-8.
+- A connection may stay idle, or leave an answer unread, for as long as it likes. Only an unread answer
+  of over 16 KB counts as long. If a new one needs the room, it's the earlier ones that are ended, since
+  rule 9 comes first.
 - Ids and filters are sorted by their own bytes, before they're escaped.
 - `silent` counts from the last packet that the broker handled, so not from one that it couldn't save.
 - `dropped` counts the messages that were pushed out of the session's outbox, and those that there
-  was no number for. It lasts as long as the session, so a clean CONNECT starts it again. Neither it
-  nor the log counts a message that was replaced.
+  was no number for. It lasts as long as the session, so a clean CONNECT starts it again.
 - A device whose will is refused while it's joining counts as having said goodbye.
 - An offline session from before the roll call shows as `left since=-`, even if it was lost.
-- Retiring ends a session in any state, publishes no will and sends the device nothing. What it has
-  published stays. It has to connect again for anything but QoS -1, which needs no session.
+- Retiring works in any state, and sends the device nothing. What it has published stays. It has to
+  connect again for anything but QoS -1, which needs no session.
 - Retiring a lost device that's only remembered makes it the latest of the 20,000. Retiring a device
   again changes nothing.
 - After `error not saved`, the device may still turn out to be retired, if the disk failed partway.
@@ -144,10 +110,10 @@ None.
 | A client id, a topic or a filter | 255 bytes of UTF-8 | "not supported" |
 | A payload | 1,024 bytes | "not supported" |
 | Sessions | 20,000 | "congestion" |
-| Lost or retired devices with no session | 20,000 | the earliest is forgotten |
 | Subscriptions | 10,000 each, 500,000 in all | "congestion" |
 | Topic numbers | 65,534 each, less the predefined ones, and 2,000,000 in all | "congestion", or a message that needs one is dropped |
-| Waiting messages | 50,000 each, or 16 while asleep or once there are 500,000 in all | the next message drops the oldest, down to the limit, but a sleeper's at QoS 0 go first |
+| Waiting messages, unless asleep | 50,000 each, or 16 once there are 500,000 in all | the next message drops the oldest, down to the limit |
 | Retained topics | 50,000 | the message is delivered but not retained |
 
-Dropped messages are counted in the log, at most once a minute.
+Dropped messages are counted in the log, at most once a minute. The broker exits with 2 for a bad
+setting, 3 if its data is in use, 4 if that's damaged, and 1 for any other failure.

@@ -276,8 +276,8 @@ other device's session is there.
 - Of the admin port's commands, only `retire` changes what's saved. Once a line is taken for an HTTP
   request, nothing more on that connection is carried out.
 
-**Reading and writing packets can't panic.** A packet that's written also reads back the same, if its
-name or payload is at most 65,000 bytes.
+**Reading a datagram can't panic,** and nor can writing any packet that the broker sends. A packet that's
+written reads back the same, if its name or payload is at most 65,000 bytes.
 
 **The totals hold.** Adding a number never takes them over 2,000,000, or a subscription over 500,000.
 
