@@ -161,3 +161,61 @@ test "what's dropped is logged at once, and then added up for a minute" {
     expect_counts("valve", "waiting=16 dropped=4")
   })
 }
+
+// ## A fast sensor, and a long run of orders
+
+fn publish_orders(count: Int) {
+  for i in 1..=count { publish("mast", "valve/set", "{i}") }
+}
+
+fn orders(first: Int, last: Int) -> List<Text> {
+  List.filled_by(last - first + 1, i => "valve/set {first + i}")
+}
+
+// These are "w1" to "w200". They're published at QoS 1, and the valve takes them at QoS 0.
+fn publish_200_readings() {
+  connect("stranger", keep_alive: 0)
+  for i in 1..=200 { publish("stranger", "weather/1", "w{i}") }
+}
+
+test "a valve that's slow to collect 15 orders gets them all, and the last reading next time" {
+  with_sleeping_valve(valve => {
+    publish_orders(15)
+    expect send("valve", :ping("valve")) == reading(1, "1", :at_least_once, id: 1)
+    publish_200_readings()
+    expect_sleeper_counts("waiting=16 dropped=0")
+
+    expect valve.collect_after(:publish_ack(1, 1, :accepted)) == orders(2, 15)
+    expect valve.collect() == ["weather/1 w200"]
+  })
+}
+
+test "a valve that sleeps through 216 orders wakes to the last 16" {
+  with_sleeping_valve(valve => {
+    publish_orders(216)
+    expect_sleeper_counts("waiting=16 dropped=200")
+    expect valve.collect() == orders(201, 216)
+  })
+}
+
+test "a valve that sleeps through 15 orders and 200 readings loses none of the orders" {
+  with_sleeping_valve(valve => {
+    publish_orders(15)
+    publish_200_readings()
+    expect_sleeper_counts("waiting=16 dropped=0")
+    expect valve.collect() == orders(1, 15) + ["weather/1 w200"]
+  })
+}
+
+test "the last reading that a valve woke for outlasts 200 more on its topic" {
+  with_sleeping_valve(valve => {
+    publish_orders(2)
+    report("mast", "weather/1", "old")
+    expect send("valve", :ping("valve")) == reading(1, "1", :at_least_once, id: 1)
+    publish_200_readings()
+    expect_sleeper_counts("waiting=4 dropped=0")
+
+    expect valve.collect_after(:publish_ack(1, 1, :accepted)) == ["valve/set 2", "weather/1 old"]
+    expect valve.collect() == ["weather/1 w200"]
+  })
+}
