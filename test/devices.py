@@ -141,8 +141,8 @@ class Admin:
 
 
 class Broker:
-    def start(self, *options):
-        command = [os.environ["PROGRAM"], "--listen", f"127.0.0.1:{PORT}", "--data", "data"]
+    def start(self, *options, program=(os.environ["PROGRAM"],)):
+        command = [*program, "--listen", f"127.0.0.1:{PORT}", "--data", "data"]
         self.process = subprocess.Popen([*command, *options], stdout=subprocess.PIPE)
         assert self.process.stdout.readline().startswith(b"listening on"), "the broker didn't start"
 
