@@ -308,6 +308,7 @@ Everything else is only tested, by `stet test --scripts`. That includes:
 | test/admin.py, test/floods.py, test/largest_answers.py | Its admin port, with connections that stall or flood, and with the largest answers |
 | test/overflow.py | Its real socket, as 4,000 wakings or junk of many sizes overflow it |
 | slow/wakings.py | Longer runs of those wakings, with up to 15,000 devices |
+| slow/holding_costs.py | The instructions that holding messages takes, compared with an earlier build's, for devices that are active, left, asleep or collecting |
 | slow/totals.py | 2,000,000 numbers and 500,000 subscriptions. With the longest names they take 2.6 GB, and ending all of those sessions at once holds the broker up for up to a minute |
 
 The scripts build their own packets in test/packets.py, and share test/devices.py. Those in slow/ take

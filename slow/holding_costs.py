@@ -1,21 +1,37 @@
 #!/usr/bin/env python3
 """Checks that holding messages takes at most 2% more instructions than in an earlier build.
 
-That's too fine to time, so valgrind counts them. It takes a few minutes. Run it as slow/totals.py
-says, with EARLIER_PROGRAM set to the whole path of the build to compare with.
+That's too fine to time, so valgrind counts them. It takes about ten minutes. Run it as
+slow/totals.py says, with EARLIER_PROGRAM set to the whole path of the build to compare with.
 """
+import itertools
 import pathlib
 import shutil
+import subprocess
 import sys
 
 sys.path.append(str(pathlib.Path(__file__).resolve().parent.parent / "test"))
 from devices import *
 
 MOST_GROWTH = 0.02
+FARM_SIZE = 300  # With only 200, the store reads rows so cheaply that needless reads don't show.
 VALGRIND = ["valgrind", "--tool=callgrind", "--callgrind-out-file=counts", "--quiet"]
 
 # A run of messages is a list of their topics.
 ORDER, READING = [b"valve/set"], [b"weather/1"]
+STATIONS = [b"weather/%d" % number for number in range(1, 18)]  # one more than a sleeper is held
+
+HELD = {"2 orders": ORDER * 2, "16 orders": ORDER * 16, "16 readings": STATIONS[1:]}
+THEN = {"17 orders": ORDER * 17, "17 readings": READING * 17, "17 topics' readings": STATIONS}
+
+
+def active(_, fill):
+    fill()  # They never answer, so their messages wait.
+
+
+def left(devices, fill):
+    exchange(devices, lambda _: disconnect(), disconnect())
+    fill()
 
 
 def asleep(devices, fill):
@@ -30,10 +46,10 @@ def collecting(devices, fill):
         device.receive()  # It never answers.
 
 
-def count_instructions(program, farm_size, phase, held, then):
-    """The phase is a function that gets the devices into it, and calls `fill` to publish `held`."""
+def count_instructions(program, phase, held, then):
+    """Counts those for `then`. The phase gets the devices ready, and calls `fill` for `held`."""
     shutil.rmtree("data", ignore_errors=True)
-    mast, *devices = [Device(index) for index in range(farm_size + 1)]
+    mast, *devices = [Device(index) for index in range(FARM_SIZE + 1)]
     numbers = {topic: number for number, topic in enumerate(dict.fromkeys(held + then), start=1)}
 
     def publish_all(topics):
@@ -50,6 +66,10 @@ def count_instructions(program, farm_size, phase, held, then):
             mast.ask(register(topic), regack(number))
 
         phase(devices, lambda: publish_all(held))
+
+        # What it took to get here would hide a difference, and varies with how packets are batched.
+        zero = ["callgrind_control", "--zero", str(broker.process.pid)]
+        subprocess.run(zero, check=True, capture_output=True)
         publish_all(then)
         broker.stop_cleanly()
     finally:
@@ -70,10 +90,13 @@ def has_grown(title, *load):
 
 
 loads = [
-    ("300 collect 15 orders, then 200 readings", 300, collecting, ORDER * 15, READING * 200),
-    ("300 sleep on 16 orders, then 200 more", 300, asleep, ORDER * 16, ORDER * 200),
-    ("300 sleep on 15 orders, then 200 readings", 300, asleep, ORDER * 15, READING * 200),
+    ("collecting with 15 orders, then 200 readings", collecting, ORDER * 15, READING * 200),
+    ("asleep with 16 orders, then 200 orders", asleep, ORDER * 16, ORDER * 200),
+    ("asleep with 15 orders, then 200 readings", asleep, ORDER * 15, READING * 200),
 ]
+
+for phase, held, then in itertools.product([active, left, asleep, collecting], HELD, THEN):
+    loads.append((f"{phase.__name__} with {held}, then {then}", phase, HELD[held], THEN[then]))
 
 grown = [title for title, *load in loads if has_grown(title, *load)]
 assert not grown, f"{len(grown)} of the {len(loads)} loads cost more than they did"
