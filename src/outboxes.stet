@@ -31,15 +31,9 @@ pub data Quota { room: Size, order: DropOrder }
 pub const usual_quota = Quota { room: 50_000, order: :any_qos }
 pub const sleeper_quota = Quota { room: few_messages, order: :qos_0_first }
 
-// Which of a session's waiting messages to remove.
+// Which of a session's waiting messages to remove. The functions that take one are inline, so that
+// a walk doesn't have to ask at each row which it is.
 type Selection = at_qos_0 | replaced_by(newer: read Message, last_due: Int)
-
-fn Selection.includes(self, position: Int, held: Message) -> Bool {
-  match self {
-    :at_qos_0 => held.qos is :at_most_once
-    :replaced_by(newer, last_due) => position > last_due and newer.replaces(held)
-  }
-}
 
 data LastId { id: MessageId }
 data Drops { count: Int }  // the messages that quotas have cost a session
@@ -73,6 +67,13 @@ spec fn Outboxes.is_stale(self, session: SessionId, position: Int, newer: Messag
 
 spec fn Outboxes.is_at_qos_0(self, session: SessionId, position: Int) -> Bool {
   @held_at(session, position)?.qos == :at_most_once
+}
+
+spec fn Selection.includes(self, position: Int, held: Message) -> Bool {
+  match self {
+    :at_qos_0 => held.qos is :at_most_once
+    :replaced_by(newer, last_due) => position > last_due and newer.replaces(held)
+  }
 }
 
 spec fn Outboxes.is_selected(self, session: SessionId, position: Int, which: Selection) -> Bool {
@@ -201,7 +202,12 @@ pub fn Outboxes.remove_replaced(edit self, session: SessionId, newer: Message, l
 }
 
 // Removes the selected messages, oldest first and up to any limit. Returns how many it removed.
-fn Outboxes.remove_selected(edit self, session: SessionId, which: Selection, most: Size?) -> Size {
+inline fn Outboxes.remove_selected(
+  edit self,
+  session: SessionId,
+  which: Selection,
+  most: Size?,
+) -> Size {
   claim identical(self, Outboxes { ..old self, waiting: @waiting })
   claim @held_count(session) == (old self).held_count(session) - result
   claim if most is some(limit) { result <= limit }
@@ -239,7 +245,12 @@ fn Outboxes.remove_selected(edit self, session: SessionId, which: Selection, mos
 }
 
 // Returns the positions of the oldest selected messages, in order and up to any limit.
-fn Outboxes.oldest_selected(self, session: SessionId, which: Selection, most: Size?) -> List<Int> {
+inline fn Outboxes.oldest_selected(
+  self,
+  session: SessionId,
+  which: Selection,
+  most: Size?,
+) -> List<Int> {
   claim if most is some(limit) { result.size <= limit }
   claim every i in 0..result.size, j in 0..i { result[j] < result[i] }
   claim every position in result { @is_selected(session, position, which) }
@@ -263,8 +274,16 @@ fn Outboxes.oldest_selected(self, session: SessionId, which: Selection, most: Si
     }
 
     if most == found.size { break }
-    (_, position) = row.key()
-    if row.read(held => which.includes(position, held)) { found.push(position) }
+
+    // Every sleeper's rows are walked for each message that it's held. A row's key and its message
+    // each take work to decode, so neither is read until it's needed.
+    match which {
+      :at_qos_0 => if row.read(held => held.qos is :at_most_once) { found.push(row.key().1) }
+      :replaced_by(newer, last_due) => {
+        (_, position) = row.key()
+        if position > last_due and row.read(held => newer.replaces(held)) { found.push(position) }
+      }
+    }
   }
 
   found
